@@ -1,0 +1,25 @@
+# Notes
+
+## Open questions about the spec
+1. **When does the waiting limit start?** Here, when the broker hears that the shot has begun. So
+   every shot gives a bundle, even if no instrument reports and its end is never announced.
+2. **Does a timestamp belong to a shot that has begun but has no end yet?** Not yet. The next
+   boundary may be on its way, with an earlier time, so the reading is held until one is known.
+   To get such readings without that delay, announce the end ahead of time.
+3. **Can a reading's shot number create a shot?** No, only an announcement can. The reading is held
+   until then, so a mistyped number can't use up that shot's one bundle.
+4. **Does a subscription outlive its connection, or the broker?** No. Nothing is saved, and a
+   subscription starts with the next shot to begin.
+5. **Who may announce and publish?** Anyone who can reach the port, since the spec has no accounts.
+   An announcement can't be taken back, so a shot number or a time that's far too large blocks
+   lower ones until the broker is restarted.
+
+## Rules that must always hold
+1. My bundle never has a reading from another shot, and a timestamp is never placed by a guess.
+2. I get one bundle for each shot that begins after I subscribe, and never a second.
+3. I get it as soon as my required instruments have reported. No other instrument, and no other
+   subscriber, holds it up.
+4. If my waiting limit runs out first, I get what there is then, and not sooner, with the names of
+   exactly the required instruments that are missing.
+5. Each reading of those shots from an instrument that I chose reaches me once: in the bundle, or
+   after it and labeled as a supplement. I'm never kept connected with a gap in what I was sent.
