@@ -1,0 +1,30 @@
+// A broker that gathers instrument readings by shot, and sends each subscriber a bundle of the ones
+// that it chose. README.md describes the protocol.
+
+import cli
+import net
+import tasks
+import server/listener
+import ./broker { Broker, Hub }
+import ./talk
+
+// Gathers instrument readings by shot, and sends them to subscribers in bundles.
+data Options is cli.Cli {
+  listen: net.Address,  // where clients connect
+}
+
+// The exit code is 2 for a bad option, and 1 for any other failure.
+fn main() {
+  Options { listen: address } = cli.read<Options>("bundler")
+  with Hub = Broker.new() {
+    has_listened = listener.serve(
+      address.host,
+      address.port,
+      talk.options,
+      port => Console.line("listening on {address.line_with_port(port)}"),
+      connection => talk.handle_connection(edit connection),
+      talk.send_goodbye,
+    )
+    if not has_listened { tasks.quit(1) }
+  }
+}
