@@ -1,5 +1,6 @@
 // The state that all connections share.
-import ./timeline { Conflict, ShotNumber, Time, Timeline }
+import ./reading { ShotNumber, Time }
+import ./timeline { Conflict, Timeline }
 
 pub shared port Hub = Broker { begin, end }
 

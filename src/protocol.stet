@@ -1,5 +1,5 @@
 // The lines that clients send. README.md describes them.
-import ./timeline { ShotNumber, Time }
+import ./reading { ShotNumber, Time }
 
 pub const max_line_size = 256
 

@@ -1,9 +1,5 @@
-// The shots that have been announced, and their boundaries.
-
-pub type ShotNumber = Int where it >= 0
-
-// Nanoseconds on the experiment's own clock, which is never compared with the broker's.
-pub type Time = Int where it >= 0
+// The shots that have been announced, and which of them a reading belongs to.
+import ./reading { Reading, ShotNumber, Stamp, Time }
 
 // A shot covers the times from its start up to, but not including, its end.
 pub data Shot { number: ShotNumber, start: Time, end: Time? = none }
@@ -51,4 +47,41 @@ pub fn Timeline.end(edit self, number: ShotNumber, end: Time) fails Conflict {
   if end <= @shots[at].start { fail :out_of_order }
   if @shots.get(at + 1) is some(next) and end > next.start { fail :out_of_order }
   @shots[at].end = end
+}
+
+// `undecided` means that a later announcement may still put it in a shot, and `nowhere` that none
+// can.
+type Location = shot(ShotNumber) | undecided | nowhere
+
+fn Timeline.locate(self, stamp: Stamp) -> Location {
+  latest = @shots.last() else return :undecided
+  match stamp {
+    :shot(number) => {
+      if number > latest.number { return :undecided }
+      if @find(number) is none { :nowhere } else { :shot(number) }
+    }
+    :time(time) => {
+      begun = @shots.partition_point(shot => shot.start <= time)
+      if begun == 0 { return :nowhere }
+      shot = @shots[begun - 1]
+
+      // The end may have passed already, with its announcement still on the way.
+      end = shot.end else return :undecided
+      if time < end { return :shot(shot.number) }
+      if begun == @shots.size { :undecided } else { :nowhere }
+    }
+  }
+}
+
+// A reading and its shot. Only `place` makes one, and all subscribers share the reading.
+pub type Placed { pub readonly shot: ShotNumber, pub readonly reading: Frozen<Reading> }
+
+pub type Placement = placed(Placed) | undecided | nowhere
+
+pub fn Timeline.place(self, reading: Frozen<Reading>) -> Placement {
+  match @locate(reading.stamp) {
+    :shot(shot) => :placed(Placed { shot, reading })
+    :undecided => :undecided
+    :nowhere => :nowhere
+  }
 }

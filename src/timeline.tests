@@ -41,3 +41,37 @@ test "the oldest shots are forgotten, and can't be announced again" {
   expect timeline.shots.size == 100_001 and timeline.shots[0].number == 100_000
   expect timeline.begin(7, 7) fails :out_of_order
 }
+
+// Shots 3 and 4 have a gap between them, shot 5 was skipped, and shot 6 is still open.
+fn sample() -> Timeline {
+  var timeline = Timeline {}
+  _ = timeline.begin(3, 100)
+  timeline.end(3, 150)
+  _ = timeline.begin(4, 200)
+  _ = timeline.begin(6, 400)
+  timeline
+}
+
+expect Timeline {}.locate(each(Stamp.shot(0), Stamp.time(0))) == :undecided
+
+test "a number belongs to the shot that was announced with it" {
+  expect sample().locate(:shot(4)) == :shot(4)
+  expect sample().locate(:shot(6)) == :shot(6)
+  expect sample().locate(:shot(7)) == :undecided
+  expect sample().locate(:shot(each(2, 5))) == :nowhere
+}
+
+test "a shot includes its start but not its end" {
+  expect sample().locate(:time(each(100, 149))) == :shot(3)
+  expect sample().locate(:time(each(99, 150, 199))) == :nowhere
+}
+
+test "a time isn't placed until its shot's end is known" {
+  var timeline = sample()
+  expect timeline.locate(:time(each(200, 399, 400, Int.max_value()))) == :undecided
+
+  timeline.end(4, 300)
+  timeline.end(6, 500)
+  expect timeline.locate(:time(299)) == :shot(4) and timeline.locate(:time(300)) == :nowhere
+  expect timeline.locate(:time(499)) == :shot(6) and timeline.locate(:time(500)) == :undecided
+}
