@@ -1,0 +1,86 @@
+import ./reading { Reading }
+import ./timeline { Timeline }
+
+fn at(elapsed: Duration) -> MonotonicTime { MonotonicTime.distant_past() + elapsed }
+
+fn readings_of(shot: ShotNumber, instruments: [Str]) -> List<Placed> {
+  var shots = Timeline()
+  _ = shots.begin(shot, 0) catch _ { panic("an empty timeline takes any shot") }
+  instruments.map(instrument => {
+    :placed(placed) = shots.place(Frozen.of(Reading { instrument, stamp: :shot(shot), value: "" }))
+      else panic("the shot has begun")
+    placed
+  })
+}
+
+fn sample() -> Subscription {
+  Subscription(Request { required: Set.of(["a", "b"]), optional: Set.of(["o"]), wait: 10s })
+}
+
+fn Subscription.report(edit self, shot: ShotNumber, instruments: [Str], elapsed: Duration) {
+  @deliver(shot, readings_of(shot, instruments), at(elapsed))
+}
+
+// Describes a bundle as `1 has a,o lacks b`, and a supplement as `1 late b`.
+fn Subscription.sent(edit self) -> List<Text> {
+  var lines = List<Text>()
+  while @next_message() is some(message) {
+    lines.push(match message {
+      :supplement(placed) => "{placed.shot} late {placed.reading.instrument}"
+      :bundle(bundle) => {
+        present = bundle.readings.map(placed => placed.reading.instrument).join(",")
+        "{bundle.shot} has {present} lacks {bundle.missing.keys().sorted().join(",")}"
+      }
+    })
+  }
+
+  lines
+}
+
+test "a bundle is sent with its last required reading, and what follows is a supplement" {
+  var subscription = sample()
+  subscription.begin(1, [], at(0s))
+  subscription.report(1, ["a", "other", "a"], 1s)
+  expect subscription.sent().is_empty()
+
+  subscription.report(1, ["b"], 2s)
+  subscription.report(1, ["o", "other", "b"], 3s)
+  subscription.expire(at(1h))
+  expect subscription.sent() == ["1 has a,a,b lacks ", "1 late o", "1 late b"]
+}
+
+test "readings that are placed together all go in the bundle" {
+  var subscription = sample()
+  subscription.begin(1, readings_of(1, ["a", "b", "o"]), at(0s))
+  subscription.begin(2, [], at(0s))
+  subscription.report(2, ["a", "b", "o"], 1s)
+  expect subscription.sent() == ["1 has a,b,o lacks ", "2 has a,b,o lacks "]
+}
+
+test "an incomplete bundle is sent at its limit, and doesn't hold up a later shot" {
+  var subscription = sample()
+  subscription.begin(1, readings_of(1, ["a"]), at(0s))
+  subscription.begin(2, readings_of(2, ["a", "b"]), at(1s))
+  subscription.expire(at(10s - 1us))
+  expect subscription.sent() == ["2 has a,b lacks "]
+  expect subscription.due_at() == at(10s)
+
+  subscription.expire(at(10s))
+  expect subscription.sent() == ["1 has a lacks b"]
+  expect subscription.due_at() == MonotonicTime.distant_future()
+}
+
+test "a reading at the limit is a supplement, even if the timer hasn't fired" {
+  var subscription = sample()
+  subscription.begin(1, [], at(0s))
+  subscription.report(1, ["a", "b"], 10s)
+  expect subscription.sent() == ["1 has  lacks a,b", "1 late a", "1 late b"]
+}
+
+test "nothing is sent for a shot that began before subscribing" {
+  var subscription = sample()
+  subscription.report(1, ["a", "b"], 0s)
+  subscription.begin(2, [], at(1s))
+  subscription.report(1, ["a", "b"], 2s)
+  expect subscription.sent().is_empty()
+}
