@@ -43,3 +43,63 @@ test "a shutdown doesn't wait for an idle client" {
     expect receive("timing") == "bye shutting_down\n"
   })
 }
+
+fn subscribe(connection: Str, terms: Str) {
+  expect send(connection, "subscribe {terms}\n") == "subscribed\n"
+}
+
+test "each physicist gets their own set, and a slow instrument delays only those who require it" {
+  with_server(() => {
+    subscribe("ada", "wait 30s require laser,probe optional camera")
+    subscribe("bo", "wait 30s require camera")
+    expect send("timing", "begin 7 100\nend 7 200\n") == "ok\nok\n"
+    expect send("laser", "publish laser shot 7 3.1 mW\n") == "placed 7\n"
+    expect receive("ada") == ""
+
+    expect send("probe", "publish probe time 150 4.2 K\n") == "placed 7\n"
+    expect receive("ada")
+      == "bundle 7 2 complete\nreading 7 laser - 3.1 mW\nreading 7 probe 150 4.2 K\n"
+    expect receive("bo") == ""
+
+    expect send("camera", "publish camera shot 7 frame\n") == "placed 7\n"
+    expect receive("ada") == "supplement 7 camera - frame\n"
+    expect receive("bo") == "bundle 7 1 complete\nreading 7 camera - frame\n"
+  })
+}
+
+test "an incomplete bundle comes when the time runs out, and a repeated begin brings no second" {
+  with_server(() => {
+    subscribe("ada", "wait 10s require probe,laser,camera optional gauge")
+    expect send("timing", "begin 1 100\npublish laser shot 1 on\n") == "ok\nplaced 1\n"
+    wait(9700ms)
+    expect receive("ada") == ""
+    wait(100ms)
+    expect receive("ada") == "bundle 1 1 incomplete camera,probe\nreading 1 laser - on\n"
+
+    expect send("timing", "begin 1 100\npublish probe shot 1 cold\n") == "ok\nplaced 1\n"
+    wait(20s)
+    expect receive("ada") == "supplement 1 probe - cold\n"
+  })
+}
+
+test "a reading that fits no shot is refused" {
+  with_server(() => {
+    expect send("timing", "begin 2 100\nend 2 150\nbegin 4 200\n") == "ok\nok\nok\n"
+    stamp = each("shot 1", "shot 3", "time 99", "time 150")
+    expect send("probe", "publish probe {stamp} x\n") == "error no_shot\n"
+  })
+}
+
+test "a subscriber that sends anything more is disconnected, and a shutdown tells the others" {
+  with_server(() => {
+    subscribe("ada", "wait 1h require probe")
+    subscribe("bo", "wait 1h require probe")
+    expect send("bo", "begin 1 100\n") == "bye bad_command\n"
+    expect send("timing", "begin 1 200\n") == "ok\n"
+
+    since = checkpoint()
+    send_sigterm()
+    expect since.exit_codes() == [0]
+    expect receive("ada") == "bye shutting_down\n"
+  })
+}

@@ -1,17 +1,109 @@
-// The lines that clients send. README.md describes them.
-import ./reading { ShotNumber, Time }
+// The lines that clients send and receive. README.md describes them.
+import time
+import ./reading { Reading, ShotNumber, Stamp, Time }
+import ./subscription { Bundle, Message, Request }
+import ./timeline { Placed }
 
-pub const max_line_size = 256
+const max_name_size = 64
+const max_instruments = 1_000  // in one subscription
+const max_payload_size = 4 << 20
+pub const max_line_size = max_payload_size + 256
 
-pub type Command = begin(shot: ShotNumber, start: Time) | end(shot: ShotNumber, end: Time)
+pub type Command =
+  | begin(shot: ShotNumber, start: Time)
+  | end(shot: ShotNumber, end: Time)
+  | publish(Reading)
+  | subscribe(Request)
 
 // Returns none for a line that isn't a command.
 pub fn parse_command(line: [u8]) -> Command? {
-  match (try line.utf8()).words().list() {
+  text = try line.utf8()
+  if text.strip_prefix("publish ") is some(rest) { return :publish(try parse_reading(rest)) }
+
+  // No other command has more than seven words, and a list of millions would use up memory.
+  if text.words().count() > 7 { return none }
+  match text.words().list() {
     ["begin", shot, start] => :begin(try parse_number(shot), try parse_number(start))
     ["end", shot, end] => :end(try parse_number(shot), try parse_number(end))
+    ["subscribe", "wait", wait, "require", required] => parse_subscribe(wait, required, none)
+    ["subscribe", "wait", wait, "optional", optional] => parse_subscribe(wait, none, optional)
+    ["subscribe", "wait", wait, "require", required, "optional", optional] => {
+      parse_subscribe(wait, required, optional)
+    }
     else => none
   }
 }
 
 fn parse_number(word: Str) -> Int? { Int.of(try word.to_u64()) }
+
+fn is_name(word: Str) -> Bool {
+  1 <= word.size <= max_name_size
+    and word.bytes.all(
+      byte => byte is 'a'..='z' | 'A'..='Z' | '0'..='9' | '_' | '-' | '.' | '/' | ':'
+    )
+}
+
+fn parse_reading(text: Str) -> Reading? {
+  (instrument, after_instrument) = text.cut(' ')
+  (kind, after_kind) = (try after_instrument).cut(' ')
+  (number, after_number) = (try after_kind).cut(' ')
+  payload = try after_number
+  stamp: Stamp = match kind {
+    "shot" => :shot(try parse_number(number))
+    "time" => :time(try parse_number(number))
+    else => return none
+  }
+
+  // With a control character, such as CR, a payload could pass for a line of the broker's.
+  has_control = payload.bytes.any(byte => byte < ' ' and byte != '\t')
+  if not is_name(instrument) or payload.size > max_payload_size or has_control { return none }
+  Reading { instrument, stamp, payload }
+}
+
+fn parse_subscribe(wait: Str, required: Str?, optional: Str?) -> Command? {
+  request = Request {
+    required: try parse_names(required),
+    optional: try parse_names(optional),
+    wait: try time.parse_duration(wait),
+  }
+
+  if request.wait < 0s or request.required.has_any(request.optional) { return none }
+  if request.required.size + request.optional.size > max_instruments { return none }
+  :subscribe(request)
+}
+
+fn parse_names(list: Str?) -> Set<Text>? {
+  var names = Set<Text>()
+  for name in (list else return names).split(',') {
+    if not is_name(name) or names.size > max_instruments { return none }
+    names.add(name)
+  }
+
+  names
+}
+
+// Passes on one line at a time, since a bundle may be too large to copy.
+pub fn write_message<E>(message: Message, write_line: fn(Str) fails E) fails E {
+  match message {
+    :supplement(placed) => write_line(reading_line("supplement", placed))
+    :bundle(bundle) => {
+      write_line(bundle_line(bundle))
+      for placed in bundle.readings { write_line(reading_line("reading", placed)) }
+    }
+  }
+}
+
+fn bundle_line(bundle: Bundle) -> Text {
+  heading = "bundle {bundle.shot} {bundle.readings.size}"
+  if bundle.missing.is_empty() { return "{heading} complete\n" }
+  "{heading} incomplete {bundle.missing.keys().sorted().join(",")}\n"
+}
+
+fn reading_line(label: Str, placed: Placed) -> Text {
+  timestamp = match placed.reading.stamp {
+    :shot(_) => "-"
+    :time(nanoseconds) => "{nanoseconds}"
+  }
+
+  "{label} {placed.shot} {placed.reading.instrument} {timestamp} {placed.reading.payload}\n"
+}

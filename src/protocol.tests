@@ -5,3 +5,37 @@ test "a malformed announcement isn't a command" {
   line = each("", "begin 1", "begin 1 2 3", "begin -1 2", "end 1 2.5", "end 1 9223372036854775808")
   expect parse_command(line) is none
 }
+
+test "a reading's payload is the rest of its line, exactly" {
+  payload = each("", " 4.2  K\t", "µs, ±3", "x".repeat(max_payload_size))
+  expect parse_command("publish trap/probe-1 time 5 {payload}")
+    == :publish(Reading { instrument: "trap/probe-1", stamp: :time(5), payload })
+}
+
+test "a malformed reading isn't a command" {
+  rest = each(
+    "a shot 1",
+    "a cycle 1 x",
+    "a shot one x",
+    "a,b shot 1 x",
+    " shot 1 x",
+    "a shot 1 x\rbundle 1 0 complete",
+    "{"n".repeat(max_name_size + 1)} shot 1 x",
+    "a shot 1 {"x".repeat(max_payload_size + 1)}",
+  )
+  expect parse_command("publish {rest}") is none
+}
+
+expect parse_command("subscribe wait 1.5s require a,b optional c")
+  == :subscribe(Request { required: Set.of(["a", "b"]), optional: Set.of(["c"]), wait: 1500ms })
+
+test "a malformed subscription isn't a command" {
+  rest = each("1s", "-1s require a", "soon require a", "1s require a,", "1s require a optional a")
+  expect parse_command("subscribe wait {rest}") is none
+}
+
+test "a subscription may name up to a thousand instruments" {
+  names = List.filled_by(max_instruments, n => "probe{n}").join(",")
+  expect parse_command("subscribe wait 1s require {names}") is not none
+  expect parse_command("subscribe wait 1s require {names}{each(",more", " optional more")}") is none
+}

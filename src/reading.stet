@@ -8,4 +8,4 @@ pub type Time = Int where it >= 0
 // How a reading says which shot it's from.
 pub type Stamp = shot(ShotNumber) | time(Time)
 
-pub data Reading { instrument: Text, stamp: Stamp, value: Text }
+pub data Reading { instrument: Text, stamp: Stamp, payload: Text }

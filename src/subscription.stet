@@ -32,7 +32,7 @@ pub type Subscription {
   request: Request,
   first_shot: ShotNumber? = none,    // the first that began after subscribing
   waiting: Deque<Bundle> = Deque(),  // in order of shot, and so of deadline
-  outbox: Deque<Message> = Deque(),
+  outbox: List<Message> = [],
 }
 
 pub fn Subscription.new(take request: Request) -> Subscription { Subscription { request } }
@@ -43,11 +43,7 @@ pub fn Subscription.begin(edit self, shot: ShotNumber, readings: [Placed], now: 
   if @first_shot is none { @first_shot = shot }
   var bundle = Bundle { shot, missing: @request.required, deadline: now + @request.wait }
   bundle.gather(@request, readings)
-  if bundle.missing.is_empty() {
-    @outbox.push_back(:bundle(bundle))
-  } else {
-    @waiting.push_back(bundle)
-  }
+  if bundle.missing.is_empty() { @outbox.push(:bundle(bundle)) } else { @waiting.push_back(bundle) }
 }
 
 // Takes readings of one shot. They come together so that an optional one isn't made a supplement
@@ -57,10 +53,10 @@ pub fn Subscription.deliver(edit self, shot: ShotNumber, readings: [Placed], now
   @expire(now)
   if @find_waiting(shot) is some(at) {
     @waiting[at].gather(@request, readings)
-    if @waiting[at].missing.is_empty() { @outbox.push_back(:bundle(@waiting.remove(at))) }
+    if @waiting[at].missing.is_empty() { @outbox.push(:bundle(@waiting.remove(at))) }
   } else if @first_shot is some(first) and shot >= first {
     for placed in readings {
-      if @request.wants(placed.reading.instrument) { @outbox.push_back(:supplement(placed)) }
+      if @request.wants(placed.reading.instrument) { @outbox.push(:supplement(placed)) }
     }
   }
 }
@@ -78,11 +74,11 @@ fn Subscription.find_waiting(self, shot: ShotNumber) -> Size? {
 // Sends the bundles whose time has run out.
 pub fn Subscription.expire(edit self, now: MonotonicTime) {
   while not @waiting.is_empty() and @waiting[0].deadline <= now {
-    @outbox.push_back(:bundle(@waiting.remove(0)))
+    @outbox.push(:bundle(@waiting.remove(0)))
   }
 }
 
-pub fn Subscription.next_message(edit self) -> Message? { @outbox.pop_front() }
+pub fn Subscription.take_outbox(edit self) -> List<Message> { replace(edit @outbox, []) }
 
 // When there will next be something to send, if nothing else arrives.
 pub fn Subscription.due_at(self) -> MonotonicTime {

@@ -7,8 +7,12 @@ fn readings_of(shot: ShotNumber, instruments: [Str]) -> List<Placed> {
   var shots = Timeline()
   _ = shots.begin(shot, 0) catch _ { panic("an empty timeline takes any shot") }
   instruments.map(instrument => {
-    :placed(placed) = shots.place(Frozen.of(Reading { instrument, stamp: :shot(shot), value: "" }))
-      else panic("the shot has begun")
+    :placed(placed) = shots.place(Frozen.of(Reading {
+      instrument,
+      stamp: :shot(shot),
+      payload: "",
+    })) else panic("the shot has begun")
+
     placed
   })
 }
@@ -24,7 +28,7 @@ fn Subscription.report(edit self, shot: ShotNumber, instruments: [Str], elapsed:
 // Describes a bundle as `1 has a,o lacks b`, and a supplement as `1 late b`.
 fn Subscription.sent(edit self) -> List<Text> {
   var lines = List<Text>()
-  while @next_message() is some(message) {
+  for message in @take_outbox() {
     lines.push(match message {
       :supplement(placed) => "{placed.shot} late {placed.reading.instrument}"
       :bundle(bundle) => {

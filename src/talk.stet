@@ -1,15 +1,21 @@
-// Handles one connection: it reads each line, parses it, and sends the reply.
+// Handles one connection. It answers each command, until one makes it a subscriber's feed.
 import net
+import tasks
 import server/listener
-import ./broker { Hub }
+import ./broker { Hub, SubscriberId }
 import ./protocol
+import ./reading { Reading }
+import ./subscription { Message, Request }
 import ./timeline { Conflict }
+
+const write_size = 64 << 10  // Short lines are joined into writes of about this size.
 
 pub const options: listener.Options = listener.Options {
   idle_timeout: forever,  // The trap may be idle for days.
   read_timeout: 60s,
   shutdown_timeout: 4s,
   files_per_connection: 0,
+  limits: tasks.Limits { cpu: :per_slice(10s), memory: 16 * protocol.max_line_size },
 }
 
 pub fn handle_connection(edit connection: listener.Connection) {
@@ -20,8 +26,10 @@ pub fn handle_connection(edit connection: listener.Connection) {
     // A bad line closes the connection, since the client may be speaking some other protocol.
     command = protocol.parse_command(line) else return connection.send("bye bad_command\n")
     reply = match command {
-      :begin(shot, start) => announce(() => Hub.begin(shot, start))
+      :begin(shot, start) => announce(() => Hub.begin(shot, start, Clock.monotonic()))
       :end(shot, end) => announce(() => Hub.end(shot, end))
+      :publish(published) => publish(published)
+      :subscribe(request) => return feed(edit connection, request)
     }
 
     connection.send("{reply}\n")
@@ -31,6 +39,49 @@ pub fn handle_connection(edit connection: listener.Connection) {
 fn announce(boundary: fn() fails Conflict) -> Text {
   boundary() catch conflict { return "error {conflict.name}" }
   "ok"
+}
+
+fn publish(take published: Reading) -> Text {
+  match Hub.publish(published, Clock.monotonic()) {
+    :placed(shot) => "placed {shot}"
+    :no_shot => "error no_shot"
+  }
+}
+
+// However the connection ends, this is dropped, and that ends the subscription.
+unique type Subscriber { id: SubscriberId } cleanup Hub.unsubscribe(id)
+
+// Each subscriber's task is its own timer, and the only one that waits for its socket.
+fn feed(edit connection: listener.Connection, take request: Request) fails listener.EndReason {
+  subscriber = Subscriber { id: Hub.subscribe(request) }
+  id = subscriber.id
+  connection.send("subscribed\n")
+  loop {
+    messages = Hub.take_messages(id, Clock.monotonic()) else return
+    send_messages(edit connection, messages)
+    connection.mark_idle()
+    if listener.is_draining() { fail :draining }
+
+    due_at = Hub.due_at(id)
+    event = connection.wait_for_input_or(
+      broker.news_for(id),
+      due_at - Clock.monotonic(),
+      () => Hub.due_at(id) < due_at,
+    )
+    if event is :input { return connection.send("bye bad_command\n") }
+  }
+}
+
+fn send_messages(edit connection: listener.Connection, messages: [Message]) {
+  var output = ""
+  for message in messages {
+    protocol.write_message(message, line => {
+      output.add(line)
+      if output.size >= write_size { connection.send(replace(edit output, "")) }
+    })
+  }
+
+  connection.send(output)
 }
 
 // The listener calls this whenever a connection ends, unless handle_connection returned normally.
