@@ -1,10 +1,20 @@
 // The state that all connections share. No method waits, so no client can hold up another.
 import tasks
+import ./holding { Holding }
 import ./reading { Reading, ShotNumber, Time }
 import ./subscription { Message, Request, Subscription }
-import ./timeline { Conflict, Timeline }
+import ./timeline { Conflict, Placed, Timeline }
 
-pub shared port Hub = Broker { begin, end, publish, subscribe, unsubscribe, take_messages, due_at }
+pub shared port Hub = Broker {
+  begin,
+  end,
+  publish,
+  subscribe,
+  unsubscribe,
+  take_messages,
+  due_at,
+  status,
+}
 
 pub type SubscriberId = Int
 
@@ -15,31 +25,57 @@ pub fn news_for(id: SubscriberId) -> tasks.Notify { news.derive(id) }
 
 pub type Broker {
   timeline: Timeline = Timeline(),
+  holding: Holding = Holding(),
   subscriptions: Map<SubscriberId, Subscription> = Map(),
   next_id: SubscriberId = 0,
+  no_shot: Int = 0,
 }
 
 pub fn Broker.new() -> Broker { Broker {} }
 
 pub fn Broker.begin(edit self, shot: ShotNumber, start: Time, now: MonotonicTime) fails Conflict {
   if not @timeline.begin(shot, start) { return }
-  @tell_subscribers(subscription => subscription.begin(shot, [], now))
+  var by_shot = @release_held()
+  early = by_shot.swap_remove(shot) else []
+  @deliver(by_shot, now)
+  @tell_subscribers(subscription => subscription.begin(shot, early, now))
 }
 
-pub fn Broker.end(edit self, shot: ShotNumber, end: Time) fails Conflict {
+pub fn Broker.end(edit self, shot: ShotNumber, end: Time, now: MonotonicTime) fails Conflict {
   @timeline.end(shot, end)
+  @deliver(@release_held(), now)
+}
+
+fn Broker.release_held(edit self) -> Map<ShotNumber, List<Placed>> {
+  released = @holding.release(@timeline)
+  @no_shot += released.no_shot
+  released.by_shot
+}
+
+fn Broker.deliver(edit self, by_shot: Map<ShotNumber, List<Placed>>, now: MonotonicTime) {
+  for shot, readings in by_shot {
+    @tell_subscribers(subscription => subscription.deliver(shot, readings, now))
+  }
 }
 
 // What became of a reading.
-pub type Receipt = placed(ShotNumber) | no_shot
+pub type Receipt = placed(ShotNumber) | held | no_shot
 
-pub fn Broker.publish(edit self, take reading: Reading, now: MonotonicTime) -> Receipt {
-  match @timeline.place(Frozen.of(reading)) {
+pub fn Broker.publish(edit self, take published: Reading, now: MonotonicTime) -> Receipt {
+  frozen = Frozen.of(published)
+  match @timeline.place(frozen) {
     :placed(placed) => {
       @tell_subscribers(subscription => subscription.deliver(placed.shot, [placed], now))
       :placed(placed.shot)
     }
-    :undecided | :nowhere => :no_shot
+    :undecided => {
+      @holding.hold(frozen)
+      :held
+    }
+    :nowhere => {
+      @no_shot += 1
+      :no_shot
+    }
   }
 }
 
@@ -70,4 +106,16 @@ pub fn Broker.take_messages(edit self, id: SubscriberId, now: MonotonicTime) -> 
 // When the subscriber should next call `take_messages`.
 pub fn Broker.due_at(self, id: SubscriberId) -> MonotonicTime {
   @subscriptions.get(id)?.due_at() else MonotonicTime.distant_past()
+}
+
+// `no_shot` counts the readings that fit no shot, whether or not they were held first.
+pub data Status { latest_shot: ShotNumber?, subscribers: Int, held: Int, no_shot: Int }
+
+pub fn Broker.status(self) -> Status {
+  Status {
+    latest_shot: @timeline.shots.last()?.number,
+    subscribers: @subscriptions.size,
+    held: @holding.count(),
+    no_shot: @no_shot,
+  }
 }

@@ -1,5 +1,6 @@
 // These tests run the real main on a simulated network and clock.
-import server/scenarios { checkpoint, send_sigterm, wait, write_bytes }
+import tasks
+import server/scenarios { checkpoint, close, send_sigterm, wait, write_bytes }
 
 with scenarios
 
@@ -101,5 +102,71 @@ test "a subscriber that sends anything more is disconnected, and a shutdown tell
     send_sigterm()
     expect since.exit_codes() == [0]
     expect receive("ada") == "bye shutting_down\n"
+  })
+}
+
+test "a timestamp waits for a late boundary, and then goes to the right side of it" {
+  with_server(() => {
+    subscribe("ada", "wait 1m require probe")
+    expect send("timing", "begin 1 100\n") == "ok\n"
+    expect send("probe", "publish probe time 200 new\npublish probe time 199 old\n")
+      == "held\nheld\n"
+    expect receive("ada") == ""
+
+    expect send("timing", "begin 2 200\n") == "ok\n"
+    expect receive("ada") == "bundle 1 1 complete\nreading 1 probe 199 old\n"
+    expect send("timing", "end 2 300\n") == "ok\n"
+    expect receive("ada") == "bundle 2 1 complete\nreading 2 probe 200 new\n"
+  })
+}
+
+test "a timestamp from a shot whose announcement was lost isn't put in the shot before" {
+  with_server(() => {
+    subscribe("ada", "wait 1m require probe")
+    expect send("timing", "begin 1 100\n") == "ok\n"
+    _ = send("probe", "publish probe time 150 first\npublish probe time 250 second\n")
+    expect send("timing", "begin 3 300\nstatus\n") == "ok\nshot 3 subscribers 1 held 2 no_shot 0\n"
+    expect receive("ada") == ""
+
+    expect send("timing", "end 1 200\nstatus\n") == "ok\nshot 3 subscribers 1 held 0 no_shot 1\n"
+    expect receive("ada") == "bundle 1 1 complete\nreading 1 probe 150 first\n"
+  })
+}
+
+test "readings that beat their shot's announcement are all in its bundle" {
+  with_server(() => {
+    subscribe("ada", "wait 0s require laser optional gauge")
+    expect send("lab", "publish laser shot 5 on\npublish gauge shot 5 low\n") == "held\nheld\n"
+    expect send("timing", "begin 5 100\n") == "ok\n"
+    expect receive("ada") == "bundle 5 2 complete\nreading 5 laser - on\nreading 5 gauge - low\n"
+  })
+}
+
+test "closing the connection ends a subscription" {
+  with_server(() => {
+    subscribe("ada", "wait 1m require probe")
+    expect send("lab", "status\n") == "shot - subscribers 1 held 0 no_shot 0\n"
+    close("ada")
+    wait(100ms)
+    expect send("lab", "status\n") == "shot - subscribers 0 held 0 no_shot 0\n"
+  })
+}
+
+test "announcers and instruments that race give each subscriber the same one bundle" {
+  with_server(() => {
+    subscribe("ada", "wait 1m require laser,probe")
+    subscribe("bo", "wait 1m require laser,probe")
+    inputs = [
+      "begin 1 100\nend 1 200\n",
+      "begin 1 100\nend 1 200\n",
+      "publish laser shot 1 on\n",
+      "publish probe time 150 cold\npublish probe time 200 next\n",
+    ]
+    _ = simulate(only: [], () => tasks.map_index(4, n => send("client-{n}", inputs[n])))
+
+    received = receive("ada")
+    expect received == receive("bo")
+    expect received.starts_with("bundle 1 2 complete\n")
+    expect received.lines()[1..].sorted() == ["reading 1 laser - on", "reading 1 probe 150 cold"]
   })
 }

@@ -1,5 +1,6 @@
 // The lines that clients send and receive. README.md describes them.
 import time
+import ./broker { Status }
 import ./reading { Reading, ShotNumber, Stamp, Time }
 import ./subscription { Bundle, Message, Request }
 import ./timeline { Placed }
@@ -14,6 +15,7 @@ pub type Command =
   | end(shot: ShotNumber, end: Time)
   | publish(Reading)
   | subscribe(Request)
+  | status
 
 // Returns none for a line that isn't a command.
 pub fn parse_command(line: [u8]) -> Command? {
@@ -25,6 +27,7 @@ pub fn parse_command(line: [u8]) -> Command? {
   match text.words().list() {
     ["begin", shot, start] => :begin(try parse_number(shot), try parse_number(start))
     ["end", shot, end] => :end(try parse_number(shot), try parse_number(end))
+    ["status"] => :status
     ["subscribe", "wait", wait, "require", required] => parse_subscribe(wait, required, none)
     ["subscribe", "wait", wait, "optional", optional] => parse_subscribe(wait, none, optional)
     ["subscribe", "wait", wait, "require", required, "optional", optional] => {
@@ -80,6 +83,11 @@ fn parse_names(list: Str?) -> Set<Text>? {
   }
 
   names
+}
+
+pub fn status_reply(status: Status) -> Text {
+  shot = if status.latest_shot is some(number) { "{number}" } else { "-" }
+  "shot {shot} subscribers {status.subscribers} held {status.held} no_shot {status.no_shot}"
 }
 
 // Passes on one line at a time, since a bundle may be too large to copy.

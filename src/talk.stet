@@ -27,8 +27,9 @@ pub fn handle_connection(edit connection: listener.Connection) {
     command = protocol.parse_command(line) else return connection.send("bye bad_command\n")
     reply = match command {
       :begin(shot, start) => announce(() => Hub.begin(shot, start, Clock.monotonic()))
-      :end(shot, end) => announce(() => Hub.end(shot, end))
+      :end(shot, end) => announce(() => Hub.end(shot, end, Clock.monotonic()))
       :publish(published) => publish(published)
+      :status => protocol.status_reply(Hub.status())
       :subscribe(request) => return feed(edit connection, request)
     }
 
@@ -44,6 +45,7 @@ fn announce(boundary: fn() fails Conflict) -> Text {
 fn publish(take published: Reading) -> Text {
   match Hub.publish(published, Clock.monotonic()) {
     :placed(shot) => "placed {shot}"
+    :held => "held"
     :no_shot => "error no_shot"
   }
 }
