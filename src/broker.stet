@@ -23,15 +23,23 @@ const news = tasks.Notify.new()
 // It's woken when the subscriber's `due_at` gets earlier.
 pub fn news_for(id: SubscriberId) -> tasks.Notify { news.derive(id) }
 
+// Each reading is offered to every subscriber, so this limits how long one takes.
+const max_subscribers = 500
+
 pub type Broker {
+  max_backlog: Size,
   timeline: Timeline = Timeline(),
-  holding: Holding = Holding(),
+  holding: Holding,
   subscriptions: Map<SubscriberId, Subscription> = Map(),
   next_id: SubscriberId = 0,
   no_shot: Int = 0,
+  evicted: Int = 0,
 }
 
-pub fn Broker.new() -> Broker { Broker {} }
+// Both limits are in bytes, and `max_backlog` is for each subscriber.
+pub fn Broker.new(max_held: Size, max_backlog: Size) -> Broker {
+  Broker { max_backlog, holding: Holding(max_held) }
+}
 
 pub fn Broker.begin(edit self, shot: ShotNumber, start: Time, now: MonotonicTime) fails Conflict {
   if not @timeline.begin(shot, start) { return }
@@ -59,7 +67,7 @@ fn Broker.deliver(edit self, by_shot: Map<ShotNumber, List<Placed>>, now: Monoto
 }
 
 // What became of a reading.
-pub type Receipt = placed(ShotNumber) | held | no_shot
+pub type Receipt = placed(ShotNumber) | held | no_shot | full
 
 pub fn Broker.publish(edit self, take published: Reading, now: MonotonicTime) -> Receipt {
   frozen = Frozen.of(published)
@@ -69,8 +77,9 @@ pub fn Broker.publish(edit self, take published: Reading, now: MonotonicTime) ->
       :placed(placed.shot)
     }
     :undecided => {
-      @holding.hold(frozen)
-      :held
+      admission = @holding.hold(frozen)
+      @evicted += admission.evicted
+      if admission.is_held { :held } else { :full }
     }
     :nowhere => {
       @no_shot += 1
@@ -79,15 +88,25 @@ pub fn Broker.publish(edit self, take published: Reading, now: MonotonicTime) ->
   }
 }
 
+// A subscription that goes over its backlog is ended, since skipping messages would leave a gap.
 fn Broker.tell_subscribers(edit self, tell: fn(edit Subscription)) {
+  var too_far_behind = List<SubscriberId>()
   for id, edit subscription in @subscriptions {
     was_due_at = subscription.due_at()
     tell(edit subscription)
     if subscription.due_at() < was_due_at { news_for(id).wake_all() }
+    if subscription.backlog > @max_backlog { too_far_behind.push(id) }
+  }
+
+  for id in too_far_behind {
+    @unsubscribe(id)
+    news_for(id).wake_all()
   }
 }
 
-pub fn Broker.subscribe(edit self, take request: Request) -> SubscriberId {
+// Returns none if there are too many subscribers.
+pub fn Broker.subscribe(edit self, take request: Request) -> SubscriberId? {
+  if @subscriptions.size >= max_subscribers { return none }
   id = @next_id
   @next_id += 1
   @subscriptions[id] = Subscription(request)
@@ -96,7 +115,7 @@ pub fn Broker.subscribe(edit self, take request: Request) -> SubscriberId {
 
 pub fn Broker.unsubscribe(edit self, id: SubscriberId) { @subscriptions.swap_remove(id) }
 
-// Returns none if the subscription has ended.
+// Returns none if the subscription was ended for being too far behind.
 pub fn Broker.take_messages(edit self, id: SubscriberId, now: MonotonicTime) -> List<Message>? {
   edit subscription = try @subscriptions.get(id)
   subscription.expire(now)
@@ -109,7 +128,13 @@ pub fn Broker.due_at(self, id: SubscriberId) -> MonotonicTime {
 }
 
 // `no_shot` counts the readings that fit no shot, whether or not they were held first.
-pub data Status { latest_shot: ShotNumber?, subscribers: Int, held: Int, no_shot: Int }
+pub data Status {
+  latest_shot: ShotNumber?,
+  subscribers: Int,
+  held: Int,
+  no_shot: Int,
+  evicted: Int,
+}
 
 pub fn Broker.status(self) -> Status {
   Status {
@@ -117,5 +142,6 @@ pub fn Broker.status(self) -> Status {
     subscribers: @subscriptions.size,
     held: @holding.count(),
     no_shot: @no_shot,
+    evicted: @evicted,
   }
 }

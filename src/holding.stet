@@ -2,16 +2,59 @@
 import ./reading { Reading, ShotNumber }
 import ./timeline { Placed, Timeline }
 
-pub type Holding {
-  queues: Map<Text, Deque<Frozen<Reading>>> = Map(),  // by instrument, oldest first
+// One instrument's readings, oldest first.
+type Queue { readings: Deque<Frozen<Reading>> = Deque(), bytes: Int = 0 }
+
+pub type Holding { max_bytes: Size, queues: Map<Text, Queue> = Map(), bytes: Int = 0 }
+
+pub fn Holding.new(max_bytes: Size) -> Holding { Holding { max_bytes } }
+
+pub fn Holding.count(self) -> Int { @queues.map((_, queue) => queue.readings.size).sum() }
+
+// `evicted` counts the older readings that were dropped to make room.
+pub data Admission { is_held: Bool, evicted: Int }
+
+// When there's no room, the instrument that holds the most loses its oldest readings. So one whose
+// clock is far ahead can't crowd out the others, and isn't locked out once its clock is mended.
+pub fn Holding.hold(edit self, held: Frozen<Reading>) -> Admission {
+  var evicted = 0
+  while @bytes + held.bytes() > @max_bytes {
+    victim = @choose_victim(held) else return Admission { is_held: false, evicted }
+    @evict_oldest(victim)
+    evicted += 1
+  }
+
+  @push(held)
+  Admission { is_held: true, evicted }
 }
 
-pub fn Holding.new() -> Holding { Holding {} }
+// Returns none if the new reading alone is more than any instrument holds, and its own has none.
+fn Holding.choose_victim(self, held: Reading) -> Text? {
+  if held.bytes() > @max_bytes { return none }
+  var victim = held.instrument[..], most = held.bytes() + (@queues.get(victim)?.bytes else 0)
+  for instrument, queue in @queues {
+    if queue.bytes > most {
+      victim = instrument
+      most = queue.bytes
+    }
+  }
 
-pub fn Holding.count(self) -> Int { @queues.map((_, queue) => queue.size).sum() }
+  if @queues.has(victim) { victim } else { none }
+}
 
-pub fn Holding.hold(edit self, take held: Frozen<Reading>) {
-  @queues.get_or_insert(held.instrument, Deque()).push_back(held)
+fn Holding.evict_oldest(edit self, instrument: Str) {
+  edit queue = @queues.get(instrument) else panic("a victim has a queue")
+  oldest = queue.readings.pop_front() else panic("a queue is never empty")
+  queue.bytes -= oldest.bytes()
+  @bytes -= oldest.bytes()
+  if queue.readings.is_empty() { @queues.swap_remove(instrument) }
+}
+
+fn Holding.push(edit self, held: Frozen<Reading>) {
+  edit queue = @queues.get_or_insert(held.instrument, Queue {})
+  queue.readings.push_back(held)
+  queue.bytes += held.bytes()
+  @bytes += held.bytes()
 }
 
 // The readings that an announcement has settled. `no_shot` counts those that fit none.
@@ -19,11 +62,12 @@ pub data Released { by_shot: Map<ShotNumber, List<Placed>> = Map(), no_shot: Int
 
 pub fn Holding.release(edit self, shots: Timeline) -> Released {
   var released = Released {}
-  for instrument, queue in replace(edit @queues, Map()) {
-    for held in queue {
+  before = replace(edit self, Holding(@max_bytes))
+  for _, queue in before.queues {
+    for held in queue.readings {
       match shots.place(held) {
         :placed(placed) => released.by_shot.get_or_insert(placed.shot, []).push(placed)
-        :undecided => @queues.get_or_insert(instrument, Deque()).push_back(held)
+        :undecided => @push(held)
         :nowhere => released.no_shot += 1
       }
     }

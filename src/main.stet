@@ -8,15 +8,19 @@ import server/listener
 import ./broker { Broker, Hub }
 import ./talk
 
+type Mebibytes = Int where 1 <= it <= 1 << 20
+
 // Gathers instrument readings by shot, and sends them to subscribers in bundles.
 data Options is cli.Cli {
-  listen: net.Address,  // where clients connect
+  listen: net.Address,           // where clients connect
+  hold_mib: Mebibytes = 128,     // room for readings whose shot isn't known yet
+  backlog_mib: Mebibytes = 256,  // room for what each subscriber has yet to be sent
 }
 
 // The exit code is 2 for a bad option, and 1 for any other failure.
 fn main() {
-  Options { listen: address } = cli.read<Options>("bundler")
-  with Hub = Broker.new() {
+  Options { listen: address, hold_mib, backlog_mib } = cli.read<Options>("bundler")
+  with Hub = Broker(max_held: hold_mib << 20, max_backlog: backlog_mib << 20) {
     has_listened = listener.serve(
       address.host,
       address.port,

@@ -5,7 +5,11 @@ import server/scenarios { checkpoint, close, send_sigterm, wait, write_bytes }
 with scenarios
 
 fn with_server(scenario: fn()) {
-  scenarios.run(main, settings: ["--listen", "127.0.0.1:8090"], scenario)
+  scenarios.run(
+    main,
+    settings: ["--listen", "127.0.0.1:8090", "--hold-mib", "1", "--backlog-mib", "1"],
+    scenario,
+  )
 }
 
 // Sends text on the named connection, which stays open, and returns what arrives. It takes about
@@ -125,10 +129,12 @@ test "a timestamp from a shot whose announcement was lost isn't put in the shot 
     subscribe("ada", "wait 1m require probe")
     expect send("timing", "begin 1 100\n") == "ok\n"
     _ = send("probe", "publish probe time 150 first\npublish probe time 250 second\n")
-    expect send("timing", "begin 3 300\nstatus\n") == "ok\nshot 3 subscribers 1 held 2 no_shot 0\n"
+    expect send("timing", "begin 3 300\nstatus\n")
+      == "ok\nshot 3 subscribers 1 held 2 no_shot 0 evicted 0\n"
     expect receive("ada") == ""
 
-    expect send("timing", "end 1 200\nstatus\n") == "ok\nshot 3 subscribers 1 held 0 no_shot 1\n"
+    expect send("timing", "end 1 200\nstatus\n")
+      == "ok\nshot 3 subscribers 1 held 0 no_shot 1 evicted 0\n"
     expect receive("ada") == "bundle 1 1 complete\nreading 1 probe 150 first\n"
   })
 }
@@ -145,10 +151,10 @@ test "readings that beat their shot's announcement are all in its bundle" {
 test "closing the connection ends a subscription" {
   with_server(() => {
     subscribe("ada", "wait 1m require probe")
-    expect send("lab", "status\n") == "shot - subscribers 1 held 0 no_shot 0\n"
+    expect send("lab", "status\n") == "shot - subscribers 1 held 0 no_shot 0 evicted 0\n"
     close("ada")
     wait(100ms)
-    expect send("lab", "status\n") == "shot - subscribers 0 held 0 no_shot 0\n"
+    expect send("lab", "status\n") == "shot - subscribers 0 held 0 no_shot 0 evicted 0\n"
   })
 }
 
@@ -168,5 +174,53 @@ test "announcers and instruments that race give each subscriber the same one bun
     expect received == receive("bo")
     expect received.starts_with("bundle 1 2 complete\n")
     expect received.lines()[1..].sorted() == ["reading 1 laser - on", "reading 1 probe 150 cold"]
+  })
+}
+
+fn large_reading(instrument: Str, stamp: Str) -> Text {
+  "publish {instrument} {stamp} {"x".repeat(300_000)}\n"
+}
+
+test "an instrument whose clock is far ahead can't push out another's held reading" {
+  with_server(() => {
+    subscribe("ada", "wait 1m require probe")
+    expect send("probe", "publish probe time 150 cold\n") == "held\n"
+    for _ in 0..5 {
+      expect send("camera", large_reading("camera", "time 9000000")) == "held\n"
+    }
+
+    expect send("camera", "publish camera shot 1 {"x".repeat(1 << 20)}\n") == "error full\n"
+
+    expect send("timing", "begin 1 100\nend 1 200\n") == "ok\nok\n"
+    expect receive("ada") == "bundle 1 1 complete\nreading 1 probe 150 cold\n"
+    expect send("timing", "status\n") == "shot 1 subscribers 1 held 3 no_shot 0 evicted 2\n"
+  })
+}
+
+test "a subscriber that stops reading delays nobody, and is cut off with no gap" {
+  with_server(() => {
+    subscribe("stalled", "wait 1m require camera")
+    subscribe("ada", "wait 1m require camera")
+    var expected = List<Text>()
+    for shot in 1..=6 {
+      input = "begin {shot} {shot}\n{large_reading("camera", "shot {shot}")}"
+      expect send("lab", input) == "ok\nplaced {shot}\n"
+      expected.push("bundle {shot} 1 complete\nreading {shot} camera - {"x".repeat(300_000)}\n")
+      expect receive("ada") == expected[shot - 1]
+    }
+
+    expect receive("stalled") == "{expected[0]}bye too_far_behind\n"
+  })
+}
+
+test "a subscriber whose unfinished bundles outgrow its backlog is told at once" {
+  with_server(() => {
+    subscribe("ada", "wait 1h require dead optional camera")
+    expect send("timing", "begin 1 100\n") == "ok\n"
+    for _ in 0..4 {
+      expect send("camera", large_reading("camera", "shot 1")) == "placed 1\n"
+    }
+
+    expect receive("ada") == "bye too_far_behind\n"
   })
 }

@@ -87,7 +87,8 @@ fn parse_names(list: Str?) -> Set<Text>? {
 
 pub fn status_reply(status: Status) -> Text {
   shot = if status.latest_shot is some(number) { "{number}" } else { "-" }
-  "shot {shot} subscribers {status.subscribers} held {status.held} no_shot {status.no_shot}"
+  losses = "no_shot {status.no_shot} evicted {status.evicted}"
+  "shot {shot} subscribers {status.subscribers} held {status.held} {losses}"
 }
 
 // Passes on one line at a time, since a bundle may be too large to copy.

@@ -9,3 +9,9 @@ pub type Time = Int where it >= 0
 pub type Stamp = shot(ShotNumber) | time(Time)
 
 pub data Reading { instrument: Text, stamp: Stamp, payload: Text }
+
+// What a reading or a bundle counts for in a quota, beyond its text. It also limits how many tiny
+// ones there can be, and so how long a pass over them takes.
+pub const overhead_bytes = 1024
+
+pub fn Reading.bytes(self) -> Int { @payload.size + overhead_bytes }

@@ -1,6 +1,8 @@
 // One subscriber's bundles: those that are still being gathered, and what's ready to be sent.
-import ./reading { ShotNumber }
+import ./reading { ShotNumber, overhead_bytes }
 import ./timeline { Placed }
+
+const bytes_per_name = 128  // in a bundle's set of missing instruments
 
 // What a subscriber asked for.
 pub data Request { required: Set<Text>, optional: Set<Text>, wait: Duration }
@@ -9,12 +11,19 @@ fn Request.wants(self, instrument: Str) -> Bool {
   @required.has(instrument) or @optional.has(instrument)
 }
 
+fn Request.wanted_bytes(self, readings: [Placed]) -> Int {
+  readings.sum(placed => if @wants(placed.reading.instrument) { placed.reading.bytes() } else { 0 })
+}
+
 pub type Bundle {
   pub readonly shot: ShotNumber,
   pub readonly readings: List<Placed> = [],
   pub readonly missing: Set<Text>,  // the required instruments that haven't reported
   deadline: MonotonicTime,
 }
+
+// Leaves out the readings, which are counted as they arrive.
+fn Request.bytes_per_bundle(self) -> Int { overhead_bytes + @required.size * bytes_per_name }
 
 // Adds the readings that were asked for.
 fn Bundle.gather(edit self, request: Request, readings: [Placed]) {
@@ -33,6 +42,7 @@ pub type Subscription {
   first_shot: ShotNumber? = none,    // the first that began after subscribing
   waiting: Deque<Bundle> = Deque(),  // in order of shot, and so of deadline
   outbox: List<Message> = [],
+  pub readonly backlog: Int = 0,  // the bytes in `waiting` and `outbox`
 }
 
 pub fn Subscription.new(take request: Request) -> Subscription { Subscription { request } }
@@ -43,6 +53,7 @@ pub fn Subscription.begin(edit self, shot: ShotNumber, readings: [Placed], now: 
   if @first_shot is none { @first_shot = shot }
   var bundle = Bundle { shot, missing: @request.required, deadline: now + @request.wait }
   bundle.gather(@request, readings)
+  @backlog += @request.bytes_per_bundle() + @request.wanted_bytes(readings)
   if bundle.missing.is_empty() { @outbox.push(:bundle(bundle)) } else { @waiting.push_back(bundle) }
 }
 
@@ -52,9 +63,11 @@ pub fn Subscription.deliver(edit self, shot: ShotNumber, readings: [Placed], now
   // The subscriber's timer may be running late, and a reading after the limit is a supplement.
   @expire(now)
   if @find_waiting(shot) is some(at) {
+    @backlog += @request.wanted_bytes(readings)
     @waiting[at].gather(@request, readings)
     if @waiting[at].missing.is_empty() { @outbox.push(:bundle(@waiting.remove(at))) }
   } else if @first_shot is some(first) and shot >= first {
+    @backlog += @request.wanted_bytes(readings)
     for placed in readings {
       if @request.wants(placed.reading.instrument) { @outbox.push(:supplement(placed)) }
     }
@@ -78,7 +91,16 @@ pub fn Subscription.expire(edit self, now: MonotonicTime) {
   }
 }
 
-pub fn Subscription.take_outbox(edit self) -> List<Message> { replace(edit @outbox, []) }
+pub fn Subscription.take_outbox(edit self) -> List<Message> {
+  for message in @outbox {
+    @backlog -= match message {
+      :bundle(bundle) => @request.bytes_per_bundle() + @request.wanted_bytes(bundle.readings)
+      :supplement(placed) => placed.reading.bytes()
+    }
+  }
+
+  replace(edit @outbox, [])
+}
 
 // When there will next be something to send, if nothing else arrives.
 pub fn Subscription.due_at(self) -> MonotonicTime {

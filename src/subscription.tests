@@ -51,6 +51,7 @@ test "a bundle is sent with its last required reading, and what follows is a sup
   subscription.report(1, ["o", "other", "b"], 3s)
   subscription.expire(at(1h))
   expect subscription.sent() == ["1 has a,a,b lacks ", "1 late o", "1 late b"]
+  expect subscription.backlog == 0
 }
 
 test "readings that are placed together all go in the bundle" {

@@ -1,6 +1,7 @@
 // Handles one connection. It answers each command, until one makes it a subscriber's feed.
 import net
 import tasks
+import server/config
 import server/listener
 import ./broker { Hub, SubscriberId }
 import ./protocol
@@ -43,10 +44,12 @@ fn announce(boundary: fn() fails Conflict) -> Text {
 }
 
 fn publish(take published: Reading) -> Text {
+  if not config.has_memory_for_growth(3 * protocol.max_line_size) { return "error full" }
   match Hub.publish(published, Clock.monotonic()) {
     :placed(shot) => "placed {shot}"
     :held => "held"
     :no_shot => "error no_shot"
+    :full => "error full"
   }
 }
 
@@ -55,11 +58,13 @@ unique type Subscriber { id: SubscriberId } cleanup Hub.unsubscribe(id)
 
 // Each subscriber's task is its own timer, and the only one that waits for its socket.
 fn feed(edit connection: listener.Connection, take request: Request) fails listener.EndReason {
-  subscriber = Subscriber { id: Hub.subscribe(request) }
+  if not config.has_memory_for_growth() { fail :full }
+  subscriber = Subscriber { id: Hub.subscribe(request) else fail :full }
   id = subscriber.id
   connection.send("subscribed\n")
   loop {
-    messages = Hub.take_messages(id, Clock.monotonic()) else return
+    messages =
+      Hub.take_messages(id, Clock.monotonic()) else return connection.send("bye too_far_behind\n")
     send_messages(edit connection, messages)
     connection.mark_idle()
     if listener.is_draining() { fail :draining }

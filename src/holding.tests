@@ -1,0 +1,63 @@
+import ./reading { overhead_bytes }
+
+// A reading of shot 1 that takes up `size` times the room of an empty one.
+fn sized(instrument: Str, size: Int = 1) -> Frozen<Reading> {
+  Frozen.of(Reading {
+    instrument,
+    stamp: :shot(1),
+    payload: "x".repeat((size - 1) * overhead_bytes),
+  })
+}
+
+fn Holding.sizes_of(self, instrument: Str) -> List<Int> {
+  queue = @queues.get(instrument) else return []
+  queue.readings.map(held => held.bytes() / overhead_bytes)
+}
+
+test "the instrument that holds the most loses its oldest reading" {
+  var holding = Holding(6 * overhead_bytes)
+  for held in [sized("quiet"), sized("noisy", 3), sized("noisy", 2)] {
+    expect holding.hold(held) == Admission { is_held: true, evicted: 0 }
+  }
+
+  newcomer = each("quiet", "noisy", "new")
+  expect holding.hold(sized(newcomer)) == Admission { is_held: true, evicted: 1 }
+  expect holding.sizes_of("noisy")[0] == 2 and holding.count() == 3
+}
+
+test "a reading that would itself be the most is refused, and nothing else is dropped" {
+  var holding = Holding(4 * overhead_bytes)
+  _ = holding.hold(sized("quiet", 2))
+  large = each(sized("camera", 3), sized("quiet", 5))
+  expect holding.hold(large) == Admission { is_held: false, evicted: 0 }
+  expect holding.sizes_of("quiet") == [2]
+}
+
+test "placing readings frees their room" {
+  var holding = Holding(2 * overhead_bytes), shots = Timeline()
+  _ = holding.hold(sized("probe", 2))
+  expect holding.release(shots).by_shot.is_empty() and holding.bytes == 2 * overhead_bytes
+
+  _ = shots.begin(1, 0)
+  expect holding.release(shots).by_shot[1].size == 1
+  expect holding.bytes == 0 and holding.queues.is_empty()
+}
+
+type Source = laser | probe | camera
+type Weight = Int where 1 <= it <= 4
+
+test "an instrument that stays within an equal share loses nothing" (arrivals: [(Source, Weight)]) {
+  var holding = Holding(12 * overhead_bytes), evicted = 0, admitted = 0
+  for (source, weight) in arrivals {
+    admission = holding.hold(sized(source.name, weight))
+    evicted += admission.evicted
+    if admission.is_held { admitted += 1 }
+    expect Source.all.sum(other => holding.sizes_of(other.name).sum()) <= 12
+  }
+
+  expect holding.count() + evicted == admitted
+  for source in Source.all {
+    published = arrivals.filter(arrival => arrival.0 == source).map(arrival => Int(arrival.1))
+    if published.sum() <= 4 { expect holding.sizes_of(source.name) == published }
+  }
+}
