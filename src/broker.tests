@@ -1,0 +1,178 @@
+// Compares the broker with a slow model that keeps every event, and works out each subscriber's
+// messages from that history. The model calls none of the broker's code.
+import random
+import ./reading { Stamp }
+
+data ModelShot { number: Int, start: Int, end: Int? = none, step: Int, begun_at: Int }
+
+// Its place in the history, and the second at which that happened.
+data Event { step: Int, second: Int }
+data ModelReading { reading: Reading, shot: Int? = none, placed: Event? = none }
+data ModelSubscriber { required: List<Text>, optional: List<Text>, wait: Int, step: Int }
+
+data Model {
+  shots: List<ModelShot> = [],
+  readings: List<ModelReading> = [],
+  subscribers: List<ModelSubscriber> = [],
+  step: Int = 0,
+  second: Int = 0,
+}
+
+// Returns whether the announcement is accepted.
+fn Model.begin(edit self, number: Int, start: Int) -> Bool {
+  if @shots.first_where(shot => shot.number == number) is some(same) { return same.start == start }
+  if @shots.any(shot => shot.number > number or start < (shot.end else shot.start + 1)) {
+    return false
+  }
+
+  for edit shot in @shots {
+    if shot.number + 1 == number and shot.end is none { shot.end = start }
+  }
+
+  @shots.push(ModelShot { number, start, step: @step, begun_at: @second })
+  true
+}
+
+fn Model.end(edit self, number: Int, end: Int) -> Bool {
+  if @shots.any(shot => shot.number > number and shot.start < end) { return false }
+  edit shot = @shots.first_where(shot => shot.number == number) else return false
+  if end <= shot.start or (shot.end else end) != end { return false }
+  shot.end = end
+  true
+}
+
+fn Model.place_readings(edit self) {
+  for edit entry in @readings {
+    for shot in @shots {
+      belongs = match entry.reading.stamp {
+        :shot(number) => number == shot.number
+        :time(time) => shot.end is some(end) and shot.start <= time < end
+      }
+
+      if belongs and entry.shot is none {
+        entry.shot = shot.number
+        entry.placed = Event { step: @step, second: @second }
+      }
+    }
+  }
+}
+
+// All that the subscriber should have been sent by now, in sorted order.
+fn Model.messages(self, subscriber: ModelSubscriber) -> List<Text> {
+  var lines = List<Text>()
+  chosen = subscriber.required + subscriber.optional
+  for shot in @shots.filter(shot => shot.step > subscriber.step) {
+    own = @readings.filter(
+      entry => entry.shot == shot.number and chosen.has(entry.reading.instrument)
+    )
+    deadline = shot.begun_at + subscriber.wait
+    var cutoff = shot.step, missing = copy subscriber.required
+    for step in shot.step..=@step {
+      for entry in own {
+        if entry.placed is some(event)
+            and event.step == step
+            and (step == shot.step or event.second < deadline) {
+          missing.retain(name => name != entry.reading.instrument)
+          cutoff = step
+        }
+      }
+
+      if missing.is_empty() { break }
+    }
+
+    if not missing.is_empty() and @second < deadline { continue }
+    var bundled = List<Text>()
+    for entry in own {
+      if entry.placed is some(event) and event.step <= cutoff {
+        bundled.push(entry.reading.payload)
+      } else {
+        lines.push("{shot.number} late {entry.reading.payload}")
+      }
+    }
+
+    lines.push("{shot.number} has {bundled.sorted()} lacks {missing.sorted()}")
+  }
+
+  lines.sorted()
+}
+
+fn payload_of(contents: Reading) -> Text { contents.payload }
+
+// Adds the messages to `lines`, in the model's words, and checks that supplements follow bundles.
+fn record(edit lines: List<Text>, messages: [Message]) {
+  for message in messages {
+    match message {
+      :bundle(bundle) => {
+        payloads = bundle.readings.map(placed => payload_of(placed.reading)).sorted()
+        lines.push("{bundle.shot} has {payloads} lacks {bundle.missing.keys().sorted()}")
+      }
+      :supplement(placed) => {
+        expect lines.any(line => line.starts_with("{placed.shot} has"))
+        lines.push("{placed.shot} late {payload_of(placed.reading)}")
+      }
+    }
+  }
+}
+
+fn is_accepted(announce: fn() fails Conflict) -> Bool {
+  announce() catch _ { return false }
+  true
+}
+
+// The steps come from a seed so that numbers and times stay near the latest shot, where generated
+// ones would nearly all be refused.
+test "the broker agrees with a model that keeps every event" (seed: u64) {
+  var rng = random.new(seed), model = Model {}, hub = Broker(1 << 30, 1 << 30)
+  var received = List<List<Text>>()
+  names: List<Text> = ["laser", "probe", "camera"]
+  for step in 0..80 {
+    model.step = step
+    now = MonotonicTime.distant_past() + 1s * (model.second + 1)
+    number = (model.shots.last()?.number else 2) + rng.below(5) - 2
+    time = (model.shots.last()?.start else 8) + rng.below(16) - 8
+    if number < 0 or time < 0 { continue }
+    match rng.below(12) {
+      0..=2 => expect is_accepted(() => hub.begin(number, time, now)) == model.begin(number, time)
+      3..=4 => expect is_accepted(() => hub.end(number, time, now)) == model.end(number, time)
+      5..=9 => {
+        stamp: Stamp = if rng.below(2) == 0 { :shot(number) } else { :time(time) }
+        published = Reading { instrument: names[rng.below(3)], stamp, payload: "{step}" }
+        _ = hub.publish(published, now)
+        model.readings.push(ModelReading { reading: published })
+      }
+      10 => model.second += 1 + rng.below(2)
+      else => {
+        var subscriber = ModelSubscriber { required: [], optional: [], wait: rng.below(5), step }
+        for name in names {
+          role = rng.below(4)
+          if role < 2 { subscriber.required.push(name) }
+          if role == 2 { subscriber.optional.push(name) }
+        }
+
+        request = Request {
+          required: Set.of(subscriber.required),
+          optional: Set.of(subscriber.optional),
+          wait: 1s * subscriber.wait,
+        }
+
+        expect hub.subscribe(request) == model.subscribers.size
+        model.subscribers.push(subscriber)
+        received.push([])
+      }
+    }
+
+    model.place_readings()
+    later = MonotonicTime.distant_past() + 1s * (model.second + 1)
+    for id, subscriber in model.subscribers {
+      if rng.below(3) == 0 { continue }  // Its task is running late.
+      if hub.due_at(id) <= later {
+        record(edit received[id], hub.take_messages(id, later) else panic("it was cut off"))
+      }
+
+      expect received[id].sorted() == model.messages(subscriber)
+    }
+  }
+
+  status = hub.status()
+  expect status.held + status.no_shot == model.readings.count(entry => entry.shot is none)
+}
