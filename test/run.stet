@@ -1,0 +1,73 @@
+// Runs the built broker on real sockets, with the largest reading and the most subscribers.
+import exec
+import net
+import settings
+import server/listener { Connection }
+
+const max_payload_size = 4 << 20
+const max_subscribers = 500
+
+fn expect_line(edit client: Connection, expected: Str) {
+  line = client.read_line(max_payload_size + 256).utf8_lossy()
+  if line != expected {
+    panic("expected {expected.first_bytes(60)}, not {line.first_bytes(60)}")
+  }
+}
+
+fn ask(edit client: Connection, command: Str, reply: Str) {
+  client.send("{command}\n")
+  expect_line(edit client, reply)
+}
+
+fn check_broker(port: net.Port) {
+  var sockets = List<net.Conn>(), clients = List<Connection>()
+  for _ in 0..max_subscribers + 2 {
+    socket = net.connect("127.0.0.1", port)
+    clients.push(listener.wrap_outgoing(socket.id(), 30s))
+    sockets.push(socket)
+  }
+
+  var lab = clients.pop() else panic("no client"), extra = clients.pop() else panic("no client")
+  for n, edit client in clients {
+    terms = if n == 0 { "wait 1m require camera" } else { "wait 2s require probe,dead" }
+    ask(edit client, "subscribe {terms}", "subscribed")
+  }
+
+  ask(edit extra, "subscribe wait 1s require probe", "bye full")
+
+  frame = "x".repeat(max_payload_size)
+  ask(edit lab, "publish probe time 150 4.2 K", "held")
+  ask(edit lab, "publish camera time 160 {frame}", "held")
+  began_at = Clock.monotonic()
+  ask(edit lab, "begin 1 100\nend 1 200", "ok")
+  expect_line(edit lab, "ok")
+
+  expect_line(edit clients[0], "bundle 1 1 complete")
+  expect_line(edit clients[0], "reading 1 camera 160 {frame}")
+  for edit client in clients[1..] {
+    expect_line(edit client, "bundle 1 1 incomplete dead")
+    if Clock.monotonic() - began_at < 2s { panic("an incomplete bundle came early") }
+    expect_line(edit client, "reading 1 probe 150 4.2 K")
+  }
+
+  // More than a whole backlog passes through a subscriber that keeps reading.
+  for _ in 0..70 {
+    ask(edit lab, "publish camera shot 1 {frame}", "placed 1")
+    expect_line(edit clients[0], "supplement 1 camera - {frame}")
+  }
+
+  ask(edit lab, "status", "shot 1 subscribers {max_subscribers} held 0 no_shot 0 evicted 0")
+  ask(edit lab, "publish camera shot 1 {frame}{"x".repeat(256)}", "bye too_long")
+}
+
+fn main() {
+  program = Env.get("PROGRAM") else panic("PROGRAM isn't set")
+  port = settings.port("PORT") else panic("PORT isn't set")
+  command = exec.any_program(program, ["--listen", "127.0.0.1:{port}"])
+  :started(server) = exec.start(command, exec.Start { output: :pipe, error: :inherit })
+    else panic("the broker didn't start")
+  if Exec.stream(server, :output)?.next() is none { panic("the broker didn't start") }
+
+  check_broker(port)
+  if exec.stop(server, :term, 10s) is not :exited(0) { panic("the broker didn't stop cleanly") }
+}
