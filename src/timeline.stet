@@ -4,6 +4,18 @@ import ./reading { Reading, ShotNumber, Stamp, Time }
 // A shot covers the times from its start up to, but not including, its end.
 pub data Shot { number: ShotNumber, start: Time, end: Time? = none }
 
+// Whether the announced boundaries put a reading with this stamp in the shot.
+pub spec fn Shot.covers(self, stamp: Stamp) -> Bool {
+  match stamp {
+    :shot(number) => number == @number
+    :time(time) => @end is some(end) and @start <= time < end
+  }
+}
+
+spec fn Shot.precedes(self, later: Shot) -> Bool {
+  @number < later.number and @start < later.start and (@end else @start) <= later.start
+}
+
 // Why an announcement was refused.
 pub type Conflict = out_of_order | already_announced | unknown_shot
 
@@ -11,16 +23,41 @@ pub type Conflict = out_of_order | already_announced | unknown_shot
 const shots_remembered = 100_000
 
 pub type Timeline { pub readonly shots: List<Shot> = [] }
+  // Shots are in order, and don't overlap.
+  claim every i in 0..@shots.size {
+    every j in i + 1..@shots.size { @shots[i].precedes(@shots[j]) }
+  }
+  // No announcement moves a reading from one shot to another.
+  claim every pub method {
+    every was in old @shots {
+      every now in @shots {
+        every stamp: Stamp {
+          if was.covers(stamp) { now.covers(stamp) == (now.number == was.number) }
+        }
+      }
+    }
+  }
 
 pub fn Timeline.new() -> Timeline { Timeline {} }
 
 fn Timeline.find(self, number: ShotNumber) -> Size? {
+  claim if result is some(at) { at < @shots.size and @shots[at].number == number }
+  claim if result is none {
+    every shot in @shots { shot.number != number }
+  }
+
   at = @shots.partition_point(shot => shot.number < number)
   if at < @shots.size and @shots[at].number == number { at } else { none }
 }
 
 // Returns false if this only repeats an earlier announcement, as a sender's retry does.
 pub fn Timeline.begin(edit self, number: ShotNumber, start: Time) -> Bool fails Conflict {
+  claim if succeeds and result {
+    @shots.last() == Shot { number, start } and every shot in old @shots { shot.number < number }
+  }
+
+  claim if fails or not result { @shots == old @shots }
+
   if @find(number) is some(at) {
     if @shots[at].start != start { fail :already_announced }
     return false
@@ -42,6 +79,12 @@ pub fn Timeline.begin(edit self, number: ShotNumber, start: Time) -> Bool fails 
 }
 
 pub fn Timeline.end(edit self, number: ShotNumber, end: Time) fails Conflict {
+  claim @shots.size == old @shots.size
+  claim every i in 0..@shots.size {
+    was = (old @shots)[i]
+    @shots[i] == if succeeds and was.number == number { Shot { ..was, end } } else { was }
+  }
+
   at = @find(number) else fail :unknown_shot
   if @shots[at].end is some(announced) and announced != end { fail :already_announced }
   if end <= @shots[at].start { fail :out_of_order }
@@ -54,6 +97,11 @@ pub fn Timeline.end(edit self, number: ShotNumber, end: Time) fails Conflict {
 type Location = shot(ShotNumber) | undecided | nowhere
 
 fn Timeline.locate(self, stamp: Stamp) -> Location {
+  claim every shot in @shots { shot.covers(stamp) == (result == :shot(shot.number)) }
+  claim if result is :shot(number) {
+    any shot in @shots { shot.number == number }
+  }
+
   latest = @shots.last() else return :undecided
   match stamp {
     :shot(number) => {
@@ -79,6 +127,15 @@ pub type Placed { pub readonly shot: ShotNumber, pub readonly reading: Frozen<Re
 pub type Placement = placed(Placed) | undecided | nowhere
 
 pub fn Timeline.place(self, reading: Frozen<Reading>) -> Placement {
+  // It's placed if and only if a shot covers it, and then in that shot, which is the only one.
+  claim every shot in @shots {
+    shot.covers(reading.stamp) == (result is :placed(placed) and placed.shot == shot.number)
+  }
+
+  claim if result is :placed(placed) {
+    placed.reading == reading and any shot in @shots { shot.number == placed.shot }
+  }
+
   match @locate(reading.stamp) {
     :shot(shot) => :placed(Placed { shot, reading })
     :undecided => :undecided
