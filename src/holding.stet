@@ -61,6 +61,10 @@ fn Holding.push(edit self, held: Frozen<Reading>) {
 pub data Released { by_shot: Map<ShotNumber, List<Placed>> = Map(), no_shot: Int = 0 }
 
 pub fn Holding.release(edit self, shots: Timeline) -> Released {
+  claim every number, readings in result.by_shot {
+    shots.has(number) and every placed in readings { placed.shot == number }
+  }
+
   var released = Released {}
   before = replace(edit self, Holding(@max_bytes))
   for _, queue in before.queues {

@@ -3,9 +3,10 @@ import net
 import tasks
 import server/config
 import server/listener
-import ./broker { Hub, SubscriberId }
+import ./broker { Hub }
 import ./protocol
 import ./reading { Reading }
+import ./subscribers { SubscriberId, news_for }
 import ./subscription { Message, Request }
 import ./timeline { Conflict }
 
@@ -71,7 +72,7 @@ fn feed(edit connection: listener.Connection, take request: Request) fails liste
 
     due_at = Hub.due_at(id)
     event = connection.wait_for_input_or(
-      broker.news_for(id),
+      news_for(id),
       due_at - Clock.monotonic(),
       () => Hub.due_at(id) < due_at,
     )

@@ -40,6 +40,10 @@ pub type Timeline { pub readonly shots: List<Shot> = [] }
 
 pub fn Timeline.new() -> Timeline { Timeline {} }
 
+pub spec fn Timeline.has(self, number: ShotNumber) -> Bool {
+  any shot in @shots { shot.number == number }
+}
+
 fn Timeline.find(self, number: ShotNumber) -> Size? {
   claim if result is some(at) { at < @shots.size and @shots[at].number == number }
   claim if result is none {
@@ -56,6 +60,7 @@ pub fn Timeline.begin(edit self, number: ShotNumber, start: Time) -> Bool fails 
     @shots.last() == Shot { number, start } and every shot in old @shots { shot.number < number }
   }
 
+  claim every shot in @shots { shot.number == number or (old self).has(shot.number) }
   claim if fails or not result { @shots == old @shots }
 
   if @find(number) is some(at) {

@@ -1,0 +1,93 @@
+// All of the subscriptions. Each is told of every new shot and every placed reading.
+import tasks
+import ./reading { ShotNumber }
+import ./subscription { Message, Request, Subscription }
+import ./timeline { Placed }
+
+pub type SubscriberId = Int
+
+// Each reading is offered to every subscriber, so this limits how long one takes.
+const max_subscribers = 500
+
+const news = tasks.Notify.new()
+
+// It's woken when the subscriber's `due_at` gets earlier.
+pub fn news_for(id: SubscriberId) -> tasks.Notify { news.derive(id) }
+
+pub type Subscribers {
+  max_backlog: Size,
+  by_id: Map<SubscriberId, Subscription> = Map(),
+  next_id: SubscriberId = 0,
+  pub readonly begun: ProofOnly<List<ShotNumber>> = proof_only([]),  // every shot so far
+}
+  claim every _, member in @by_id { member.follows(@begun) }
+
+pub fn Subscribers.new(max_backlog: Size) -> Subscribers { Subscribers { max_backlog } }
+
+pub fn Subscribers.count(self) -> Size { @by_id.size }
+
+// Returns none if there are too many subscribers.
+pub fn Subscribers.add(edit self, take request: Request) -> SubscriberId? {
+  if @by_id.size >= max_subscribers { return none }
+  id = @next_id
+  @next_id += 1
+  @by_id[id] = Subscription(request)
+  id
+}
+
+pub fn Subscribers.remove(edit self, id: SubscriberId) { @by_id.swap_remove(id) }
+
+pub fn Subscribers.begin(edit self, shot: ShotNumber, readings: [Placed], now: MonotonicTime) {
+  proved require every earlier in @begun { earlier < shot }
+  proved require every placed in readings { placed.shot == shot }
+  claim @begun == old @begun + [shot]
+  claim every _, member in @by_id { member.begun.has(shot) }
+
+  for id, edit member in @by_id {
+    was_due_at = member.due_at()
+    member.begin(shot, readings, now)
+    if member.due_at() < was_due_at { news_for(id).wake_all() }
+  }
+
+  @begun = proof_only(@begun + [shot])
+  @remove_laggards()
+}
+
+pub fn Subscribers.deliver(edit self, shot: ShotNumber, readings: [Placed], now: MonotonicTime) {
+  proved require @begun.has(shot)
+  proved require every placed in readings { placed.shot == shot }
+  claim @begun == old @begun
+
+  for id, edit member in @by_id {
+    was_due_at = member.due_at()
+    member.deliver(shot, readings, now)
+    if member.due_at() < was_due_at { news_for(id).wake_all() }
+  }
+
+  @remove_laggards()
+}
+
+// A subscription that goes over its backlog is ended, since skipping messages would leave a gap.
+fn Subscribers.remove_laggards(edit self) {
+  @by_id.retain((id, member) => {
+    is_too_far_behind = member.backlog > @max_backlog
+    if is_too_far_behind { news_for(id).wake_all() }
+    not is_too_far_behind
+  })
+}
+
+// Returns none if the subscription was ended for being too far behind.
+pub fn Subscribers.take_messages(
+  edit self,
+  id: SubscriberId,
+  now: MonotonicTime,
+) -> List<Message>? {
+  edit member = try @by_id.get(id)
+  member.expire(now)
+  member.take_outbox()
+}
+
+// When the subscriber should next call `take_messages`.
+pub fn Subscribers.due_at(self, id: SubscriberId) -> MonotonicTime {
+  @by_id.get(id)?.due_at() else MonotonicTime.distant_past()
+}
