@@ -6,6 +6,7 @@ import ./timeline { Placed, Timeline }
 type Queue { readings: Deque<Frozen<Reading>> = Deque(), bytes: Int = 0 }
 
 pub type Holding { max_bytes: Size, queues: Map<Text, Queue> = Map(), bytes: Int = 0 }
+  claim every _, queue in @queues { not queue.readings.is_empty() }
 
 pub fn Holding.new(max_bytes: Size) -> Holding { Holding { max_bytes } }
 
@@ -17,6 +18,8 @@ pub data Admission { is_held: Bool, evicted: Int }
 // When there's no room, the instrument that holds the most loses its oldest readings. So one whose
 // clock is far ahead can't crowd out the others, and isn't locked out once its clock is mended.
 pub fn Holding.hold(edit self, held: Frozen<Reading>) -> Admission {
+  claim if result.is_held { @bytes <= @max_bytes }
+
   var evicted = 0
   while @bytes + held.bytes() > @max_bytes {
     victim = @choose_victim(held) else return Admission { is_held: false, evicted }
@@ -30,6 +33,8 @@ pub fn Holding.hold(edit self, held: Frozen<Reading>) -> Admission {
 
 // Returns none if the new reading alone is more than any instrument holds, and its own has none.
 fn Holding.choose_victim(self, held: Reading) -> Text? {
+  claim if result is some(victim) { @queues.has(victim) }
+
   if held.bytes() > @max_bytes { return none }
   var victim = held.instrument[..], most = held.bytes() + (@queues.get(victim)?.bytes else 0)
   for instrument, queue in @queues {
@@ -43,6 +48,8 @@ fn Holding.choose_victim(self, held: Reading) -> Text? {
 }
 
 fn Holding.evict_oldest(edit self, instrument: Str) {
+  proved require @queues.has(instrument)
+
   edit queue = @queues.get(instrument) else panic("a victim has a queue")
   oldest = queue.readings.pop_front() else panic("a queue is never empty")
   queue.bytes -= oldest.bytes()
