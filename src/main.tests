@@ -224,3 +224,15 @@ test "a subscriber whose unfinished bundles outgrow its backlog is told at once"
     expect receive("ada") == "bye too_far_behind\n"
   })
 }
+
+test "a subscriber and an instrument may be silent for a day" {
+  with_server(() => {
+    subscribe("ada", "wait 2d require probe")
+    expect receive("probe") == ""
+    wait(24h, jumps: 4)
+    expect send("timing", "begin 1 100\n") == "ok\n"
+    wait(24h, jumps: 4)
+    expect send("probe", "publish probe shot 1 cold\n") == "placed 1\n"
+    expect receive("ada") == "bundle 1 1 complete\nreading 1 probe - cold\n"
+  })
+}
