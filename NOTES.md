@@ -5,7 +5,8 @@
    every shot gives a bundle, even if no instrument reports and its end is never announced.
 2. **Does a timestamp belong to a shot that has begun but has no end yet?** Not yet. The next
    boundary may be on its way, with an earlier time, so the reading is held until one is known.
-   To get such readings without that delay, announce the end ahead of time.
+   To get such readings without that delay, announce the end ahead of time. That's a promise: the
+   next shot is refused if it begins before that end.
 3. **Can a reading's shot number create a shot?** No, only an announcement can. The reading is held
    until then, so a mistyped number can't use up that shot's one bundle.
 4. **Does a subscription outlive its connection, or the broker?** No. Nothing is saved, and a
@@ -23,3 +24,16 @@
    exactly the required instruments that are missing.
 5. Each reading of those shots from an instrument that I chose reaches me once: in the bundle, or
    after it and labeled as a supplement. I'm never kept connected with a gap in what I was sent.
+
+## Other rules
+- If a shot has no end and the next number is skipped, its timestamps stay held until its `end` is
+  announced, since they may belong to the skipped shot.
+- A held reading that turns out to fit no shot is dropped, and only counted in `status`.
+- A held reading counts as arriving when it's placed. So it's a supplement if the boundary that
+  places it comes after the waiting limit. A reading placed exactly at the limit is one too, unless
+  the limit is 0 and the reading came before the shot's `begin`.
+- An instrument may report several times in a shot, and each reading is passed on, even a repeat.
+- Bundles come as they're ready, so a later shot's may come first.
+- With no required instruments, a bundle is complete as its shot begins, and the rest are supplements.
+- An instrument can't be both required and optional. A missing optional one isn't named.
+- Unfinished bundles aren't sent at a shutdown.

@@ -1,7 +1,104 @@
 # Experiment Shot Bundler
 
-A broker that gathers instrument readings by shot, and gives each subscriber its chosen set as soon
-as that set is complete.
+A TCP broker that gathers instrument readings by shot. Each subscriber gets one bundle per shot, as
+soon as its required instruments have reported, or with what's missing named when its waiting limit
+runs out. Readings that come later are sent as supplements.
 
     stet build
     tmp/main --listen 127.0.0.1:7400
+
+It keeps everything in memory and has no sign-in, so run it on a network that you trust. To try it,
+paste this into bash:
+
+```bash
+exec 3<>/dev/tcp/127.0.0.1/7400 4<>/dev/tcp/127.0.0.1/7400
+echo 'subscribe wait 1s require laser,probe optional camera' >&3
+read -r reply <&3
+cat >&4 <<END
+begin 1 1000
+publish laser shot 1 3.1 mW
+publish probe time 1500 4.2 K
+begin 2 2000
+publish camera shot 1 frame-001.png
+publish laser shot 2 3.0 mW
+END
+head -n 6 <&3
+```
+```
+bundle 1 2 complete
+reading 1 laser - 3.1 mW
+reading 1 probe 1500 4.2 K
+supplement 1 camera - frame-001.png
+bundle 2 1 incomplete probe
+reading 2 laser - 3.0 mW
+```
+
+## The protocol
+Each message is a line of UTF-8, ended by LF or CR LF. Each command gets one reply, in order, and a
+client has to read them.
+
+| Command | Reply |
+|-|-|
+| `begin SHOT TIME`, `end SHOT TIME` | `ok`, or `error` and then `out_of_order`, `already_announced` or `unknown_shot` |
+| `publish NAME shot SHOT PAYLOAD`, `publish NAME time TIME PAYLOAD` | `placed SHOT`, `held` (its shot isn't known yet), `error no_shot` or `error full` |
+| `subscribe wait LIMIT require NAME,… optional NAME,…`, where either list may be left out | `subscribed` |
+| `status` | `shot SHOT subscribers N held N no_shot N evicted N`, with the latest shot or `-` |
+
+- SHOT and TIME are whole numbers from 0 to 2^63 − 1. A TIME is in nanoseconds on the experiment's
+  clock, and is never compared with the broker's. A LIMIT looks like `250ms`, `30s` or `5m`.
+- A NAME has 1 to 64 letters, digits or `_-./:`. A PAYLOAD is the rest of the line, and is passed on
+  unchanged. It may have no ASCII control character below space but tab, so encode binary data.
+
+**Shots** rise in number and in time. One covers the times from its `begin` up to, but not
+including, its `end`. If it has no `end`, the `begin` of the very next number ends it. A timestamp is
+held until its shot's end is known, so either announce the end ahead of time, or have subscribers
+wait longer than a shot lasts. It's safe to repeat an announcement.
+
+**A subscription** starts with the next shot, and lasts until its connection closes, even by half.
+Its limit runs from when the broker hears each `begin`. Its connection takes no more commands, and
+receives these, where TIME is `-` for a reading that gave a shot number:
+
+| Line | Meaning |
+|-|-|
+| `bundle SHOT COUNT complete` | COUNT `reading` lines follow |
+| `bundle SHOT COUNT incomplete NAME,…` | The same, without those required instruments |
+| `reading SHOT NAME TIME PAYLOAD` | A reading in that bundle |
+| `supplement SHOT NAME TIME PAYLOAD` | A reading that was placed after its shot's bundle was sent |
+
+When the broker closes a connection, it sends `bye` and a reason, if the client is still reading:
+`bad_command`, `too_long`, `timed_out` (a minute's silence within a line), `too_far_behind`, `full`
+or `shutting_down`. A client that takes none of its output for a minute is dropped.
+
+## Limits
+- A payload has at most 4 MiB. There may be 500 subscribers, each with up to 1,000 instruments.
+- `--hold-mib` (128) is the room for held readings. When it's full, the instrument that holds the
+  most loses its oldest, which `status` counts as `evicted`.
+- `--backlog-mib` (256) is the room for each subscriber's unfinished and unsent bundles, apart from
+  the batch that's being written. One that needs more is ended with `bye too_far_behind`.
+- In both, each reading and bundle counts as at least 1 KiB.
+- At least the last 100,000 shots are remembered. A reading of a forgotten one gets `error no_shot`.
+
+It runs on one core, where it passed about a million small readings a second to one subscriber. The
+heaviest case tried was one boundary that released 130,000 held readings to all of 500 subscribers.
+That held up other clients for 9 s and took 4 GB.
+
+## What's proved
+- A reading is placed exactly when its number or the announced boundaries put it in a remembered
+  shot, and there's only ever one such shot. No announcement moves it to another remembered shot.
+- A bundle holds only readings that were placed in its shot.
+- For each shot that a subscription has been told of, which is every one from its first on, it has
+  exactly one bundle, waiting or queued to be sent. A supplement is only queued after that bundle.
+- A bundle is only kept waiting while it lacks a required instrument. It's never queued incomplete
+  before its deadline, and it lists exactly the required instruments that it lacks.
+- Admitting a held reading never takes the broker's count of held bytes over the limit.
+
+The rest is only tested: that deadlines are set correctly and fire on time, that every chosen reading
+is delivered once, which announcements are accepted, the quotas, and parsing and writing lines. The
+tests compare the broker with a slow model, race clients on a simulated network, and run the built
+program with the largest reading and the most subscribers. Overflow of the counters is checked at
+run time.
+
+## The code
+In src/, `timeline` places readings, `holding` keeps those that can't be placed yet, and
+`subscription` gathers one subscriber's bundles. `subscribers` and `broker` join those into the
+shared state. `protocol` reads and writes lines, and `talk` serves a connection.
