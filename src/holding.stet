@@ -18,11 +18,13 @@ pub data Admission { is_held: Bool, evicted: Int }
 // When there's no room, the instrument that holds the most loses its oldest readings. So one whose
 // clock is far ahead can't crowd out the others, and isn't locked out once its clock is mended.
 pub fn Holding.hold(edit self, held: Frozen<Reading>) -> Admission {
-  claim if result.is_held { @bytes <= @max_bytes }
+  claim if result.is_held { @bytes <= @max_bytes } else { identical(self, old self) }
+  claim if old @bytes + held.bytes() <= @max_bytes { result.is_held and result.evicted == 0 }
 
+  if not @can_make_room(held) { return Admission { is_held: false, evicted: 0 } }
   var evicted = 0
   while @bytes + held.bytes() > @max_bytes {
-    victim = @choose_victim(held) else return Admission { is_held: false, evicted }
+    victim = @choose_victim(held) else panic("there's room before the victims run out")
     @evict_oldest(victim)
     evicted += 1
   }
@@ -31,11 +33,21 @@ pub fn Holding.hold(edit self, held: Frozen<Reading>) -> Admission {
   Admission { is_held: true, evicted }
 }
 
+// A reading may displace all of its own instrument's, but only what another holds beyond its size.
+fn Holding.can_make_room(self, held: Reading) -> Bool {
+  if @bytes + held.bytes() <= @max_bytes { return true }
+  var kept = 0
+  for instrument, queue in @queues {
+    if instrument != held.instrument { kept += min(queue.bytes, held.bytes()) }
+  }
+
+  kept + held.bytes() <= @max_bytes
+}
+
 // Returns none if the new reading alone is more than any instrument holds, and its own has none.
 fn Holding.choose_victim(self, held: Reading) -> Text? {
   claim if result is some(victim) { @queues.has(victim) }
 
-  if held.bytes() > @max_bytes { return none }
   var victim = held.instrument[..], most = held.bytes() + (@queues.get(victim)?.bytes else 0)
   for instrument, queue in @queues {
     if queue.bytes > most {

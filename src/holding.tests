@@ -33,6 +33,14 @@ test "a reading that would itself be the most is refused, and nothing else is dr
   expect holding.sizes_of("quiet") == [2]
 }
 
+test "a refused reading doesn't cost its instrument the ones that it holds" {
+  var holding = Holding(7 * overhead_bytes)
+  for held in [sized("laser", 3), sized("probe", 3), sized("camera")] { _ = holding.hold(held) }
+
+  expect holding.hold(sized("camera", 4)) == Admission { is_held: false, evicted: 0 }
+  expect holding.sizes_of("camera") == [1]
+}
+
 test "placing readings frees their room" {
   var holding = Holding(2 * overhead_bytes), shots = Timeline()
   _ = holding.hold(sized("probe", 2))
@@ -59,5 +67,24 @@ test "an instrument that stays within an equal share loses nothing" (arrivals: [
   for source in Source.all {
     published = arrivals.filter(arrival => arrival.0 == source).map(arrival => Int(arrival.1))
     if published.sum() <= 4 { expect holding.sizes_of(source.name) == published }
+  }
+}
+
+type Room = Int where 1 <= it <= 12
+
+test "in any room, a reading is either held or changes nothing" (
+  room: Room,
+  arrivals: [(Source, Weight)],
+) {
+  var holding = Holding(room * overhead_bytes)
+  for (source, weight) in arrivals {
+    before = Source.all.map(other => holding.sizes_of(other.name))
+    if holding.hold(sized(source.name, weight)).is_held {
+      expect holding.sizes_of(source.name).last() == weight
+      expect Source.all.sum(other => holding.sizes_of(other.name).sum()) <= room
+    } else {
+      expect before.sum(sizes => sizes.sum()) + weight > room
+      expect Source.all.map(other => holding.sizes_of(other.name)) == before
+    }
   }
 }
