@@ -158,16 +158,23 @@ pub fn Subscription.deliver(edit self, shot: ShotNumber, readings: [Placed], now
   }
 }
 
-// Searches from the back, since most readings are of the last few shots.
+// A binary search, since a slow instrument may be thousands of shots behind.
 fn Subscription.find_waiting(self, shot: ShotNumber) -> Size? {
   claim if result is some(at) { at < @waiting.size and @waiting[at].shot == shot }
   claim if result is none {
     every bundle in @waiting.items() { bundle.shot != shot }
   }
 
-  for at in reverse 0..@waiting.size {
-    if @waiting[at].shot == shot { return at }
-    if @waiting[at].shot < shot { break }
+  var low = 0, high = @waiting.size
+  while low < high {
+    invariant 0 <= low <= high <= @waiting.size
+    invariant every at in 0..@waiting.size {
+      if @waiting[at].shot == shot { low <= at < high }
+    }
+
+    middle = (low + high) / 2
+    if @waiting[middle].shot == shot { return middle }
+    if @waiting[middle].shot < shot { low = middle + 1 } else { high = middle }
   }
 
   none

@@ -89,3 +89,13 @@ test "nothing is sent for a shot that began before subscribing" {
   subscription.report(1, ["a", "b"], 2s)
   expect subscription.sent().is_empty()
 }
+
+test "a slow instrument completes its own shot's bundle among many that are waiting" {
+  var subscription = sample()
+  for shot in 0..9 { subscription.begin(shot, readings_of(shot, ["a"]), at(0s)) }
+
+  reported = each(0..9)
+  subscription.report(reported, ["b"], 1s)
+  subscription.report(reported, ["o"], 2s)
+  expect subscription.sent() == ["{reported} has a,b lacks ", "{reported} late o"]
+}
