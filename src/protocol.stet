@@ -91,13 +91,13 @@ pub fn status_reply(status: Status) -> Text {
   "shot {shot} subscribers {status.subscribers} held {status.held} {losses}"
 }
 
-// Passes on one line at a time, since a bundle may be too large to copy.
-pub fn write_message<E>(message: Message, write_line: fn(Str) fails E) fails E {
+// Passes on one piece at a time, since a payload may be too large to copy for each subscriber.
+pub fn write_message<E>(message: Message, write: fn(Str) fails E) fails E {
   match message {
-    :supplement(placed) => write_line(reading_line("supplement", placed))
+    :supplement(placed) => write_reading("supplement", placed, write)
     :bundle(bundle) => {
-      write_line(bundle_line(bundle))
-      for placed in bundle.readings { write_line(reading_line("reading", placed)) }
+      write(bundle_line(bundle))
+      for placed in bundle.readings { write_reading("reading", placed, write) }
     }
   }
 }
@@ -108,11 +108,13 @@ fn bundle_line(bundle: Bundle) -> Text {
   "{heading} incomplete {bundle.missing.keys().sorted().join(",")}\n"
 }
 
-fn reading_line(label: Str, placed: Placed) -> Text {
+fn write_reading<E>(label: Str, placed: Placed, write: fn(Str) fails E) fails E {
   timestamp = match placed.reading.stamp {
     :shot(_) => "-"
     :time(nanoseconds) => "{nanoseconds}"
   }
 
-  "{label} {placed.shot} {placed.reading.instrument} {timestamp} {placed.reading.payload}\n"
+  write("{label} {placed.shot} {placed.reading.instrument} {timestamp} ")
+  write(placed.reading.payload)
+  write("\n")
 }

@@ -10,7 +10,7 @@ import ./subscribers { SubscriberId, news_for }
 import ./subscription { Message, Request }
 import ./timeline { Conflict }
 
-const write_size = 64 << 10  // Short lines are joined into writes of about this size.
+const write_size = 64 << 10  // A feed is sent in writes of about this size.
 
 pub const options: listener.Options = listener.Options {
   idle_timeout: forever,  // The trap may be idle for days.
@@ -81,11 +81,16 @@ fn feed(edit connection: listener.Connection, take request: Request) fails liste
 }
 
 fn send_messages(edit connection: listener.Connection, messages: [Message]) {
-  var output = ""
+  var output = List<u8>()
   for message in messages {
-    protocol.write_message(message, line => {
-      output.add(line)
-      if output.size >= write_size { connection.send(replace(edit output, "")) }
+    protocol.write_message(message, piece => {
+      for chunk in piece.bytes.chunks(write_size) {
+        output.extend(chunk)
+        if output.size < write_size { continue }
+        connection.send(output)
+        output.clear()
+        _ = tasks.sleep(0s)  // Others get a turn, even if this socket never makes us wait.
+      }
     })
   }
 

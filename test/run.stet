@@ -50,6 +50,11 @@ fn check_broker(port: net.Port) {
     expect_line(edit client, "reading 1 probe 150 4.2 K")
   }
 
+  // The largest reading goes to all of those at once.
+  ask(edit lab, "publish probe shot 1 {frame}", "placed 1")
+  supplement = "supplement 1 probe - {frame}"
+  for edit client in clients[1..] { expect_line(edit client, supplement) }
+
   // More than a whole backlog passes through a subscriber that keeps reading.
   for _ in 0..70 {
     ask(edit lab, "publish camera shot 1 {frame}", "placed 1")
