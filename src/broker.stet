@@ -80,8 +80,13 @@ pub fn Broker.subscribe(edit self, take request: Request) -> SubscriberId? {
 
 pub fn Broker.unsubscribe(edit self, id: SubscriberId) { @subscribers.remove(id) }
 
-pub fn Broker.take_messages(edit self, id: SubscriberId, now: MonotonicTime) -> List<Message>? {
-  @subscribers.take_messages(id, now)
+// The list is frozen, or it would be copied out of the shared state a reading at a time.
+pub fn Broker.take_messages(
+  edit self,
+  id: SubscriberId,
+  now: MonotonicTime,
+) -> Frozen<List<Message>>? {
+  Frozen.of(try @subscribers.take_messages(id, now))
 }
 
 pub fn Broker.due_at(self, id: SubscriberId) -> MonotonicTime { @subscribers.due_at(id) }

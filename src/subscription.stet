@@ -53,7 +53,8 @@ fn Bundle.gather(edit self, request: Request, readings: [Placed]) {
   }
 }
 
-pub type Message = bundle(Bundle) | supplement(Placed)
+// The Box keeps a supplement from taking as much memory as a bundle.
+pub type Message = bundle(Box<Bundle>) | supplement(Placed)
 
 pub type Subscription {
   request: Request,
@@ -125,7 +126,11 @@ pub fn Subscription.begin(edit self, shot: ShotNumber, readings: [Placed], now: 
   var bundle = Bundle { shot, missing: @request.required, deadline: now + @request.wait }
   bundle.gather(@request, readings)
   @backlog += @request.bytes_per_bundle() + @request.wanted_bytes(readings)
-  if bundle.missing.is_empty() { @outbox.push(:bundle(bundle)) } else { @waiting.push_back(bundle) }
+  if bundle.missing.is_empty() {
+    @outbox.push(:bundle(Box.of(bundle)))
+  } else {
+    @waiting.push_back(bundle)
+  }
 }
 
 // Takes readings of one shot. They come together so that an optional one isn't made a supplement
@@ -149,7 +154,7 @@ pub fn Subscription.deliver(edit self, shot: ShotNumber, readings: [Placed], now
     @backlog += @request.wanted_bytes(readings)
     @waiting[at].gather(@request, readings)
     prove are_in_order(@waiting.items())
-    if @waiting[at].missing.is_empty() { @outbox.push(:bundle(@waiting.remove(at))) }
+    if @waiting[at].missing.is_empty() { @outbox.push(:bundle(Box.of(@waiting.remove(at)))) }
   } else if @first_shot is some(first) and shot >= first {
     @backlog += @request.wanted_bytes(readings)
     for placed in readings {
@@ -188,7 +193,7 @@ pub fn Subscription.expire(edit self, now: MonotonicTime) {
   claim @waiting.is_empty() or now < @waiting[0].deadline
 
   while not @waiting.is_empty() and @waiting[0].deadline <= now {
-    @outbox.push(:bundle(@waiting.remove(0)))
+    @outbox.push(:bundle(Box.of(@waiting.remove(0))))
   }
 }
 
@@ -197,7 +202,8 @@ pub fn Subscription.take_outbox(edit self) -> List<Message> {
 
   for message in @outbox {
     @backlog -= match message {
-      :bundle(bundle) => @request.bytes_per_bundle() + @request.wanted_bytes(bundle.readings)
+      :bundle(bundle) =>
+        @request.bytes_per_bundle() + bundle.readings.sum(placed => placed.reading.bytes())
       :supplement(placed) => placed.reading.bytes()
     }
   }

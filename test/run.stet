@@ -6,6 +6,7 @@ import server/listener { Connection }
 
 const max_payload_size = 4 << 20
 const max_subscribers = 500
+const max_held = 131_072  // empty readings, in the default room
 
 fn expect_line(edit client: Connection, expected: Str) {
   line = client.read_line(max_payload_size + 256).utf8_lossy()
@@ -17,6 +18,19 @@ fn expect_line(edit client: Connection, expected: Str) {
 fn ask(edit client: Connection, command: Str, reply: Str) {
   client.send("{command}\n")
   expect_line(edit client, reply)
+}
+
+// One boundary releases as many readings as can be held.
+fn check_release(edit lab: Connection, edit subscriber: Connection) {
+  batch_size = 1024
+  for _ in 0..max_held / batch_size {
+    lab.send("publish camera shot 2 \n".repeat(batch_size))
+    for _ in 0..batch_size { expect_line(edit lab, "held") }
+  }
+
+  ask(edit lab, "begin 2 200", "ok")
+  expect_line(edit subscriber, "bundle 2 {max_held} complete")
+  for _ in 0..max_held { expect_line(edit subscriber, "reading 2 camera - ") }
 }
 
 fn check_broker(port: net.Port) {
@@ -62,6 +76,7 @@ fn check_broker(port: net.Port) {
   }
 
   ask(edit lab, "status", "shot 1 subscribers {max_subscribers} held 0 no_shot 0 evicted 0")
+  check_release(edit lab, edit clients[0])
   ask(edit lab, "publish camera shot 1 {frame}{"x".repeat(256)}", "bye too_long")
 }
 
