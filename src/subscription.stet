@@ -119,6 +119,7 @@ pub fn Subscription.begin(edit self, shot: ShotNumber, readings: [Placed], now: 
   proved require every placed in readings { placed.shot == shot }
   claim @begun == old @begun + [shot] and @first_shot == (old @first_shot else shot)
   claim @gives_up_only_when_due(old self, now)
+  claim every message in @outbox[old @outbox.size..] { message is :bundle(_) }
 
   @expire(now)
   @begun = proof_only(@begun + [shot])
