@@ -14,6 +14,8 @@
 5. **Who may announce and publish?** Anyone who can reach the port, since the spec has no accounts.
    An announcement can't be taken back, so a shot number or a time that's far too large blocks
    lower ones until the broker is restarted.
+6. **What if more readings are waiting for a boundary than there's room for?** Some are evicted,
+   though their publisher was told `held`. They're never placed, and only `status` counts them.
 
 ## Rules that must always hold
 1. My bundle never has a reading from another shot, and a timestamp is never placed by a guess.
@@ -22,13 +24,15 @@
    subscriber, holds it up.
 4. If my waiting limit runs out first, I get what there is then, and not sooner, with the names of
    exactly the required instruments that are missing.
-5. Each reading of those shots from an instrument that I chose reaches me once: in the bundle, or
-   after it and labeled as a supplement. I'm never kept connected with a gap in what I was sent.
+5. Each reading that's placed in those shots, from an instrument that I chose, reaches me once: in
+   the bundle, or after it and labeled as a supplement. I'm never kept connected with one skipped.
 
 ## Other rules
 - If a shot has no end and the next number is skipped, its timestamps stay held until its `end` is
   announced, since they may belong to the skipped shot.
 - A held reading that turns out to fit no shot is dropped, and only counted in `status`.
+- A reading that needs holding gets `error full` if it wouldn't fit even with its own instrument's
+  others dropped, and every other instrument cut down to its size.
 - A held reading counts as arriving when it's placed. So it's a supplement if the boundary that
   places it comes after the waiting limit. A reading placed exactly at the limit is one too, unless
   the limit is 0 and the reading came before the shot's `begin`.

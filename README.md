@@ -78,9 +78,9 @@ or `shutting_down`. A client that takes none of its output for a minute is dropp
 - In both, each reading and bundle counts as at least 1 KiB.
 - At least the last 100,000 shots are remembered. A reading of a forgotten one gets `error no_shot`.
 
-It runs on one core, where it passed about a million small readings a second to one subscriber. The
+It runs on one core, where it passed over a million small readings a second to one subscriber. The
 heaviest case tried was one boundary that released 130,000 held readings to all of 500 subscribers.
-That held up other clients for 9 s and took 4 GB.
+That held up other clients for about a second and took 1 GB.
 
 ## What's proved
 - A reading is placed exactly when its number or the announced boundaries put it in a remembered
@@ -90,13 +90,14 @@ That held up other clients for 9 s and took 4 GB.
   exactly one bundle, waiting or queued to be sent. A supplement is only queued after that bundle.
 - A bundle is only kept waiting while it lacks a required instrument. It's never queued incomplete
   before its deadline, and it lists exactly the required instruments that it lacks.
-- Admitting a held reading never takes the broker's count of held bytes over the limit.
+- Admitting a held reading never takes the broker's count of held bytes over the limit. One that
+  fits is held without evicting any, and one that's refused changes nothing.
 
 The rest is only tested: that deadlines are set correctly and fire on time, that every chosen reading
 is delivered once, which announcements are accepted, the quotas, and parsing and writing lines. The
 tests compare the broker with a slow model, race clients on a simulated network, and run the built
-program with the largest reading and the most subscribers. Overflow of the counters is checked at
-run time.
+program with the largest reading and the most subscribers. Overflow of the counters, and that
+eviction frees the room that was expected, are checked at run time. A failure would end the broker.
 
 ## The code
 In src/, `timeline` places readings, `holding` keeps those that can't be placed yet, and
