@@ -173,7 +173,6 @@ fn Subscription.find_waiting(self, shot: ShotNumber) -> Size? {
 
   var low = 0, high = @waiting.size
   while low < high {
-    invariant 0 <= low <= high <= @waiting.size
     invariant every at in 0..@waiting.size {
       if @waiting[at].shot == shot { low <= at < high }
     }
