@@ -22,7 +22,25 @@ pub type Conflict = out_of_order | already_announced | unknown_shot
 // At least this many of the latest shots are remembered, and at most twice as many.
 const shots_remembered = 100_000
 
-pub type Timeline { pub readonly shots: List<Shot> = [] }
+pub type Boundary = start | end
+pub data Announcement { boundary: Boundary, shot: ShotNumber, time: Time }
+
+// The shot began when it was said to, and ends at its own `end` or at the next number's `begin`.
+spec fn Shot.is_as_announced(self, announced: [Announcement]) -> Bool {
+  announced.has(Announcement { boundary: :start, shot: @number, time: @start })
+    and if @end is some(end) {
+      any said in announced {
+        said.time == end and said.shot == if said.boundary is :end { @number } else { @number + 1 }
+      }
+    }
+}
+
+pub type Timeline {
+  pub readonly shots: List<Shot> = [],
+  pub readonly announced: ProofOnly<List<Announcement>> = proof_only([]),  // all that were accepted
+}
+  // No boundary is a guess.
+  claim every shot in @shots { shot.is_as_announced(@announced) }
   // Shots are in order, and don't overlap.
   claim every i in 0..@shots.size {
     every j in i + 1..@shots.size { @shots[i].precedes(@shots[j]) }
@@ -61,7 +79,31 @@ pub fn Timeline.begin(edit self, number: ShotNumber, start: Time) -> Bool fails 
   }
 
   claim every shot in @shots { shot.number == number or (old self).has(shot.number) }
-  claim if fails or not result { @shots == old @shots }
+  claim if fails or not result { identical(self, old self) }
+
+  // It's accepted exactly when it follows every other shot, or repeats one's number and time.
+  claim (succeeds and result) == every shot in old @shots { shot.precedes(Shot { number, start }) }
+  claim (succeeds and not result)
+    == any shot in old @shots { shot.number == number and shot.start == start }
+
+  claim if succeeds and result {
+    @announced == old @announced + [Announcement { boundary: :start, shot: number, time: start }]
+  }
+
+  // It ends the shot with the number before, if that has no end, and changes no other. Only the
+  // oldest are forgotten, and README.md promises 100,000.
+  claim if succeeds and result {
+    forgotten = old @shots.size + 1 - @shots.size
+    forgotten >= 0 and (forgotten == 0 or @shots.size > 100_000) and every i in 0..@shots.size - 1 {
+      was = (old @shots)[forgotten + i]
+      @shots[i]
+        == if was.end is none and was.number + 1 == number {
+          Shot { ..was, end: start }
+        } else {
+          was
+        }
+    }
+  }
 
   if @find(number) is some(at) {
     if @shots[at].start != start { fail :already_announced }
@@ -80,6 +122,8 @@ pub fn Timeline.begin(edit self, number: ShotNumber, start: Time) -> Bool fails 
 
   if @shots.size >= 2 * shots_remembered { @shots.remove_range(0, shots_remembered) }
   @shots.push(Shot { number, start })
+  @announced =
+    proof_only(@announced + [Announcement { boundary: :start, shot: number, time: start }])
   true
 }
 
@@ -90,11 +134,24 @@ pub fn Timeline.end(edit self, number: ShotNumber, end: Time) fails Conflict {
     @shots[i] == if succeeds and was.number == number { Shot { ..was, end } } else { was }
   }
 
+  claim if fails {
+    identical(self, old self)
+  } else {
+    @announced == old @announced + [Announcement { boundary: :end, shot: number, time: end }]
+  }
+
+  // It's accepted exactly when it's after the shot's start, and contradicts nothing.
+  claim succeeds
+    == ((any shot in old @shots {
+      shot.number == number and shot.start < end and (shot.end else end) == end
+    }) and every shot in old @shots { shot.number <= number or end <= shot.start })
+
   at = @find(number) else fail :unknown_shot
   if @shots[at].end is some(announced) and announced != end { fail :already_announced }
   if end <= @shots[at].start { fail :out_of_order }
   if @shots.get(at + 1) is some(next) and end > next.start { fail :out_of_order }
   @shots[at].end = end
+  @announced = proof_only(@announced + [Announcement { boundary: :end, shot: number, time: end }])
 }
 
 // `undecided` means that a later announcement may still put it in a shot, and `nowhere` that none
