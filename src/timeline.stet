@@ -41,7 +41,10 @@ pub type Timeline {
 }
   // No boundary is a guess.
   claim every shot in @shots { shot.is_as_announced(@announced) }
-  // Shots are in order, and don't overlap.
+  // Shots are in order, don't overlap, and end after they start.
+  claim every shot in @shots {
+    if shot.end is some(end) { shot.start < end }
+  }
   claim every i in 0..@shots.size {
     every j in i + 1..@shots.size { @shots[i].precedes(@shots[j]) }
   }
@@ -55,11 +58,35 @@ pub type Timeline {
       }
     }
   }
+  // A reading that's dropped for fitting no shot would never have fit one.
+  claim every pub method {
+    every stamp: Stamp {
+      if (old self).rules_out(stamp) { @rules_out(stamp) }
+    }
+  }
 
 pub fn Timeline.new() -> Timeline { Timeline {} }
 
 pub spec fn Timeline.has(self, number: ShotNumber) -> Bool {
   any shot in @shots { shot.number == number }
+}
+
+// The stamp comes before some shot, and after the known end of any shot before that one.
+pub spec fn Timeline.rules_out(self, stamp: Stamp) -> Bool {
+  any at in 0..@shots.size { @is_in_gap_before(at, stamp) }
+}
+
+spec fn Timeline.is_in_gap_before(self, at: Int, stamp: Stamp) -> Bool {
+  0 <= at < @shots.size and match stamp {
+    :shot(number) => number < @shots[at].number and (at == 0 or @shots[at - 1].number < number)
+    :time(time) =>
+      time < @shots[at].start and (at == 0 or (@shots[at - 1].end is some(end) and end <= time))
+  }
+}
+
+// Only a later announcement can say which shot the stamp is in, if any.
+pub spec fn Timeline.leaves_open(self, stamp: Stamp) -> Bool {
+  not @rules_out(stamp) and every shot in @shots { not shot.covers(stamp) }
 }
 
 fn Timeline.find(self, number: ShotNumber) -> Size? {
@@ -164,6 +191,8 @@ fn Timeline.locate(self, stamp: Stamp) -> Location {
     any shot in @shots { shot.number == number }
   }
 
+  claim (result is :nowhere) == @rules_out(stamp)
+
   latest = @shots.last() else return :undecided
   match stamp {
     :shot(number) => {
@@ -197,6 +226,9 @@ pub fn Timeline.place(self, reading: Frozen<Reading>) -> Placement {
   claim if result is :placed(placed) {
     placed.reading == reading and any shot in @shots { shot.number == placed.shot }
   }
+
+  claim (result is :nowhere) == @rules_out(reading.stamp)
+  claim (result is :undecided) == @leaves_open(reading.stamp)
 
   match @locate(reading.stamp) {
     :shot(shot) => :placed(Placed { shot, reading })
