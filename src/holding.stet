@@ -4,9 +4,13 @@ import ./timeline { Placed, Timeline }
 
 // One instrument's readings, oldest first.
 type Queue { readings: Deque<Frozen<Reading>> = Deque(), bytes: Int = 0 }
+  claim @bytes == @readings.items().sum(held => held.bytes())
 
 pub type Holding { max_bytes: Size, queues: Map<Text, Queue> = Map(), bytes: Int = 0 }
   claim every _, queue in @queues { not queue.readings.is_empty() }
+  // The readings that are really held fit in the room.
+  claim @bytes == @queues.entry_list().sum(entry => entry.value.bytes)
+  claim @bytes <= @max_bytes
 
 pub fn Holding.new(max_bytes: Size) -> Holding { Holding { max_bytes } }
 
@@ -18,12 +22,21 @@ pub data Admission { is_held: Bool, evicted: Int }
 // When there's no room, the instrument that holds the most loses its oldest readings. So one whose
 // clock is far ahead can't crowd out the others, and isn't locked out once its clock is mended.
 pub fn Holding.hold(edit self, held: Frozen<Reading>) -> Admission {
+  // A panic or an endless loop here would end the broker for everyone.
+  claim never panics
+  claim terminates
+
+  claim result.is_held == (kept_bytes(old @queues, held) + held.bytes() <= @max_bytes)
   claim if result.is_held { @bytes <= @max_bytes } else { identical(self, old self) }
   claim if old @bytes + held.bytes() <= @max_bytes { result.is_held and result.evicted == 0 }
 
   if not @can_make_room(held) { return Admission { is_held: false, evicted: 0 } }
   var evicted = 0
   while @bytes + held.bytes() > @max_bytes {
+    invariant kept_bytes(@queues, held) + held.bytes() <= @max_bytes
+    invariant evicted + @bytes <= @max_bytes
+    decreases @bytes
+
     victim = @choose_victim(held) else panic("there's room before the victims run out")
     @evict_oldest(victim)
     evicted += 1
@@ -33,8 +46,17 @@ pub fn Holding.hold(edit self, held: Frozen<Reading>) -> Admission {
   Admission { is_held: true, evicted }
 }
 
-// A reading may displace all of its own instrument's, but only what another holds beyond its size.
+// What would be left if a reading displaced all that it may. That's all of its own instrument's,
+// but only what another holds beyond its size.
+spec fn kept_bytes(queues: Map<Text, Queue>, held: Reading) -> Int {
+  queues.entry_list().sum(entry => {
+    if entry.key == held.instrument { 0 } else { min(entry.value.bytes, held.bytes()) }
+  })
+}
+
 fn Holding.can_make_room(self, held: Reading) -> Bool {
+  claim result == (kept_bytes(@queues, held) + held.bytes() <= @max_bytes)
+
   if @bytes + held.bytes() <= @max_bytes { return true }
   var kept = 0
   for instrument, queue in @queues {
@@ -46,13 +68,29 @@ fn Holding.can_make_room(self, held: Reading) -> Bool {
 
 // Returns none if the new reading alone is more than any instrument holds, and its own has none.
 fn Holding.choose_victim(self, held: Reading) -> Text? {
-  claim if result is some(victim) { @queues.has(victim) }
+  claim if result is some(victim) {
+    @queues.has(victim)
+  } else {
+    kept_bytes(@queues, held) == @bytes
+  }
 
   var victim = held.instrument[..], most = held.bytes() + (@queues.get(victim)?.bytes else 0)
   for instrument, queue in @queues {
+    invariant if not @queues.has(victim) {
+      victim == held.instrument
+        and most == held.bytes()
+        and every other, each in @queues { _rest.has(other) or each.bytes <= most }
+    }
+
     if queue.bytes > most {
       victim = instrument
       most = queue.bytes
+    }
+  }
+
+  prove if not @queues.has(victim) {
+    every entry in @queues.entry_list() {
+      entry.key != held.instrument and entry.value.bytes <= held.bytes()
     }
   }
 
@@ -61,6 +99,7 @@ fn Holding.choose_victim(self, held: Reading) -> Text? {
 
 fn Holding.evict_oldest(edit self, instrument: Str) {
   proved require @queues.has(instrument)
+  claim @bytes < old @bytes and @max_bytes == old @max_bytes
 
   edit queue = @queues.get(instrument) else panic("a victim has a queue")
   oldest = queue.readings.pop_front() else panic("a queue is never empty")
@@ -70,6 +109,9 @@ fn Holding.evict_oldest(edit self, instrument: Str) {
 }
 
 fn Holding.push(edit self, held: Frozen<Reading>) {
+  proved require @bytes + held.bytes() <= @max_bytes
+  claim @bytes == old @bytes + held.bytes() and @max_bytes == old @max_bytes
+
   edit queue = @queues.get_or_insert(held.instrument, Queue {})
   queue.readings.push_back(held)
   queue.bytes += held.bytes()
@@ -77,9 +119,10 @@ fn Holding.push(edit self, held: Frozen<Reading>) {
 }
 
 // The readings that an announcement has settled. `no_shot` counts those that fit none.
-pub data Released { by_shot: Map<ShotNumber, List<Placed>> = Map(), no_shot: Int = 0 }
+pub data Released { by_shot: Map<ShotNumber, List<Placed>> = Map(), no_shot: Size = 0 }
 
 pub fn Holding.release(edit self, shots: Timeline) -> Released {
+  claim never panics
   claim every number, readings in result.by_shot {
     shots.has(number) and every placed in readings { placed.shot == number }
   }
@@ -87,7 +130,17 @@ pub fn Holding.release(edit self, shots: Timeline) -> Released {
   var released = Released {}
   before = replace(edit self, Holding(@max_bytes))
   for _, queue in before.queues {
-    for held in queue.readings {
+    invariant @max_bytes == before.max_bytes
+    invariant @bytes + released.no_shot + _rest.entry_list().sum(entry => entry.value.bytes)
+      <= before.bytes
+
+    spec bytes_before = @bytes + released.no_shot
+    for at, held in queue.readings {
+      invariant @max_bytes == before.max_bytes
+      invariant @bytes + released.no_shot
+        <= bytes_before + queue.readings.items()[..at].sum(each => each.bytes())
+
+      prove @bytes + released.no_shot + held.bytes() <= before.bytes
       match shots.place(held) {
         :placed(placed) => released.by_shot.get_or_insert(placed.shot, []).push(placed)
         :undecided => @push(held)
