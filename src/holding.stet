@@ -4,7 +4,7 @@ import ./timeline { Placed, Timeline }
 
 // One instrument's readings, oldest first.
 type Queue { readings: Deque<Frozen<Reading>> = Deque(), bytes: Int = 0 }
-  claim @bytes == @readings.items().sum(held => held.bytes())
+  claim @bytes >= 0 and @bytes == @readings.items().sum(held => held.bytes())
 
 pub type Holding { max_bytes: Size, queues: Map<Text, Queue> = Map(), bytes: Int = 0 }
   claim every _, queue in @queues { not queue.readings.is_empty() }
@@ -14,7 +14,24 @@ pub type Holding { max_bytes: Size, queues: Map<Text, Queue> = Map(), bytes: Int
 
 pub fn Holding.new(max_bytes: Size) -> Holding { Holding { max_bytes } }
 
-pub fn Holding.count(self) -> Int { @queues.map((_, queue) => queue.readings.size).sum() }
+pub spec fn Holding.total(self) -> Int {
+  @queues.entry_list().sum(entry => entry.value.readings.size)
+}
+
+// An instrument may publish the very same reading twice, so claims count the copies of each.
+pub spec fn Holding.copies(self, wanted: Reading) -> Int {
+  @queues.entry_list().sum(entry => copies_in(entry.value.readings.items(), wanted))
+}
+
+spec fn copies_in(readings: [Frozen<Reading>], wanted: Reading) -> Int {
+  readings.count(held => held.value == wanted)
+}
+
+pub fn Holding.count(self) -> Int {
+  claim result == @total()
+
+  @queues.map((_, queue) => queue.readings.size).sum()
+}
 
 // `evicted` counts the older readings that were dropped to make room.
 pub data Admission { is_held: Bool, evicted: Int }
@@ -30,11 +47,20 @@ pub fn Holding.hold(edit self, held: Frozen<Reading>) -> Admission {
   claim if result.is_held { @bytes <= @max_bytes } else { identical(self, old self) }
   claim if old @bytes + held.bytes() <= @max_bytes { result.is_held and result.evicted == 0 }
 
+  // Nothing else is added, and each reading that's dropped is counted.
+  claim @total() + result.evicted == old @total() + if result.is_held { 1 } else { 0 }
+  claim if result.is_held { @copies(held) >= 1 }
+  claim every other: Reading {
+    @copies(other) <= (old self).copies(other) + if other == held.value { 1 } else { 0 }
+  }
+
   if not @can_make_room(held) { return Admission { is_held: false, evicted: 0 } }
   var evicted = 0
   while @bytes + held.bytes() > @max_bytes {
     invariant kept_bytes(@queues, held) + held.bytes() <= @max_bytes
     invariant evicted + @bytes <= @max_bytes
+    invariant @total() + evicted == old @total()
+    invariant every other: Reading { @copies(other) <= (old self).copies(other) }
     decreases @bytes
 
     victim = @choose_victim(held) else panic("there's room before the victims run out")
@@ -88,18 +114,13 @@ fn Holding.choose_victim(self, held: Reading) -> Text? {
     }
   }
 
-  prove if not @queues.has(victim) {
-    every entry in @queues.entry_list() {
-      entry.key != held.instrument and entry.value.bytes <= held.bytes()
-    }
-  }
-
   if @queues.has(victim) { victim } else { none }
 }
 
 fn Holding.evict_oldest(edit self, instrument: Str) {
   proved require @queues.has(instrument)
-  claim @bytes < old @bytes and @max_bytes == old @max_bytes
+  claim @bytes < old @bytes and @max_bytes == old @max_bytes and @total() == old @total() - 1
+  claim every other: Reading { @copies(other) <= (old self).copies(other) }
 
   edit queue = @queues.get(instrument) else panic("a victim has a queue")
   oldest = queue.readings.pop_front() else panic("a queue is never empty")
@@ -111,6 +132,10 @@ fn Holding.evict_oldest(edit self, instrument: Str) {
 fn Holding.push(edit self, held: Frozen<Reading>) {
   proved require @bytes + held.bytes() <= @max_bytes
   claim @bytes == old @bytes + held.bytes() and @max_bytes == old @max_bytes
+  claim @total() == old @total() + 1
+  claim every other: Reading {
+    @copies(other) == (old self).copies(other) + if other == held.value { 1 } else { 0 }
+  }
 
   edit queue = @queues.get_or_insert(held.instrument, Queue {})
   queue.readings.push_back(held)
@@ -121,33 +146,97 @@ fn Holding.push(edit self, held: Frozen<Reading>) {
 // The readings that an announcement has settled. `no_shot` counts those that fit none.
 pub data Released { by_shot: Map<ShotNumber, List<Placed>> = Map(), no_shot: Size = 0 }
 
+// Each reading is listed under the shot that covers it.
+pub spec fn Released.agrees_with(self, shots: Timeline) -> Bool {
+  every number, readings in @by_shot {
+    shots.has(number)
+      and every placed in readings { placed.shot == number and shots.agrees_with(placed) }
+  }
+}
+
+pub spec fn Released.total(self) -> Int { @by_shot.entry_list().sum(entry => entry.value.size) }
+
+pub spec fn Released.copies(self, wanted: Reading) -> Int {
+  @by_shot.entry_list().sum(entry => entry.value.count(placed => placed.reading.value == wanted))
+}
+
 pub fn Holding.release(edit self, shots: Timeline) -> Released {
   claim never panics
-  claim every number, readings in result.by_shot {
-    shots.has(number) and every placed in readings { placed.shot == number }
+  claim result.agrees_with(shots)
+
+  // Each reading stays held if its shot is still unknown, and is placed if that's known. The rest
+  // fit no shot, and are counted.
+  claim every wanted: Reading {
+    held = (old self).copies(wanted)
+    @copies(wanted) == kept(held, wanted, shots)
+      and result.copies(wanted) == settled(held, wanted, shots)
   }
+
+  claim @total() + result.total() + result.no_shot == old @total()
 
   var released = Released {}
   before = replace(edit self, Holding(@max_bytes))
   for _, queue in before.queues {
-    invariant @max_bytes == before.max_bytes
-    invariant @bytes + released.no_shot + _rest.entry_list().sum(entry => entry.value.bytes)
-      <= before.bytes
+    spec unseen = _rest.entry_list()
 
-    spec bytes_before = @bytes + released.no_shot
-    for at, held in queue.readings {
-      invariant @max_bytes == before.max_bytes
-      invariant @bytes + released.no_shot
-        <= bytes_before + queue.readings.items()[..at].sum(each => each.bytes())
-
-      prove @bytes + released.no_shot + held.bytes() <= before.bytes
-      match shots.place(held) {
-        :placed(placed) => released.by_shot.get_or_insert(placed.shot, []).push(placed)
-        :undecided => @push(held)
-        :nowhere => released.no_shot += 1
-      }
+    invariant @max_bytes == before.max_bytes and released.agrees_with(shots)
+    invariant @bytes + released.no_shot + unseen.sum(entry => entry.value.bytes) <= before.bytes
+    invariant @total() + released.total() + released.no_shot
+      == before.total() - unseen.sum(entry => entry.value.readings.size)
+    invariant every wanted: Reading {
+      seen =
+        before.copies(wanted) - unseen.sum(entry => copies_in(entry.value.readings.items(), wanted))
+      @copies(wanted) == kept(seen, wanted, shots)
+        and released.copies(wanted) == settled(seen, wanted, shots)
     }
+
+    @sort_out(queue, shots, edit released)
   }
 
   released
+}
+
+// How many of a reading's copies should stay held, and how many should be placed.
+pub spec fn kept(copies: Int, wanted: Reading, shots: Timeline) -> Int {
+  if shots.leaves_open(wanted.stamp) { copies } else { 0 }
+}
+
+pub spec fn settled(copies: Int, wanted: Reading, shots: Timeline) -> Int {
+  if shots.leaves_open(wanted.stamp) or shots.rules_out(wanted.stamp) { 0 } else { copies }
+}
+
+// Holds each of the queue's readings again, or else adds it to `released`.
+fn Holding.sort_out(edit self, queue: Queue, shots: Timeline, edit released: Released) {
+  proved require @bytes + released.no_shot + queue.bytes <= @max_bytes
+  proved require released.agrees_with(shots)
+  claim never panics
+  claim @max_bytes == old @max_bytes and released.agrees_with(shots)
+  claim @bytes + released.no_shot <= old @bytes + old released.no_shot + queue.bytes
+  claim @total() + released.total() + released.no_shot
+    == old @total() + old released.total() + old released.no_shot + queue.readings.size
+  claim every wanted: Reading {
+    copies = copies_in(queue.readings.items(), wanted)
+    @copies(wanted) == (old self).copies(wanted) + kept(copies, wanted, shots)
+      and released.copies(wanted) == (old released).copies(wanted) + settled(copies, wanted, shots)
+  }
+
+  for at, held in queue.readings {
+    spec seen = queue.readings.items()[..at]
+
+    invariant @bytes + released.no_shot
+      <= old @bytes + old released.no_shot + seen.sum(each => each.bytes())
+    invariant every wanted: Reading {
+      copies = copies_in(seen, wanted)
+      @copies(wanted) == (old self).copies(wanted) + kept(copies, wanted, shots)
+        and released.copies(wanted)
+          == (old released).copies(wanted) + settled(copies, wanted, shots)
+    }
+
+    prove seen.sum(each => each.bytes()) + held.bytes() <= queue.bytes
+    match shots.place(held) {
+      :placed(placed) => released.by_shot.get_or_insert(placed.shot, []).push(placed)
+      :undecided => @push(held)
+      :nowhere => released.no_shot += 1
+    }
+  }
 }

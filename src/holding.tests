@@ -1,4 +1,4 @@
-import ./reading { overhead_bytes }
+import ./reading { Stamp, overhead_bytes }
 
 // A reading of shot 1 that takes up `size` times the room of an empty one.
 fn sized(instrument: Str, size: Int = 1) -> Frozen<Reading> {
@@ -88,3 +88,19 @@ test "in any room, a reading is either held or changes nothing" (
     }
   }
 }
+
+test "an announcement keeps every reading that it doesn't settle, in order" {
+  var holding = Holding(1 << 20), shots = Timeline()
+  for time in 0..300 {
+    _ = holding.hold(Frozen.of(Reading { instrument: "probe", stamp: :time(time), payload: "" }))
+  }
+
+  _ = shots.begin(1, 100)
+  shots.end(1, 200)
+  released = holding.release(shots)
+  expect released.no_shot == 100
+  expect released.by_shot[1].map(placed => placed.reading.stamp) == times_from(100)
+  expect holding.queues["probe"].readings.map(held => held.stamp) == times_from(200)
+}
+
+fn times_from(first: Size) -> List<Stamp> { List.filled_by(100, n => Stamp.time(first + n)) }

@@ -215,6 +215,12 @@ fn Timeline.locate(self, stamp: Stamp) -> Location {
 // A reading and its shot. Only `place` makes one, and all subscribers share the reading.
 pub type Placed { pub readonly shot: ShotNumber, pub readonly reading: Frozen<Reading> }
 
+pub spec fn Timeline.agrees_with(self, placed: Placed) -> Bool {
+  any shot in @shots {
+    shot.number == placed.shot and shot.covers(placed.reading.stamp)
+  }
+}
+
 pub type Placement = placed(Placed) | undecided | nowhere
 
 pub fn Timeline.place(self, reading: Frozen<Reading>) -> Placement {
@@ -223,9 +229,7 @@ pub fn Timeline.place(self, reading: Frozen<Reading>) -> Placement {
     shot.covers(reading.stamp) == (result is :placed(placed) and placed.shot == shot.number)
   }
 
-  claim if result is :placed(placed) {
-    placed.reading == reading and any shot in @shots { shot.number == placed.shot }
-  }
+  claim if result is :placed(placed) { placed.reading == reading and @agrees_with(placed) }
 
   claim (result is :nowhere) == @rules_out(reading.stamp)
   claim (result is :undecided) == @leaves_open(reading.stamp)
