@@ -19,7 +19,13 @@ pub type Subscribers {
   by_id: Map<SubscriberId, Subscription> = Map(),
   next_id: SubscriberId = 0,
   pub readonly begun: ProofOnly<List<ShotNumber>> = proof_only([]),  // every shot so far
+  pub readonly delivered: ProofOnly<List<Placed>> = proof_only([]),  // every placed reading so far
 }
+  // Each subscriber has each reading that it chose, as many times as it was placed, and no other.
+  claim every _, member in @by_id {
+    every wanted: Placed { member.copies(wanted) == member.share(@delivered, wanted) }
+  }
+  claim every placed in @delivered { @begun.has(placed.shot) }
   claim every _, member in @by_id { member.follows(@begun) }
 
 pub fn Subscribers.new(max_backlog: Size) -> Subscribers { Subscribers { max_backlog } }
@@ -40,7 +46,7 @@ pub fn Subscribers.remove(edit self, id: SubscriberId) { @by_id.swap_remove(id) 
 pub fn Subscribers.begin(edit self, shot: ShotNumber, readings: [Placed], now: MonotonicTime) {
   proved require every earlier in @begun { earlier < shot }
   proved require every placed in readings { placed.shot == shot }
-  claim @begun == old @begun + [shot]
+  claim @begun == old @begun + [shot] and @delivered == old @delivered + readings
   claim every _, member in @by_id { member.begun.has(shot) }
 
   for id, edit member in @by_id {
@@ -50,13 +56,14 @@ pub fn Subscribers.begin(edit self, shot: ShotNumber, readings: [Placed], now: M
   }
 
   @begun = proof_only(@begun + [shot])
+  @delivered = proof_only(@delivered + readings)
   @remove_laggards()
 }
 
 pub fn Subscribers.deliver(edit self, shot: ShotNumber, readings: [Placed], now: MonotonicTime) {
   proved require @begun.has(shot)
   proved require every placed in readings { placed.shot == shot }
-  claim @begun == old @begun
+  claim @begun == old @begun and @delivered == old @delivered + readings
 
   for id, edit member in @by_id {
     was_due_at = member.due_at()
@@ -64,6 +71,7 @@ pub fn Subscribers.deliver(edit self, shot: ShotNumber, readings: [Placed], now:
     if member.due_at() < was_due_at { news_for(id).wake_all() }
   }
 
+  @delivered = proof_only(@delivered + readings)
   @remove_laggards()
 }
 

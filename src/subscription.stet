@@ -44,6 +44,11 @@ fn Bundle.gather(edit self, request: Request, readings: [Placed]) {
   claim @shot == old @shot and @deadline == old @deadline
   claim @readings
     == old @readings + readings.filter(placed => request.wants(placed.reading.instrument))
+  claim every wanted: Placed {
+    @readings.count_of(wanted)
+      == (old @readings).count_of(wanted)
+        + if request.wants(wanted.reading.instrument) { readings.count_of(wanted) } else { 0 }
+  }
 
   for placed in readings {
     if request.wants(placed.reading.instrument) {
@@ -57,7 +62,7 @@ fn Bundle.gather(edit self, request: Request, readings: [Placed]) {
 pub type Message = bundle(Box<Bundle>) | supplement(Placed)
 
 pub type Subscription {
-  request: Request,
+  pub readonly request: Request,
   first_shot: ShotNumber? = none,    // the first that began after subscribing
   waiting: Deque<Bundle> = Deque(),  // in order of shot, and so of deadline
   outbox: List<Message> = [],
@@ -81,6 +86,33 @@ pub type Subscription {
   }
   claim every bundle in @waiting.items() { @begun.has(bundle.shot) }
   claim are_in_order(@waiting.items())
+  claim every shot in @begun { @first_shot is some(first) and first <= shot }
+  claim if @first_shot is some(first) { @begun.has(first) }
+  claim every method { identical(@request, old @request) }
+
+// How many times the reading has been passed on, or is in a bundle that's waiting.
+pub spec fn Subscription.copies(self, wanted: Placed) -> Int {
+  copies_in(@taken, wanted) + copies_in(@outbox, wanted) + waiting_copies(@waiting.items(), wanted)
+}
+
+spec fn waiting_copies(bundles: [Bundle], wanted: Placed) -> Int {
+  bundles.sum(bundle => bundle.readings.count_of(wanted))
+}
+
+spec fn copies_in(messages: [Message], wanted: Placed) -> Int {
+  messages.sum(message => match message {
+    :bundle(bundle) => bundle.readings.count_of(wanted)
+    :supplement(placed) => if placed == wanted { 1 } else { 0 }
+  })
+}
+
+// How many copies it should get out of these readings: all of them, if it chose the instrument and
+// had subscribed when the shot began.
+pub spec fn Subscription.share(self, readings: [Placed], wanted: Placed) -> Int {
+  name = wanted.reading.instrument
+  is_chosen = @request.required.has(name) or @request.optional.has(name)
+  if is_chosen and @begun.has(wanted.shot) { readings.count_of(wanted) } else { 0 }
+}
 
 spec fn are_in_order(bundles: [Bundle]) -> Bool {
   every i in 0..bundles.size {
@@ -120,6 +152,9 @@ pub fn Subscription.begin(edit self, shot: ShotNumber, readings: [Placed], now: 
   claim @begun == old @begun + [shot] and @first_shot == (old @first_shot else shot)
   claim @gives_up_only_when_due(old self, now)
   claim every message in @outbox[old @outbox.size..] { message is :bundle(_) }
+  claim every wanted: Placed {
+    @copies(wanted) == (old self).copies(wanted) + @share(readings, wanted)
+  }
 
   @expire(now)
   @begun = proof_only(@begun + [shot])
@@ -141,6 +176,9 @@ pub fn Subscription.deliver(edit self, shot: ShotNumber, readings: [Placed], now
   proved require if @first_shot is some(first) { shot < first or @begun.has(shot) }
   claim @begun == old @begun and @first_shot == old @first_shot
   claim @gives_up_only_when_due(old self, now)
+  claim every wanted: Placed {
+    @copies(wanted) == (old self).copies(wanted) + @share(readings, wanted)
+  }
 
   // A supplement only comes after its shot's bundle.
   claim every at in old @outbox.size..@outbox.size {
@@ -152,15 +190,63 @@ pub fn Subscription.deliver(edit self, shot: ShotNumber, readings: [Placed], now
   // The subscriber's timer may be running late, and a reading after the limit is a supplement.
   @expire(now)
   if @find_waiting(shot) is some(at) {
-    @backlog += @request.wanted_bytes(readings)
-    @waiting[at].gather(@request, readings)
-    prove are_in_order(@waiting.items())
-    if @waiting[at].missing.is_empty() { @outbox.push(:bundle(Box.of(@waiting.remove(at)))) }
+    @add_to_bundle(at, readings)
   } else if @first_shot is some(first) and shot >= first {
-    @backlog += @request.wanted_bytes(readings)
-    for placed in readings {
-      if @request.wants(placed.reading.instrument) { @outbox.push(:supplement(placed)) }
+    @add_supplements(readings)
+  }
+}
+
+fn Subscription.add_to_bundle(edit self, at: Size, readings: [Placed]) {
+  proved require at < @waiting.size
+    and every placed in readings { placed.shot == @waiting[at].shot }
+  claim @begun == old @begun and @first_shot == old @first_shot and @taken == old @taken
+  claim (old @outbox).is_prefix_of(@outbox)
+  claim every message in @outbox[old @outbox.size..] {
+    message is :bundle(bundle) and bundle.missing.is_empty()
+  }
+
+  claim every wanted: Placed {
+    @copies(wanted) == (old self).copies(wanted) + @share(readings, wanted)
+  }
+
+  @backlog += @request.wanted_bytes(readings)
+  @waiting[at].gather(@request, readings)
+  prove are_in_order(@waiting.items())
+  prove every wanted: Placed {
+    @waiting[at].readings.count_of(wanted)
+      == (old @waiting)[at].readings.count_of(wanted) + @share(readings, wanted)
+  }
+
+  prove identical(@waiting.items(), (old @waiting).items().with_item_at(at, @waiting[at]))
+  prove every wanted: Placed {
+    waiting_copies(@waiting.items(), wanted)
+      == waiting_copies((old @waiting).items(), wanted) + @share(readings, wanted)
+  } by {
+    sum_with((old @waiting).items(), at, @waiting[at], bundle => bundle.readings.count_of(wanted))
+  }
+
+  if @waiting[at].missing.is_empty() { @outbox.push(:bundle(Box.of(@waiting.remove(at)))) }
+}
+
+fn Subscription.add_supplements(edit self, readings: [Placed]) {
+  proved require every placed in readings { @begun.has(placed.shot) }
+  claim @begun == old @begun and @first_shot == old @first_shot and @taken == old @taken
+  claim identical(@waiting, old @waiting) and (old @outbox).is_prefix_of(@outbox)
+  claim every message in @outbox[old @outbox.size..] {
+    message is :supplement(placed) and readings.has(placed)
+  }
+
+  claim every wanted: Placed {
+    @copies(wanted) == (old self).copies(wanted) + @share(readings, wanted)
+  }
+
+  @backlog += @request.wanted_bytes(readings)
+  for at, placed in readings {
+    invariant every wanted: Placed {
+      copies_in(@outbox, wanted) == copies_in(old @outbox, wanted) + @share(readings[..at], wanted)
     }
+
+    if @request.wants(placed.reading.instrument) { @outbox.push(:supplement(placed)) }
   }
 }
 
@@ -191,6 +277,7 @@ pub fn Subscription.expire(edit self, now: MonotonicTime) {
   claim @gives_up_only_when_due(old self, now)
   claim every message in @outbox[old @outbox.size..] { message is :bundle(_) }
   claim @waiting.is_empty() or now < @waiting[0].deadline
+  claim every wanted: Placed { @copies(wanted) == (old self).copies(wanted) }
 
   while not @waiting.is_empty() and @waiting[0].deadline <= now {
     @outbox.push(:bundle(Box.of(@waiting.remove(0))))
@@ -199,6 +286,8 @@ pub fn Subscription.expire(edit self, now: MonotonicTime) {
 
 pub fn Subscription.take_outbox(edit self) -> List<Message> {
   claim result == old @outbox and @taken == old @taken + result
+  claim @begun == old @begun and @first_shot == old @first_shot
+  claim every wanted: Placed { @copies(wanted) == (old self).copies(wanted) }
 
   for message in @outbox {
     @backlog -= match message {
