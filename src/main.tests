@@ -225,6 +225,20 @@ test "a subscriber whose unfinished bundles outgrow its backlog is told at once"
   })
 }
 
+test "a subscriber is cut off when shots go on and all of its instruments are silent" {
+  with_server(() => {
+    // A bundle that waits for one instrument counts as 1,152 bytes, so 910 fit in the backlog.
+    subscribe("ada", "wait 1h require dead")
+    shots = List.filled_by(910, shot => "begin {shot} {shot}\n").join("")
+    expect send("timing", shots) == "ok\n".repeat(910)
+    expect receive("ada") == ""
+
+    expect send("timing", "begin 910 910\n") == "ok\n"
+    expect receive("ada") == "bye too_far_behind\n"
+    expect send("timing", "status\n") == "shot 910 subscribers 0 held 0 no_shot 0 evicted 0\n"
+  })
+}
+
 test "a subscriber and an instrument may be silent for a day" {
   with_server(() => {
     subscribe("ada", "wait 2d require probe")

@@ -11,7 +11,7 @@ const max_subscribers = 500
 
 const news = tasks.Notify.new()
 
-// It's woken when the subscriber's `due_at` gets earlier.
+// It's woken when the subscriber's `due_at` gets earlier, as it does when it's cut off.
 pub fn news_for(id: SubscriberId) -> tasks.Notify { news.derive(id) }
 
 pub type Subscribers {
@@ -22,11 +22,16 @@ pub type Subscribers {
   pub readonly delivered: ProofOnly<List<Placed>> = proof_only([]),  // every placed reading so far
 }
   // Each subscriber has each reading that it chose, as many times as it was placed, and no other.
-  claim every _, member in @by_id {
-    every wanted: Placed { member.copies(wanted) == member.share(@delivered, wanted) }
-  }
+  claim every _, member in @by_id { has_its_share(member, @delivered) }
   claim every placed in @delivered { @begun.has(placed.shot) }
   claim every _, member in @by_id { member.follows(@begun) }
+  // Nobody is kept who is over the limit.
+  claim every _, member in @by_id { member.backlog <= @max_backlog }
+  claim every method { @max_backlog == old @max_backlog }
+
+spec fn has_its_share(member: Subscription, delivered: [Placed]) -> Bool {
+  every wanted: Placed { member.copies(wanted) == member.share(delivered, wanted) }
+}
 
 pub fn Subscribers.new(max_backlog: Size) -> Subscribers { Subscribers { max_backlog } }
 
@@ -49,39 +54,86 @@ pub fn Subscribers.begin(edit self, shot: ShotNumber, readings: [Placed], now: M
   claim @begun == old @begun + [shot] and @delivered == old @delivered + readings
   claim every _, member in @by_id { member.begun.has(shot) }
 
+  // Only a subscriber's own backlog can get it cut off.
+  claim every id, was in old @by_id {
+    @by_id.has(id)
+      == (was.backlog + was.request.bundle_charge() + was.request.reading_charge(readings)
+        <= @max_backlog)
+  }
+
   for id, edit member in @by_id {
+    invariant every other, was in old @by_id {
+      @by_id.get(other) is some(current)
+        and if _rest.has(other) {
+          identical(current, was)
+        } else {
+          current.backlog
+            == was.backlog + was.request.bundle_charge() + was.request.reading_charge(readings)
+        }
+    }
+
+    invariant every other, current in @by_id {
+      if _rest.has(other) {
+        has_its_share(current, @delivered)
+      } else {
+        has_its_share(current, @delivered + readings)
+      }
+    }
+
     was_due_at = member.due_at()
     member.begin(shot, readings, now)
-    if member.due_at() < was_due_at { news_for(id).wake_all() }
+    prove has_its_share(member, @delivered + readings)
+    if member.due_at() < was_due_at or member.backlog > @max_backlog { news_for(id).wake_all() }
   }
 
   @begun = proof_only(@begun + [shot])
   @delivered = proof_only(@delivered + readings)
-  @remove_laggards()
+  remove_laggards(edit @by_id, @max_backlog)
 }
 
 pub fn Subscribers.deliver(edit self, shot: ShotNumber, readings: [Placed], now: MonotonicTime) {
   proved require @begun.has(shot)
   proved require every placed in readings { placed.shot == shot }
   claim @begun == old @begun and @delivered == old @delivered + readings
+  claim every id, was in old @by_id {
+    @by_id.has(id)
+      == (not was.begun.has(shot)
+        or was.backlog + was.request.reading_charge(readings) <= @max_backlog)
+  }
 
   for id, edit member in @by_id {
+    invariant every other, was in old @by_id {
+      @by_id.get(other) is some(current)
+        and if _rest.has(other) {
+          identical(current, was)
+        } else {
+          current.backlog
+            == was.backlog
+              + if was.begun.has(shot) { was.request.reading_charge(readings) } else { 0 }
+        }
+    }
+
+    invariant every other, current in @by_id {
+      if _rest.has(other) {
+        has_its_share(current, @delivered)
+      } else {
+        has_its_share(current, @delivered + readings)
+      }
+    }
+
     was_due_at = member.due_at()
     member.deliver(shot, readings, now)
-    if member.due_at() < was_due_at { news_for(id).wake_all() }
+    prove has_its_share(member, @delivered + readings)
+    if member.due_at() < was_due_at or member.backlog > @max_backlog { news_for(id).wake_all() }
   }
 
   @delivered = proof_only(@delivered + readings)
-  @remove_laggards()
+  remove_laggards(edit @by_id, @max_backlog)
 }
 
 // A subscription that goes over its backlog is ended, since skipping messages would leave a gap.
-fn Subscribers.remove_laggards(edit self) {
-  @by_id.retain((id, member) => {
-    is_too_far_behind = member.backlog > @max_backlog
-    if is_too_far_behind { news_for(id).wake_all() }
-    not is_too_far_behind
-  })
+fn remove_laggards(edit by_id: Map<SubscriberId, Subscription>, max_backlog: Size) {
+  by_id.retain((_, member) => member.backlog <= max_backlog)
 }
 
 // Returns none if the subscription was ended for being too far behind.

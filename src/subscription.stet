@@ -11,7 +11,29 @@ fn Request.wants(self, instrument: Str) -> Bool {
   @required.has(instrument) or @optional.has(instrument)
 }
 
+spec fn Request.includes(self, placed: Placed) -> Bool {
+  @required.has(placed.reading.instrument) or @optional.has(placed.reading.instrument)
+}
+
+// What a backlog is charged for the chosen ones among these readings, and for a bundle itself.
+pub spec fn Request.reading_charge(self, readings: [Placed]) -> Int {
+  readings.sum(placed => if @includes(placed) { placed.reading.bytes() } else { 0 })
+}
+
+pub spec fn Request.bundle_charge(self) -> Int { overhead_bytes + @required.size * bytes_per_name }
+
+spec fn Request.charge(self, message: Message) -> Int {
+  match message {
+    :bundle(bundle) => @bundle_charge() + bytes_in(bundle.readings)
+    :supplement(placed) => placed.reading.bytes()
+  }
+}
+
+spec fn bytes_in(readings: [Placed]) -> Int { readings.sum(placed => placed.reading.bytes()) }
+
 fn Request.wanted_bytes(self, readings: [Placed]) -> Int {
+  claim result == @reading_charge(readings)
+
   readings.sum(placed => if @wants(placed.reading.instrument) { placed.reading.bytes() } else { 0 })
 }
 
@@ -42,6 +64,7 @@ fn Bundle.gather(edit self, request: Request, readings: [Placed]) {
   proved require @names_missing(request)
   claim @names_missing(request)
   claim @shot == old @shot and @deadline == old @deadline
+  claim bytes_in(@readings) == bytes_in(old @readings) + request.reading_charge(readings)
   claim @readings
     == old @readings + readings.filter(placed => request.wants(placed.reading.instrument))
   claim every wanted: Placed {
@@ -89,6 +112,13 @@ pub type Subscription {
   claim every shot in @begun { @first_shot is some(first) and first <= shot }
   claim if @first_shot is some(first) { @begun.has(first) }
   claim every method { identical(@request, old @request) }
+  // The backlog counts all that's still kept for the subscriber, and nothing that has been taken.
+  claim @backlog
+    == waiting_charge(@waiting.items(), @request) + @outbox.sum(message => @request.charge(message))
+
+spec fn waiting_charge(bundles: [Bundle], request: Request) -> Int {
+  bundles.sum(bundle => request.bundle_charge() + bytes_in(bundle.readings))
+}
 
 // How many times the reading has been passed on, or is in a bundle that's waiting.
 pub spec fn Subscription.copies(self, wanted: Placed) -> Int {
@@ -109,9 +139,7 @@ spec fn copies_in(messages: [Message], wanted: Placed) -> Int {
 // How many copies it should get out of these readings: all of them, if it chose the instrument and
 // had subscribed when the shot began.
 pub spec fn Subscription.share(self, readings: [Placed], wanted: Placed) -> Int {
-  name = wanted.reading.instrument
-  is_chosen = @request.required.has(name) or @request.optional.has(name)
-  if is_chosen and @begun.has(wanted.shot) { readings.count_of(wanted) } else { 0 }
+  if @request.includes(wanted) and @begun.has(wanted.shot) { readings.count_of(wanted) } else { 0 }
 }
 
 spec fn are_in_order(bundles: [Bundle]) -> Bool {
@@ -150,6 +178,7 @@ pub fn Subscription.begin(edit self, shot: ShotNumber, readings: [Placed], now: 
   proved require every earlier in @begun { earlier < shot }
   proved require every placed in readings { placed.shot == shot }
   claim @begun == old @begun + [shot] and @first_shot == (old @first_shot else shot)
+  claim @backlog == old @backlog + @request.bundle_charge() + @request.reading_charge(readings)
   claim @gives_up_only_when_due(old self, now)
   claim every message in @outbox[old @outbox.size..] { message is :bundle(_) }
   claim every wanted: Placed {
@@ -174,6 +203,8 @@ pub fn Subscription.begin(edit self, shot: ShotNumber, readings: [Placed], now: 
 pub fn Subscription.deliver(edit self, shot: ShotNumber, readings: [Placed], now: MonotonicTime) {
   proved require every placed in readings { placed.shot == shot }
   proved require if @first_shot is some(first) { shot < first or @begun.has(shot) }
+  claim @backlog
+    == old @backlog + if @begun.has(shot) { @request.reading_charge(readings) } else { 0 }
   claim @begun == old @begun and @first_shot == old @first_shot
   claim @gives_up_only_when_due(old self, now)
   claim every wanted: Placed {
@@ -201,6 +232,7 @@ fn Subscription.add_to_bundle(edit self, at: Size, readings: [Placed]) {
     and every placed in readings { placed.shot == @waiting[at].shot }
   claim @begun == old @begun and @first_shot == old @first_shot and @taken == old @taken
   claim (old @outbox).is_prefix_of(@outbox)
+  claim @backlog == old @backlog + @request.reading_charge(readings)
   claim every message in @outbox[old @outbox.size..] {
     message is :bundle(bundle) and bundle.missing.is_empty()
   }
@@ -232,6 +264,7 @@ fn Subscription.add_supplements(edit self, readings: [Placed]) {
   proved require every placed in readings { @begun.has(placed.shot) }
   claim @begun == old @begun and @first_shot == old @first_shot and @taken == old @taken
   claim identical(@waiting, old @waiting) and (old @outbox).is_prefix_of(@outbox)
+  claim @backlog == old @backlog + @request.reading_charge(readings)
   claim every message in @outbox[old @outbox.size..] {
     message is :supplement(placed) and readings.has(placed)
   }
@@ -276,6 +309,7 @@ pub fn Subscription.expire(edit self, now: MonotonicTime) {
   claim @begun == old @begun and @first_shot == old @first_shot
   claim @gives_up_only_when_due(old self, now)
   claim every message in @outbox[old @outbox.size..] { message is :bundle(_) }
+  claim @backlog == old @backlog
   claim @waiting.is_empty() or now < @waiting[0].deadline
   claim every wanted: Placed { @copies(wanted) == (old self).copies(wanted) }
 
@@ -286,6 +320,7 @@ pub fn Subscription.expire(edit self, now: MonotonicTime) {
 
 pub fn Subscription.take_outbox(edit self) -> List<Message> {
   claim result == old @outbox and @taken == old @taken + result
+  claim @backlog <= old @backlog
   claim @begun == old @begun and @first_shot == old @first_shot
   claim every wanted: Placed { @copies(wanted) == (old self).copies(wanted) }
 
