@@ -1,9 +1,9 @@
 // The state that all connections share. No method waits, so no client can hold up another.
-import ./holding { Holding }
+import ./holding { Holding, Released }
 import ./reading { Reading, ShotNumber, Time }
 import ./subscribers { SubscriberId, Subscribers }
 import ./subscription { Message, Request }
-import ./timeline { Conflict, Timeline }
+import ./timeline { Announcement, Conflict, Placed, Shot, Timeline }
 
 pub shared port Hub = Broker {
   begin,
@@ -22,12 +22,40 @@ pub type Broker {
   subscribers: Subscribers,
   no_shot: Int = 0,
   evicted: Int = 0,
+  published: ProofOnly<List<Reading>> = proof_only([]),  // all but those that were refused as full
 }
+  // Each published reading has been delivered, is still held, or is counted as lost.
+  claim @subscribers.delivered.size + @holding.total() + @no_shot + @evicted == @published.size
+  claim every wanted: Reading {
+    copies_in(@subscribers.delivered, wanted) + @holding.copies(wanted)
+      <= @published.count_of(wanted)
+  }
+  // None is held once its shot is known, and none was delivered to a shot that doesn't cover it.
+  claim every wanted: Reading {
+    @holding.copies(wanted) == 0 or @timeline.leaves_open(wanted.stamp)
+  }
+  claim @timeline.never_contradicts(@subscribers.delivered)
   // The subscribers have been told of every shot, and of none that's still to come.
   claim every shot in @timeline.shots { @subscribers.begun.has(shot.number) }
   claim every number in @subscribers.begun {
     @timeline.shots.last() is some(latest) and number <= latest.number
   }
+
+spec fn copies_in(readings: [Placed], wanted: Reading) -> Int {
+  readings.count(placed => placed.reading.value == wanted)
+}
+
+// Each held reading that the timeline now covers has been delivered, and each that it leaves open
+// is still held.
+spec fn Broker.has_released(self, before: Broker) -> Bool {
+  @evicted == before.evicted and @published == before.published and every wanted: Reading {
+    held = before.holding.copies(wanted)
+    @holding.copies(wanted) == holding.kept(held, wanted, @timeline)
+      and copies_in(@subscribers.delivered, wanted)
+        == copies_in(before.subscribers.delivered, wanted)
+          + holding.settled(held, wanted, @timeline)
+  }
+}
 
 // Both limits are in bytes, and `max_backlog` is for each subscriber.
 pub fn Broker.new(max_held: Size, max_backlog: Size) -> Broker {
@@ -35,39 +63,107 @@ pub fn Broker.new(max_held: Size, max_backlog: Size) -> Broker {
 }
 
 pub fn Broker.begin(edit self, shot: ShotNumber, start: Time, now: MonotonicTime) fails Conflict {
-  if not @timeline.begin(shot, start) { return }
-  released = @holding.release(@timeline)
-  @no_shot += released.no_shot
-  for earlier, readings in released.by_shot {
-    if earlier != shot { @subscribers.deliver(earlier, readings, now) }
-  }
+  claim if succeeds { @has_released(old self) } else { identical(self, old self) }
+  claim succeeds
+    == ((every earlier in old @timeline.shots { earlier.precedes(Shot { number: shot, start }) })
+      or any same in old @timeline.shots { same.number == shot and same.start == start })
+  claim identical(self, old self)
+    or (@subscribers.begun == old @subscribers.begun + [shot]
+      and @timeline.announced
+        == old @timeline.announced + [Announcement { boundary: :start, shot, time: start }])
+  claim if succeeds { @timeline.has(shot) }
 
-  @subscribers.begin(shot, released.by_shot.get(shot) else [], now)
+  if not @timeline.begin(shot, start) { return }
+  var released = @holding.release(@timeline)
+  @no_shot += released.no_shot
+  early = released.by_shot.swap_remove(shot) else []
+  deliver_released(edit @subscribers, released, proof_only(@timeline), now)
+  @subscribers.begin(shot, early, now)
 }
 
 pub fn Broker.end(edit self, shot: ShotNumber, end: Time, now: MonotonicTime) fails Conflict {
+  claim if succeeds { @has_released(old self) } else { identical(self, old self) }
+  claim if succeeds {
+    @timeline.announced
+      == old @timeline.announced + [Announcement { boundary: :end, shot, time: end }]
+  }
+
   @timeline.end(shot, end)
   released = @holding.release(@timeline)
   @no_shot += released.no_shot
-  for number, readings in released.by_shot { @subscribers.deliver(number, readings, now) }
+  deliver_released(edit @subscribers, released, proof_only(@timeline), now)
+}
+
+fn deliver_released(
+  edit members: Subscribers,
+  released: Released,
+  shots: ProofOnly<Timeline>,
+  now: MonotonicTime,
+) {
+  proved require released.agrees_with(shots) and shots.never_contradicts(members.delivered)
+  proved require every number, _ in released.by_shot { members.begun.has(number) }
+  claim members.begun == old members.begun and shots.never_contradicts(members.delivered)
+  claim members.delivered.size == old members.delivered.size + released.total()
+  claim every wanted: Reading {
+    copies_in(members.delivered, wanted)
+      == copies_in(old members.delivered, wanted) + released.copies(wanted)
+  }
+
+  for number, readings in released.by_shot {
+    spec unseen = _rest.entry_list()
+
+    invariant members.delivered.size + unseen.sum(entry => entry.value.size)
+      == old members.delivered.size + released.total()
+    invariant every wanted: Reading {
+      copies_in(members.delivered, wanted) + unseen.sum(entry => copies_in(entry.value, wanted))
+        == copies_in(old members.delivered, wanted) + released.copies(wanted)
+    }
+
+    members.deliver(number, readings, now)
+  }
 }
 
 // What became of a reading.
 pub type Receipt = placed(ShotNumber) | held | no_shot | full
 
 pub fn Broker.publish(edit self, take published: Reading, now: MonotonicTime) -> Receipt {
+  claim @published == old @published + if result is :full { [] } else { [old published] }
+  claim every shot in @timeline.shots {
+    shot.covers((old published).stamp) == (result == :placed(shot.number))
+  }
+
+  claim (result is :no_shot) == @timeline.rules_out((old published).stamp)
+  claim if (old @holding).has_room_for(old published) {
+    result is not :full and @evicted == old @evicted
+  }
+
+  // The reply is true.
+  claim match result {
+    :placed(shot) => @subscribers.delivered.last() is some(last)
+      and @subscribers.delivered == old @subscribers.delivered + [last]
+      and last.shot == shot
+      and last.reading.value == old published
+    :held => @holding.copies(old published) >= 1
+    :no_shot => @no_shot == old @no_shot + 1
+    :full => identical(self, old self)
+  }
+
   frozen = Frozen.of(published)
   match @timeline.place(frozen) {
     :placed(placed) => {
+      @published = proof_only(@published + [frozen.value])
       @subscribers.deliver(placed.shot, [placed], now)
       :placed(placed.shot)
     }
     :undecided => {
       admission = @holding.hold(frozen)
       @evicted += admission.evicted
-      if admission.is_held { :held } else { :full }
+      if not admission.is_held { return :full }
+      @published = proof_only(@published + [frozen.value])
+      :held
     }
     :nowhere => {
+      @published = proof_only(@published + [frozen.value])
       @no_shot += 1
       :no_shot
     }
@@ -101,6 +197,10 @@ pub data Status {
 }
 
 pub fn Broker.status(self) -> Status {
+  // These account for every reading that wasn't delivered.
+  claim result.held + result.no_shot + result.evicted
+    == @published.size - @subscribers.delivered.size
+
   Status {
     latest_shot: @timeline.shots.last()?.number,
     subscribers: @subscribers.count(),

@@ -33,6 +33,10 @@ pub fn Holding.count(self) -> Int {
   @queues.map((_, queue) => queue.readings.size).sum()
 }
 
+pub spec fn Holding.has_room_for(self, held: Reading) -> Bool {
+  @bytes + held.bytes() <= @max_bytes
+}
+
 // `evicted` counts the older readings that were dropped to make room.
 pub data Admission { is_held: Bool, evicted: Int }
 
@@ -44,8 +48,13 @@ pub fn Holding.hold(edit self, held: Frozen<Reading>) -> Admission {
   claim terminates
 
   claim result.is_held == (kept_bytes(old @queues, held) + held.bytes() <= @max_bytes)
-  claim if result.is_held { @bytes <= @max_bytes } else { identical(self, old self) }
-  claim if old @bytes + held.bytes() <= @max_bytes { result.is_held and result.evicted == 0 }
+  claim if result.is_held {
+    @bytes <= @max_bytes
+  } else {
+    identical(self, old self) and result.evicted == 0
+  }
+
+  claim if (old self).has_room_for(held) { result.is_held and result.evicted == 0 }
 
   // Nothing else is added, and each reading that's dropped is counted.
   claim @total() + result.evicted == old @total() + if result.is_held { 1 } else { 0 }

@@ -12,7 +12,7 @@ pub spec fn Shot.covers(self, stamp: Stamp) -> Bool {
   }
 }
 
-spec fn Shot.precedes(self, later: Shot) -> Bool {
+pub spec fn Shot.precedes(self, later: Shot) -> Bool {
   @number < later.number and @start < later.start and (@end else @start) <= later.start
 }
 
@@ -218,6 +218,15 @@ pub type Placed { pub readonly shot: ShotNumber, pub readonly reading: Frozen<Re
 pub spec fn Timeline.agrees_with(self, placed: Placed) -> Bool {
   any shot in @shots {
     shot.number == placed.shot and shot.covers(placed.reading.stamp)
+  }
+}
+
+// Each reading is covered by its shot, unless that has been forgotten.
+pub spec fn Timeline.never_contradicts(self, readings: [Placed]) -> Bool {
+  every placed in readings {
+    every shot in @shots {
+      shot.number != placed.shot or shot.covers(placed.reading.stamp)
+    }
   }
 }
 
