@@ -182,6 +182,12 @@ pub fn Broker.take_messages(
   id: SubscriberId,
   now: MonotonicTime,
 ) -> Frozen<List<Message>>? {
+  claim if result is some(messages) {
+    @subscribers.has_handed_over(old @subscribers, id, messages)
+  } else {
+    not (old @subscribers).has(id)
+  }
+
   Frozen.of(try @subscribers.take_messages(id, now))
 }
 

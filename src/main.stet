@@ -6,7 +6,14 @@ import net
 import tasks
 import server/listener
 import ./broker { Broker, Hub }
+import ./subscribers { Subscribers }
+import ./subscription { Subscription }
 import ./talk
+
+// These have one caller each, so no other code can throw a message away or drop a subscriber.
+claim never uses Subscription.take_outbox except [Subscribers.take_messages]
+claim never uses Subscribers.take_messages except [Broker.take_messages]
+claim never uses Subscribers.remove except [Broker.unsubscribe]
 
 type Mebibytes = Int where 1 <= it <= 1 << 20
 

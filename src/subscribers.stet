@@ -28,6 +28,39 @@ pub type Subscribers {
   // Nobody is kept who is over the limit.
   claim every _, member in @by_id { member.backlog <= @max_backlog }
   claim every method { @max_backlog == old @max_backlog }
+  // An id is never used again, and a subscription is never started over or swapped for another.
+  claim every id, _ in @by_id { id < @next_id }
+  claim every method {
+    @next_id >= old @next_id and every id, member in @by_id {
+      if (old @by_id).get(id) is some(was) { continues(member, was) } else { id >= old @next_id }
+    }
+  }
+
+spec fn continues(member: Subscription, was: Subscription) -> Bool {
+  identical(member.request, was.request) and was.begun.is_prefix_of(member.begun)
+}
+
+spec fn Subscribers.changes_only(self, before: Subscribers, id: SubscriberId) -> Bool {
+  every other: SubscriberId {
+    other == id or identical(@by_id.get(other), before.by_id.get(other))
+  }
+}
+
+// These are all that was queued for the subscriber, in order.
+pub spec fn Subscribers.has_handed_over(
+  self,
+  before: Subscribers,
+  id: SubscriberId,
+  messages: List<Message>,
+) -> Bool {
+  @changes_only(before, id)
+    and before.by_id.get(id) is some(was)
+    and @by_id.get(id) is some(member)
+    and identical(member.taken, was.taken + messages)
+    and member.outbox.is_empty()
+}
+
+pub spec fn Subscribers.has(self, id: SubscriberId) -> Bool { @by_id.has(id) }
 
 spec fn has_its_share(member: Subscription, delivered: [Placed]) -> Bool {
   every wanted: Placed { member.copies(wanted) == member.share(delivered, wanted) }
@@ -39,6 +72,17 @@ pub fn Subscribers.count(self) -> Size { @by_id.size }
 
 // Returns none if there are too many subscribers.
 pub fn Subscribers.add(edit self, take request: Request) -> SubscriberId? {
+  claim (result is none) == (old @by_id.size >= 500)
+  claim if result is some(added) {
+    not (old @by_id).has(added)
+      and @changes_only(old self, added)
+      and @by_id.get(added) is some(member)
+      and identical(member.request, old request)
+      and member.begun.is_empty()
+  } else {
+    identical(self, old self)
+  }
+
   if @by_id.size >= max_subscribers { return none }
   id = @next_id
   @next_id += 1
@@ -46,7 +90,11 @@ pub fn Subscribers.add(edit self, take request: Request) -> SubscriberId? {
   id
 }
 
-pub fn Subscribers.remove(edit self, id: SubscriberId) { @by_id.swap_remove(id) }
+pub fn Subscribers.remove(edit self, id: SubscriberId) {
+  claim not @by_id.has(id) and @changes_only(old self, id)
+
+  @by_id.swap_remove(id)
+}
 
 pub fn Subscribers.begin(edit self, shot: ShotNumber, readings: [Placed], now: MonotonicTime) {
   proved require every earlier in @begun { earlier < shot }
@@ -67,8 +115,9 @@ pub fn Subscribers.begin(edit self, shot: ShotNumber, readings: [Placed], now: M
         and if _rest.has(other) {
           identical(current, was)
         } else {
-          current.backlog
-            == was.backlog + was.request.bundle_charge() + was.request.reading_charge(readings)
+          continues(current, was)
+            and current.backlog
+              == was.backlog + was.request.bundle_charge() + was.request.reading_charge(readings)
         }
     }
 
@@ -78,6 +127,10 @@ pub fn Subscribers.begin(edit self, shot: ShotNumber, readings: [Placed], now: M
       } else {
         has_its_share(current, @delivered + readings)
       }
+    }
+
+    invariant every other, current in @by_id {
+      if _rest.has(other) { current.follows(@begun) } else { current.follows(@begun + [shot]) }
     }
 
     was_due_at = member.due_at()
@@ -107,9 +160,10 @@ pub fn Subscribers.deliver(edit self, shot: ShotNumber, readings: [Placed], now:
         and if _rest.has(other) {
           identical(current, was)
         } else {
-          current.backlog
-            == was.backlog
-              + if was.begun.has(shot) { was.request.reading_charge(readings) } else { 0 }
+          continues(current, was)
+            and current.backlog
+              == was.backlog
+                + if was.begun.has(shot) { was.request.reading_charge(readings) } else { 0 }
         }
     }
 
@@ -142,6 +196,12 @@ pub fn Subscribers.take_messages(
   id: SubscriberId,
   now: MonotonicTime,
 ) -> List<Message>? {
+  claim if result is some(messages) {
+    @has_handed_over(old self, id, messages)
+  } else {
+    not (old self).has(id)
+  }
+
   edit member = try @by_id.get(id)
   member.expire(now)
   member.take_outbox()

@@ -88,10 +88,10 @@ pub type Subscription {
   pub readonly request: Request,
   first_shot: ShotNumber? = none,    // the first that began after subscribing
   waiting: Deque<Bundle> = Deque(),  // in order of shot, and so of deadline
-  outbox: List<Message> = [],
+  pub readonly outbox: List<Message> = [],
   pub readonly backlog: Int = 0,  // the bytes in `waiting` and `outbox`
   pub readonly begun: ProofOnly<List<ShotNumber>> = proof_only([]),  // every shot since subscribing
-  taken: ProofOnly<List<Message>> = proof_only([]),  // all that has left the outbox
+  pub readonly taken: ProofOnly<List<Message>> = proof_only([]),  // all that has left the outbox
 }
   // Each shot has one bundle, which is either waiting or has been sent, and no other shot has any.
   claim every shot: ShotNumber {
@@ -112,6 +112,7 @@ pub type Subscription {
   claim every shot in @begun { @first_shot is some(first) and first <= shot }
   claim if @first_shot is some(first) { @begun.has(first) }
   claim every method { identical(@request, old @request) }
+  claim every method except [take_outbox] { identical(@taken, old @taken) }
   // The backlog counts all that's still kept for the subscriber, and nothing that has been taken.
   claim @backlog
     == waiting_charge(@waiting.items(), @request) + @outbox.sum(message => @request.charge(message))
@@ -319,7 +320,9 @@ pub fn Subscription.expire(edit self, now: MonotonicTime) {
 }
 
 pub fn Subscription.take_outbox(edit self) -> List<Message> {
-  claim result == old @outbox and @taken == old @taken + result
+  claim identical(result, old @outbox)
+    and identical(@taken, old @taken + result)
+    and @outbox.is_empty()
   claim @backlog <= old @backlog
   claim @begun == old @begun and @first_shot == old @first_shot
   claim every wanted: Placed { @copies(wanted) == (old self).copies(wanted) }
