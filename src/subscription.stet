@@ -92,6 +92,7 @@ pub type Subscription {
   pub readonly backlog: Int = 0,  // the bytes in `waiting` and `outbox`
   pub readonly begun: ProofOnly<List<ShotNumber>> = proof_only([]),  // every shot since subscribing
   pub readonly taken: ProofOnly<List<Message>> = proof_only([]),  // all that has left the outbox
+  heard_at: ProofOnly<SpecMap<ShotNumber, MonotonicTime>> = proof_only(SpecMap()),  // each `begin`
 }
   // Each shot has one bundle, which is either waiting or has been sent, and no other shot has any.
   claim every shot: ShotNumber {
@@ -113,9 +114,34 @@ pub type Subscription {
   claim if @first_shot is some(first) { @begun.has(first) }
   claim every method { identical(@request, old @request) }
   claim every method except [take_outbox] { identical(@taken, old @taken) }
+  // A bundle's deadline is the waiting limit after its shot's `begin` was heard.
+  claim every bundle in @waiting.items() { bundle.has_right_deadline(@heard_at, @request) }
+  claim every message in @outbox {
+    if message is :bundle(bundle) { bundle.has_right_deadline(@heard_at, @request) }
+  }
+  claim every method except [begin] { identical(@heard_at, old @heard_at) }
   // The backlog counts all that's still kept for the subscriber, and nothing that has been taken.
   claim @backlog
     == waiting_charge(@waiting.items(), @request) + @outbox.sum(message => @request.charge(message))
+
+spec fn Bundle.has_right_deadline(
+  self,
+  heard_at: SpecMap<ShotNumber, MonotonicTime>,
+  request: Request,
+) -> Bool {
+  heard_at.get(@shot) is some(heard) and @deadline == heard + request.wait
+}
+
+// Whether each shot was heard of no sooner than those before it, as with a monotonic clock.
+spec fn Subscription.has_steady_clock(self) -> Bool {
+  every earlier, first in @heard_at {
+    every later, second in @heard_at { later <= earlier or first <= second }
+  }
+}
+
+spec fn Subscription.has_nothing_overdue(self, now: MonotonicTime) -> Bool {
+  every bundle in @waiting.items() { now < bundle.deadline }
+}
 
 spec fn waiting_charge(bundles: [Bundle], request: Request) -> Int {
   bundles.sum(bundle => request.bundle_charge() + bytes_in(bundle.readings))
@@ -179,6 +205,7 @@ pub fn Subscription.begin(edit self, shot: ShotNumber, readings: [Placed], now: 
   proved require every earlier in @begun { earlier < shot }
   proved require every placed in readings { placed.shot == shot }
   claim @begun == old @begun + [shot] and @first_shot == (old @first_shot else shot)
+  claim identical(@heard_at, (old @heard_at).with_entry(shot, now))
   claim @backlog == old @backlog + @request.bundle_charge() + @request.reading_charge(readings)
   claim @gives_up_only_when_due(old self, now)
   claim every message in @outbox[old @outbox.size..] { message is :bundle(_) }
@@ -188,6 +215,7 @@ pub fn Subscription.begin(edit self, shot: ShotNumber, readings: [Placed], now: 
 
   @expire(now)
   @begun = proof_only(@begun + [shot])
+  @heard_at = proof_only(@heard_at.with_entry(shot, now))
   if @first_shot is none { @first_shot = shot }
   var bundle = Bundle { shot, missing: @request.required, deadline: now + @request.wait }
   bundle.gather(@request, readings)
@@ -312,6 +340,7 @@ pub fn Subscription.expire(edit self, now: MonotonicTime) {
   claim every message in @outbox[old @outbox.size..] { message is :bundle(_) }
   claim @backlog == old @backlog
   claim @waiting.is_empty() or now < @waiting[0].deadline
+  claim if @has_steady_clock() { @has_nothing_overdue(now) }
   claim every wanted: Placed { @copies(wanted) == (old self).copies(wanted) }
 
   while not @waiting.is_empty() and @waiting[0].deadline <= now {
@@ -341,6 +370,12 @@ pub fn Subscription.take_outbox(edit self) -> List<Message> {
 
 // When there will next be something to send, if nothing else arrives.
 pub fn Subscription.due_at(self) -> MonotonicTime {
+  // It's never too late.
+  claim @outbox.is_empty() or result == MonotonicTime.distant_past()
+  claim if @has_steady_clock() {
+    every bundle in @waiting.items() { result <= bundle.deadline }
+  }
+
   if not @outbox.is_empty() { return MonotonicTime.distant_past() }
   @waiting.first()?.deadline else MonotonicTime.distant_future()
 }
