@@ -1,7 +1,9 @@
 // The state that all connections share. No method waits, so no client can hold up another.
+must only panic explicitly
+
 import ./holding { Holding, Released }
 import ./reading { Reading, ShotNumber, Time }
-import ./subscribers { SubscriberId, Subscribers }
+import ./subscribers { SubscriberId, Subscribers, max_batch_bytes }
 import ./subscription { Message, Request }
 import ./timeline { Announcement, Conflict, Placed, Shot, Timeline }
 
@@ -75,7 +77,7 @@ pub fn Broker.begin(edit self, shot: ShotNumber, start: Time, now: MonotonicTime
 
   if not @timeline.begin(shot, start) { return }
   var released = @holding.release(@timeline)
-  @no_shot += released.no_shot
+  count_lost(edit @no_shot, released.no_shot)
   early = released.by_shot.swap_remove(shot) else []
   deliver_released(edit @subscribers, released, proof_only(@timeline), now)
   @subscribers.begin(shot, early, now)
@@ -90,7 +92,7 @@ pub fn Broker.end(edit self, shot: ShotNumber, end: Time, now: MonotonicTime) fa
 
   @timeline.end(shot, end)
   released = @holding.release(@timeline)
-  @no_shot += released.no_shot
+  count_lost(edit @no_shot, released.no_shot)
   deliver_released(edit @subscribers, released, proof_only(@timeline), now)
 }
 
@@ -101,6 +103,7 @@ fn deliver_released(
   now: MonotonicTime,
 ) {
   proved require released.agrees_with(shots) and shots.never_contradicts(members.delivered)
+  proved require released.bytes() <= max_batch_bytes
   proved require every number, _ in released.by_shot { members.begun.has(number) }
   claim members.begun == old members.begun and shots.never_contradicts(members.delivered)
   claim members.delivered.size == old members.delivered.size + released.total()
@@ -121,6 +124,10 @@ fn deliver_released(
 
     members.deliver(number, readings, now)
   }
+}
+
+fn count_lost(edit count: Int, more: Int) {
+  count = count.checked_add(more) else panic("fewer than 2^63 readings are ever published")
 }
 
 // What became of a reading.
@@ -157,14 +164,14 @@ pub fn Broker.publish(edit self, take published: Reading, now: MonotonicTime) ->
     }
     :undecided => {
       admission = @holding.hold(frozen)
-      @evicted += admission.evicted
+      count_lost(edit @evicted, admission.evicted)
       if not admission.is_held { return :full }
       @published = proof_only(@published + [frozen.value])
       :held
     }
     :nowhere => {
       @published = proof_only(@published + [frozen.value])
-      @no_shot += 1
+      count_lost(edit @no_shot, 1)
       :no_shot
     }
   }

@@ -1,10 +1,12 @@
 // Readings that are waiting for an announcement to say which shot they belong to.
+must only panic explicitly
+
 import ./reading { Reading, ShotNumber }
-import ./timeline { Placed, Timeline }
+import ./timeline { Placed, Timeline, bytes_in }
 
 // One instrument's readings, oldest first.
 type Queue { readings: Deque<Frozen<Reading>> = Deque(), bytes: Int = 0 }
-  claim @bytes >= 0 and @bytes == @readings.items().sum(held => held.bytes())
+  claim @bytes >= @readings.size and @bytes == @readings.items().sum(held => held.bytes())
 
 pub type Holding { max_bytes: Size, queues: Map<Text, Queue> = Map(), bytes: Int = 0 }
   claim every _, queue in @queues { not queue.readings.is_empty() }
@@ -30,7 +32,15 @@ spec fn copies_in(readings: [Frozen<Reading>], wanted: Reading) -> Int {
 pub fn Holding.count(self) -> Int {
   claim result == @total()
 
-  @queues.map((_, queue) => queue.readings.size).sum()
+  prove @total() <= @bytes
+  var count = 0
+  for _, queue in @queues {
+    invariant count + _rest.entry_list().sum(entry => entry.value.readings.size) == @total()
+
+    count += queue.readings.size
+  }
+
+  count
 }
 
 pub spec fn Holding.has_room_for(self, held: Reading) -> Bool {
@@ -165,13 +175,17 @@ pub spec fn Released.agrees_with(self, shots: Timeline) -> Bool {
 
 pub spec fn Released.total(self) -> Int { @by_shot.entry_list().sum(entry => entry.value.size) }
 
+pub spec fn Released.bytes(self) -> Int {
+  @by_shot.entry_list().sum(entry => bytes_in(entry.value))
+}
+
 pub spec fn Released.copies(self, wanted: Reading) -> Int {
   @by_shot.entry_list().sum(entry => entry.value.count(placed => placed.reading.value == wanted))
 }
 
 pub fn Holding.release(edit self, shots: Timeline) -> Released {
   claim never panics
-  claim result.agrees_with(shots)
+  claim result.agrees_with(shots) and result.bytes() <= @max_bytes
 
   // Each reading stays held if its shot is still unknown, and is placed if that's known. The rest
   // fit no shot, and are counted.
@@ -189,7 +203,8 @@ pub fn Holding.release(edit self, shots: Timeline) -> Released {
     spec unseen = _rest.entry_list()
 
     invariant @max_bytes == before.max_bytes and released.agrees_with(shots)
-    invariant @bytes + released.no_shot + unseen.sum(entry => entry.value.bytes) <= before.bytes
+    invariant @bytes + released.bytes() + released.no_shot + unseen.sum(entry => entry.value.bytes)
+      <= before.bytes
     invariant @total() + released.total() + released.no_shot
       == before.total() - unseen.sum(entry => entry.value.readings.size)
     invariant every wanted: Reading {
@@ -216,11 +231,12 @@ pub spec fn settled(copies: Int, wanted: Reading, shots: Timeline) -> Int {
 
 // Holds each of the queue's readings again, or else adds it to `released`.
 fn Holding.sort_out(edit self, queue: Queue, shots: Timeline, edit released: Released) {
-  proved require @bytes + released.no_shot + queue.bytes <= @max_bytes
+  proved require @bytes + released.bytes() + released.no_shot + queue.bytes <= @max_bytes
   proved require released.agrees_with(shots)
   claim never panics
   claim @max_bytes == old @max_bytes and released.agrees_with(shots)
-  claim @bytes + released.no_shot <= old @bytes + old released.no_shot + queue.bytes
+  claim @bytes + released.bytes() + released.no_shot
+    <= old @bytes + old released.bytes() + old released.no_shot + queue.bytes
   claim @total() + released.total() + released.no_shot
     == old @total() + old released.total() + old released.no_shot + queue.readings.size
   claim every wanted: Reading {
@@ -232,8 +248,8 @@ fn Holding.sort_out(edit self, queue: Queue, shots: Timeline, edit released: Rel
   for at, held in queue.readings {
     spec seen = queue.readings.items()[..at]
 
-    invariant @bytes + released.no_shot
-      <= old @bytes + old released.no_shot + seen.sum(each => each.bytes())
+    invariant @bytes + released.bytes() + released.no_shot
+      <= old @bytes + old released.bytes() + old released.no_shot + seen.sum(each => each.bytes())
     invariant every wanted: Reading {
       copies = copies_in(seen, wanted)
       @copies(wanted) == (old self).copies(wanted) + kept(copies, wanted, shots)

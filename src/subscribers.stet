@@ -1,13 +1,18 @@
 // All of the subscriptions. Each is told of every new shot and every placed reading.
+must only panic explicitly
+
 import tasks
 import ./reading { ShotNumber }
 import ./subscription { Message, Request, Subscription }
-import ./timeline { Placed }
+import ./timeline { Placed, bytes_in }
 
 pub type SubscriberId = Int
 
 // Each reading is offered to every subscriber, so this limits how long one takes.
 const max_subscribers = 500
+
+// More than can ever be held, and too little to overflow a backlog. Only proofs use it.
+pub const max_batch_bytes = 1 << 58
 
 const news = tasks.Notify.new()
 
@@ -99,6 +104,7 @@ pub fn Subscribers.remove(edit self, id: SubscriberId) {
 pub fn Subscribers.begin(edit self, shot: ShotNumber, readings: [Placed], now: MonotonicTime) {
   proved require every earlier in @begun { earlier < shot }
   proved require every placed in readings { placed.shot == shot }
+  proved require bytes_in(readings) <= max_batch_bytes
   claim @begun == old @begun + [shot] and @delivered == old @delivered + readings
   claim every _, member in @by_id { member.begun.has(shot) }
 
@@ -147,6 +153,7 @@ pub fn Subscribers.begin(edit self, shot: ShotNumber, readings: [Placed], now: M
 pub fn Subscribers.deliver(edit self, shot: ShotNumber, readings: [Placed], now: MonotonicTime) {
   proved require @begun.has(shot)
   proved require every placed in readings { placed.shot == shot }
+  proved require bytes_in(readings) <= max_batch_bytes
   claim @begun == old @begun and @delivered == old @delivered + readings
   claim every id, was in old @by_id {
     @by_id.has(id)

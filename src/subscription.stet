@@ -1,8 +1,12 @@
 // One subscriber's bundles: those that are still being gathered, and what's ready to be sent.
+must only panic explicitly
+
 import ./reading { ShotNumber, overhead_bytes }
-import ./timeline { Placed }
+import ./timeline { Placed, bytes_in }
 
 const bytes_per_name = 128  // in a bundle's set of missing instruments
+
+const far_from_overflow = 1 << 60  // more than a backlog and a batch of readings can come to
 
 // What a subscriber asked for.
 pub data Request { required: Set<Text>, optional: Set<Text>, wait: Duration }
@@ -29,12 +33,19 @@ spec fn Request.charge(self, message: Message) -> Int {
   }
 }
 
-spec fn bytes_in(readings: [Placed]) -> Int { readings.sum(placed => placed.reading.bytes()) }
-
 fn Request.wanted_bytes(self, readings: [Placed]) -> Int {
-  claim result == @reading_charge(readings)
+  proved require bytes_in(readings) <= far_from_overflow
+  claim result == @reading_charge(readings) and 0 <= result <= bytes_in(readings)
 
-  readings.sum(placed => if @wants(placed.reading.instrument) { placed.reading.bytes() } else { 0 })
+  var bytes = 0
+  for at, placed in readings {
+    invariant bytes == @reading_charge(readings[..at]) and 0 <= bytes <= bytes_in(readings[..at])
+
+    prove bytes_in(readings[..at]) + placed.reading.bytes() <= bytes_in(readings)
+    if @wants(placed.reading.instrument) { bytes += placed.reading.bytes() }
+  }
+
+  bytes
 }
 
 pub type Bundle {
@@ -56,7 +67,7 @@ spec fn Bundle.names_missing(self, request: Request) -> Bool {
 }
 
 // Leaves out the readings, which are counted as they arrive.
-fn Request.bytes_per_bundle(self) -> Int { overhead_bytes + @required.size * bytes_per_name }
+fn Request.bytes_per_bundle(self) -> Size { overhead_bytes + @required.size * bytes_per_name }
 
 // Adds the readings that were asked for.
 fn Bundle.gather(edit self, request: Request, readings: [Placed]) {
@@ -117,10 +128,13 @@ pub type Subscription {
   // A bundle's deadline is the waiting limit after its shot's `begin` was heard.
   claim every bundle in @waiting.items() { bundle.has_right_deadline(@heard_at, @request) }
   claim every message in @outbox {
-    if message is :bundle(bundle) { bundle.has_right_deadline(@heard_at, @request) }
+    if message is :bundle(bundle) {
+      @begun.has(bundle.shot) and bundle.has_right_deadline(@heard_at, @request)
+    }
   }
   claim every method except [begin] { identical(@heard_at, old @heard_at) }
   // The backlog counts all that's still kept for the subscriber, and nothing that has been taken.
+  claim @backlog >= 0
   claim @backlog
     == waiting_charge(@waiting.items(), @request) + @outbox.sum(message => @request.charge(message))
 
@@ -198,11 +212,16 @@ pub spec fn Subscription.follows(self, shots: [ShotNumber]) -> Bool {
     }
 }
 
+pub spec fn Subscription.can_count(self, readings: [Placed]) -> Bool {
+  @backlog + bytes_in(readings) <= far_from_overflow
+}
+
 pub fn Subscription.new(take request: Request) -> Subscription { Subscription { request } }
 
 // Starts the bundle of a new shot, with the readings that arrived before its announcement.
 pub fn Subscription.begin(edit self, shot: ShotNumber, readings: [Placed], now: MonotonicTime) {
   proved require every earlier in @begun { earlier < shot }
+  proved require @can_count(readings)
   proved require every placed in readings { placed.shot == shot }
   claim @begun == old @begun + [shot] and @first_shot == (old @first_shot else shot)
   claim identical(@heard_at, (old @heard_at).with_entry(shot, now))
@@ -219,6 +238,7 @@ pub fn Subscription.begin(edit self, shot: ShotNumber, readings: [Placed], now: 
   if @first_shot is none { @first_shot = shot }
   var bundle = Bundle { shot, missing: @request.required, deadline: now + @request.wait }
   bundle.gather(@request, readings)
+  prove every wanted: Placed { bundle.readings.count_of(wanted) == @share(readings, wanted) }
   @backlog += @request.bytes_per_bundle() + @request.wanted_bytes(readings)
   if bundle.missing.is_empty() {
     @outbox.push(:bundle(Box.of(bundle)))
@@ -232,6 +252,7 @@ pub fn Subscription.begin(edit self, shot: ShotNumber, readings: [Placed], now: 
 pub fn Subscription.deliver(edit self, shot: ShotNumber, readings: [Placed], now: MonotonicTime) {
   proved require every placed in readings { placed.shot == shot }
   proved require if @first_shot is some(first) { shot < first or @begun.has(shot) }
+  proved require @can_count(readings)
   claim @backlog
     == old @backlog + if @begun.has(shot) { @request.reading_charge(readings) } else { 0 }
   claim @begun == old @begun and @first_shot == old @first_shot
@@ -257,6 +278,7 @@ pub fn Subscription.deliver(edit self, shot: ShotNumber, readings: [Placed], now
 }
 
 fn Subscription.add_to_bundle(edit self, at: Size, readings: [Placed]) {
+  proved require @can_count(readings)
   proved require at < @waiting.size
     and every placed in readings { placed.shot == @waiting[at].shot }
   claim @begun == old @begun and @first_shot == old @first_shot and @taken == old @taken
@@ -290,6 +312,7 @@ fn Subscription.add_to_bundle(edit self, at: Size, readings: [Placed]) {
 }
 
 fn Subscription.add_supplements(edit self, readings: [Placed]) {
+  proved require @can_count(readings)
   proved require every placed in readings { @begun.has(placed.shot) }
   claim @begun == old @begun and @first_shot == old @first_shot and @taken == old @taken
   claim identical(@waiting, old @waiting) and (old @outbox).is_prefix_of(@outbox)
@@ -304,6 +327,9 @@ fn Subscription.add_supplements(edit self, readings: [Placed]) {
 
   @backlog += @request.wanted_bytes(readings)
   for at, placed in readings {
+    invariant @outbox.sum(message => @request.charge(message))
+      == (old @outbox).sum(message => @request.charge(message))
+        + @request.reading_charge(readings[..at])
     invariant every wanted: Placed {
       copies_in(@outbox, wanted) == copies_in(old @outbox, wanted) + @share(readings[..at], wanted)
     }
@@ -314,6 +340,7 @@ fn Subscription.add_supplements(edit self, readings: [Placed]) {
 
 // A binary search, since a slow instrument may be thousands of shots behind.
 fn Subscription.find_waiting(self, shot: ShotNumber) -> Size? {
+  claim terminates
   claim if result is some(at) { at < @waiting.size and @waiting[at].shot == shot }
   claim if result is none {
     every bundle in @waiting.items() { bundle.shot != shot }
@@ -335,6 +362,7 @@ fn Subscription.find_waiting(self, shot: ShotNumber) -> Size? {
 
 // Sends the bundles whose time has run out.
 pub fn Subscription.expire(edit self, now: MonotonicTime) {
+  claim terminates
   claim @begun == old @begun and @first_shot == old @first_shot
   claim @gives_up_only_when_due(old self, now)
   claim every message in @outbox[old @outbox.size..] { message is :bundle(_) }
@@ -357,10 +385,12 @@ pub fn Subscription.take_outbox(edit self) -> List<Message> {
   claim every wanted: Placed { @copies(wanted) == (old self).copies(wanted) }
 
   for message in @outbox {
-    @backlog -= match message {
-      :bundle(bundle) =>
-        @request.bytes_per_bundle() + bundle.readings.sum(placed => placed.reading.bytes())
-      :supplement(placed) => placed.reading.bytes()
+    match message {
+      :bundle(bundle) => {
+        @backlog -= @request.bytes_per_bundle()
+        for placed in bundle.readings { @backlog -= placed.reading.bytes() }
+      }
+      :supplement(placed) => @backlog -= placed.reading.bytes()
     }
   }
 

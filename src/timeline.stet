@@ -1,4 +1,6 @@
 // The shots that have been announced, and which of them a reading belongs to.
+must only panic explicitly
+
 import ./reading { Reading, ShotNumber, Stamp, Time }
 
 // A shot covers the times from its start up to, but not including, its end.
@@ -214,6 +216,12 @@ fn Timeline.locate(self, stamp: Stamp) -> Location {
 
 // A reading and its shot. Only `place` makes one, and all subscribers share the reading.
 pub type Placed { pub readonly shot: ShotNumber, pub readonly reading: Frozen<Reading> }
+
+pub spec fn bytes_in(readings: [Placed]) -> Int {
+  claim result >= 0
+
+  readings.sum(placed => placed.reading.bytes())
+}
 
 pub spec fn Timeline.agrees_with(self, placed: Placed) -> Bool {
   any shot in @shots {
