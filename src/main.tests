@@ -250,3 +250,28 @@ test "a subscriber and an instrument may be silent for a day" {
     expect receive("ada") == "bundle 1 1 complete\nreading 1 probe - cold\n"
   })
 }
+
+test "a client may pause within a line for a minute, and no longer" {
+  with_server(() => {
+    expect send("slow", "begin 1") == "" and send("stuck", "begin 2") == ""
+    wait(59s)
+    expect send("slow", " 100\n") == "ok\n"
+    expect receive("stuck") == ""
+
+    wait(1s)
+    reply = write_bytes("stuck", "", 100ms)
+    expect reply.bytes() == "bye timed_out\n" and reply.is_closed()
+    expect send("slow", "status\n") == "shot 1 subscribers 0 held 0 no_shot 0 evicted 0\n"
+  })
+}
+
+test "a subscriber that takes none of its output for a minute is dropped" {
+  with_server(() => {
+    subscribe("stalled", "wait 1h require camera")
+    expect send("lab", "begin 1 100\n{large_reading("camera", "shot 1")}") == "ok\nplaced 1\n"
+    wait(59s)
+    expect send("lab", "status\n") == "shot 1 subscribers 1 held 0 no_shot 0 evicted 0\n"
+    wait(2s)
+    expect send("lab", "status\n") == "shot 1 subscribers 0 held 0 no_shot 0 evicted 0\n"
+  })
+}
