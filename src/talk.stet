@@ -81,20 +81,40 @@ fn feed(edit connection: listener.Connection, take request: Request) fails liste
 }
 
 fn send_messages(edit connection: listener.Connection, messages: [Message]) {
+  // No write is over 128 KiB, and other clients get a turn between any two. A scene can't show
+  // that, since tasks switch at each of its writes anyway.
+  claim before listener.Connection.send(_, bytes) {
+    bytes.size <= 128 << 10 and has_given_every_turn()
+  }
+
   var output = List<u8>()
   for message in messages {
     protocol.write_message(message, piece => {
+      invariant output.size < write_size
+
       for chunk in piece.bytes.chunks(write_size) {
+        invariant output.size < write_size
+
         output.extend(chunk)
         if output.size < write_size { continue }
         connection.send(output)
         output.clear()
-        _ = tasks.sleep(0s)  // Others get a turn, even if this socket never makes us wait.
+        give_others_a_turn()  // This socket may never make us wait.
       }
     })
   }
 
   connection.send(output)
+}
+
+spec fn has_given_every_turn() -> Bool {
+  give_others_a_turn.calls.size == listener.Connection.send.calls.size
+}
+
+fn give_others_a_turn() {
+  claim tasks.Tasks.sleep called
+
+  _ = tasks.sleep(0s)
 }
 
 // The listener calls this whenever a connection ends, unless handle_connection returned normally.
