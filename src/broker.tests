@@ -7,8 +7,16 @@ data ModelShot { number: Int, start: Int, end: Int? = none, step: Int, begun_at:
 
 // Its place in the history, and the second at which that happened.
 data Event { step: Int, second: Int }
-data ModelReading { reading: Reading, shot: Int? = none, placed: Event? = none }
-data ModelSubscriber { required: List<Text>, optional: List<Text>, wait: Int, step: Int }
+data ModelReading { reading: Reading, shot: Int? = none, placed: Event? = none, lost: Loss? = none }
+type Loss = no_shot
+
+data ModelSubscriber {
+  required: List<Text>,
+  optional: List<Text>,
+  wait: Int,
+  step: Int,
+  is_gone: Bool = false,
+}
 
 data Model {
   shots: List<ModelShot> = [],
@@ -18,42 +26,91 @@ data Model {
   second: Int = 0,
 }
 
-// Returns whether the announcement is accepted.
-fn Model.begin(edit self, number: Int, start: Int) -> Bool {
-  if @shots.first_where(shot => shot.number == number) is some(same) { return same.start == start }
-  if @shots.any(shot => shot.number > number or start < (shot.end else shot.start + 1)) {
-    return false
+fn Model.refuses_begin(self, number: Int, start: Int) -> Conflict? {
+  if @shots.first_where(shot => shot.number == number) is some(same) {
+    return if same.start == start { none } else { :already_announced }
   }
 
+  is_early = @shots.any(shot => shot.number > number or start < (shot.end else shot.start + 1))
+  if is_early { :out_of_order } else { none }
+}
+
+fn Model.refuses_end(self, number: Int, end: Int) -> Conflict? {
+  shot = @shots.first_where(shot => shot.number == number) else return :unknown_shot
+  if (shot.end else end) != end { return :already_announced }
+  overlaps = @shots.any(later => later.number > number and later.start < end)
+  if end <= shot.start or overlaps { :out_of_order } else { none }
+}
+
+fn Model.begin(edit self, number: Int, start: Int) -> Conflict? {
+  if @refuses_begin(number, start) is some(conflict) { return conflict }
+  if @shots.any(shot => shot.number == number) { return none }
   for edit shot in @shots {
     if shot.number + 1 == number and shot.end is none { shot.end = start }
   }
 
   @shots.push(ModelShot { number, start, step: @step, begun_at: @second })
-  true
+  @place_readings()
+  none
 }
 
-fn Model.end(edit self, number: Int, end: Int) -> Bool {
-  if @shots.any(shot => shot.number > number and shot.start < end) { return false }
-  edit shot = @shots.first_where(shot => shot.number == number) else return false
-  if end <= shot.start or (shot.end else end) != end { return false }
-  shot.end = end
-  true
+fn Model.end(edit self, number: Int, end: Int) -> Conflict? {
+  if @refuses_end(number, end) is some(conflict) { return conflict }
+  for edit shot in @shots {
+    if shot.number == number { shot.end = end }
+  }
+
+  @place_readings()
+  none
 }
+
+fn Model.shot_of(self, stamp: Stamp) -> Int? {
+  @shots.first_where(shot => match stamp {
+    :shot(number) => number == shot.number
+    :time(time) => shot.end is some(end) and shot.start <= time < end
+  })?.number
+}
+
+// Whether some announcement that would still be accepted could give the stamp a shot.
+fn Model.may_yet_place(self, stamp: Stamp) -> Bool {
+  far = 1_000_000  // beyond every number and time in a run
+  match stamp {
+    :shot(number) => @refuses_begin(number, far) is none
+    :time(time) => @refuses_begin(far, time) is none
+      or @shots.any(shot => shot.start <= time and @refuses_end(shot.number, time + 1) is none)
+  }
+}
+
+fn ModelReading.is_held(self) -> Bool { @shot is none and @lost is none }
 
 fn Model.place_readings(edit self) {
-  for edit entry in @readings {
-    for shot in @shots {
-      belongs = match entry.reading.stamp {
-        :shot(number) => number == shot.number
-        :time(time) => shot.end is some(end) and shot.start <= time < end
-      }
-
-      if belongs and entry.shot is none {
-        entry.shot = shot.number
-        entry.placed = Event { step: @step, second: @second }
-      }
+  for at in 0..@readings.size {
+    if not @readings[at].is_held() { continue }
+    stamp = @readings[at].reading.stamp
+    if @shot_of(stamp) is some(number) {
+      @readings[at].shot = number
+      @readings[at].placed = Event { step: @step, second: @second }
+    } else if not @may_yet_place(stamp) {
+      @readings[at].lost = :no_shot
     }
+  }
+}
+
+fn Model.publish(edit self, published: Reading) -> Receipt {
+  @readings.push(ModelReading { reading: published })
+  @place_readings()
+  entry = @readings[@readings.size - 1]
+  if entry.shot is some(number) { return :placed(number) }
+  if entry.is_held() { :held } else { :no_shot }
+}
+
+fn Model.status(self) -> Status {
+  Status {
+    latest_shot: @shots.last()?.number,
+    subscribers: @subscribers.count(subscriber => not subscriber.is_gone),
+    held: @readings.count(entry => entry.is_held()),
+    no_shot: @readings.count(entry => entry.lost == :no_shot),
+    evicted: 0,
   }
 }
 
@@ -114,9 +171,9 @@ fn record(edit lines: List<Text>, messages: [Message]) {
   }
 }
 
-fn is_accepted(announce: fn() fails Conflict) -> Bool {
-  announce() catch _ { return false }
-  true
+fn refusal(announce: fn() fails Conflict) -> Conflict? {
+  announce() catch conflict { return conflict }
+  none
 }
 
 // The steps come from a seed so that numbers and times stay near the latest shot, where generated
@@ -132,13 +189,12 @@ test "the broker agrees with a model that keeps every event" (seed: u64) {
     time = (model.shots.last()?.start else 8) + rng.below(16) - 8
     if number < 0 or time < 0 { continue }
     match rng.below(12) {
-      0..=2 => expect is_accepted(() => hub.begin(number, time, now)) == model.begin(number, time)
-      3..=4 => expect is_accepted(() => hub.end(number, time, now)) == model.end(number, time)
+      0..=2 => expect refusal(() => hub.begin(number, time, now)) == model.begin(number, time)
+      3..=4 => expect refusal(() => hub.end(number, time, now)) == model.end(number, time)
       5..=9 => {
         stamp: Stamp = if rng.below(2) == 0 { :shot(number) } else { :time(time) }
         published = Reading { instrument: names[rng.below(3)], stamp, payload: "{step}" }
-        _ = hub.publish(published, now)
-        model.readings.push(ModelReading { reading: published })
+        expect hub.publish(published, now) == model.publish(published)
       }
       10 => model.second += 1 + rng.below(2)
       else => {
@@ -161,10 +217,21 @@ test "the broker agrees with a model that keeps every event" (seed: u64) {
       }
     }
 
-    model.place_readings()
+    if rng.below(25) == 0 and not model.subscribers.is_empty() {
+      id = rng.below(model.subscribers.size)
+      hub.unsubscribe(id)
+      model.subscribers[id].is_gone = true
+    }
+
+    expect hub.status() == model.status()
     later = MonotonicTime.distant_past() + 1s * (model.second + 1)
     for id, subscriber in model.subscribers {
       if rng.below(3) == 0 { continue }  // Its task is running late.
+      if subscriber.is_gone {
+        expect hub.due_at(id) <= later and hub.take_messages(id, later) is none
+        continue
+      }
+
       if hub.due_at(id) <= later {
         record(edit received[id], hub.take_messages(id, later) else panic("it was cut off"))
       }
@@ -172,7 +239,4 @@ test "the broker agrees with a model that keeps every event" (seed: u64) {
       expect received[id].sorted() == model.messages(subscriber)
     }
   }
-
-  status = hub.status()
-  expect status.held + status.no_shot == model.readings.count(entry => entry.shot is none)
 }
