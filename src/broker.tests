@@ -8,7 +8,7 @@ data ModelShot { number: Int, start: Int, end: Int? = none, step: Int, begun_at:
 // Its place in the history, and the second at which that happened.
 data Event { step: Int, second: Int }
 data ModelReading { reading: Reading, shot: Int? = none, placed: Event? = none, lost: Loss? = none }
-type Loss = no_shot
+type Loss = no_shot | evicted
 
 data ModelSubscriber {
   required: List<Text>,
@@ -16,9 +16,12 @@ data ModelSubscriber {
   wait: Int,
   step: Int,
   is_gone: Bool = false,
+  taken_bytes: Int = 0,
 }
 
 data Model {
+  max_held: Int,
+  max_backlog: Int,
   shots: List<ModelShot> = [],
   readings: List<ModelReading> = [],
   subscribers: List<ModelSubscriber> = [],
@@ -96,12 +99,61 @@ fn Model.place_readings(edit self) {
   }
 }
 
-fn Model.publish(edit self, published: Reading) -> Receipt {
+const instruments: List<Text> = ["laser", "probe", "camera"]
+
+fn model_bytes(contents: Reading) -> Int { 1024 + contents.payload.size }
+fn ModelReading.bytes(self) -> Int { model_bytes(@reading) }
+
+fn Model.held_bytes(self, instrument: Str) -> Int {
+  @readings.sum(entry => if entry.is_held() and entry.reading.instrument == instrument {
+    entry.bytes()
+  } else {
+    0
+  })
+}
+
+// Returns none if two instruments tie for an eviction, since the rules let either lose a reading.
+fn Model.publish(edit self, published: Reading) -> Receipt? {
   @readings.push(ModelReading { reading: published })
   @place_readings()
-  entry = @readings[@readings.size - 1]
+  entry = copy @readings[@readings.size - 1]
   if entry.shot is some(number) { return :placed(number) }
-  if entry.is_held() { :held } else { :no_shot }
+  if not entry.is_held() { return :no_shot }
+
+  others = instruments.filter(name => name != published.instrument)
+  if entry.bytes() + others.sum(name => min(@held_bytes(name), entry.bytes())) > @max_held {
+    _ = @readings.pop()
+    return :full
+  }
+
+  while instruments.sum(name => @held_bytes(name)) > @max_held {
+    most = instruments.map(name => @held_bytes(name)).max()
+    [victim] = instruments.filter(name => @held_bytes(name) == most) else return none
+    edit oldest = @readings.first_where(
+      each => each.is_held() and each.reading.instrument == victim
+    ) else panic("it holds the most")
+    oldest.lost = :evicted
+  }
+
+  :held
+}
+
+fn ModelSubscriber.bundle_bytes(self) -> Int { 1024 + 128 * @required.size }
+
+fn Model.chosen_readings(self, subscriber: ModelSubscriber, shot: ModelShot) -> List<ModelReading> {
+  chosen = subscriber.required + subscriber.optional
+  @readings.filter(entry => entry.shot == shot.number and chosen.has(entry.reading.instrument))
+}
+
+fn Model.cut_off_laggards(edit self) {
+  for id in 0..@subscribers.size {
+    subscriber = @subscribers[id]
+    owed = @shots.filter(shot => shot.step > subscriber.step).sum(shot => {
+      subscriber.bundle_bytes() + @chosen_readings(subscriber, shot).sum(entry => entry.bytes())
+    })
+
+    if owed - subscriber.taken_bytes > @max_backlog { @subscribers[id].is_gone = true }
+  }
 }
 
 fn Model.status(self) -> Status {
@@ -110,18 +162,15 @@ fn Model.status(self) -> Status {
     subscribers: @subscribers.count(subscriber => not subscriber.is_gone),
     held: @readings.count(entry => entry.is_held()),
     no_shot: @readings.count(entry => entry.lost == :no_shot),
-    evicted: 0,
+    evicted: @readings.count(entry => entry.lost == :evicted),
   }
 }
 
 // All that the subscriber should have been sent by now, in sorted order.
 fn Model.messages(self, subscriber: ModelSubscriber) -> List<Text> {
   var lines = List<Text>()
-  chosen = subscriber.required + subscriber.optional
   for shot in @shots.filter(shot => shot.step > subscriber.step) {
-    own = @readings.filter(
-      entry => entry.shot == shot.number and chosen.has(entry.reading.instrument)
-    )
+    own = @chosen_readings(subscriber, shot)
     deadline = shot.begun_at + subscriber.wait
     var cutoff = shot.step, missing = copy subscriber.required
     for step in shot.step..=@step {
@@ -141,9 +190,9 @@ fn Model.messages(self, subscriber: ModelSubscriber) -> List<Text> {
     var bundled = List<Text>()
     for entry in own {
       if entry.placed is some(event) and event.step <= cutoff {
-        bundled.push(entry.reading.payload)
+        bundled.push(label_of(entry.reading))
       } else {
-        lines.push("{shot.number} late {entry.reading.payload}")
+        lines.push("{shot.number} late {label_of(entry.reading)}")
       }
     }
 
@@ -153,19 +202,20 @@ fn Model.messages(self, subscriber: ModelSubscriber) -> List<Text> {
   lines.sorted()
 }
 
-fn payload_of(contents: Reading) -> Text { contents.payload }
+// A payload is the step that published it, and then padding.
+fn label_of(contents: Reading) -> Text { "{contents.payload.cut(' ').0}/{contents.payload.size}" }
 
 // Adds the messages to `lines`, in the model's words, and checks that supplements follow bundles.
 fn record(edit lines: List<Text>, messages: [Message]) {
   for message in messages {
     match message {
       :bundle(bundle) => {
-        payloads = bundle.readings.map(placed => payload_of(placed.reading)).sorted()
+        payloads = bundle.readings.map(placed => label_of(placed.reading)).sorted()
         lines.push("{bundle.shot} has {payloads} lacks {bundle.missing.keys().sorted()}")
       }
       :supplement(placed) => {
         expect lines.any(line => line.starts_with("{placed.shot} has"))
-        lines.push("{placed.shot} late {payload_of(placed.reading)}")
+        lines.push("{placed.shot} late {label_of(placed.reading)}")
       }
     }
   }
@@ -176,12 +226,21 @@ fn refusal(announce: fn() fails Conflict) -> Conflict? {
   none
 }
 
+fn ModelSubscriber.bytes_in(self, messages: [Message]) -> Int {
+  messages.sum(message => match message {
+    :bundle(bundle) => @bundle_bytes() + bundle.readings.sum(placed => model_bytes(placed.reading))
+    :supplement(placed) => model_bytes(placed.reading)
+  })
+}
+
+// What a run has to reach now and then to be worth much.
+type Sight = evicted | full | cut_off | unsubscribed
+
 // The steps come from a seed so that numbers and times stay near the latest shot, where generated
 // ones would nearly all be refused.
-test "the broker agrees with a model that keeps every event" (seed: u64) {
-  var rng = random.new(seed), model = Model {}, hub = Broker(1 << 30, 1 << 30)
-  var received = List<List<Text>>()
-  names: List<Text> = ["laser", "probe", "camera"]
+fn compare_with_model(seed: u64, max_held: Size, max_backlog: Size) -> Set<Sight> {
+  var rng = random.new(seed), model = Model { max_held, max_backlog }
+  var hub = Broker(max_held, max_backlog), received = List<List<Text>>(), seen = Set<Sight>()
   for step in 0..80 {
     model.step = step
     now = MonotonicTime.distant_past() + 1s * (model.second + 1)
@@ -193,13 +252,16 @@ test "the broker agrees with a model that keeps every event" (seed: u64) {
       3..=4 => expect refusal(() => hub.end(number, time, now)) == model.end(number, time)
       5..=9 => {
         stamp: Stamp = if rng.below(2) == 0 { :shot(number) } else { :time(time) }
-        published = Reading { instrument: names[rng.below(3)], stamp, payload: "{step}" }
-        expect hub.publish(published, now) == model.publish(published)
+        payload = "{step}".pad_end(rng.below(1500))
+        published = Reading { instrument: instruments[rng.below(3)], stamp, payload }
+        expected = model.publish(published) else return seen
+        expect hub.publish(published, now) == expected
+        if expected is :full { seen.add(:full) }
       }
       10 => model.second += 1 + rng.below(2)
       else => {
         var subscriber = ModelSubscriber { required: [], optional: [], wait: rng.below(5), step }
-        for name in names {
+        for name in instruments {
           role = rng.below(4)
           if role < 2 { subscriber.required.push(name) }
           if role == 2 { subscriber.optional.push(name) }
@@ -217,15 +279,20 @@ test "the broker agrees with a model that keeps every event" (seed: u64) {
       }
     }
 
+    connected = model.status().subscribers
+    model.cut_off_laggards()
+    if model.status().subscribers < connected { seen.add(:cut_off) }
+    if model.status().evicted > 0 { seen.add(:evicted) }
     if rng.below(25) == 0 and not model.subscribers.is_empty() {
       id = rng.below(model.subscribers.size)
       hub.unsubscribe(id)
+      if not model.subscribers[id].is_gone { seen.add(:unsubscribed) }
       model.subscribers[id].is_gone = true
     }
 
     expect hub.status() == model.status()
     later = MonotonicTime.distant_past() + 1s * (model.second + 1)
-    for id, subscriber in model.subscribers {
+    for id, subscriber in copy model.subscribers {
       if rng.below(3) == 0 { continue }  // Its task is running late.
       if subscriber.is_gone {
         expect hub.due_at(id) <= later and hub.take_messages(id, later) is none
@@ -233,10 +300,27 @@ test "the broker agrees with a model that keeps every event" (seed: u64) {
       }
 
       if hub.due_at(id) <= later {
-        record(edit received[id], hub.take_messages(id, later) else panic("it was cut off"))
+        messages = hub.take_messages(id, later) else panic("it was cut off")
+        record(edit received[id], messages)
+        model.subscribers[id].taken_bytes += subscriber.bytes_in(messages)
       }
 
       expect received[id].sorted() == model.messages(subscriber)
     }
   }
+
+  seen
+}
+
+test "the broker agrees with a model that keeps every event" (seed: u64) {
+  _ = compare_with_model(seed, 1 << 30, 1 << 30)
+}
+
+test "it agrees when there's little room, too" (seed: u64) {
+  _ = compare_with_model(seed, each(4_000, 9_000), 5_000)
+}
+
+test "the runs with little room do reach both quotas" {
+  runs = List.filled_by(40, seed => compare_with_model(u64(seed), 4_000, 5_000))
+  for sight in Sight.all { expect runs.count(seen => seen.has(sight)) >= 10 }
 }
