@@ -275,3 +275,100 @@ test "a subscriber that takes none of its output for a minute is dropped" {
     expect send("lab", "status\n") == "shot 1 subscribers 0 held 0 no_shot 0 evicted 0\n"
   })
 }
+
+// The three commands that can place a reading in shot 1, each after what has to be sent first.
+const placings = [
+  ("end 1 200\n", "publish probe time 150 cold\n"),
+  ("publish probe time 150 cold\n", "end 1 200\n"),
+  ("publish probe time 150 cold\n", "begin 2 200\n"),
+]
+
+test "a reading that's placed just before the limit is in the bundle" {
+  (first, placing) = each(placings)
+  with_server(() => {
+    subscribe("ada", "wait 10s require probe")
+    _ = send("lab", "begin 1 100\n{first}")
+    wait(9800ms)
+    _ = send("lab", placing)
+    expect receive("ada") == "bundle 1 1 complete\nreading 1 probe 150 cold\n"
+  })
+}
+
+test "one that's placed just after it is a supplement, even if the feed is too busy to notice" {
+  (first, placing) = each(placings)
+  with_server(() => {
+    subscribe("ada", "wait 10s require probe")
+    _ = send("lab", "begin 0 0\n{large_reading("probe", "shot 0")}")
+    _ = send("lab", "begin 1 100\n{first}")
+    wait(10s)
+    _ = send("lab", placing)
+    expect receive("ada").lines()[2..]
+      == ["bundle 1 0 incomplete probe", "supplement 1 probe 150 cold"]
+  })
+}
+
+test "each of several waiting bundles comes at its own limit" {
+  with_server(() => {
+    subscribe("ada", "wait 10s require probe")
+    for shot in 1..=3 {
+      expect send("timing", "begin {shot} {shot}\n") == "ok\n"
+      wait(300ms)
+    }
+
+    wait(8700ms)
+    for shot in 1..=3 {
+      expect write_bytes("ada", "", 200ms).bytes() == "bundle {shot} 0 incomplete probe\n"
+      wait(200ms)
+    }
+  })
+}
+
+test "hundreds of messages that are ready together all arrive, in order" {
+  with_server(() => {
+    subscribe("ada", "wait 1m optional gauge")
+    expect send("timing", "begin 1 0\n") == "ok\n"
+    readings = List.filled_by(900, n => "gauge time {n} {"x".repeat(100)}\n")
+    expect send("gauge", readings.map(line => "publish {line}").join("")) == "held\n".repeat(900)
+    expect receive("ada") == "bundle 1 0 complete\n"
+
+    expect send("timing", "end 1 900\n") == "ok\n"
+    expect receive("ada")
+      == readings.map(line => "supplement 1 {line.replace(" time", "")}").join("")
+  })
+}
+
+test "a shutdown lets a bundle that's being written arrive whole" {
+  with_server(() => {
+    subscribe("ada", "wait 1m require camera")
+    _ = send("lab", "begin 1 100\n{large_reading("camera", "shot 1")}")
+    (_, received) = tasks.all(
+      () => send_sigterm(),
+      () => {
+        wait(500ms)
+        receive("ada")
+      },
+    )
+    expect received
+      == "bundle 1 1 complete\nreading 1 camera - {"x".repeat(300_000)}\nbye shutting_down\n"
+  })
+}
+
+test "subscribers that come and go during a shot each get all of it or none" {
+  with_server(() => {
+    subscribe("ada", "wait 1m require probe")
+    subscribe("leaver", "wait 1m require probe")
+    inputs = [
+      ("bo", "subscribe wait 1m require probe\n"),
+      ("leaver", "status\n"),
+      ("timing", "begin 1 100\n"),
+      ("probe", "publish probe shot 1 cold\n"),
+    ]
+    replies = simulate(only: [], () => tasks.map(inputs, ((name, text)) => send(name, text)))
+
+    bundle = "bundle 1 1 complete\nreading 1 probe - cold\n"
+    expect receive("ada") == bundle
+    expect ["subscribed\n", "subscribed\n{bundle}"].has(replies[0] + receive("bo"))
+    expect ["bye bad_command\n", "{bundle}bye bad_command\n"].has(replies[1])
+    expect send("timing", "status\n") == "shot 1 subscribers 2 held 0 no_shot 0 evicted 0\n"
+  })
+}
