@@ -39,3 +39,33 @@ test "a subscription may name up to a thousand instruments" {
   expect parse_command("subscribe wait 1s require {names}") is not none
   expect parse_command("subscribe wait 1s require {names}{each(",more", " optional more")}") is none
 }
+
+expect parse_command("subscribe wait 5m optional c")
+  == :subscribe(Request { required: Set(), optional: Set.of(["c"]), wait: 5m })
+
+// These limits are written out, so that a change to the code's constants doesn't change them too.
+test "a name has 1 to 64 letters, digits or `_-./:`" {
+  allowed = "abcdefghijklmnopqrstuvwxyzABCDEFGHIJKLMNOPQRSTUVWXYZ0123456789_-./:"
+  for byte in 0..128 {
+    line = "publish a{Char(u8(byte))}z shot 1 x"
+    expect (parse_command(line) is not none) == allowed.bytes.has(u8(byte))
+  }
+
+  expect parse_command("publish {"n".repeat(64)} shot 1 x") is not none
+  expect parse_command("publish {"n".repeat(65)} shot 1 x") is none
+}
+
+test "a payload has no control character but tab" {
+  for byte in 0..128 {
+    line = "publish a shot 1 x{Char(u8(byte))}y"
+    expect (parse_command(line) is not none) == (byte >= 32 or byte == 9)
+  }
+}
+
+test "the longest commands that README.md allows fit in a line" {
+  names = List.filled_by(1_000, n => n.zero_pad(64)).join(",")
+  publish = "publish {"n".repeat(64)} time {Int.max_value()} {"x".repeat(4 << 20)}"
+  line = each("subscribe wait 1s require {names}", publish)
+  expect line.size <= max_line_size and parse_command(line) is not none
+  expect parse_command(if line == publish { "{line}x" } else { "{line},more" }) is none
+}

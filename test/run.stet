@@ -28,20 +28,43 @@ fn check_release(edit lab: Connection, edit subscriber: Connection) {
     for _ in 0..batch_size { expect_line(edit lab, "held") }
   }
 
+  // The room is exactly full, so one more evicts the oldest.
+  ask(edit lab, "publish camera shot 2 ", "held")
+  ask(
+    edit lab,
+    "status",
+    "shot 1 subscribers {max_subscribers} held {max_held} no_shot 0 evicted 1",
+  )
+
   ask(edit lab, "begin 2 200", "ok")
   expect_line(edit subscriber, "bundle 2 {max_held} complete")
   for _ in 0..max_held { expect_line(edit subscriber, "reading 2 camera - ") }
 }
 
+// 63 of the largest readings fit in the default backlog, and 64 don't.
+fn check_backlog(edit lab: Connection, edit subscriber: Connection, frame: Str) {
+  ask(edit subscriber, "subscribe wait 1h require dead optional scope", "subscribed")
+  ask(edit lab, "begin 0 0", "ok")
+  for _ in 0..63 { ask(edit lab, "publish scope shot 0 {frame}", "placed 0") }
+
+  ask(edit lab, "status", "shot 0 subscribers 1 held 0 no_shot 0 evicted 0")
+  ask(edit lab, "publish scope shot 0 {frame}", "placed 0")
+  expect_line(edit subscriber, "bye too_far_behind")
+}
+
 fn check_broker(port: net.Port) {
   var sockets = List<net.Conn>(), clients = List<Connection>()
-  for _ in 0..max_subscribers + 2 {
+  for _ in 0..max_subscribers + 3 {
     socket = net.connect("127.0.0.1", port)
     clients.push(listener.wrap_outgoing(socket.id(), 30s))
     sockets.push(socket)
   }
 
   var lab = clients.pop() else panic("no client"), extra = clients.pop() else panic("no client")
+  var laggard = clients.pop() else panic("no client")
+  frame = "x".repeat(max_payload_size)
+  check_backlog(edit lab, edit laggard, frame)
+
   for n, edit client in clients {
     terms = if n == 0 { "wait 1m require camera" } else { "wait 2s require probe,dead" }
     ask(edit client, "subscribe {terms}", "subscribed")
@@ -49,7 +72,6 @@ fn check_broker(port: net.Port) {
 
   ask(edit extra, "subscribe wait 1s require probe", "bye full")
 
-  frame = "x".repeat(max_payload_size)
   ask(edit lab, "publish probe time 150 4.2 K", "held")
   ask(edit lab, "publish camera time 160 {frame}", "held")
   began_at = Clock.monotonic()
