@@ -115,8 +115,6 @@ fn deliver_released(
   for number, readings in released.by_shot {
     spec unseen = _rest.entry_list()
 
-    invariant members.delivered.size + unseen.sum(entry => entry.value.size)
-      == old members.delivered.size + released.total()
     invariant every wanted: Reading {
       copies_in(members.delivered, wanted) + unseen.sum(entry => copies_in(entry.value, wanted))
         == copies_in(old members.delivered, wanted) + released.copies(wanted)

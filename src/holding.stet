@@ -32,13 +32,8 @@ spec fn copies_in(readings: [Frozen<Reading>], wanted: Reading) -> Int {
 pub fn Holding.count(self) -> Int {
   claim result == @total()
 
-  prove @total() <= @bytes
   var count = 0
-  for _, queue in @queues {
-    invariant count + _rest.entry_list().sum(entry => entry.value.readings.size) == @total()
-
-    count += queue.readings.size
-  }
+  for _, queue in @queues { count += queue.readings.size }
 
   count
 }

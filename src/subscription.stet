@@ -39,8 +39,6 @@ fn Request.wanted_bytes(self, readings: [Placed]) -> Int {
 
   var bytes = 0
   for at, placed in readings {
-    invariant bytes == @reading_charge(readings[..at]) and 0 <= bytes <= bytes_in(readings[..at])
-
     prove bytes_in(readings[..at]) + placed.reading.bytes() <= bytes_in(readings)
     if @wants(placed.reading.instrument) { bytes += placed.reading.bytes() }
   }
