@@ -209,6 +209,8 @@ pub fn Holding.release(edit self, shots: Timeline) -> Released {
         and released.copies(wanted) == settled(seen, wanted, shots)
     }
 
+    // This queue is one of the unseen, so there's room to hold all of it again.
+    prove queue.bytes <= unseen.sum(entry => entry.value.bytes)
     @sort_out(queue, shots, edit released)
   }
 

@@ -27,6 +27,8 @@ pub spec fn Request.reading_charge(self, readings: [Placed]) -> Int {
 pub spec fn Request.bundle_charge(self) -> Int { overhead_bytes + @required.size * bytes_per_name }
 
 spec fn Request.charge(self, message: Message) -> Int {
+  claim result >= 0
+
   match message {
     :bundle(bundle) => @bundle_charge() + bytes_in(bundle.readings)
     :supplement(placed) => placed.reading.bytes()
@@ -122,7 +124,10 @@ pub type Subscription {
   claim every shot in @begun { @first_shot is some(first) and first <= shot }
   claim if @first_shot is some(first) { @begun.has(first) }
   claim every method { identical(@request, old @request) }
-  claim every method except [take_outbox] { identical(@taken, old @taken) }
+  // What has been queued is never changed or reordered.
+  claim every method except [take_outbox] {
+    identical(@taken, old @taken) and (old @outbox).is_prefix_of(@outbox)
+  }
   // A bundle's deadline is the waiting limit after its shot's `begin` was heard.
   claim every bundle in @waiting.items() { bundle.has_right_deadline(@heard_at, @request) }
   claim every message in @outbox {
@@ -132,7 +137,6 @@ pub type Subscription {
   }
   claim every method except [begin] { identical(@heard_at, old @heard_at) }
   // The backlog counts all that's still kept for the subscriber, and nothing that has been taken.
-  claim @backlog >= 0
   claim @backlog
     == waiting_charge(@waiting.items(), @request) + @outbox.sum(message => @request.charge(message))
 
@@ -156,6 +160,8 @@ spec fn Subscription.has_nothing_overdue(self, now: MonotonicTime) -> Bool {
 }
 
 spec fn waiting_charge(bundles: [Bundle], request: Request) -> Int {
+  claim result >= 0
+
   bundles.sum(bundle => request.bundle_charge() + bytes_in(bundle.readings))
 }
 
@@ -398,8 +404,12 @@ pub fn Subscription.take_outbox(edit self) -> List<Message> {
 
 // When there will next be something to send, if nothing else arrives.
 pub fn Subscription.due_at(self) -> MonotonicTime {
-  // It's never too late.
+  // It's never too late, and never so early that an idle feed would spin.
   claim @outbox.is_empty() or result == MonotonicTime.distant_past()
+  claim if @outbox.is_empty() and result != MonotonicTime.distant_future() {
+    any bundle in @waiting.items() { bundle.deadline == result }
+  }
+
   claim if @has_steady_clock() {
     every bundle in @waiting.items() { result <= bundle.deadline }
   }
