@@ -161,7 +161,9 @@ pub fn Subscribers.deliver(edit self, shot: ShotNumber, readings: [Placed], now:
         or was.backlog + was.request.reading_charge(readings) <= @max_backlog)
   }
 
+  var has_laggards = false
   for id, edit member in @by_id {
+    invariant has_laggards or every _, current in @by_id { current.backlog <= @max_backlog }
     invariant every other, was in old @by_id {
       @by_id.get(other) is some(current)
         and if _rest.has(other) {
@@ -185,11 +187,13 @@ pub fn Subscribers.deliver(edit self, shot: ShotNumber, readings: [Placed], now:
     was_due_at = member.due_at()
     member.deliver(shot, readings, now)
     prove has_its_share(member, @delivered + readings)
-    if member.due_at() < was_due_at or member.backlog > @max_backlog { news_for(id).wake_all() }
+    is_laggard = member.backlog > @max_backlog
+    if is_laggard { has_laggards = true }
+    if is_laggard or member.due_at() < was_due_at { news_for(id).wake_all() }
   }
 
   @delivered = proof_only(@delivered + readings)
-  remove_laggards(edit @by_id, @max_backlog)
+  if has_laggards { remove_laggards(edit @by_id, @max_backlog) }
 }
 
 // A subscription that goes over its backlog is ended, since skipping messages would leave a gap.
