@@ -37,6 +37,7 @@ pub type Broker {
     @holding.copies(wanted) == 0 or @timeline.leaves_open(wanted.stamp)
   }
   claim @timeline.never_contradicts(@subscribers.delivered)
+  claim every method except [begin, end] { identical(@timeline, old @timeline) }
   // The subscribers have been told of every shot, and of none that's still to come.
   claim every shot in @timeline.shots { @subscribers.begun.has(shot.number) }
   claim every number in @subscribers.begun {
@@ -85,6 +86,7 @@ pub fn Broker.begin(edit self, shot: ShotNumber, start: Time, now: MonotonicTime
 
 pub fn Broker.end(edit self, shot: ShotNumber, end: Time, now: MonotonicTime) fails Conflict {
   claim if succeeds { @has_released(old self) } else { identical(self, old self) }
+  claim succeeds == (old @timeline).accepts_end(shot, end)
   claim if succeeds {
     @timeline.announced
       == old @timeline.announced + [Announcement { boundary: :end, shot, time: end }]
@@ -138,6 +140,8 @@ pub fn Broker.publish(edit self, take published: Reading, now: MonotonicTime) ->
   }
 
   claim (result is :no_shot) == @timeline.rules_out((old published).stamp)
+  claim (result is :full)
+    == (@timeline.leaves_open((old published).stamp) and not (old @holding).admits(old published))
   claim if (old @holding).has_room_for(old published) {
     result is not :full and @evicted == old @evicted
   }
@@ -176,6 +180,8 @@ pub fn Broker.publish(edit self, take published: Reading, now: MonotonicTime) ->
 }
 
 pub fn Broker.subscribe(edit self, take request: Request) -> SubscriberId? {
+  claim @subscribers.has_added(old @subscribers, old request, result)
+
   @subscribers.add(request)
 }
 

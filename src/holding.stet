@@ -10,9 +10,13 @@ type Queue { readings: Deque<Frozen<Reading>> = Deque(), bytes: Int = 0 }
 
 pub type Holding { max_bytes: Size, queues: Map<Text, Queue> = Map(), bytes: Int = 0 }
   claim every _, queue in @queues { not queue.readings.is_empty() }
+  claim every instrument, queue in @queues {
+    every held in queue.readings.items() { held.instrument == instrument }
+  }
   // The readings that are really held fit in the room.
   claim @bytes == @queues.entry_list().sum(entry => entry.value.bytes)
   claim @bytes <= @max_bytes
+  claim every method { @max_bytes == old @max_bytes }
 
 pub fn Holding.new(max_bytes: Size) -> Holding { Holding { max_bytes } }
 
@@ -52,7 +56,7 @@ pub fn Holding.hold(edit self, held: Frozen<Reading>) -> Admission {
   claim never panics
   claim terminates
 
-  claim result.is_held == (kept_bytes(old @queues, held) + held.bytes() <= @max_bytes)
+  claim result.is_held == (old self).admits(held)
   claim if result.is_held {
     @bytes <= @max_bytes
   } else {
@@ -71,7 +75,7 @@ pub fn Holding.hold(edit self, held: Frozen<Reading>) -> Admission {
   if not @can_make_room(held) { return Admission { is_held: false, evicted: 0 } }
   var evicted = 0
   while @bytes + held.bytes() > @max_bytes {
-    invariant kept_bytes(@queues, held) + held.bytes() <= @max_bytes
+    invariant @admits(held)
     invariant evicted + @bytes <= @max_bytes
     invariant @total() + evicted == old @total()
     invariant every other: Reading { @copies(other) <= (old self).copies(other) }
@@ -94,8 +98,12 @@ spec fn kept_bytes(queues: Map<Text, Queue>, held: Reading) -> Int {
   })
 }
 
+pub spec fn Holding.admits(self, held: Reading) -> Bool {
+  kept_bytes(@queues, held) + held.bytes() <= @max_bytes
+}
+
 fn Holding.can_make_room(self, held: Reading) -> Bool {
-  claim result == (kept_bytes(@queues, held) + held.bytes() <= @max_bytes)
+  claim result == @admits(held)
 
   if @bytes + held.bytes() <= @max_bytes { return true }
   var kept = 0
@@ -133,7 +141,7 @@ fn Holding.choose_victim(self, held: Reading) -> Text? {
 
 fn Holding.evict_oldest(edit self, instrument: Str) {
   proved require @queues.has(instrument)
-  claim @bytes < old @bytes and @max_bytes == old @max_bytes and @total() == old @total() - 1
+  claim @bytes < old @bytes and @total() == old @total() - 1
   claim every other: Reading { @copies(other) <= (old self).copies(other) }
 
   edit queue = @queues.get(instrument) else panic("a victim has a queue")
@@ -145,7 +153,7 @@ fn Holding.evict_oldest(edit self, instrument: Str) {
 
 fn Holding.push(edit self, held: Frozen<Reading>) {
   proved require @bytes + held.bytes() <= @max_bytes
-  claim @bytes == old @bytes + held.bytes() and @max_bytes == old @max_bytes
+  claim @bytes == old @bytes + held.bytes()
   claim @total() == old @total() + 1
   claim every other: Reading {
     @copies(other) == (old self).copies(other) + if other == held.value { 1 } else { 0 }
@@ -231,7 +239,7 @@ fn Holding.sort_out(edit self, queue: Queue, shots: Timeline, edit released: Rel
   proved require @bytes + released.bytes() + released.no_shot + queue.bytes <= @max_bytes
   proved require released.agrees_with(shots)
   claim never panics
-  claim @max_bytes == old @max_bytes and released.agrees_with(shots)
+  claim released.agrees_with(shots)
   claim @bytes + released.bytes() + released.no_shot
     <= old @bytes + old released.bytes() + old released.no_shot + queue.bytes
   claim @total() + released.total() + released.no_shot

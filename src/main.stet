@@ -14,6 +14,8 @@ import ./talk
 claim never uses Subscription.take_outbox except [Subscribers.take_messages]
 claim never uses Subscribers.take_messages except [Broker.take_messages]
 claim never uses Subscribers.remove except [Broker.unsubscribe]
+claim never uses Broker.take_messages except [talk.feed]
+claim never uses Broker.unsubscribe except [talk.feed]
 
 type Mebibytes = Int where 1 <= it <= 1 << 20
 

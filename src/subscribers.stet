@@ -75,18 +75,25 @@ pub fn Subscribers.new(max_backlog: Size) -> Subscribers { Subscribers { max_bac
 
 pub fn Subscribers.count(self) -> Size { @by_id.size }
 
+// Unless there were 500 already, there's now a subscription with a new id and just these terms.
+pub spec fn Subscribers.has_added(
+  self,
+  before: Subscribers,
+  request: Request,
+  id: SubscriberId?,
+) -> Bool {
+  added = id else return before.by_id.size >= 500 and identical(self, before)
+  before.by_id.size < 500
+    and not before.by_id.has(added)
+    and @changes_only(before, added)
+    and @by_id.get(added) is some(member)
+    and identical(member.request, request)
+    and member.begun.is_empty()
+}
+
 // Returns none if there are too many subscribers.
 pub fn Subscribers.add(edit self, take request: Request) -> SubscriberId? {
-  claim (result is none) == (old @by_id.size >= 500)
-  claim if result is some(added) {
-    not (old @by_id).has(added)
-      and @changes_only(old self, added)
-      and @by_id.get(added) is some(member)
-      and identical(member.request, old request)
-      and member.begun.is_empty()
-  } else {
-    identical(self, old self)
-  }
+  claim @has_added(old self, old request, result)
 
   if @by_id.size >= max_subscribers { return none }
   id = @next_id

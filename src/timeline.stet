@@ -156,6 +156,13 @@ pub fn Timeline.begin(edit self, number: ShotNumber, start: Time) -> Bool fails 
   true
 }
 
+// The end is after its shot's start, and contradicts nothing that has been announced.
+pub spec fn Timeline.accepts_end(self, number: ShotNumber, end: Time) -> Bool {
+  (any shot in @shots {
+    shot.number == number and shot.start < end and (shot.end else end) == end
+  }) and every shot in @shots { shot.number <= number or end <= shot.start }
+}
+
 pub fn Timeline.end(edit self, number: ShotNumber, end: Time) fails Conflict {
   claim @shots.size == old @shots.size
   claim every i in 0..@shots.size {
@@ -169,11 +176,7 @@ pub fn Timeline.end(edit self, number: ShotNumber, end: Time) fails Conflict {
     @announced == old @announced + [Announcement { boundary: :end, shot: number, time: end }]
   }
 
-  // It's accepted exactly when it's after the shot's start, and contradicts nothing.
-  claim succeeds
-    == ((any shot in old @shots {
-      shot.number == number and shot.start < end and (shot.end else end) == end
-    }) and every shot in old @shots { shot.number <= number or end <= shot.start })
+  claim succeeds == (old self).accepts_end(number, end)
 
   at = @find(number) else fail :unknown_shot
   if @shots[at].end is some(announced) and announced != end { fail :already_announced }
