@@ -33,6 +33,10 @@
 - A held reading that turns out to fit no shot is dropped, and only counted in `status`.
 - A reading that needs holding gets `error full` if it wouldn't fit even with its own instrument's
   others dropped, and every other instrument cut down to its size.
+- The new reading counts toward its instrument in choosing who holds the most. If two instruments
+  tie, either may lose its oldest.
+- In a backlog, a bundle counts as 1 KiB and 128 bytes for each required instrument. In both quotas,
+  a reading counts as 1 KiB more than its payload.
 - A held reading counts as arriving when it's placed. So it's a supplement if the boundary that
   places it comes after the waiting limit. A reading placed exactly at the limit is one too, unless
   the limit is 0 and the reading came before the shot's `begin`.

@@ -83,21 +83,56 @@ heaviest case tried was one boundary that released 130,000 held readings to all 
 That held up other clients for about a second and took 1 GB.
 
 ## What's proved
-- A reading is placed exactly when its number or the announced boundaries put it in a remembered
-  shot, and there's only ever one such shot. No announcement moves it to another remembered shot.
+The proofs are about the shared state, from a parsed command to the messages that are handed to a
+subscriber's connection. The numbers are those of the rules in NOTES.md.
+
+**Shots (1)**
+- A shot starts at its announced `begin`, and only ends at its own `end` or the next number's
+  `begin`.
+- An announcement is accepted exactly when it fits with the remembered shots, and a refused one
+  changes nothing. Only the oldest shots are forgotten, and never any of the last 100,000.
+- A reading is placed exactly when its number or those boundaries put it in a remembered shot, and
+  there's only ever one such shot. No announcement moves it to another remembered shot.
+- It's only dropped as `no_shot` when no later announcement could place it.
+
+**Bundles (1 to 4)**
 - A bundle holds only readings that were placed in its shot.
-- For each shot that a subscription has been told of, which is every one from its first on, it has
-  exactly one bundle, waiting or queued to be sent. A supplement is only queued after that bundle.
+- For each shot that begins while it lasts, a subscription has exactly one bundle, waiting, queued
+  or handed over. A supplement is only queued after that bundle, and what's queued keeps its order.
 - A bundle is only kept waiting while it lacks a required instrument. It's never queued incomplete
   before its deadline, and it lists exactly the required instruments that it lacks.
-- Admitting a held reading never takes the broker's count of held bytes over the limit. One that
-  fits is held without evicting any, and one that's refused changes nothing.
+- That deadline is the waiting limit after the time that the subscription was given with the
+  `begin`. If those times never go back, it never asks to be woken after a deadline, and once it's
+  woken it keeps no overdue bundle. Giving it the right time, and waking it, are only tested.
+- A feed writes at most 128 KiB at a time, and yields to other clients between the writes of a
+  batch.
 
-The rest is only tested: that deadlines are set correctly and fire on time, that every chosen reading
-is delivered once, which announcements are accepted, the quotas, and parsing and writing lines. The
-tests compare the broker with a slow model, race clients on a simulated network, and run the built
-program with the largest reading and the most subscribers. Overflow of the counters, and that
-eviction frees the room that was expected, are checked at run time. A failure would end the broker.
+**Readings (5)**
+- Each published reading that isn't refused as `full` has been placed, is still held, or is counted
+  in `status` as `no_shot` or `evicted`. None is placed twice.
+- An announcement places every held reading that it gives a shot, and keeps every one that it leaves
+  undecided.
+- Each subscription has each placed reading of its shots and instruments exactly once, in a bundle
+  or as a supplement, and has no other. That includes every reading that's answered with `placed`.
+  Its connection is handed all that has been queued.
+
+**Limits**
+- The held readings always fit in their room. One that fits is held without evicting any, and one
+  that's refused changes nothing. It's refused exactly when NOTES.md says.
+- A subscription is cut off exactly when its own waiting and queued messages go over its backlog.
+- No index, sum or eviction in the shared state can panic, and eviction always ends.
+
+**Checked at run time:** that the counts of lost readings and of subscriptions stay below 2^63. A
+failure would end the broker. The proofs also assume that memory doesn't run out.
+
+**Only tested:** parsing commands, writing replies and messages as lines, and the rest of serving a
+connection, which includes timers, timeouts and shutdown. So are which reading is evicted, which
+reason a refused announcement gets, what a reading or a bundle counts as in a quota, the order of
+readings, and that one placed after the limit is never put in the bundle. The tests compare the
+broker with a slow model, with plenty of room and with little. They also race clients on a simulated
+network, and run the built program with the largest reading, the most subscribers and both default
+quotas full. Nothing checks the speeds above, or the refusals that come when the process is short of
+memory.
 
 ## The code
 In src/, `timeline` places readings, `holding` keeps those that can't be placed yet, and
