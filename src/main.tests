@@ -353,6 +353,23 @@ test "a shutdown lets a bundle that's being written arrive whole" {
   })
 }
 
+test "a shutdown sends the finished bundles that are queued behind it, too" {
+  with_server(() => {
+    subscribe("ada", "wait 1m require camera")
+    _ = send("lab", "begin 1 100\n{large_reading("camera", "shot 1")}")
+    expect send("lab", "begin 2 200\npublish camera shot 2 last\n") == "ok\nplaced 2\n"
+    (_, received) = tasks.all(
+      () => send_sigterm(),
+      () => {
+        wait(500ms)
+        receive("ada")
+      },
+    )
+    expect received.lines()[2..]
+      == ["bundle 2 1 complete", "reading 2 camera - last", "bye shutting_down"]
+  })
+}
+
 test "subscribers that come and go during a shot each get all of it or none" {
   with_server(() => {
     subscribe("ada", "wait 1m require probe")
