@@ -370,6 +370,44 @@ test "a shutdown sends the finished bundles that are queued behind it, too" {
   })
 }
 
+test "whenever a shutdown comes, each reply of `ok` or `placed` has had its effect on the feed" {
+  exchanges = [
+    ("begin 2 200\n", "ok", "bundle 2 0 complete"),
+    ("publish camera shot 2 a\n", "placed 2", "supplement 2 camera - a"),
+    ("publish camera shot 1 b\n", "placed 1", "supplement 1 camera - b"),
+  ]
+  commands = exchanges.map(exchange => exchange.0).join("")
+  sent_early = each(0, 5, 12, 20, 36, commands.size)  // in bytes, so a line may be cut in two
+  is_feed_busy = each(false, true)
+  delay = each(0s, 200ms)
+  with_server(() => {
+    subscribe("ada", "wait 1m optional camera")
+    _ = send("lab", "begin 1 100\n{large_reading("camera", "shot 1")}")
+    var received = if is_feed_busy { "" } else { receive("ada") }
+    early_replies = send("lab", commands[..sent_early])
+    (_, late_replies, rest) = simulate(
+      only: [],
+      () => tasks.all(
+        () => send_sigterm(),
+        () => {
+          _ = tasks.sleep(delay)
+          send("lab", commands[sent_early..])
+        },
+        () => {
+          _ = tasks.sleep(500ms)
+          receive("ada")
+        },
+      ),
+    )
+
+    received.add(rest)
+    replies = early_replies + late_replies
+    answered = exchanges.filter(exchange => replies.lines().has(exchange.1))
+    expect answered.size >= commands[..sent_early].count("\n")
+    expect received.lines()[2..] == answered.map(exchange => exchange.2) + ["bye shutting_down"]
+  })
+}
+
 test "subscribers that come and go during a shot each get all of it or none" {
   with_server(() => {
     subscribe("ada", "wait 1m require probe")
