@@ -44,4 +44,6 @@
 - Bundles come as they're ready, so a later shot's may come first.
 - With no required instruments, a bundle is complete as its shot begins, and the rest are supplements.
 - An instrument can't be both required and optional. A missing optional one isn't named.
-- Unfinished bundles aren't sent at a shutdown.
+- Once a shutdown begins, a command gets `bye shutting_down` and has no effect. Each subscriber has
+  about 3 seconds to take its finished bundles and supplements, and is reset if it needs longer.
+  Unfinished bundles aren't sent.

@@ -20,10 +20,13 @@ pub const options: listener.Options = listener.Options {
   limits: tasks.Limits { cpu: :per_slice(10s), memory: 16 * protocol.max_line_size },
 }
 
-pub fn handle_connection(edit connection: listener.Connection) {
+pub fn handle_connection(edit connection: listener.Connection) fails listener.EndReason {
   loop {
     connection.mark_idle()
     line = connection.read_line(protocol.max_line_size)
+
+    // The feeds may have sent their last, so nobody would get what this command adds.
+    if listener.is_draining() { fail :draining }
 
     // A bad line closes the connection, since the client may be speaking some other protocol.
     command = protocol.parse_command(line) else return connection.send("bye bad_command\n")
@@ -64,18 +67,23 @@ fn feed(edit connection: listener.Connection, take request: Request) fails liste
   id = subscriber.id
   connection.send("subscribed\n")
   loop {
+    // No command runs during a shutdown, so a batch that's taken then leaves nothing behind.
+    is_last = listener.is_draining()
     messages =
       Hub.take_messages(id, Clock.monotonic()) else return connection.send("bye too_far_behind\n")
     send_messages(edit connection, messages)
     connection.mark_idle()
-    if listener.is_draining() { fail :draining }
+    if is_last { fail :draining }
 
     due_at = Hub.due_at(id)
     event = connection.wait_for_input_or(
       news_for(id),
       due_at - Clock.monotonic(),
       () => Hub.due_at(id) < due_at,
-    )
+    ) catch :draining {
+      continue  // There may be a last batch.
+    }
+
     if event is :input { return connection.send("bye bad_command\n") }
   }
 }
