@@ -1,3 +1,4 @@
+import tasks
 import ./reading { Stamp, overhead_bytes }
 
 // A reading of shot 1 that takes up `size` times the room of an empty one.
@@ -87,6 +88,23 @@ test "in any room, a reading is either held or changes nothing" (
       expect Source.all.map(other => holding.sizes_of(other.name)) == before
     }
   }
+}
+
+// A test measures CPU time in steps, so this doesn't depend on the machine.
+fn hold_quickly(take holding: Holding, held: Frozen<Reading>) -> Admission {
+  tasks.isolated(limits: tasks.Limits { cpu: :total(50ms) }, () => {
+    var own = copy holding
+    own.hold(held)
+  })
+}
+
+test "a large reading evicts thousands of small ones quickly, however many instruments there are" {
+  var holding = Holding(20_000 * overhead_bytes)
+  for n in 0..12_000 { _ = holding.hold(sized("probe-{n}")) }
+  for _ in 0..8_000 { _ = holding.hold(sized("noisy")) }
+
+  expect hold_quickly(holding, sized("camera", 4_000))
+    == Admission { is_held: true, evicted: 4_000 }
 }
 
 test "an announcement keeps every reading that it doesn't settle, in order" {
