@@ -107,6 +107,19 @@ test "a large reading evicts thousands of small ones quickly, however many instr
     == Admission { is_held: true, evicted: 4_000 }
 }
 
+test "however the room has been filled, holding a reading costs no more than a few passes over it" {
+  room = 20_000
+  (names, readings_each) = each((1, 1), (3, 5_000), (100, 120), (6_000, 2), (12_000, 1))
+  size = each(1, 100, 4_000)
+  instrument = each("new", "noisy", "probe-0")
+  var holding = Holding(room * overhead_bytes)
+  for n in 0..names * readings_each { _ = holding.hold(sized("probe-{n % names}")) }
+  for _ in names * readings_each..room { _ = holding.hold(sized("noisy")) }
+
+  expect hold_quickly(holding, sized(instrument, size))
+    == Admission { is_held: true, evicted: size }
+}
+
 test "an announcement keeps every reading that it doesn't settle, in order" {
   var holding = Holding(1 << 20), shots = Timeline()
   for time in 0..300 {
