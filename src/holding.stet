@@ -73,15 +73,17 @@ pub fn Holding.hold(edit self, held: Frozen<Reading>) -> Admission {
   }
 
   if not @can_make_room(held) { return Admission { is_held: false, evicted: 0 } }
+  rivals = if @bytes + held.bytes() > @max_bytes { @holding_more_than(held.bytes()) } else { [] }
   var evicted = 0
   while @bytes + held.bytes() > @max_bytes {
     invariant @admits(held)
+    invariant @has_room_for(held) or @lists_all_above(rivals, held.bytes())
     invariant evicted + @bytes <= @max_bytes
     invariant @total() + evicted == old @total()
     invariant every other: Reading { @copies(other) <= (old self).copies(other) }
     decreases @bytes
 
-    victim = @choose_victim(held) else panic("there's room before the victims run out")
+    victim = @choose_victim(held, rivals) else panic("there's room before the victims run out")
     @evict_oldest(victim)
     evicted += 1
   }
@@ -114,30 +116,51 @@ fn Holding.can_make_room(self, held: Reading) -> Bool {
   kept + held.bytes() <= @max_bytes
 }
 
+// Only these can lose a reading to another instrument's. The larger that is, the more evictions it
+// needs but the fewer of these there can be, so a search of them for each eviction stays cheap.
+fn Holding.holding_more_than(self, bytes: Int) -> List<Text> {
+  claim @lists_all_above(result, bytes)
+
+  var instruments = List<Text>()
+  for instrument, queue in @queues {
+    if queue.bytes > bytes { instruments.push(instrument) }
+  }
+
+  instruments
+}
+
+spec fn Holding.lists_all_above(self, instruments: [Text], bytes: Int) -> Bool {
+  every instrument, queue in @queues { queue.bytes <= bytes or instruments.has(instrument) }
+}
+
 // Returns none if the new reading alone is more than any instrument holds, and its own has none.
-fn Holding.choose_victim(self, held: Reading) -> Text? {
+fn Holding.choose_victim(self, held: Reading, rivals: [Text]) -> Text? {
+  proved require @lists_all_above(rivals, held.bytes())
   claim if result is some(victim) {
     @queues.has(victim)
   } else {
     kept_bytes(@queues, held) == @bytes
   }
 
-  var victim = held.instrument[..], most = held.bytes() + (@queues.get(victim)?.bytes else 0)
-  for instrument, queue in @queues {
+  var victim = held.instrument[..], most = held.bytes() + @bytes_of(victim)
+  for at, rival in rivals {
     invariant if not @queues.has(victim) {
       victim == held.instrument
         and most == held.bytes()
-        and every other, each in @queues { _rest.has(other) or each.bytes <= most }
+        and every other in rivals[..at] { @bytes_of(other) <= most }
     }
 
-    if queue.bytes > most {
-      victim = instrument
-      most = queue.bytes
+    bytes = @bytes_of(rival)
+    if bytes > most {
+      victim = rival
+      most = bytes
     }
   }
 
   if @queues.has(victim) { victim } else { none }
 }
+
+fn Holding.bytes_of(self, instrument: Str) -> Int { @queues.get(instrument)?.bytes else 0 }
 
 fn Holding.evict_oldest(edit self, instrument: Str) {
   proved require @queues.has(instrument)
