@@ -1,24 +1,10 @@
 // Runs the built broker on real sockets, with the largest reading and the most subscribers.
-import exec
 import net
-import settings
 import server/listener { Connection }
+import ./harness { ask, expect_line, max_payload_size, with_broker }
 
-const max_payload_size = 4 << 20
 const max_subscribers = 500
 const max_held = 131_072  // empty readings, in the default room
-
-fn expect_line(edit client: Connection, expected: Str) {
-  line = client.read_line(max_payload_size + 256).utf8_lossy()
-  if line != expected {
-    panic("expected {expected.first_bytes(60)}, not {line.first_bytes(60)}")
-  }
-}
-
-fn ask(edit client: Connection, command: Str, reply: Str) {
-  client.send("{command}\n")
-  expect_line(edit client, reply)
-}
 
 // One boundary releases as many readings as can be held.
 fn check_release(edit lab: Connection, edit subscriber: Connection) {
@@ -102,14 +88,4 @@ fn check_broker(port: net.Port) {
   ask(edit lab, "publish camera shot 1 {frame}{"x".repeat(256)}", "bye too_long")
 }
 
-fn main() {
-  program = Env.get("PROGRAM") else panic("PROGRAM isn't set")
-  port = settings.port("PORT") else panic("PORT isn't set")
-  command = exec.any_program(program, ["--listen", "127.0.0.1:{port}"])
-  :started(server) = exec.start(command, exec.Start { output: :pipe, error: :inherit })
-    else panic("the broker didn't start")
-  if Exec.stream(server, :output)?.next() is none { panic("the broker didn't start") }
-
-  check_broker(port)
-  if exec.stop(server, :term, 10s) is not :exited(0) { panic("the broker didn't stop cleanly") }
-}
+fn main() { with_broker([], check_broker) }
