@@ -30,7 +30,53 @@ fn check_dead_instrument(port: net.Port) {
   laggard.expect_line("bye too_far_behind")
 }
 
+// Each way in which clients can leave more with the broker than it has memory for.
+type Load = unfinished_bundles | unread_bundles | missing_names | held_readings
+
+fn terms_under(load: Load, camera: Str) -> Text {
+  match load {
+    :unfinished_bundles => "require dead optional {camera}"
+    :unread_bundles | :held_readings => "require {camera}"
+    :missing_names => "require {List.filled_by(1_000, n => n.zero_pad(64)).join(",")}"
+  }
+}
+
+// Every laggard has a camera of its own and reads nothing, and each stays within its own backlog
+// for long enough to use up the memory. The bystander has to get every bundle all the same.
+fn check_bystander(port: net.Port, load: Load, laggard_count: Size) {
+  var lab = connect(port), bystander = connect(port), laggards = List<Client>()
+  bystander.ask("subscribe wait 1m require probe", "subscribed")
+  for n in 0..laggard_count {
+    var laggard = connect(port)
+    laggard.ask("subscribe wait 1h {terms_under(load, "camera-{n}")}", "subscribed")
+    laggards.push(laggard)
+  }
+
+  frame = "x".repeat(1 << 20)
+  for shot in 0..(if load is :missing_names { 2_000 } else { 240 }) {
+    lab.ask("publish probe time {shot} cold", "held")
+    lab.ask("begin {shot} {shot}", "ok")
+    camera = "camera-{shot % laggard_count}"
+    match load {
+      :unfinished_bundles | :unread_bundles =>
+        lab.ask("publish {camera} shot {shot} {frame}", "placed {shot}")
+      :held_readings => lab.ask("publish {camera} time 1000000 {frame}", "held")
+      :missing_names => {}
+    }
+
+    lab.ask("end {shot} {shot + 1}", "ok")
+    bystander.expect_line("bundle {shot} 1 complete")
+    bystander.expect_line("reading {shot} probe {shot} cold")
+  }
+}
+
 fn main() {
   little_memory: List<exec.EnvVar> = [exec.EnvVar { name: "STET_MEMORY", value: "160M" }]
   with_broker(little_memory, check_dead_instrument)
+  for load in Load.all {
+    for laggard_count in [1, 8, 200] {
+      Log.line("{load.name}, with {laggard_count} laggards")
+      with_broker(little_memory, port => check_bystander(port, load, laggard_count))
+    }
+  }
 }
