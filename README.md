@@ -72,7 +72,8 @@ or `shutting_down`. A client that takes none of its output for a minute is dropp
 ## Limits
 - A payload has at most 4 MiB. There may be 500 subscribers, each with up to 1,000 instruments.
 - `--hold-mib` (128) is the room for held readings. When it's full, the instrument that holds the
-  most loses its oldest, which `status` counts as `evicted`.
+  most loses its oldest, which `status` counts as `evicted`. If it's over 35% of the memory limit,
+  it's lowered to that, and the log says so.
 - `--backlog-mib` (256) is the room for each subscriber's unfinished and unsent bundles, apart from
   the batch that's being written. One that needs more is ended with `bye too_far_behind`.
 - In both, each reading and bundle counts as at least 1 KiB.

@@ -4,6 +4,7 @@
 import cli
 import net
 import tasks
+import server/config
 import server/listener
 import ./broker { Broker, Hub }
 import ./subscribers { Subscribers }
@@ -26,10 +27,23 @@ data Options is cli.Cli {
   backlog_mib: Mebibytes = 256,  // room for what each subscriber has yet to be sent
 }
 
+// Held readings may never be placed, and only new ones push them out. So if they could use up the
+// memory, every reading would be refused from then on. They get half of it at most.
+fn lower_to_fit(hold_mib: Mebibytes) -> Mebibytes {
+  var mib = hold_mib
+  while mib > 1 and not config.has_memory_for_growth(2 * (mib << 20)) { mib -= 1 }
+
+  if mib < hold_mib {
+    Log.line("--hold-mib is lowered to {mib}, to fit in the memory limit")
+  }
+
+  mib
+}
+
 // The exit code is 2 for a bad option, and 1 for any other failure.
 fn main() {
   Options { listen: address, hold_mib, backlog_mib } = cli.read<Options>("bundler")
-  with Hub = Broker(max_held: hold_mib << 20, max_backlog: backlog_mib << 20) {
+  with Hub = Broker(max_held: lower_to_fit(hold_mib) << 20, max_backlog: backlog_mib << 20) {
     has_listened = listener.serve(
       address.host,
       address.port,

@@ -74,7 +74,9 @@ fn main() {
   little_memory: List<exec.EnvVar> = [exec.EnvVar { name: "STET_MEMORY", value: "160M" }]
   with_broker(little_memory, check_dead_instrument)
   for load in Load.all {
-    for laggard_count in [1, 8, 200] {
+    // If more cameras than that each had a frame to hold, NOTES.md would let one be refused.
+    most = if load is :held_readings { 50 } else { 200 }
+    for laggard_count in [1, 8, most] {
       Log.line("{load.name}, with {laggard_count} laggards")
       with_broker(little_memory, port => check_bystander(port, load, laggard_count))
     }
