@@ -13,6 +13,7 @@ pub shared port Hub = Broker {
   publish,
   subscribe,
   unsubscribe,
+  cut_off_largest,
   take_messages,
   due_at,
   status,
@@ -186,6 +187,12 @@ pub fn Broker.subscribe(edit self, take request: Request) -> SubscriberId? {
 }
 
 pub fn Broker.unsubscribe(edit self, id: SubscriberId) { @subscribers.remove(id) }
+
+pub fn Broker.cut_off_largest(edit self) -> SubscriberId? {
+  claim @subscribers.has_lost_largest(old @subscribers, result)
+
+  @subscribers.cut_off_largest()
+}
 
 // The list is frozen, or it would be copied out of the shared state a reading at a time.
 pub fn Broker.take_messages(

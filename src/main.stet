@@ -15,6 +15,8 @@ import ./talk
 claim never uses Subscription.take_outbox except [Subscribers.take_messages]
 claim never uses Subscribers.take_messages except [Broker.take_messages]
 claim never uses Subscribers.remove except [Broker.unsubscribe]
+claim never uses Subscribers.cut_off_largest except [Broker.cut_off_largest]
+claim never uses Broker.cut_off_largest except [talk.make_room]
 claim never uses Broker.take_messages except [talk.feed]
 claim never uses Broker.unsubscribe except [talk.feed]
 

@@ -42,13 +42,27 @@ pub fn handle_connection(edit connection: listener.Connection) fails listener.En
   }
 }
 
+// When memory is short, the subscribers that take up the most are cut off, so that their slow
+// instruments or connections don't cost the others their readings. Returns false if it's still
+// short.
+fn make_room() -> Bool {
+  claim before Hub.cut_off_largest() { last config.has_memory_for_growth(_) returned false }
+
+  while not config.has_memory_for_growth(3 * protocol.max_line_size) {
+    if Hub.cut_off_largest() is none { return false }
+  }
+
+  true
+}
+
 fn announce(boundary: fn() fails Conflict) -> Text {
+  _ = make_room()  // It's tried in any case, since a boundary is what releases held readings.
   boundary() catch conflict { return "error {conflict.name}" }
   "ok"
 }
 
 fn publish(take published: Reading) -> Text {
-  if not config.has_memory_for_growth(3 * protocol.max_line_size) { return "error full" }
+  if not make_room() { return "error full" }
   match Hub.publish(published, Clock.monotonic()) {
     :placed(shot) => "placed {shot}"
     :held => "held"

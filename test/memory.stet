@@ -30,6 +30,17 @@ fn check_dead_instrument(port: net.Port) {
   laggard.expect_line("bye too_far_behind")
 }
 
+fn thousand_names() -> Text { List.filled_by(1_000, n => n.zero_pad(64)).join(",") }
+
+// Shots go on while no instrument reports at all.
+fn check_silence(port: net.Port) {
+  var lab = connect(port), laggard = connect(port)
+  laggard.ask("subscribe wait 1h require {thousand_names()}", "subscribed")
+  for shot in 0..2_000 { lab.ask("begin {shot} {shot}", "ok") }
+
+  laggard.expect_line("bye too_far_behind")
+}
+
 // Each way in which clients can leave more with the broker than it has memory for.
 type Load = unfinished_bundles | unread_bundles | missing_names | held_readings
 
@@ -37,7 +48,7 @@ fn terms_under(load: Load, camera: Str) -> Text {
   match load {
     :unfinished_bundles => "require dead optional {camera}"
     :unread_bundles | :held_readings => "require {camera}"
-    :missing_names => "require {List.filled_by(1_000, n => n.zero_pad(64)).join(",")}"
+    :missing_names => "require {thousand_names()}"
   }
 }
 
@@ -73,6 +84,7 @@ fn check_bystander(port: net.Port, load: Load, laggard_count: Size) {
 fn main() {
   little_memory: List<exec.EnvVar> = [exec.EnvVar { name: "STET_MEMORY", value: "160M" }]
   with_broker(little_memory, check_dead_instrument)
+  with_broker(little_memory, check_silence)
   for load in Load.all {
     // If more cameras than that each had a frame to hold, NOTES.md would let one be refused.
     most = if load is :held_readings { 50 } else { 200 }
