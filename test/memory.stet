@@ -30,6 +30,44 @@ fn check_dead_instrument(port: net.Port) {
   laggard.expect_line("bye too_far_behind")
 }
 
+// A bundle that takes up most of the memory is being written to a physicist who has stopped
+// reading.
+fn check_stalled_write(port: net.Port) {
+  var lab = connect(port), laggard = connect(port), bystander = connect(port)
+  laggard.ask("subscribe wait 1h require gate optional camera", "subscribed")
+  bystander.ask("subscribe wait 1m require probe optional scope", "subscribed")
+  lab.ask("begin 1 100", "ok")
+  frame = "x".repeat(max_payload_size)
+  for _ in 0..20 { lab.ask("publish camera shot 1 {frame}", "placed 1") }
+
+  lab.ask("publish gate shot 1 open", "placed 1")
+  laggard.expect_line("bundle 1 21 complete")
+  for _ in 0..10 { lab.ask("publish scope shot 1 {frame}", "placed 1") }
+
+  lab.ask("publish probe shot 1 cold", "placed 1")
+  bystander.expect_line("bundle 1 11 complete")
+  lab.ask("status", "shot 1 subscribers 1 held 0 no_shot 0 evicted 0")
+}
+
+// The same, but the first physicist has read it all, and so has nothing kept for it any more.
+fn check_finished_write(port: net.Port) {
+  var lab = connect(port), reader = connect(port), laggard = connect(port)
+  reader.ask("subscribe wait 1h require gate optional camera", "subscribed")
+  laggard.ask("subscribe wait 1h require dead optional scope", "subscribed")
+  lab.ask("begin 1 100", "ok")
+  frame = "x".repeat(max_payload_size)
+  for _ in 0..20 { lab.ask("publish camera shot 1 {frame}", "placed 1") }
+
+  lab.ask("publish gate shot 1 open", "placed 1")
+  reader.expect_line("bundle 1 21 complete")
+  for _ in 0..20 { reader.expect_line("reading 1 camera - {frame}") }
+
+  reader.expect_line("reading 1 gate - open")
+  for _ in 0..20 { lab.ask("publish scope shot 1 {frame}", "placed 1") }
+
+  lab.ask("status", "shot 1 subscribers 2 held 0 no_shot 0 evicted 0")
+}
+
 fn thousand_names() -> Text { List.filled_by(1_000, n => n.zero_pad(64)).join(",") }
 
 // Shots go on while no instrument reports at all.
@@ -84,6 +122,8 @@ fn check_bystander(port: net.Port, load: Load, laggard_count: Size) {
 fn main() {
   little_memory: List<exec.EnvVar> = [exec.EnvVar { name: "STET_MEMORY", value: "160M" }]
   with_broker(little_memory, check_dead_instrument)
+  with_broker(little_memory, check_finished_write)
+  with_broker(little_memory, check_stalled_write)
   with_broker(little_memory, check_silence)
   for load in Load.all {
     // If more cameras than that each had a frame to hold, NOTES.md would let one be refused.
