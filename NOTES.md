@@ -37,8 +37,8 @@
   tie, either may lose its oldest.
 - In a backlog, a bundle counts as 1 KiB and 128 bytes for each required instrument. In both quotas,
   a reading counts as 1 KiB more than its payload.
-- A subscriber with 64 KiB or less kept for it is never cut off because memory is short. A new
-  subscriber gets `bye full` then, and nobody is cut off to make room for it.
+- A backlog or a batch of 64 KiB or less never ends its subscriber because memory is short. A new
+  subscriber may get `bye full` then, and nobody is cut off to make room for it.
 - A held reading counts as arriving when it's placed. So it's a supplement if the boundary that
   places it comes after the waiting limit. A reading placed exactly at the limit is one too, unless
   the limit is 0 and the reading came before the shot's `begin`.

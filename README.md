@@ -78,8 +78,9 @@ or `shutting_down`. A client that takes none of its output for a minute is dropp
   the batch that's being written. One that needs more is ended with `bye too_far_behind`.
 - In both, each reading and bundle counts as at least 1 KiB.
 - The memory limit is `STET_MEMORY`, as in `STET_MEMORY=2G`, or else the container's or the
-  machine's. Memory is short at 70% of it. The subscribers that have the most kept for them are then
-  ended as too far behind, and if that isn't enough, readings get `error full`.
+  machine's. Memory is short at 70% of it. The subscriber with the largest backlog or unwritten batch
+  is then ended as too far behind, or reset if it's the batch, until there's room. If that isn't
+  enough, readings get `error full`.
 - At least the last 100,000 shots are remembered. A reading of a forgotten one gets `error no_shot`.
 
 It runs on one core, where it passed over a million small readings a second to one subscriber. The
@@ -141,4 +142,5 @@ memory.
 ## The code
 In src/, `timeline` places readings, `holding` keeps those that can't be placed yet, and
 `subscription` gathers one subscriber's bundles. `subscribers` and `broker` join those into the
-shared state. `protocol` reads and writes lines, and `talk` serves a connection.
+shared state. `protocol` reads and writes lines, `talk` serves a connection, and `memory` makes room
+when the process is short of it.

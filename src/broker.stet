@@ -188,10 +188,10 @@ pub fn Broker.subscribe(edit self, take request: Request) -> SubscriberId? {
 
 pub fn Broker.unsubscribe(edit self, id: SubscriberId) { @subscribers.remove(id) }
 
-pub fn Broker.cut_off_largest(edit self) -> SubscriberId? {
-  claim @subscribers.has_lost_largest(old @subscribers, result)
+pub fn Broker.cut_off_largest(edit self, above: Int) -> SubscriberId? {
+  claim @subscribers.has_lost_largest(old @subscribers, above, result)
 
-  @subscribers.cut_off_largest()
+  @subscribers.cut_off_largest(above)
 }
 
 // The list is frozen, or it would be copied out of the shared state a reading at a time.

@@ -7,6 +7,7 @@ import tasks
 import server/config
 import server/listener
 import ./broker { Broker, Hub }
+import ./memory { LargeWrites, Writes }
 import ./subscribers { Subscribers }
 import ./subscription { Subscription }
 import ./talk
@@ -16,7 +17,8 @@ claim never uses Subscription.take_outbox except [Subscribers.take_messages]
 claim never uses Subscribers.take_messages except [Broker.take_messages]
 claim never uses Subscribers.remove except [Broker.unsubscribe]
 claim never uses Subscribers.cut_off_largest except [Broker.cut_off_largest]
-claim never uses Broker.cut_off_largest except [talk.make_room]
+claim never uses Broker.cut_off_largest except [memory.make_room]
+claim never uses LargeWrites.abandon except [memory.make_room]
 claim never uses Broker.take_messages except [talk.feed]
 claim never uses Broker.unsubscribe except [talk.feed]
 
@@ -45,7 +47,8 @@ fn lower_to_fit(hold_mib: Mebibytes) -> Mebibytes {
 // The exit code is 2 for a bad option, and 1 for any other failure.
 fn main() {
   Options { listen: address, hold_mib, backlog_mib } = cli.read<Options>("bundler")
-  with Hub = Broker(max_held: lower_to_fit(hold_mib) << 20, max_backlog: backlog_mib << 20) {
+  max_held = lower_to_fit(hold_mib) << 20
+  with Hub = Broker(max_held, max_backlog: backlog_mib << 20), Writes = LargeWrites() {
     has_listened = listener.serve(
       address.host,
       address.port,

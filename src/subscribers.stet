@@ -11,9 +11,6 @@ pub type SubscriberId = Int
 // Each reading is offered to every subscriber, so this limits how long one takes.
 const max_subscribers = 500
 
-// A subscriber that has no more than this kept for it isn't why memory is short.
-const harmless_bytes = 64 << 10
-
 // More than can ever be held, and too little to overflow a backlog. Only proofs use it.
 pub const max_batch_bytes = 1 << 58
 
@@ -211,14 +208,19 @@ fn remove_laggards(edit by_id: Map<SubscriberId, Subscription>, max_backlog: Siz
   by_id.retain((_, member) => member.backlog <= max_backlog)
 }
 
-// The subscriber that's gone had over 64 KiB kept for it, and nobody had more. If there's no such
-// subscriber, nothing has changed.
-pub spec fn Subscribers.has_lost_largest(self, before: Subscribers, id: SubscriberId?) -> Bool {
-  lost = id else return identical(self, before) and before.has_none_over(64 << 10)
+// The subscriber that's gone had the largest backlog, which was more than `above`. If there's no
+// such subscriber, nothing has changed.
+pub spec fn Subscribers.has_lost_largest(
+  self,
+  before: Subscribers,
+  above: Int,
+  id: SubscriberId?,
+) -> Bool {
+  lost = id else return identical(self, before) and before.has_none_over(above)
   not @by_id.has(lost)
     and @changes_only(before, lost)
     and before.by_id.get(lost) is some(was)
-    and was.backlog > 64 << 10
+    and was.backlog > above
     and before.has_none_over(was.backlog)
 }
 
@@ -226,17 +228,17 @@ spec fn Subscribers.has_none_over(self, bytes: Int) -> Bool {
   every _, member in @by_id { member.backlog <= bytes }
 }
 
-// Ends the subscription that has the most kept for it, to free memory for the others.
-pub fn Subscribers.cut_off_largest(edit self) -> SubscriberId? {
-  claim @has_lost_largest(old self, result)
+// Ends the subscription with the largest backlog, if that's more than `above` bytes.
+pub fn Subscribers.cut_off_largest(edit self, above: Int) -> SubscriberId? {
+  claim @has_lost_largest(old self, above, result)
 
-  var largest: SubscriberId? = none, most = harmless_bytes
+  var largest: SubscriberId? = none, most = above
   for id, member in @by_id {
     invariant every other, each in @by_id { _rest.has(other) or each.backlog <= most }
     invariant if largest is some(found) {
-      @by_id.get(found) is some(each) and each.backlog == most > harmless_bytes
+      @by_id.get(found) is some(each) and each.backlog == most > above
     } else {
-      most == harmless_bytes
+      most == above
     }
 
     if member.backlog > most {

@@ -4,7 +4,7 @@ must only panic explicitly
 import ./reading { ShotNumber, overhead_bytes }
 import ./timeline { Placed, bytes_in }
 
-const bytes_per_name = 128  // in a bundle's set of missing instruments
+pub const bytes_per_name = 128  // in a bundle's set of missing instruments
 
 const far_from_overflow = 1 << 60  // more than a backlog and a batch of readings can come to
 

@@ -4,10 +4,11 @@ import tasks
 import server/config
 import server/listener
 import ./broker { Hub }
+import ./memory
 import ./protocol
-import ./reading { Reading }
+import ./reading { Reading, overhead_bytes }
 import ./subscribers { SubscriberId, news_for }
-import ./subscription { Message, Request }
+import ./subscription { Message, Request, bytes_per_name }
 import ./timeline { Conflict }
 
 const write_size = 64 << 10  // A feed is sent in writes of about this size.
@@ -25,15 +26,19 @@ pub fn handle_connection(edit connection: listener.Connection) fails listener.En
     connection.mark_idle()
     line = connection.read_line(protocol.max_line_size)
 
-    // The feeds may have sent their last, so nobody would get what this command adds.
-    if listener.is_draining() { fail :draining }
-
     // A bad line closes the connection, since the client may be speaking some other protocol.
     command = protocol.parse_command(line) else return connection.send("bye bad_command\n")
+    has_room = command is :status | :subscribe(_) or memory.make_room()
+
+    // The feeds may have sent their last, so nobody would get what this command adds. There must be
+    // no wait between this and the command.
+    if listener.is_draining() { fail :draining }
+
+    // A boundary is tried even without room, since it's what releases held readings.
     reply = match command {
       :begin(shot, start) => announce(() => Hub.begin(shot, start, Clock.monotonic()))
       :end(shot, end) => announce(() => Hub.end(shot, end, Clock.monotonic()))
-      :publish(published) => publish(published)
+      :publish(published) => if has_room { publish(published) } else { "error full" }
       :status => protocol.status_reply(Hub.status())
       :subscribe(request) => return feed(edit connection, request)
     }
@@ -42,27 +47,12 @@ pub fn handle_connection(edit connection: listener.Connection) fails listener.En
   }
 }
 
-// When memory is short, the subscribers that take up the most are cut off, so that their slow
-// instruments or connections don't cost the others their readings. Returns false if it's still
-// short.
-fn make_room() -> Bool {
-  claim before Hub.cut_off_largest() { last config.has_memory_for_growth(_) returned false }
-
-  while not config.has_memory_for_growth(3 * protocol.max_line_size) {
-    if Hub.cut_off_largest() is none { return false }
-  }
-
-  true
-}
-
 fn announce(boundary: fn() fails Conflict) -> Text {
-  _ = make_room()  // It's tried in any case, since a boundary is what releases held readings.
   boundary() catch conflict { return "error {conflict.name}" }
   "ok"
 }
 
 fn publish(take published: Reading) -> Text {
-  if not make_room() { return "error full" }
   match Hub.publish(published, Clock.monotonic()) {
     :placed(shot) => "placed {shot}"
     :held => "held"
@@ -85,7 +75,11 @@ fn feed(edit connection: listener.Connection, take request: Request) fails liste
     is_last = listener.is_draining()
     messages =
       Hub.take_messages(id, Clock.monotonic()) else return connection.send("bye too_far_behind\n")
-    send_messages(edit connection, messages)
+    memory.write_unless_short(
+      id,
+      bytes_in(messages),
+      () => send_messages(edit connection, messages),
+    )
     connection.mark_idle()
     if is_last { fail :draining }
 
@@ -100,6 +94,16 @@ fn feed(edit connection: listener.Connection, take request: Request) fails liste
 
     if event is :input { return connection.send("bye bad_command\n") }
   }
+}
+
+// Much as a backlog counts them, but for the names that are no longer missing.
+fn bytes_in(messages: [Message]) -> Int {
+  messages.sum(message => match message {
+    :supplement(placed) => placed.reading.bytes()
+    :bundle(bundle) => overhead_bytes
+      + bundle.missing.size * bytes_per_name
+      + bundle.readings.sum(placed => placed.reading.bytes())
+  })
 }
 
 fn send_messages(edit connection: listener.Connection, messages: [Message]) {

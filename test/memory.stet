@@ -1,6 +1,7 @@
 // Runs the built broker with less memory than its quotas add up to.
 import exec
 import net
+import tasks
 import server/listener { Connection }
 import ./harness { ask, expect_line, max_payload_size, with_broker }
 
@@ -42,10 +43,16 @@ fn check_stalled_write(port: net.Port) {
 
   lab.ask("publish gate shot 1 open", "placed 1")
   laggard.expect_line("bundle 1 21 complete")
-  for _ in 0..10 { lab.ask("publish scope shot 1 {frame}", "placed 1") }
+
+  // Several find memory short at once, and none may cut off a second subscriber for it.
+  part = "x".repeat(100_000)
+  _ = tasks.map_index(8, _ => {
+    var scope = connect(port)
+    for _ in 0..50 { scope.ask("publish scope shot 1 {part}", "placed 1") }
+  })
 
   lab.ask("publish probe shot 1 cold", "placed 1")
-  bystander.expect_line("bundle 1 11 complete")
+  bystander.expect_line("bundle 1 401 complete")
   lab.ask("status", "shot 1 subscribers 1 held 0 no_shot 0 evicted 0")
 }
 
