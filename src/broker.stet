@@ -63,6 +63,8 @@ spec fn Broker.has_released(self, before: Broker) -> Bool {
 
 // Both limits are in bytes, and `max_backlog` is for each subscriber.
 pub fn Broker.new(max_held: Size, max_backlog: Size) -> Broker {
+  claim result.holding.max_bytes == max_held and result.subscribers.max_backlog == max_backlog
+
   Broker { holding: Holding(max_held), subscribers: Subscribers(max_backlog) }
 }
 
@@ -186,7 +188,11 @@ pub fn Broker.subscribe(edit self, take request: Request) -> SubscriberId? {
   @subscribers.add(request)
 }
 
-pub fn Broker.unsubscribe(edit self, id: SubscriberId) { @subscribers.remove(id) }
+pub fn Broker.unsubscribe(edit self, id: SubscriberId) {
+  claim not @subscribers.has(id) and @subscribers.changes_only(old @subscribers, id)
+
+  @subscribers.remove(id)
+}
 
 pub fn Broker.cut_off_largest(edit self, above: Int) -> SubscriberId? {
   claim @subscribers.has_lost_largest(old @subscribers, above, result)
@@ -201,7 +207,7 @@ pub fn Broker.take_messages(
   now: MonotonicTime,
 ) -> Frozen<List<Message>>? {
   claim if result is some(messages) {
-    @subscribers.has_handed_over(old @subscribers, id, messages)
+    @subscribers.has_handed_over(old @subscribers, id, messages, now)
   } else {
     not (old @subscribers).has(id)
   }
@@ -209,7 +215,11 @@ pub fn Broker.take_messages(
   Frozen.of(try @subscribers.take_messages(id, now))
 }
 
-pub fn Broker.due_at(self, id: SubscriberId) -> MonotonicTime { @subscribers.due_at(id) }
+pub fn Broker.due_at(self, id: SubscriberId) -> MonotonicTime {
+  claim @subscribers.can_sleep_until(id, result)
+
+  @subscribers.due_at(id)
+}
 
 // `no_shot` counts the readings that fit no shot, whether or not they were held first.
 pub data Status {

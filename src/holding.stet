@@ -8,7 +8,7 @@ import ./timeline { Placed, Timeline, bytes_in }
 type Queue { readings: Deque<Frozen<Reading>> = Deque(), bytes: Int = 0 }
   claim @bytes >= @readings.size and @bytes == @readings.items().sum(held => held.bytes())
 
-pub type Holding { max_bytes: Size, queues: Map<Text, Queue> = Map(), bytes: Int = 0 }
+pub type Holding { pub readonly max_bytes: Size, queues: Map<Text, Queue> = Map(), bytes: Int = 0 }
   claim every _, queue in @queues { not queue.readings.is_empty() }
   claim every instrument, queue in @queues {
     every held in queue.readings.items() { held.instrument == instrument }

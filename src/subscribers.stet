@@ -20,7 +20,7 @@ const news = tasks.Notify.new()
 pub fn news_for(id: SubscriberId) -> tasks.Notify { news.derive(id) }
 
 pub type Subscribers {
-  max_backlog: Size,
+  pub readonly max_backlog: Size,
   by_id: Map<SubscriberId, Subscription> = Map(),
   next_id: SubscriberId = 0,
   pub readonly begun: ProofOnly<List<ShotNumber>> = proof_only([]),  // every shot so far
@@ -45,24 +45,32 @@ spec fn continues(member: Subscription, was: Subscription) -> Bool {
   identical(member.request, was.request) and was.begun.is_prefix_of(member.begun)
 }
 
-spec fn Subscribers.changes_only(self, before: Subscribers, id: SubscriberId) -> Bool {
+pub spec fn Subscribers.changes_only(self, before: Subscribers, id: SubscriberId) -> Bool {
   every other: SubscriberId {
     other == id or identical(@by_id.get(other), before.by_id.get(other))
   }
 }
 
-// These are all that was queued for the subscriber, in order.
+// These are all that was queued for the subscriber, in order, and no overdue bundle is left.
 pub spec fn Subscribers.has_handed_over(
   self,
   before: Subscribers,
   id: SubscriberId,
   messages: List<Message>,
+  now: MonotonicTime,
 ) -> Bool {
   @changes_only(before, id)
     and before.by_id.get(id) is some(was)
     and @by_id.get(id) is some(member)
     and identical(member.taken, was.taken + messages)
     and member.outbox.is_empty()
+    and if member.has_steady_clock() { member.has_nothing_overdue(now) }
+}
+
+// A subscriber that has been cut off has to be told at once.
+pub spec fn Subscribers.can_sleep_until(self, id: SubscriberId, wake_at: MonotonicTime) -> Bool {
+  member = @by_id.get(id) else return wake_at == MonotonicTime.distant_past()
+  member.can_sleep_until(wake_at)
 }
 
 pub spec fn Subscribers.has(self, id: SubscriberId) -> Bool { @by_id.has(id) }
@@ -260,7 +268,7 @@ pub fn Subscribers.take_messages(
   now: MonotonicTime,
 ) -> List<Message>? {
   claim if result is some(messages) {
-    @has_handed_over(old self, id, messages)
+    @has_handed_over(old self, id, messages, now)
   } else {
     not (old self).has(id)
   }

@@ -149,14 +149,22 @@ spec fn Bundle.has_right_deadline(
 }
 
 // Whether each shot was heard of no sooner than those before it, as with a monotonic clock.
-spec fn Subscription.has_steady_clock(self) -> Bool {
+pub spec fn Subscription.has_steady_clock(self) -> Bool {
   every earlier, first in @heard_at {
     every later, second in @heard_at { later <= earlier or first <= second }
   }
 }
 
-spec fn Subscription.has_nothing_overdue(self, now: MonotonicTime) -> Bool {
+pub spec fn Subscription.has_nothing_overdue(self, now: MonotonicTime) -> Bool {
   every bundle in @waiting.items() { now < bundle.deadline }
+}
+
+// Nothing is queued or runs out of time before then.
+pub spec fn Subscription.can_sleep_until(self, wake_at: MonotonicTime) -> Bool {
+  (@outbox.is_empty() or wake_at == MonotonicTime.distant_past())
+    and if @has_steady_clock() {
+      every bundle in @waiting.items() { wake_at <= bundle.deadline }
+    }
 }
 
 spec fn waiting_charge(bundles: [Bundle], request: Request) -> Int {
@@ -405,13 +413,9 @@ pub fn Subscription.take_outbox(edit self) -> List<Message> {
 // When there will next be something to send, if nothing else arrives.
 pub fn Subscription.due_at(self) -> MonotonicTime {
   // It's never too late, and never so early that an idle feed would spin.
-  claim @outbox.is_empty() or result == MonotonicTime.distant_past()
+  claim @can_sleep_until(result)
   claim if @outbox.is_empty() and result != MonotonicTime.distant_future() {
     any bundle in @waiting.items() { bundle.deadline == result }
-  }
-
-  claim if @has_steady_clock() {
-    every bundle in @waiting.items() { result <= bundle.deadline }
   }
 
   if not @outbox.is_empty() { return MonotonicTime.distant_past() }
