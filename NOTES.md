@@ -6,7 +6,8 @@
 2. **Does a timestamp belong to a shot that has begun but has no end yet?** Not yet. The next
    boundary may be on its way, with an earlier time, so the reading is held until one is known.
    To get such readings without that delay, announce the end ahead of time. That's a promise: the
-   next shot is refused if it begins before that end.
+   next shot is refused if it begins before that end. Without it, a subscriber whose limit is
+   shorter than a shot gets every timestamped reading as a supplement.
 3. **Can a reading's shot number create a shot?** No, only an announcement can. The reading is held
    until then, so a mistyped number can't use up that shot's one bundle.
 4. **Does a subscription outlive its connection, or the broker?** No. Nothing is saved, and a
@@ -16,6 +17,23 @@
    lower ones until the broker is restarted.
 6. **What if more readings are waiting for a boundary than there's room for?** Some are evicted,
    though their publisher was told `held`. They're never placed, and only `status` counts them.
+   So a bundle can say `complete` with 31 of a camera's 40 frames. Refusing the newest would tell
+   the publisher, but would lock out an instrument whose clock was once far ahead. Also, 131,072
+   readings for a far-off shot, each under its own name, fill the room for good: nothing is evicted
+   for a new name, and its readings that need holding get `error full`. An age limit would end that.
+7. **What if a shot's `end` arrives after the next `begin`?** It's refused unless the times agree,
+   and readings from between the two have already gone to the earlier shot. Always waiting for an
+   `end` would prevent that, but every shot would then need one.
+8. **How many subscribers will want how many held readings?** A boundary hands them all over in one
+   step, which nothing limits. 500 subscribers who each want 131,072 need a memory limit of 2 GiB:
+   at 1 GiB they're dropped, and at 700 MiB the broker ends. It also ends if the step takes 40 s, as
+   it does with two million readings under `--hold-mib 2048`. A limit on the number held would
+   prevent both but evict more, and sharing a batch among subscribers would be a redesign.
+9. **Should instruments be slowed down when the broker can't keep up?** They aren't. With 30 of them
+   sending 1 KB readings flat out, a subscriber that read at once was still cut off as
+   `too_far_behind`. Slowing them for it would delay the other subscribers.
+10. **Should a shutdown send unfinished bundles as `incomplete`?** It doesn't, since their limits
+    haven't run out. So their readings are lost, though they were answered with `placed`.
 
 ## Rules that must always hold
 1. My bundle never has a reading from another shot, and a timestamp is never placed by a guess.

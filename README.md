@@ -85,7 +85,8 @@ or `shutting_down`. A client that takes none of its output for a minute is dropp
 
 It runs on one core, where it passed over a million small readings a second to one subscriber. The
 heaviest case tried was one boundary that released 130,000 held readings to all of 500 subscribers.
-That held up other clients for about a second and took 1 GB.
+That held up other clients for one to two seconds and took 1 GB. It needs a memory limit of 2 GiB,
+and can end a broker that has much less (NOTES.md, question 8).
 
 ## What's proved
 The proofs are about the shared state, from a parsed command to the messages that are handed to a
@@ -123,21 +124,26 @@ subscriber's connection. The numbers are those of the rules in NOTES.md.
 
 **Limits**
 - The held readings always fit in their room. One that fits is held without evicting any, and one
-  that's refused changes nothing. It's refused exactly when NOTES.md says.
-- A subscription is cut off exactly when its own waiting and queued messages go over its backlog.
-- No index, sum or eviction in the shared state can panic, and eviction always ends.
+  that's refused changes nothing. Unless memory is short, it's refused exactly when NOTES.md says.
+- A shot or a reading cuts a subscription off exactly when its own waiting and queued messages go
+  over its backlog. Otherwise the broker only cuts one off, or gives up a batch, when its latest
+  check found memory short. The one that's cut off then has the largest backlog, of over 64 KiB.
+- No index, sum or eviction in the shots, held readings or subscriptions can panic, and eviction
+  always ends.
 
 **Checked at run time:** that the counts of lost readings and of subscriptions stay below 2^63. A
 failure would end the broker. The proofs also assume that memory doesn't run out.
 
 **Only tested:** parsing commands, writing replies and messages as lines, and the rest of serving a
-connection, which includes timers, timeouts and shutdown. So are which reading is evicted, which
-reason a refused announcement gets, what a reading or a bundle counts as in a quota, the order of
-readings, and that one placed after the limit is never put in the bundle. The tests compare the
-broker with a slow model, with plenty of room and with little. They also race clients on a simulated
-network, and run the built program with the largest reading, the most subscribers and both default
-quotas full. Nothing checks the speeds above, or the refusals that come when the process is short of
-memory.
+connection, which includes timers, timeouts and shutdown. So are which reading is evicted and how
+long that takes, which reason a refused announcement gets, what a reading or a bundle counts as in a
+quota, the order of readings, and that one placed after the limit is never put in the bundle. So is
+the rest of making room when memory is short: that it's done, and which batch is given up.
+
+The tests compare the broker with a slow model, with plenty of room and with little. They also race
+clients on a simulated network, and run the built program with the largest reading, the most
+subscribers, both default quotas full, and too little memory for them. Nothing checks the speeds
+above, or the `error full` and `bye full` that come when memory stays short.
 
 ## The code
 In src/, `timeline` places readings, `holding` keeps those that can't be placed yet, and

@@ -96,7 +96,7 @@ fn feed(edit connection: listener.Connection, take request: Request) fails liste
   }
 }
 
-// Much as a backlog counts them, but for the names that are no longer missing.
+// What a batch takes up in memory, by a backlog's measure.
 fn bytes_in(messages: [Message]) -> Int {
   messages.sum(message => match message {
     :supplement(placed) => placed.reading.bytes()
