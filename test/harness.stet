@@ -18,10 +18,43 @@ pub fn ask(edit client: Connection, command: Str, reply: Str) {
   expect_line(edit client, reply)
 }
 
-pub fn with_broker<E>(variables: List<exec.EnvVar>, check: fn(net.Port) fails E) {
+// The socket has to outlive its connection.
+pub unique type Client { socket: net.Conn, pub connection: Connection }
+
+pub fn connect(port: net.Port) -> Client {
+  socket = net.connect("127.0.0.1", port)
+  connection = listener.wrap_outgoing(socket.id(), 30s)
+  Client { socket, connection }
+}
+
+pub fn Client.ask(edit self, command: Str, reply: Str) { ask(edit @connection, command, reply) }
+pub fn Client.expect_line(edit self, expected: Str) { expect_line(edit @connection, expected) }
+
+// Sends the commands without waiting for each reply, as a fast instrument does.
+pub fn Client.ask_many(edit self, count: Int, reply: Str, command: fn(Int) -> Text) {
+  for first in 0..count by 1_000 {
+    size = min(1_000, count - first)
+    @connection.send(List.filled_by(size, n => "{command(first + n)}\n").join(""))
+    for _ in 0..size { @expect_line(reply) }
+  }
+}
+
+pub fn subscribe(port: net.Port, terms: Str) -> Client {
+  var client = connect(port)
+  client.ask("subscribe {terms}", "subscribed")
+  client
+}
+
+// `memory` is a value for STET_MEMORY.
+pub data Setup { memory: Setting? = none, hold_mib: Int? = none }
+
+pub fn with_broker<E>(setup: Setup, check: fn(net.Port) fails E) {
   program = Env.get("PROGRAM") else panic("PROGRAM isn't set")
   port = settings.port("PORT") else panic("PORT isn't set")
-  command = exec.any_program(program, ["--listen", "127.0.0.1:{port}"])
+  var arguments: List<Text> = ["--listen", "127.0.0.1:{port}"], variables = List<exec.EnvVar>()
+  if setup.hold_mib is some(mib) { arguments += ["--hold-mib", "{mib}"] }
+  if setup.memory is some(value) { variables.push(exec.EnvVar { name: "STET_MEMORY", value }) }
+  command = exec.any_program(program, arguments)
   start = exec.Start { output: :pipe, error: :inherit, settings: variables }
   :started(server) = exec.start(command, start) else panic("the broker didn't start")
   if Exec.stream(server, :output)?.next() is none { panic("the broker didn't start") }

@@ -1,21 +1,7 @@
 // Runs the built broker with less memory than its quotas add up to.
-import exec
 import net
 import tasks
-import server/listener { Connection }
-import ./harness { ask, expect_line, max_payload_size, with_broker }
-
-// The socket has to outlive its connection.
-unique type Client { socket: net.Conn, connection: Connection }
-
-fn connect(port: net.Port) -> Client {
-  socket = net.connect("127.0.0.1", port)
-  connection = listener.wrap_outgoing(socket.id(), 30s)
-  Client { socket, connection }
-}
-
-fn Client.ask(edit self, command: Str, reply: Str) { ask(edit @connection, command, reply) }
-fn Client.expect_line(edit self, expected: Str) { expect_line(edit @connection, expected) }
+import ./harness { Client, Setup, connect, max_payload_size, with_broker }
 
 // One physicist waits for a dead instrument, and another needs neither that nor the camera.
 fn check_dead_instrument(port: net.Port) {
@@ -127,7 +113,7 @@ fn check_bystander(port: net.Port, load: Load, laggard_count: Size) {
 }
 
 fn main() {
-  little_memory: List<exec.EnvVar> = [exec.EnvVar { name: "STET_MEMORY", value: "160M" }]
+  little_memory = Setup { memory: "160M" }
   with_broker(little_memory, check_dead_instrument)
   with_broker(little_memory, check_finished_write)
   with_broker(little_memory, check_stalled_write)

@@ -1,7 +1,7 @@
 // Runs the built broker on real sockets, with the largest reading and the most subscribers.
 import net
 import server/listener { Connection }
-import ./harness { ask, expect_line, max_payload_size, with_broker }
+import ./harness { Setup, ask, expect_line, max_payload_size, with_broker }
 
 const max_subscribers = 500
 const max_held = 131_072  // empty readings, in the default room
@@ -88,4 +88,4 @@ fn check_broker(port: net.Port) {
   ask(edit lab, "publish camera shot 1 {frame}{"x".repeat(256)}", "bye too_long")
 }
 
-fn main() { with_broker([], check_broker) }
+fn main() { with_broker(Setup {}, check_broker) }
