@@ -45,6 +45,26 @@ pub fn subscribe(port: net.Port, terms: Str) -> Client {
   client
 }
 
+pub fn thousand_names() -> Text { List.filled_by(1_000, n => n.zero_pad(64)).join(",") }
+
+// Leaves a broker with 160 MiB short of memory, until the clients that this returns are dropped.
+pub fn use_up_memory(port: net.Port, edit lab: Client) -> List<Client> {
+  frame = "x".repeat(max_payload_size)
+  for _ in 0..13 { lab.ask("publish camera time 5 {frame}", "held") }
+
+  command = "subscribe wait 1h require {thousand_names()}\n"
+  var crowd = List<Client>()
+  loop {
+    var client = connect(port)
+    client.connection.send(command)
+
+    // One that there's no room for gets `bye full`, or is reset if its line can't even be parsed.
+    if (client.connection.peek(8) catch :aborted { return crowd }) == "bye full" { return crowd }
+    client.expect_line("subscribed")
+    crowd.push(client)
+  }
+}
+
 // `memory` is a value for STET_MEMORY.
 pub data Setup { memory: Setting? = none, hold_mib: Int? = none }
 

@@ -1,7 +1,7 @@
 // Runs the built broker with less memory than its quotas add up to.
 import net
 import tasks
-import ./harness { Client, Setup, connect, max_payload_size, with_broker }
+import ./harness { Client, Setup, connect, max_payload_size, thousand_names, with_broker }
 
 // One physicist waits for a dead instrument, and another needs neither that nor the camera.
 fn check_dead_instrument(port: net.Port) {
@@ -60,8 +60,6 @@ fn check_finished_write(port: net.Port) {
 
   lab.ask("status", "shot 1 subscribers 2 held 0 no_shot 0 evicted 0")
 }
-
-fn thousand_names() -> Text { List.filled_by(1_000, n => n.zero_pad(64)).join(",") }
 
 // Shots go on while no instrument reports at all.
 fn check_silence(port: net.Port) {
