@@ -211,7 +211,7 @@ fn record(edit lines: List<Text>, messages: [Message]) {
     match message {
       :bundle(bundle) => {
         payloads = bundle.readings.map(placed => label_of(placed.reading)).sorted()
-        lines.push("{bundle.shot} has {payloads} lacks {bundle.missing.keys().sorted()}")
+        lines.push("{bundle.shot} has {payloads} lacks {bundle.missing.sorted()}")
       }
       :supplement(placed) => {
         expect lines.any(line => line.starts_with("{placed.shot} has"))
@@ -267,11 +267,11 @@ fn compare_with_model(seed: u64, max_held: Size, max_backlog: Size) -> Set<Sight
           if role == 2 { subscriber.optional.push(name) }
         }
 
-        request = Request {
+        request = Request(
           required: Set.of(subscriber.required),
           optional: Set.of(subscriber.optional),
           wait: 1s * subscriber.wait,
-        }
+        )
 
         expect hub.subscribe(request) == model.subscribers.size
         model.subscribers.push(subscriber)

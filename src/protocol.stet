@@ -64,15 +64,12 @@ fn parse_reading(text: Str) -> Reading? {
 }
 
 fn parse_subscribe(wait: Str, required: Str?, optional: Str?) -> Command? {
-  request = Request {
-    required: try parse_names(required),
-    optional: try parse_names(optional),
-    wait: try time.parse_duration(wait),
-  }
-
-  if request.wait < 0s or request.required.has_any(request.optional) { return none }
-  if request.required.size + request.optional.size > max_instruments { return none }
-  :subscribe(request)
+  required_names = try parse_names(required)
+  optional_names = try parse_names(optional)
+  limit = try time.parse_duration(wait)
+  if limit < 0s or required_names.has_any(optional_names) { return none }
+  if required_names.size + optional_names.size > max_instruments { return none }
+  :subscribe(Request(required_names, optional_names, limit))
 }
 
 fn parse_names(list: Str?) -> Set<Text>? {
@@ -105,7 +102,7 @@ pub fn write_message<E>(message: Message, write: fn(Str) fails E) fails E {
 fn bundle_line(bundle: Bundle) -> Text {
   heading = "bundle {bundle.shot} {bundle.readings.size}"
   if bundle.missing.is_empty() { return "{heading} complete\n" }
-  "{heading} incomplete {bundle.missing.keys().sorted().join(",")}\n"
+  "{heading} incomplete {bundle.missing.sorted().join(",")}\n"
 }
 
 fn write_reading<E>(label: Str, placed: Placed, write: fn(Str) fails E) fails E {

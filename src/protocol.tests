@@ -27,7 +27,7 @@ test "a malformed reading isn't a command" {
 }
 
 expect parse_command("subscribe wait 1.5s require a,b optional c")
-  == :subscribe(Request { required: Set.of(["a", "b"]), optional: Set.of(["c"]), wait: 1500ms })
+  == :subscribe(Request(required: Set.of(["a", "b"]), optional: Set.of(["c"]), wait: 1500ms))
 
 test "a malformed subscription isn't a command" {
   rest = each("1s", "-1s require a", "soon require a", "1s require a,", "1s require a optional a")
@@ -41,7 +41,7 @@ test "a subscription may name up to a thousand instruments" {
 }
 
 expect parse_command("subscribe wait 5m optional c")
-  == :subscribe(Request { required: Set(), optional: Set.of(["c"]), wait: 5m })
+  == :subscribe(Request(required: Set(), optional: Set.of(["c"]), wait: 5m))
 
 // These limits are written out, so that a change to the code's constants doesn't change them too.
 test "a name has 1 to 64 letters, digits or `_-./:`" {

@@ -1,22 +1,39 @@
 // One subscriber's bundles: those that are still being gathered, and what's ready to be sent.
 must only panic explicitly
 
+import ./names { Names }
 import ./reading { ShotNumber, overhead_bytes }
 import ./timeline { Placed, bytes_in }
 
-pub const bytes_per_name = 128  // in a bundle's set of missing instruments
+pub const bytes_per_name = 128  // what a backlog is charged for each required one in a bundle
 
 const far_from_overflow = 1 << 60  // more than a backlog and a batch of readings can come to
 
 // What a subscriber asked for.
-pub data Request { required: Set<Text>, optional: Set<Text>, wait: Duration }
+pub type Request {
+  pub readonly instruments: Frozen<Set<Text>>,  // both required and optional
+  pub readonly required: Names,
+  pub readonly wait: Duration,
+}
+  claim identical(@required.among, @instruments)
 
-fn Request.wants(self, instrument: Str) -> Bool {
-  @required.has(instrument) or @optional.has(instrument)
+pub fn Request.new(required: Set<Text>, optional: Set<Text>, wait: Duration) -> Request {
+  claim result.wait == wait and every name: Text {
+    result.required.has(name) == required.has(name)
+      and result.instruments.has(name) == (required.has(name) or optional.has(name))
+  }
+
+  instruments = Frozen.of(required.union(optional))
+  var names = Names.none_of(instruments)
+  for name in required { names.add(name) }
+
+  Request { instruments, required: names, wait }
 }
 
+fn Request.wants(self, instrument: Str) -> Bool { @instruments.has(instrument) }
+
 spec fn Request.includes(self, placed: Placed) -> Bool {
-  @required.has(placed.reading.instrument) or @optional.has(placed.reading.instrument)
+  @instruments.has(placed.reading.instrument)
 }
 
 // What a backlog is charged for the chosen ones among these readings, and for a bundle itself.
@@ -51,7 +68,7 @@ fn Request.wanted_bytes(self, readings: [Placed]) -> Int {
 pub type Bundle {
   pub readonly shot: ShotNumber,
   pub readonly readings: List<Placed> = [],
-  pub readonly missing: Set<Text>,  // the required instruments that haven't reported
+  pub readonly missing: Names,  // the required instruments that haven't reported
   deadline: MonotonicTime,
 }
   // A bundle never mixes shots.
@@ -86,7 +103,7 @@ fn Bundle.gather(edit self, request: Request, readings: [Placed]) {
 
   for placed in readings {
     if request.wants(placed.reading.instrument) {
-      @missing.swap_remove(placed.reading.instrument)
+      @missing.remove(placed.reading.instrument)
       @readings.push(placed)
     }
   }
@@ -97,8 +114,10 @@ pub type Message = bundle(Box<Bundle>) | supplement(Placed)
 
 pub type Subscription {
   pub readonly request: Request,
-  first_shot: ShotNumber? = none,    // the first that began after subscribing
-  waiting: Deque<Bundle> = Deque(),  // in order of shot, and so of deadline
+  first_shot: ShotNumber? = none,  // the first that began after subscribing
+  // In order of shot, and so of deadline. They're boxed because one `begin` can double the size of
+  // every subscriber's Deque.
+  waiting: Deque<Box<Bundle>> = Deque(),
   pub readonly outbox: List<Message> = [],
   pub readonly backlog: Int = 0,  // the bytes in `waiting` and `outbox`
   pub readonly begun: ProofOnly<List<ShotNumber>> = proof_only([]),  // every shot since subscribing
@@ -167,7 +186,7 @@ pub spec fn Subscription.can_sleep_until(self, wake_at: MonotonicTime) -> Bool {
     }
 }
 
-spec fn waiting_charge(bundles: [Bundle], request: Request) -> Int {
+spec fn waiting_charge(bundles: [Box<Bundle>], request: Request) -> Int {
   claim result >= 0
 
   bundles.sum(bundle => request.bundle_charge() + bytes_in(bundle.readings))
@@ -178,7 +197,7 @@ pub spec fn Subscription.copies(self, wanted: Placed) -> Int {
   copies_in(@taken, wanted) + copies_in(@outbox, wanted) + waiting_copies(@waiting.items(), wanted)
 }
 
-spec fn waiting_copies(bundles: [Bundle], wanted: Placed) -> Int {
+spec fn waiting_copies(bundles: [Box<Bundle>], wanted: Placed) -> Int {
   bundles.sum(bundle => bundle.readings.count_of(wanted))
 }
 
@@ -195,7 +214,7 @@ pub spec fn Subscription.share(self, readings: [Placed], wanted: Placed) -> Int 
   if @request.includes(wanted) and @begun.has(wanted.shot) { readings.count_of(wanted) } else { 0 }
 }
 
-spec fn are_in_order(bundles: [Bundle]) -> Bool {
+spec fn are_in_order(bundles: [Box<Bundle>]) -> Bool {
   every i in 0..bundles.size {
     every j in i + 1..bundles.size { bundles[i].shot < bundles[j].shot }
   }
@@ -255,7 +274,7 @@ pub fn Subscription.begin(edit self, shot: ShotNumber, readings: [Placed], now: 
   if bundle.missing.is_empty() {
     @outbox.push(:bundle(Box.of(bundle)))
   } else {
-    @waiting.push_back(bundle)
+    @waiting.push_back(Box.of(bundle))
   }
 }
 
@@ -320,7 +339,7 @@ fn Subscription.add_to_bundle(edit self, at: Size, readings: [Placed]) {
     sum_with((old @waiting).items(), at, @waiting[at], bundle => bundle.readings.count_of(wanted))
   }
 
-  if @waiting[at].missing.is_empty() { @outbox.push(:bundle(Box.of(@waiting.remove(at)))) }
+  if @waiting[at].missing.is_empty() { @outbox.push(:bundle(@waiting.remove(at))) }
 }
 
 fn Subscription.add_supplements(edit self, readings: [Placed]) {
@@ -384,7 +403,7 @@ pub fn Subscription.expire(edit self, now: MonotonicTime) {
   claim every wanted: Placed { @copies(wanted) == (old self).copies(wanted) }
 
   while not @waiting.is_empty() and @waiting[0].deadline <= now {
-    @outbox.push(:bundle(Box.of(@waiting.remove(0))))
+    @outbox.push(:bundle(@waiting.remove(0)))
   }
 }
 

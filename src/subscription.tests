@@ -18,7 +18,7 @@ fn readings_of(shot: ShotNumber, instruments: [Str]) -> List<Placed> {
 }
 
 fn sample() -> Subscription {
-  Subscription(Request { required: Set.of(["a", "b"]), optional: Set.of(["o"]), wait: 10s })
+  Subscription(Request(required: Set.of(["a", "b"]), optional: Set.of(["o"]), wait: 10s))
 }
 
 fn Subscription.report(edit self, shot: ShotNumber, instruments: [Str], elapsed: Duration) {
@@ -33,7 +33,7 @@ fn Subscription.sent(edit self) -> List<Text> {
       :supplement(placed) => "{placed.shot} late {placed.reading.instrument}"
       :bundle(bundle) => {
         present = bundle.readings.map(placed => placed.reading.instrument).join(",")
-        "{bundle.shot} has {present} lacks {bundle.missing.keys().sorted().join(",")}"
+        "{bundle.shot} has {present} lacks {bundle.missing.sorted().join(",")}"
       }
     })
   }

@@ -61,11 +61,11 @@ fn check_finished_write(port: net.Port) {
   lab.ask("status", "shot 1 subscribers 2 held 0 no_shot 0 evicted 0")
 }
 
-// Shots go on while no instrument reports at all.
+// Shots go on while no instrument reports at all. 2,080 of these bundles fit in a backlog.
 fn check_silence(port: net.Port) {
   var lab = connect(port), laggard = connect(port)
   laggard.ask("subscribe wait 1h require {thousand_names()}", "subscribed")
-  for shot in 0..2_000 { lab.ask("begin {shot} {shot}", "ok") }
+  for shot in 0..2_081 { lab.ask("begin {shot} {shot}", "ok") }
 
   laggard.expect_line("bye too_far_behind")
 }
