@@ -1,9 +1,10 @@
 // The state that all connections share. No method waits, so no client can hold up another.
 must only panic explicitly
 
+import ./batch { Batch, max_batch_bytes }
 import ./holding { Holding, Released }
 import ./reading { Reading, ShotNumber, Time }
-import ./subscribers { SubscriberId, Subscribers, max_batch_bytes }
+import ./subscribers { SubscriberId, Subscribers }
 import ./subscription { Message, Request }
 import ./timeline { Announcement, Conflict, Placed, Shot, Timeline }
 
@@ -84,7 +85,7 @@ pub fn Broker.begin(edit self, shot: ShotNumber, start: Time, now: MonotonicTime
   count_lost(edit @no_shot, released.no_shot)
   early = released.by_shot.swap_remove(shot) else []
   deliver_released(edit @subscribers, released, proof_only(@timeline), now)
-  @subscribers.begin(shot, early, now)
+  @subscribers.begin(Batch(shot, early), now)
 }
 
 pub fn Broker.end(edit self, shot: ShotNumber, end: Time, now: MonotonicTime) fails Conflict {
@@ -125,7 +126,7 @@ fn deliver_released(
         == copies_in(old members.delivered, wanted) + released.copies(wanted)
     }
 
-    members.deliver(number, readings, now)
+    members.deliver(Batch(number, readings), now)
   }
 }
 
@@ -164,7 +165,7 @@ pub fn Broker.publish(edit self, take published: Reading, now: MonotonicTime) ->
   match @timeline.place(frozen) {
     :placed(placed) => {
       @published = proof_only(@published + [frozen.value])
-      @subscribers.deliver(placed.shot, [placed], now)
+      @subscribers.deliver(Batch(placed.shot, [placed]), now)
       :placed(placed.shot)
     }
     :undecided => {

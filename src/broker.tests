@@ -1,6 +1,7 @@
 // Compares the broker with a slow model that keeps every event, and works out each subscriber's
 // messages from that history. The model calls none of the broker's code.
 import random
+import ./batch { Run }
 import ./reading { Stamp }
 
 data ModelShot { number: Int, start: Int, end: Int? = none, step: Int, begun_at: Int }
@@ -205,17 +206,21 @@ fn Model.messages(self, subscriber: ModelSubscriber) -> List<Text> {
 // A payload is the step that published it, and then padding.
 fn label_of(contents: Reading) -> Text { "{contents.payload.cut(' ').0}/{contents.payload.size}" }
 
+fn readings_in(runs: [Frozen<Run>]) -> List<Placed> { runs.flat_map(run => run.readings) }
+
 // Adds the messages to `lines`, in the model's words, and checks that supplements follow bundles.
 fn record(edit lines: List<Text>, messages: [Message]) {
   for message in messages {
     match message {
       :bundle(bundle) => {
-        payloads = bundle.readings.map(placed => label_of(placed.reading)).sorted()
+        payloads = readings_in(bundle.runs).map(placed => label_of(placed.reading)).sorted()
         lines.push("{bundle.shot} has {payloads} lacks {bundle.missing.sorted()}")
       }
-      :supplement(placed) => {
-        expect lines.any(line => line.starts_with("{placed.shot} has"))
-        lines.push("{placed.shot} late {label_of(placed.reading)}")
+      :supplements(run) => {
+        for placed in run.readings {
+          expect lines.any(line => line.starts_with("{placed.shot} has"))
+          lines.push("{placed.shot} late {label_of(placed.reading)}")
+        }
       }
     }
   }
@@ -228,8 +233,9 @@ fn refusal(announce: fn() fails Conflict) -> Conflict? {
 
 fn ModelSubscriber.bytes_in(self, messages: [Message]) -> Int {
   messages.sum(message => match message {
-    :bundle(bundle) => @bundle_bytes() + bundle.readings.sum(placed => model_bytes(placed.reading))
-    :supplement(placed) => model_bytes(placed.reading)
+    :bundle(bundle) =>
+      @bundle_bytes() + readings_in(bundle.runs).sum(placed => model_bytes(placed.reading))
+    :supplements(run) => run.readings.sum(placed => model_bytes(placed.reading))
   })
 }
 

@@ -1,9 +1,9 @@
 // The lines that clients send and receive. README.md describes them.
 import time
+import ./batch { Run }
 import ./broker { Status }
 import ./reading { Reading, ShotNumber, Stamp, Time }
 import ./subscription { Bundle, Message, Request }
-import ./timeline { Placed }
 
 const max_name_size = 64
 const max_instruments = 1_000  // in one subscription
@@ -91,27 +91,29 @@ pub fn status_reply(status: Status) -> Text {
 // Passes on one piece at a time, since a payload may be too large to copy for each subscriber.
 pub fn write_message<E>(message: Message, write: fn(Str) fails E) fails E {
   match message {
-    :supplement(placed) => write_reading("supplement", placed, write)
+    :supplements(run) => write_run("supplement", run, write)
     :bundle(bundle) => {
       write(bundle_line(bundle))
-      for placed in bundle.readings { write_reading("reading", placed, write) }
+      for run in bundle.runs { write_run("reading", run, write) }
     }
   }
 }
 
 fn bundle_line(bundle: Bundle) -> Text {
-  heading = "bundle {bundle.shot} {bundle.readings.size}"
+  heading = "bundle {bundle.shot} {bundle.runs.sum(run => run.readings.size)}"
   if bundle.missing.is_empty() { return "{heading} complete\n" }
   "{heading} incomplete {bundle.missing.sorted().join(",")}\n"
 }
 
-fn write_reading<E>(label: Str, placed: Placed, write: fn(Str) fails E) fails E {
-  timestamp = match placed.reading.stamp {
-    :shot(_) => "-"
-    :time(nanoseconds) => "{nanoseconds}"
-  }
+fn write_run<E>(label: Str, run: Run, write: fn(Str) fails E) fails E {
+  for placed in run.readings {
+    timestamp = match placed.reading.stamp {
+      :shot(_) => "-"
+      :time(nanoseconds) => "{nanoseconds}"
+    }
 
-  write("{label} {placed.shot} {placed.reading.instrument} {timestamp} ")
-  write(placed.reading.payload)
-  write("\n")
+    write("{label} {placed.shot} {placed.reading.instrument} {timestamp} ")
+    write(placed.reading.payload)
+    write("\n")
+  }
 }

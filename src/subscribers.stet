@@ -2,17 +2,15 @@
 must only panic explicitly
 
 import tasks
+import ./batch { Batch }
 import ./reading { ShotNumber }
 import ./subscription { Message, Request, Subscription }
-import ./timeline { Placed, bytes_in }
+import ./timeline { Placed }
 
 pub type SubscriberId = Int
 
 // Each reading is offered to every subscriber, so this limits how long one takes.
 const max_subscribers = 500
-
-// More than can ever be held, and too little to overflow a backlog. Only proofs use it.
-pub const max_batch_bytes = 1 << 58
 
 const news = tasks.Notify.new()
 
@@ -116,17 +114,15 @@ pub fn Subscribers.remove(edit self, id: SubscriberId) {
   @by_id.swap_remove(id)
 }
 
-pub fn Subscribers.begin(edit self, shot: ShotNumber, readings: [Placed], now: MonotonicTime) {
-  proved require every earlier in @begun { earlier < shot }
-  proved require every placed in readings { placed.shot == shot }
-  proved require bytes_in(readings) <= max_batch_bytes
-  claim @begun == old @begun + [shot] and @delivered == old @delivered + readings
-  claim every _, member in @by_id { member.begun.has(shot) }
+pub fn Subscribers.begin(edit self, batch: Batch, now: MonotonicTime) {
+  proved require every earlier in @begun { earlier < batch.shot }
+  claim @begun == old @begun + [batch.shot] and @delivered == old @delivered + batch.readings
+  claim every _, member in @by_id { member.begun.has(batch.shot) }
 
   // Only a subscriber's own backlog can get it cut off.
   claim every id, was in old @by_id {
     @by_id.has(id)
-      == (was.backlog + was.request.bundle_charge() + was.request.reading_charge(readings)
+      == (was.backlog + was.request.bundle_charge() + was.request.reading_charge(batch.readings)
         <= @max_backlog)
   }
 
@@ -138,7 +134,9 @@ pub fn Subscribers.begin(edit self, shot: ShotNumber, readings: [Placed], now: M
         } else {
           continues(current, was)
             and current.backlog
-              == was.backlog + was.request.bundle_charge() + was.request.reading_charge(readings)
+              == was.backlog
+                + was.request.bundle_charge()
+                + was.request.reading_charge(batch.readings)
         }
     }
 
@@ -146,34 +144,36 @@ pub fn Subscribers.begin(edit self, shot: ShotNumber, readings: [Placed], now: M
       if _rest.has(other) {
         has_its_share(current, @delivered)
       } else {
-        has_its_share(current, @delivered + readings)
+        has_its_share(current, @delivered + batch.readings)
       }
     }
 
     invariant every other, current in @by_id {
-      if _rest.has(other) { current.follows(@begun) } else { current.follows(@begun + [shot]) }
+      if _rest.has(other) {
+        current.follows(@begun)
+      } else {
+        current.follows(@begun + [batch.shot])
+      }
     }
 
     was_due_at = member.due_at()
-    member.begin(shot, readings, now)
-    prove has_its_share(member, @delivered + readings)
+    member.begin(batch, now)
+    prove has_its_share(member, @delivered + batch.readings)
     if member.due_at() < was_due_at or member.backlog > @max_backlog { news_for(id).wake_all() }
   }
 
-  @begun = proof_only(@begun + [shot])
-  @delivered = proof_only(@delivered + readings)
+  @begun = proof_only(@begun + [batch.shot])
+  @delivered = proof_only(@delivered + batch.readings)
   remove_laggards(edit @by_id, @max_backlog)
 }
 
-pub fn Subscribers.deliver(edit self, shot: ShotNumber, readings: [Placed], now: MonotonicTime) {
-  proved require @begun.has(shot)
-  proved require every placed in readings { placed.shot == shot }
-  proved require bytes_in(readings) <= max_batch_bytes
-  claim @begun == old @begun and @delivered == old @delivered + readings
+pub fn Subscribers.deliver(edit self, batch: Batch, now: MonotonicTime) {
+  proved require @begun.has(batch.shot)
+  claim @begun == old @begun and @delivered == old @delivered + batch.readings
   claim every id, was in old @by_id {
     @by_id.has(id)
-      == (not was.begun.has(shot)
-        or was.backlog + was.request.reading_charge(readings) <= @max_backlog)
+      == (not was.begun.has(batch.shot)
+        or was.backlog + was.request.reading_charge(batch.readings) <= @max_backlog)
   }
 
   var has_laggards = false
@@ -187,7 +187,11 @@ pub fn Subscribers.deliver(edit self, shot: ShotNumber, readings: [Placed], now:
           continues(current, was)
             and current.backlog
               == was.backlog
-                + if was.begun.has(shot) { was.request.reading_charge(readings) } else { 0 }
+                + if was.begun.has(batch.shot) {
+                  was.request.reading_charge(batch.readings)
+                } else {
+                  0
+                }
         }
     }
 
@@ -195,19 +199,19 @@ pub fn Subscribers.deliver(edit self, shot: ShotNumber, readings: [Placed], now:
       if _rest.has(other) {
         has_its_share(current, @delivered)
       } else {
-        has_its_share(current, @delivered + readings)
+        has_its_share(current, @delivered + batch.readings)
       }
     }
 
     was_due_at = member.due_at()
-    member.deliver(shot, readings, now)
-    prove has_its_share(member, @delivered + readings)
+    member.deliver(batch, now)
+    prove has_its_share(member, @delivered + batch.readings)
     is_laggard = member.backlog > @max_backlog
     if is_laggard { has_laggards = true }
     if is_laggard or member.due_at() < was_due_at { news_for(id).wake_all() }
   }
 
-  @delivered = proof_only(@delivered + readings)
+  @delivered = proof_only(@delivered + batch.readings)
   if has_laggards { remove_laggards(edit @by_id, @max_backlog) }
 }
 

@@ -1,6 +1,7 @@
 // One subscriber's bundles: those that are still being gathered, and what's ready to be sent.
 must only panic explicitly
 
+import ./batch { Batch, Run, bytes_in_runs, copies_in_runs }
 import ./names { Names }
 import ./reading { ShotNumber, overhead_bytes }
 import ./timeline { Placed, bytes_in }
@@ -30,8 +31,6 @@ pub fn Request.new(required: Set<Text>, optional: Set<Text>, wait: Duration) -> 
   Request { instruments, required: names, wait }
 }
 
-fn Request.wants(self, instrument: Str) -> Bool { @instruments.has(instrument) }
-
 spec fn Request.includes(self, placed: Placed) -> Bool {
   @instruments.has(placed.reading.instrument)
 }
@@ -47,70 +46,51 @@ spec fn Request.charge(self, message: Message) -> Int {
   claim result >= 0
 
   match message {
-    :bundle(bundle) => @bundle_charge() + bytes_in(bundle.readings)
-    :supplement(placed) => placed.reading.bytes()
+    :bundle(bundle) => @bundle_charge() + bytes_in_runs(bundle.runs)
+    :supplements(run) => run.bytes
   }
-}
-
-fn Request.wanted_bytes(self, readings: [Placed]) -> Int {
-  proved require bytes_in(readings) <= far_from_overflow
-  claim result == @reading_charge(readings) and 0 <= result <= bytes_in(readings)
-
-  var bytes = 0
-  for at, placed in readings {
-    prove bytes_in(readings[..at]) + placed.reading.bytes() <= bytes_in(readings)
-    if @wants(placed.reading.instrument) { bytes += placed.reading.bytes() }
-  }
-
-  bytes
 }
 
 pub type Bundle {
   pub readonly shot: ShotNumber,
-  pub readonly readings: List<Placed> = [],
+  pub readonly runs: List<Frozen<Run>> = [],
   pub readonly missing: Names,  // the required instruments that haven't reported
   deadline: MonotonicTime,
 }
   // A bundle never mixes shots.
-  claim every placed in @readings { placed.shot == @shot }
+  claim every run in @runs {
+    every placed in run.readings { placed.shot == @shot }
+  }
 
 // The bundle names exactly the required instruments that it has no reading from.
 spec fn Bundle.names_missing(self, request: Request) -> Bool {
   every name: Text {
     @missing.has(name)
-      == (request.required.has(name)
-        and every placed in @readings { placed.reading.instrument != name })
+      == (request.required.has(name) and every run in @runs {
+        every placed in run.readings { placed.reading.instrument != name }
+      })
   }
 }
 
 // Leaves out the readings, which are counted as they arrive.
 fn Request.bytes_per_bundle(self) -> Size { overhead_bytes + @required.size * bytes_per_name }
 
-// Adds the readings that were asked for.
-fn Bundle.gather(edit self, request: Request, readings: [Placed]) {
-  proved require every placed in readings { placed.shot == @shot }
-  proved require @names_missing(request)
-  claim @names_missing(request)
-  claim @shot == old @shot and @deadline == old @deadline
-  claim bytes_in(@readings) == bytes_in(old @readings) + request.reading_charge(readings)
-  claim @readings
-    == old @readings + readings.filter(placed => request.wants(placed.reading.instrument))
-  claim every wanted: Placed {
-    @readings.count_of(wanted)
-      == (old @readings).count_of(wanted)
-        + if request.wants(wanted.reading.instrument) { readings.count_of(wanted) } else { 0 }
+fn Bundle.gather(edit self, request: ProofOnly<Request>, runs: [Frozen<Run>]) {
+  proved require every run in runs {
+    every placed in run.readings { placed.shot == @shot }
   }
 
-  for placed in readings {
-    if request.wants(placed.reading.instrument) {
-      @missing.remove(placed.reading.instrument)
-      @readings.push(placed)
-    }
+  proved require @names_missing(request)
+  claim @names_missing(request)
+  claim @shot == old @shot and @deadline == old @deadline and @runs == old @runs + runs
+
+  for run in runs {
+    @missing.remove(run.instrument())
+    @runs.push(run)
   }
 }
 
-// The Box keeps a supplement from taking as much memory as a bundle.
-pub type Message = bundle(Box<Bundle>) | supplement(Placed)
+pub type Message = bundle(Box<Bundle>) | supplements(Frozen<Run>)
 
 pub type Subscription {
   pub readonly request: Request,
@@ -189,7 +169,7 @@ pub spec fn Subscription.can_sleep_until(self, wake_at: MonotonicTime) -> Bool {
 spec fn waiting_charge(bundles: [Box<Bundle>], request: Request) -> Int {
   claim result >= 0
 
-  bundles.sum(bundle => request.bundle_charge() + bytes_in(bundle.readings))
+  bundles.sum(bundle => request.bundle_charge() + bytes_in_runs(bundle.runs))
 }
 
 // How many times the reading has been passed on, or is in a bundle that's waiting.
@@ -198,13 +178,13 @@ pub spec fn Subscription.copies(self, wanted: Placed) -> Int {
 }
 
 spec fn waiting_copies(bundles: [Box<Bundle>], wanted: Placed) -> Int {
-  bundles.sum(bundle => bundle.readings.count_of(wanted))
+  bundles.sum(bundle => copies_in_runs(bundle.runs, wanted))
 }
 
 spec fn copies_in(messages: [Message], wanted: Placed) -> Int {
   messages.sum(message => match message {
-    :bundle(bundle) => bundle.readings.count_of(wanted)
-    :supplement(placed) => if placed == wanted { 1 } else { 0 }
+    :bundle(bundle) => copies_in_runs(bundle.runs, wanted)
+    :supplements(run) => run.readings.count_of(wanted)
   })
 }
 
@@ -250,27 +230,36 @@ pub spec fn Subscription.can_count(self, readings: [Placed]) -> Bool {
 pub fn Subscription.new(take request: Request) -> Subscription { Subscription { request } }
 
 // Starts the bundle of a new shot, with the readings that arrived before its announcement.
-pub fn Subscription.begin(edit self, shot: ShotNumber, readings: [Placed], now: MonotonicTime) {
-  proved require every earlier in @begun { earlier < shot }
-  proved require @can_count(readings)
-  proved require every placed in readings { placed.shot == shot }
-  claim @begun == old @begun + [shot] and @first_shot == (old @first_shot else shot)
-  claim identical(@heard_at, (old @heard_at).with_entry(shot, now))
-  claim @backlog == old @backlog + @request.bundle_charge() + @request.reading_charge(readings)
+pub fn Subscription.begin(edit self, batch: Batch, now: MonotonicTime) {
+  proved require every earlier in @begun { earlier < batch.shot }
+  proved require @can_count(batch.readings)
+  claim @begun == old @begun + [batch.shot] and @first_shot == (old @first_shot else batch.shot)
+  claim identical(@heard_at, (old @heard_at).with_entry(batch.shot, now))
+  claim @backlog
+    == old @backlog + @request.bundle_charge() + @request.reading_charge(batch.readings)
   claim @gives_up_only_when_due(old self, now)
   claim every message in @outbox[old @outbox.size..] { message is :bundle(_) }
   claim every wanted: Placed {
-    @copies(wanted) == (old self).copies(wanted) + @share(readings, wanted)
+    @copies(wanted) == (old self).copies(wanted) + @share(batch.readings, wanted)
   }
 
   @expire(now)
-  @begun = proof_only(@begun + [shot])
-  @heard_at = proof_only(@heard_at.with_entry(shot, now))
-  if @first_shot is none { @first_shot = shot }
-  var bundle = Bundle { shot, missing: @request.required, deadline: now + @request.wait }
-  bundle.gather(@request, readings)
-  prove every wanted: Placed { bundle.readings.count_of(wanted) == @share(readings, wanted) }
-  @backlog += @request.bytes_per_bundle() + @request.wanted_bytes(readings)
+  @begun = proof_only(@begun + [batch.shot])
+  @heard_at = proof_only(@heard_at.with_entry(batch.shot, now))
+  if @first_shot is none { @first_shot = batch.shot }
+  var bundle = Bundle {
+    shot: batch.shot,
+    missing: @request.required,
+    deadline: now + @request.wait,
+  }
+
+  runs = batch.runs_of(@request.instruments)
+  bundle.gather(proof_only(@request), runs)
+  prove every wanted: Placed {
+    copies_in_runs(bundle.runs, wanted) == @share(batch.readings, wanted)
+  }
+
+  @backlog += @request.bytes_per_bundle() + runs.sum(run => run.bytes)
   if bundle.missing.is_empty() {
     @outbox.push(:bundle(Box.of(bundle)))
   } else {
@@ -278,95 +267,94 @@ pub fn Subscription.begin(edit self, shot: ShotNumber, readings: [Placed], now: 
   }
 }
 
-// Takes readings of one shot. They come together so that an optional one isn't made a supplement
-// by a required one that was placed at the same moment.
-pub fn Subscription.deliver(edit self, shot: ShotNumber, readings: [Placed], now: MonotonicTime) {
-  proved require every placed in readings { placed.shot == shot }
-  proved require if @first_shot is some(first) { shot < first or @begun.has(shot) }
-  proved require @can_count(readings)
+// A batch is taken whole, so that an optional reading isn't made a supplement by a required one
+// that was placed at the same moment.
+pub fn Subscription.deliver(edit self, batch: Batch, now: MonotonicTime) {
+  proved require if @first_shot is some(first) { batch.shot < first or @begun.has(batch.shot) }
+  proved require @can_count(batch.readings)
   claim @backlog
-    == old @backlog + if @begun.has(shot) { @request.reading_charge(readings) } else { 0 }
+    == old @backlog
+      + if @begun.has(batch.shot) { @request.reading_charge(batch.readings) } else { 0 }
   claim @begun == old @begun and @first_shot == old @first_shot
   claim @gives_up_only_when_due(old self, now)
   claim every wanted: Placed {
-    @copies(wanted) == (old self).copies(wanted) + @share(readings, wanted)
+    @copies(wanted) == (old self).copies(wanted) + @share(batch.readings, wanted)
   }
 
   // A supplement only comes after its shot's bundle.
   claim every at in old @outbox.size..@outbox.size {
-    if @outbox[at] is :supplement(placed) {
-      bundles_in(@taken, placed.shot) + bundles_in(@outbox[..at], placed.shot) == 1
+    if @outbox[at] is :supplements(run) {
+      every placed in run.readings {
+        bundles_in(@taken, placed.shot) + bundles_in(@outbox[..at], placed.shot) == 1
+      }
     }
   }
 
   // The subscriber's timer may be running late, and a reading after the limit is a supplement.
   @expire(now)
-  if @find_waiting(shot) is some(at) {
-    @add_to_bundle(at, readings)
-  } else if @first_shot is some(first) and shot >= first {
-    @add_supplements(readings)
+  if @find_waiting(batch.shot) is some(at) {
+    @add_to_bundle(at, batch)
+  } else if @first_shot is some(first) and batch.shot >= first {
+    @add_supplements(batch)
   }
 }
 
-fn Subscription.add_to_bundle(edit self, at: Size, readings: [Placed]) {
-  proved require @can_count(readings)
-  proved require at < @waiting.size
-    and every placed in readings { placed.shot == @waiting[at].shot }
+fn Subscription.add_to_bundle(edit self, at: Size, batch: Batch) {
+  proved require @can_count(batch.readings)
+  proved require at < @waiting.size and batch.shot == @waiting[at].shot
   claim @begun == old @begun and @first_shot == old @first_shot and @taken == old @taken
   claim (old @outbox).is_prefix_of(@outbox)
-  claim @backlog == old @backlog + @request.reading_charge(readings)
+  claim @backlog == old @backlog + @request.reading_charge(batch.readings)
   claim every message in @outbox[old @outbox.size..] {
     message is :bundle(bundle) and bundle.missing.is_empty()
   }
 
   claim every wanted: Placed {
-    @copies(wanted) == (old self).copies(wanted) + @share(readings, wanted)
+    @copies(wanted) == (old self).copies(wanted) + @share(batch.readings, wanted)
   }
 
-  @backlog += @request.wanted_bytes(readings)
-  @waiting[at].gather(@request, readings)
+  runs = batch.runs_of(@request.instruments)
+  @backlog += runs.sum(run => run.bytes)
+  @waiting[at].gather(proof_only(@request), runs)
   prove are_in_order(@waiting.items())
   prove every wanted: Placed {
-    @waiting[at].readings.count_of(wanted)
-      == (old @waiting)[at].readings.count_of(wanted) + @share(readings, wanted)
+    copies_in_runs(@waiting[at].runs, wanted)
+      == copies_in_runs((old @waiting)[at].runs, wanted) + @share(batch.readings, wanted)
   }
 
   prove identical(@waiting.items(), (old @waiting).items().with_item_at(at, @waiting[at]))
   prove every wanted: Placed {
     waiting_copies(@waiting.items(), wanted)
-      == waiting_copies((old @waiting).items(), wanted) + @share(readings, wanted)
+      == waiting_copies((old @waiting).items(), wanted) + @share(batch.readings, wanted)
   } by {
-    sum_with((old @waiting).items(), at, @waiting[at], bundle => bundle.readings.count_of(wanted))
+    sum_with(
+      (old @waiting).items(),
+      at,
+      @waiting[at],
+      bundle => copies_in_runs(bundle.runs, wanted),
+    )
   }
 
   if @waiting[at].missing.is_empty() { @outbox.push(:bundle(@waiting.remove(at))) }
 }
 
-fn Subscription.add_supplements(edit self, readings: [Placed]) {
-  proved require @can_count(readings)
-  proved require every placed in readings { @begun.has(placed.shot) }
+fn Subscription.add_supplements(edit self, batch: Batch) {
+  proved require @can_count(batch.readings)
+  proved require @begun.has(batch.shot)
   claim @begun == old @begun and @first_shot == old @first_shot and @taken == old @taken
   claim identical(@waiting, old @waiting) and (old @outbox).is_prefix_of(@outbox)
-  claim @backlog == old @backlog + @request.reading_charge(readings)
+  claim @backlog == old @backlog + @request.reading_charge(batch.readings)
   claim every message in @outbox[old @outbox.size..] {
-    message is :supplement(placed) and readings.has(placed)
+    message is :supplements(run) and every placed in run.readings { placed.shot == batch.shot }
   }
 
   claim every wanted: Placed {
-    @copies(wanted) == (old self).copies(wanted) + @share(readings, wanted)
+    @copies(wanted) == (old self).copies(wanted) + @share(batch.readings, wanted)
   }
 
-  @backlog += @request.wanted_bytes(readings)
-  for at, placed in readings {
-    invariant @outbox.sum(message => @request.charge(message))
-      == (old @outbox).sum(message => @request.charge(message))
-        + @request.reading_charge(readings[..at])
-    invariant every wanted: Placed {
-      copies_in(@outbox, wanted) == copies_in(old @outbox, wanted) + @share(readings[..at], wanted)
-    }
-
-    if @request.wants(placed.reading.instrument) { @outbox.push(:supplement(placed)) }
-  }
+  runs = batch.runs_of(@request.instruments)
+  @backlog += runs.sum(run => run.bytes)
+  for run in runs { @outbox.push(:supplements(run)) }
 }
 
 // A binary search, since a slow instrument may be thousands of shots behind.
@@ -419,9 +407,9 @@ pub fn Subscription.take_outbox(edit self) -> List<Message> {
     match message {
       :bundle(bundle) => {
         @backlog -= @request.bytes_per_bundle()
-        for placed in bundle.readings { @backlog -= placed.reading.bytes() }
+        for run in bundle.runs { @backlog -= run.bytes }
       }
-      :supplement(placed) => @backlog -= placed.reading.bytes()
+      :supplements(run) => @backlog -= run.bytes
     }
   }
 

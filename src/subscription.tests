@@ -3,10 +3,10 @@ import ./timeline { Timeline }
 
 fn at(elapsed: Duration) -> MonotonicTime { MonotonicTime.distant_past() + elapsed }
 
-fn readings_of(shot: ShotNumber, instruments: [Str]) -> List<Placed> {
+fn readings_of(shot: ShotNumber, instruments: [Str]) -> Batch {
   var shots = Timeline()
   _ = shots.begin(shot, 0) catch _ { panic("an empty timeline takes any shot") }
-  instruments.map(instrument => {
+  readings = instruments.map(instrument => {
     :placed(placed) = shots.place(Frozen.of(Reading {
       instrument,
       stamp: :shot(shot),
@@ -15,6 +15,8 @@ fn readings_of(shot: ShotNumber, instruments: [Str]) -> List<Placed> {
 
     placed
   })
+
+  Batch(shot, readings)
 }
 
 fn sample() -> Subscription {
@@ -22,7 +24,11 @@ fn sample() -> Subscription {
 }
 
 fn Subscription.report(edit self, shot: ShotNumber, instruments: [Str], elapsed: Duration) {
-  @deliver(shot, readings_of(shot, instruments), at(elapsed))
+  @deliver(readings_of(shot, instruments), at(elapsed))
+}
+
+fn instruments_in(run: Run) -> Text {
+  run.readings.map(placed => placed.reading.instrument).join(",")
 }
 
 // Describes a bundle as `1 has a,o lacks b`, and a supplement as `1 late b`.
@@ -30,9 +36,9 @@ fn Subscription.sent(edit self) -> List<Text> {
   var lines = List<Text>()
   for message in @take_outbox() {
     lines.push(match message {
-      :supplement(placed) => "{placed.shot} late {placed.reading.instrument}"
+      :supplements(run) => "{run.readings[0].shot} late {instruments_in(run)}"
       :bundle(bundle) => {
-        present = bundle.readings.map(placed => placed.reading.instrument).join(",")
+        present = bundle.runs.map(run => instruments_in(run)).join(",")
         "{bundle.shot} has {present} lacks {bundle.missing.sorted().join(",")}"
       }
     })
@@ -43,7 +49,7 @@ fn Subscription.sent(edit self) -> List<Text> {
 
 test "a bundle is sent with its last required reading, and what follows is a supplement" {
   var subscription = sample()
-  subscription.begin(1, [], at(0s))
+  subscription.begin(readings_of(1, []), at(0s))
   subscription.report(1, ["a", "other", "a"], 1s)
   expect subscription.sent().is_empty()
 
@@ -56,16 +62,16 @@ test "a bundle is sent with its last required reading, and what follows is a sup
 
 test "readings that are placed together all go in the bundle" {
   var subscription = sample()
-  subscription.begin(1, readings_of(1, ["a", "b", "o"]), at(0s))
-  subscription.begin(2, [], at(0s))
+  subscription.begin(readings_of(1, ["a", "b", "o"]), at(0s))
+  subscription.begin(readings_of(2, []), at(0s))
   subscription.report(2, ["a", "b", "o"], 1s)
   expect subscription.sent() == ["1 has a,b,o lacks ", "2 has a,b,o lacks "]
 }
 
 test "an incomplete bundle is sent at its limit, and doesn't hold up a later shot" {
   var subscription = sample()
-  subscription.begin(1, readings_of(1, ["a"]), at(0s))
-  subscription.begin(2, readings_of(2, ["a", "b"]), at(1s))
+  subscription.begin(readings_of(1, ["a"]), at(0s))
+  subscription.begin(readings_of(2, ["a", "b"]), at(1s))
   subscription.expire(at(10s - 1us))
   expect subscription.sent() == ["2 has a,b lacks "]
   expect subscription.due_at() == at(10s)
@@ -77,7 +83,7 @@ test "an incomplete bundle is sent at its limit, and doesn't hold up a later sho
 
 test "a reading at the limit is a supplement, even if the timer hasn't fired" {
   var subscription = sample()
-  subscription.begin(1, [], at(0s))
+  subscription.begin(readings_of(1, []), at(0s))
   subscription.report(1, ["a", "b"], 10s)
   expect subscription.sent() == ["1 has  lacks a,b", "1 late a", "1 late b"]
 }
@@ -85,17 +91,24 @@ test "a reading at the limit is a supplement, even if the timer hasn't fired" {
 test "nothing is sent for a shot that began before subscribing" {
   var subscription = sample()
   subscription.report(1, ["a", "b"], 0s)
-  subscription.begin(2, [], at(1s))
+  subscription.begin(readings_of(2, []), at(1s))
   subscription.report(1, ["a", "b"], 2s)
   expect subscription.sent().is_empty()
 }
 
 test "a slow instrument completes its own shot's bundle among many that are waiting" {
   var subscription = sample()
-  for shot in 0..9 { subscription.begin(shot, readings_of(shot, ["a"]), at(0s)) }
+  for shot in 0..9 { subscription.begin(readings_of(shot, ["a"]), at(0s)) }
 
   reported = each(0..9)
   subscription.report(reported, ["b"], 1s)
   subscription.report(reported, ["o"], 2s)
   expect subscription.sent() == ["{reported} has a,b lacks ", "{reported} late o"]
+}
+
+test "a batch keeps its order, whether it has fewer instruments than were chosen or more" {
+  var subscription = sample()
+  others = List.filled_by(each(0, 5), n => "other-{n}")
+  subscription.begin(readings_of(1, ["o", "b", "b", "a"] + others.map(name => name[..])), at(0s))
+  expect subscription.sent() == ["1 has o,b,b,a lacks "]
 }
