@@ -11,7 +11,11 @@ import ./subscribers { SubscriberId, news_for }
 import ./subscription { Message, Request, bytes_per_name }
 import ./timeline { Conflict }
 
-const write_size = 64 << 10  // A feed is sent in writes of about this size.
+// A feed gathers its short lines in a buffer of this size. One announcement can start every feed
+// writing, so all of their buffers have to fit in the memory that `make_room` leaves.
+const buffer_size = 16 << 10
+
+const max_write_size = 64 << 10
 
 pub const options: listener.Options = listener.Options {
   idle_timeout: forever,  // The trap may be idle for days.
@@ -115,16 +119,18 @@ fn send_messages(edit connection: listener.Connection, messages: [Message]) {
   var output = List<u8>()
   for message in messages {
     protocol.write_message(message, piece => {
-      invariant output.size < write_size
+      invariant output.size <= buffer_size
 
-      for chunk in piece.bytes.chunks(write_size) {
-        invariant output.size < write_size
-
-        output.extend(chunk)
-        if output.size < write_size { continue }
+      if output.size + piece.size > buffer_size {
         connection.send(output)
         output.clear()
         give_others_a_turn()  // This socket may never make us wait.
+      }
+
+      if piece.size <= buffer_size { return output.extend(piece) }
+      for chunk in piece.bytes.chunks(max_write_size) {
+        connection.send(chunk)
+        give_others_a_turn()
       }
     })
   }
