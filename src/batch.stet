@@ -29,8 +29,17 @@ pub spec fn bytes_in_runs(runs: [Frozen<Run>]) -> Int {
 pub type Batch {
   pub readonly shot: ShotNumber,
   pub readonly readings: ProofOnly<List<Placed>>,
-  instruments: Set<Text>,
-  runs: List<Frozen<Run>>,  // in the order of `instruments`
+  runs: List<Frozen<Run>>,
+  index: Set<Text>? = none,  // each run's instrument, at the same position
+}
+
+// Most batches are of one reading, and an index would slow them down.
+pub fn Batch.of_one(take placed: Placed) -> Batch {
+  claim result.shot == old placed.shot and result.readings == [old placed]
+
+  shot = placed.shot
+  run = Frozen.of(Run { bytes: placed.reading.bytes(), readings: [placed] })
+  Batch { shot, readings: proof_only(run.readings), runs: [run] }
 }
 
 pub fn Batch.new(shot: ShotNumber, readings: [Placed]) -> Batch {
@@ -49,16 +58,14 @@ pub fn Batch.new(shot: ShotNumber, readings: [Placed]) -> Batch {
   var frozen = List<Frozen<Run>>()
   for run in take runs { frozen.push(Frozen.of(run)) }
 
-  Batch { shot, readings: proof_only(readings), instruments, runs: frozen }
+  Batch { shot, readings: proof_only(readings), runs: frozen, index: instruments }
 }
 
 // The readings of these instruments, in the batch's order.
 pub fn Batch.runs_of(self, chosen: Set<Text>) -> List<Frozen<Run>> {
-  fewer = if chosen.size < @instruments.size { chosen } else { @instruments }
-  var positions = List<Int>()
-  for name in fewer {
-    if chosen.has(name) and @instruments.position(name) is some(at) { positions.push(at) }
+  if @index is some(index) and chosen.size < index.size {
+    return chosen.filter_map(name => index.position(name)).sorted().map(at => @runs[at])
   }
 
-  positions.sorted().map(at => @runs[at])
+  @runs.filter(run => chosen.has(run.instrument()))
 }

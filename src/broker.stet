@@ -165,7 +165,7 @@ pub fn Broker.publish(edit self, take published: Reading, now: MonotonicTime) ->
   match @timeline.place(frozen) {
     :placed(placed) => {
       @published = proof_only(@published + [frozen.value])
-      @subscribers.deliver(Batch(placed.shot, [placed]), now)
+      @subscribers.deliver(Batch.of_one(placed), now)
       :placed(placed.shot)
     }
     :undecided => {

@@ -107,12 +107,12 @@ fn bundle_line(bundle: Bundle) -> Text {
 
 fn write_run<E>(label: Str, run: Run, write: fn(Str) fails E) fails E {
   for placed in run.readings {
-    timestamp = match placed.reading.stamp {
-      :shot(_) => "-"
-      :time(nanoseconds) => "{nanoseconds}"
-    }
+    instrument = placed.reading.instrument
+    write(match placed.reading.stamp {
+      :shot(_) => "{label} {placed.shot} {instrument} - "
+      :time(nanoseconds) => "{label} {placed.shot} {instrument} {nanoseconds} "
+    })
 
-    write("{label} {placed.shot} {placed.reading.instrument} {timestamp} ")
     write(placed.reading.payload)
     write("\n")
   }
