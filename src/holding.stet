@@ -8,7 +8,16 @@ import ./timeline { Placed, Timeline, bytes_in }
 type Queue { readings: Deque<Frozen<Reading>> = Deque(), bytes: Int = 0 }
   claim @bytes >= @readings.size and @bytes == @readings.items().sum(held => held.bytes())
 
-pub type Holding { pub readonly max_bytes: Size, queues: Map<Text, Queue> = Map(), bytes: Int = 0 }
+// An announcement passes over every held reading in one step, which mustn't take more than seconds.
+const default_max_count = 1 << 21
+
+pub type Holding {
+  pub readonly max_bytes: Size,
+  max_count: Size,
+  queues: Map<Text, Queue> = Map(),
+  bytes: Int = 0,
+  pub readonly count: Int = 0,
+}
   claim every _, queue in @queues { not queue.readings.is_empty() }
   claim every instrument, queue in @queues {
     every held in queue.readings.items() { held.instrument == instrument }
@@ -16,9 +25,14 @@ pub type Holding { pub readonly max_bytes: Size, queues: Map<Text, Queue> = Map(
   // The readings that are really held fit in the room.
   claim @bytes == @queues.entry_list().sum(entry => entry.value.bytes)
   claim @bytes <= @max_bytes
-  claim every method { @max_bytes == old @max_bytes }
+  claim @count == @total() and @count <= @max_count
+  claim every method {
+    @max_bytes == old @max_bytes and @max_count == old @max_count
+  }
 
-pub fn Holding.new(max_bytes: Size) -> Holding { Holding { max_bytes } }
+pub fn Holding.new(max_bytes: Size, max_count: Size = default_max_count) -> Holding {
+  Holding { max_bytes, max_count }
+}
 
 pub spec fn Holding.total(self) -> Int {
   @queues.entry_list().sum(entry => entry.value.readings.size)
@@ -33,17 +47,13 @@ spec fn copies_in(readings: [Frozen<Reading>], wanted: Reading) -> Int {
   readings.count(held => held.value == wanted)
 }
 
-pub fn Holding.count(self) -> Int {
-  claim result == @total()
-
-  var count = 0
-  for _, queue in @queues { count += queue.readings.size }
-
-  count
+// With as many readings as it may hold, the room is full, whatever their size.
+fn Holding.room(self) -> Int {
+  if @count < @max_count { @max_bytes } else { @bytes }
 }
 
 pub spec fn Holding.has_room_for(self, held: Reading) -> Bool {
-  @bytes + held.bytes() <= @max_bytes
+  @bytes + held.bytes() <= @max_bytes and @count < @max_count
 }
 
 // `evicted` counts the older readings that were dropped to make room.
@@ -73,11 +83,13 @@ pub fn Holding.hold(edit self, held: Frozen<Reading>) -> Admission {
   }
 
   if not @can_make_room(held) { return Admission { is_held: false, evicted: 0 } }
-  rivals = if @bytes + held.bytes() > @max_bytes { @holding_more_than(held.bytes()) } else { [] }
+  room = @room()
+  rivals = if @bytes + held.bytes() > room { @holding_more_than(held.bytes()) } else { [] }
   var evicted = 0
-  while @bytes + held.bytes() > @max_bytes {
-    invariant @admits(held)
-    invariant @has_room_for(held) or @lists_all_above(rivals, held.bytes())
+  while @bytes + held.bytes() > room {
+    invariant kept_bytes(@queues, held) + held.bytes() <= room
+    invariant @count < @max_count or @bytes == room
+    invariant @bytes + held.bytes() <= room or @lists_all_above(rivals, held.bytes())
     invariant evicted + @bytes <= @max_bytes
     invariant @total() + evicted == old @total()
     invariant every other: Reading { @copies(other) <= (old self).copies(other) }
@@ -101,19 +113,19 @@ spec fn kept_bytes(queues: Map<Text, Queue>, held: Reading) -> Int {
 }
 
 pub spec fn Holding.admits(self, held: Reading) -> Bool {
-  kept_bytes(@queues, held) + held.bytes() <= @max_bytes
+  kept_bytes(@queues, held) + held.bytes() <= @room()
 }
 
 fn Holding.can_make_room(self, held: Reading) -> Bool {
   claim result == @admits(held)
 
-  if @bytes + held.bytes() <= @max_bytes { return true }
+  if @bytes + held.bytes() <= @room() { return true }
   var kept = 0
   for instrument, queue in @queues {
     if instrument != held.instrument { kept += min(queue.bytes, held.bytes()) }
   }
 
-  kept + held.bytes() <= @max_bytes
+  kept + held.bytes() <= @room()
 }
 
 // Only these can lose a reading to another instrument's. The larger that is, the more evictions it
@@ -171,11 +183,12 @@ fn Holding.evict_oldest(edit self, instrument: Str) {
   oldest = queue.readings.pop_front() else panic("a queue is never empty")
   queue.bytes -= oldest.bytes()
   @bytes -= oldest.bytes()
+  @count -= 1
   if queue.readings.is_empty() { @queues.swap_remove(instrument) }
 }
 
 fn Holding.push(edit self, held: Frozen<Reading>) {
-  proved require @bytes + held.bytes() <= @max_bytes
+  proved require @has_room_for(held)
   claim @bytes == old @bytes + held.bytes()
   claim @total() == old @total() + 1
   claim every other: Reading {
@@ -186,6 +199,7 @@ fn Holding.push(edit self, held: Frozen<Reading>) {
   queue.readings.push_back(held)
   queue.bytes += held.bytes()
   @bytes += held.bytes()
+  @count += 1
 }
 
 // The readings that an announcement has settled. `no_shot` counts those that fit none.
@@ -224,11 +238,12 @@ pub fn Holding.release(edit self, shots: Timeline) -> Released {
   claim @total() + result.total() + result.no_shot == old @total()
 
   var released = Released {}
-  before = replace(edit self, Holding(@max_bytes))
+  before = replace(edit self, Holding(@max_bytes, @max_count))
   for _, queue in before.queues {
     spec unseen = _rest.entry_list()
 
-    invariant @max_bytes == before.max_bytes and released.agrees_with(shots)
+    invariant @max_bytes == before.max_bytes and @max_count == before.max_count
+    invariant released.agrees_with(shots)
     invariant @bytes + released.bytes() + released.no_shot + unseen.sum(entry => entry.value.bytes)
       <= before.bytes
     invariant @total() + released.total() + released.no_shot
@@ -260,6 +275,7 @@ pub spec fn settled(copies: Int, wanted: Reading, shots: Timeline) -> Int {
 // Holds each of the queue's readings again, or else adds it to `released`.
 fn Holding.sort_out(edit self, queue: Queue, shots: Timeline, edit released: Released) {
   proved require @bytes + released.bytes() + released.no_shot + queue.bytes <= @max_bytes
+  proved require @count + queue.readings.size <= @max_count
   proved require released.agrees_with(shots)
   claim never panics
   claim released.agrees_with(shots)

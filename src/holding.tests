@@ -23,7 +23,7 @@ test "the instrument that holds the most loses its oldest reading" {
 
   newcomer = each("quiet", "noisy", "new")
   expect holding.hold(sized(newcomer)) == Admission { is_held: true, evicted: 1 }
-  expect holding.sizes_of("noisy")[0] == 2 and holding.count() == 3
+  expect holding.sizes_of("noisy")[0] == 2 and holding.count == 3
 }
 
 test "a reading that would itself be the most is refused, and nothing else is dropped" {
@@ -41,6 +41,19 @@ test "a refused reading doesn't cost its instrument the ones that it holds" {
   expect holding.hold(sized("camera", 4)) == Admission { is_held: false, evicted: 0 }
   expect holding.sizes_of("camera") == [1]
 }
+
+test "a room with as many readings as it may hold is full, however large it is" {
+  var holding = Holding(1 << 30, max_count: 3)
+  for held in [sized("quiet"), sized("noisy", 3), sized("noisy", 2)] {
+    expect holding.hold(held) == Admission { is_held: true, evicted: 0 }
+  }
+
+  expect holding.hold(sized(each("quiet", "noisy", "new")))
+    == Admission { is_held: true, evicted: 1 }
+  expect holding.sizes_of("noisy")[0] == 2 and holding.count == 3
+}
+
+expect Holding(1 << 40).max_count == 2_097_152
 
 test "placing readings frees their room" {
   var holding = Holding(2 * overhead_bytes), shots = Timeline()
@@ -64,7 +77,7 @@ test "an instrument that stays within an equal share loses nothing" (arrivals: [
     expect Source.all.sum(other => holding.sizes_of(other.name).sum()) <= 12
   }
 
-  expect holding.count() + evicted == admitted
+  expect holding.count + evicted == admitted
   for source in Source.all {
     published = arrivals.filter(arrival => arrival.0 == source).map(arrival => Int(arrival.1))
     if published.sum() <= 4 { expect holding.sizes_of(source.name) == published }
