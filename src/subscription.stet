@@ -1,7 +1,7 @@
 // One subscriber's bundles: those that are still being gathered, and what's ready to be sent.
 must only panic explicitly
 
-import ./batch { Batch, Run, bytes_in_runs, copies_in_runs }
+import ./batch { Batch, Run, bytes_in_runs, chosen_bytes, copies_in_runs, total_bytes }
 import ./names { Names }
 import ./reading { ShotNumber, overhead_bytes }
 import ./timeline { Placed, bytes_in }
@@ -37,7 +37,7 @@ spec fn Request.includes(self, placed: Placed) -> Bool {
 
 // What a backlog is charged for the chosen ones among these readings, and for a bundle itself.
 pub spec fn Request.reading_charge(self, readings: [Placed]) -> Int {
-  readings.sum(placed => if @includes(placed) { placed.reading.bytes() } else { 0 })
+  chosen_bytes(readings, @instruments)
 }
 
 pub spec fn Request.bundle_charge(self) -> Int { overhead_bytes + @required.size * bytes_per_name }
@@ -259,7 +259,7 @@ pub fn Subscription.begin(edit self, batch: Batch, now: MonotonicTime) {
     copies_in_runs(bundle.runs, wanted) == @share(batch.readings, wanted)
   }
 
-  @backlog += @request.bytes_per_bundle() + runs.sum(run => run.bytes)
+  @backlog += @request.bytes_per_bundle() + total_bytes(runs)
   if bundle.missing.is_empty() {
     @outbox.push(:bundle(Box.of(bundle)))
   } else {
@@ -314,7 +314,7 @@ fn Subscription.add_to_bundle(edit self, at: Size, batch: Batch) {
   }
 
   runs = batch.runs_of(@request.instruments)
-  @backlog += runs.sum(run => run.bytes)
+  @backlog += total_bytes(runs)
   @waiting[at].gather(proof_only(@request), runs)
   prove are_in_order(@waiting.items())
   prove every wanted: Placed {
@@ -353,7 +353,7 @@ fn Subscription.add_supplements(edit self, batch: Batch) {
   }
 
   runs = batch.runs_of(@request.instruments)
-  @backlog += runs.sum(run => run.bytes)
+  @backlog += total_bytes(runs)
   for run in runs { @outbox.push(:supplements(run)) }
 }
 
