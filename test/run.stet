@@ -1,7 +1,7 @@
 // Runs the built broker on real sockets, with the largest reading and the most subscribers.
 import net
 import server/listener { Connection }
-import ./harness { Setup, ask, expect_line, max_payload_size, with_broker }
+import ./harness { Setup, ask, connect, expect_line, max_payload_size, subscribe, with_broker }
 
 const max_subscribers = 500
 const max_held = 131_072  // empty readings, in the default room
@@ -88,4 +88,27 @@ fn check_broker(port: net.Port) {
   ask(edit lab, "publish camera shot 1 {frame}{"x".repeat(256)}", "bye too_long")
 }
 
-fn main() { with_broker(Setup {}, check_broker) }
+// Far more readings are evicted than can be recorded one by one, but none is near a shot.
+fn check_skewed_clock(port: net.Port) {
+  var reader = subscribe(port, "wait 5m require camera optional skewed"), lab = connect(port)
+  far_off = 1_000_000_000_000_000_000
+  frame = "x".repeat(400_000)
+  lab.ask("begin 1 0", "ok")
+  for time in [far_off, 10, 20, 30] { lab.ask("publish camera time {time} {frame}", "held") }
+
+  lab.ask("begin 2 100", "ok")
+  reader.expect_line("lost 1 camera")
+  reader.expect_line("bundle 1 2 complete")
+  for time in [20, 30] { reader.expect_line("reading 1 camera {time} {frame}") }
+
+  lab.ask_many(300_000, "held", n => "publish skewed time {far_off + n} v")
+  lab.ask("publish camera time 150 a", "held")
+  lab.ask("end 2 200", "ok")
+  reader.expect_line("bundle 2 1 complete")
+  reader.expect_line("reading 2 camera 150 a")
+}
+
+fn main() {
+  with_broker(Setup {}, check_broker)
+  with_broker(Setup { hold_mib: 1 }, check_skewed_clock)
+}
