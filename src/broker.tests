@@ -8,7 +8,17 @@ data ModelShot { number: Int, start: Int, end: Int? = none, step: Int, begun_at:
 
 // Its place in the history, and the second at which that happened.
 data Event { step: Int, second: Int }
-data ModelReading { reading: Reading, shot: Int? = none, placed: Event? = none, lost: Loss? = none }
+
+data ModelReading {
+  reading: Reading,
+  shot: Int? = none,
+  placed: Event? = none,
+  lost: Loss? = none,
+  missed: Miss? = none,
+}
+
+// Where and when an evicted reading would have been placed.
+data Miss { shot: Int, step: Int }
 type Loss = no_shot | evicted
 
 data ModelSubscriber {
@@ -89,8 +99,12 @@ fn ModelReading.is_held(self) -> Bool { @shot is none and @lost is none }
 
 fn Model.place_readings(edit self) {
   for at in 0..@readings.size {
-    if not @readings[at].is_held() { continue }
     stamp = @readings[at].reading.stamp
+    if @readings[at].lost == :evicted and @readings[at].missed is none {
+      @readings[at].missed = @shot_of(stamp).map(shot => Miss { shot, step: @step })
+    }
+
+    if not @readings[at].is_held() { continue }
     if @shot_of(stamp) is some(number) {
       @readings[at].shot = number
       @readings[at].placed = Event { step: @step, second: @second }
@@ -146,11 +160,28 @@ fn Model.chosen_readings(self, subscriber: ModelSubscriber, shot: ModelShot) -> 
   @readings.filter(entry => entry.shot == shot.number and chosen.has(entry.reading.instrument))
 }
 
+// The step and the instrument of each `lost` line for the shot, in the order that they're sent.
+fn Model.losses(self, subscriber: ModelSubscriber, shot: ModelShot) -> List<(Int, Text)> {
+  chosen = subscriber.required + subscriber.optional
+  var losses = List<(Int, Text)>()
+  for entry in @readings {
+    name = entry.reading.instrument
+    if entry.missed is some(miss) and miss.shot == shot.number and chosen.has(name) {
+      losses.push_unique((miss.step, name))
+    }
+  }
+
+  losses.sorted()
+}
+
 fn Model.cut_off_laggards(edit self) {
   for id in 0..@subscribers.size {
     subscriber = @subscribers[id]
     owed = @shots.filter(shot => shot.step > subscriber.step).sum(shot => {
-      subscriber.bundle_bytes() + @chosen_readings(subscriber, shot).sum(entry => entry.bytes())
+      reports = Set.of(@losses(subscriber, shot).map(loss => loss.0)).size
+      subscriber.bundle_bytes()
+        + 1024 * reports
+        + @chosen_readings(subscriber, shot).sum(entry => entry.bytes())
     })
 
     if owed - subscriber.taken_bytes > @max_backlog { @subscribers[id].is_gone = true }
@@ -171,6 +202,8 @@ fn Model.status(self) -> Status {
 fn Model.messages(self, subscriber: ModelSubscriber) -> List<Text> {
   var lines = List<Text>()
   for shot in @shots.filter(shot => shot.step > subscriber.step) {
+    for (_, name) in @losses(subscriber, shot) { lines.push("{shot.number} lost {name}") }
+
     own = @chosen_readings(subscriber, shot)
     deadline = shot.begun_at + subscriber.wait
     var cutoff = shot.step, missing = copy subscriber.required
@@ -203,8 +236,21 @@ fn Model.messages(self, subscriber: ModelSubscriber) -> List<Text> {
   lines.sorted()
 }
 
+// Each shot's `lost` lines are in order, and none follows a reading that was placed at its step.
+fn Model.expect_losses_first(self, subscriber: ModelSubscriber, lines: [Text]) {
+  for shot in @shots.filter(shot => shot.step > subscriber.step) {
+    var passed = 0
+    for (step, name) in @losses(subscriber, shot) {
+      passed += 1 + (lines[passed..].find("{shot.number} lost {name}") else panic("out of order"))
+      for entry in @chosen_readings(subscriber, shot).filter(entry => entry.placed?.step == step) {
+        expect not lines[..passed].any(line => line.contains(label_of(entry.reading)))
+      }
+    }
+  }
+}
+
 // A payload is the step that published it, and then padding.
-fn label_of(contents: Reading) -> Text { "{contents.payload.cut(' ').0}/{contents.payload.size}" }
+fn label_of(contents: Reading) -> Text { "({contents.payload.cut(' ').0}/{contents.payload.size})" }
 
 fn readings_in(runs: [Frozen<Run>]) -> List<Placed> { runs.flat_map(run => run.readings) }
 
@@ -240,7 +286,7 @@ fn ModelSubscriber.bytes_in(self, messages: [Message]) -> Int {
 }
 
 // What a run has to reach now and then to be worth much.
-type Sight = evicted | full | cut_off | unsubscribed
+type Sight = evicted | full | cut_off | unsubscribed | told_of_loss
 
 // The steps come from a seed so that numbers and times stay near the latest shot, where generated
 // ones would nearly all be refused.
@@ -312,6 +358,8 @@ fn compare_with_model(seed: u64, max_held: Size, max_backlog: Size) -> Set<Sight
       }
 
       expect received[id].sorted() == model.messages(subscriber)
+      model.expect_losses_first(subscriber, received[id])
+      if received[id].any(line => line.contains(" lost ")) { seen.add(:told_of_loss) }
     }
   }
 
@@ -323,7 +371,7 @@ test "the broker agrees with a model that keeps every event" (seed: u64) {
 }
 
 test "it agrees when there's little room, too" (seed: u64) {
-  _ = compare_with_model(seed, each(4_000, 9_000), 5_000)
+  _ = compare_with_model(seed, each(4_000, 9_000), each(5_000, 1 << 30))
 }
 
 test "the runs with little room do reach both quotas" {
