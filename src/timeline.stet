@@ -217,6 +217,32 @@ fn Timeline.locate(self, stamp: Stamp) -> Location {
   }
 }
 
+// The first number in this range that a later announcement may still give to a shot.
+pub fn Timeline.first_open_number(self, first: ShotNumber, last: ShotNumber) -> ShotNumber? {
+  claim every number: ShotNumber {
+    if first <= number <= last and @leaves_open(:shot(number)) { result is some(open) and open <= number }
+  }
+
+  latest = @shots.last() else return first
+  if last <= latest.number { none } else { max(first, latest.number + 1) }
+}
+
+// The first time in this range that a later announcement may still put in a shot.
+pub fn Timeline.first_open_time(self, first: Time, last: Time) -> Time? {
+  claim every time: Time {
+    if first <= time <= last and @leaves_open(:time(time)) { result is some(open) and open <= time }
+  }
+
+  var open = first
+  for at in max(@shots.partition_point(shot => shot.start <= first) - 1, 0)..@shots.size {
+    open = max(open, @shots[at].start)
+    open = max(open, @shots[at].end else break)
+    if open > last { break }
+  }
+
+  if open <= last { open } else { none }
+}
+
 // A reading and its shot. Only `place` makes one, and all subscribers share the reading.
 pub type Placed { pub readonly shot: ShotNumber, pub readonly reading: Frozen<Reading> }
 
