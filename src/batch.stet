@@ -2,6 +2,7 @@
 // costs a subscriber depends on how many instruments it chose, and not on the number of readings.
 must only panic explicitly
 
+import ./evictions { Lost }
 import ./reading { ShotNumber }
 import ./timeline { Placed, bytes_in }
 
@@ -63,6 +64,7 @@ pub spec fn chosen_bytes(readings: [Placed], chosen: Set<Text>) -> Int {
 pub type Batch {
   pub readonly shot: ShotNumber,
   pub readonly readings: ProofOnly<List<Placed>>,
+  pub readonly lost: Lost = Lost(),  // the instruments that would have had more in it
   runs: List<Frozen<Run>>,
   index: Set<Text>? = none,  // each run's instrument, at the same position
 }
@@ -93,10 +95,10 @@ pub fn Batch.of_one(take placed: Placed) -> Batch {
   Batch { shot, readings: proof_only(run.readings), runs: [run] }
 }
 
-pub fn Batch.new(shot: ShotNumber, readings: [Placed]) -> Batch {
+pub fn Batch.new(shot: ShotNumber, readings: [Placed], lost: Lost = Lost()) -> Batch {
   proved require every placed in readings { placed.shot == shot }
   proved require bytes_in(readings) <= max_batch_bytes
-  claim result.shot == shot and result.readings == readings
+  claim result.shot == shot and result.readings == readings and identical(result.lost, lost)
 
   var instruments = Set<Text>(), runs = List<Run>()
   for seen, placed in readings {
@@ -123,7 +125,7 @@ pub fn Batch.new(shot: ShotNumber, readings: [Placed]) -> Batch {
     }
   }
 
-  Batch { shot, readings: proof_only(readings), runs: freeze(runs), index: instruments }
+  Batch { shot, readings: proof_only(readings), lost, runs: freeze(runs), index: instruments }
 }
 
 fn freeze(take runs: List<Run>) -> List<Frozen<Run>> {

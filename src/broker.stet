@@ -2,6 +2,7 @@
 must only panic explicitly
 
 import ./batch { Batch, max_batch_bytes }
+import ./evictions { Evictions }
 import ./holding { Holding, Released }
 import ./reading { Reading, ShotNumber, Time }
 import ./subscribers { SubscriberId, Subscribers }
@@ -23,6 +24,7 @@ pub shared port Hub = Broker {
 pub type Broker {
   timeline: Timeline = Timeline(),
   holding: Holding,
+  evictions: Evictions = Evictions(),
   subscribers: Subscribers,
   no_shot: Int = 0,
   evicted: Int = 0,
@@ -40,6 +42,12 @@ pub type Broker {
   }
   claim @timeline.never_contradicts(@subscribers.delivered)
   claim every method except [begin, end] { identical(@timeline, old @timeline) }
+  // Between announcements, a reading only stops being held if it's recorded as evicted.
+  claim every method except [begin, end] {
+    @evictions.has_all(old @evictions) and every wanted: Reading {
+      @holding.copies(wanted) >= (old @holding).copies(wanted) or @evictions.has(wanted)
+    }
+  }
   // The subscribers have been told of every shot, and of none that's still to come.
   claim every shot in @timeline.shots { @subscribers.begun.has(shot.number) }
   claim every number in @subscribers.begun {
@@ -62,6 +70,21 @@ spec fn Broker.has_released(self, before: Broker) -> Bool {
   }
 }
 
+// The subscribers have been told of each evicted reading that the timeline now covers, and each
+// that it leaves open is still on record.
+spec fn Broker.has_reported(self, before: Broker) -> Bool {
+  every evicted: Reading {
+    if before.evictions.has(evicted) and before.timeline.leaves_open(evicted.stamp) {
+      (if @timeline.leaves_open(evicted.stamp) { @evictions.has(evicted) })
+        and every shot in @timeline.shots {
+          if shot.covers(evicted.stamp) {
+            @subscribers.know_of_loss(shot.number, evicted.instrument)
+          }
+        }
+    }
+  }
+}
+
 // Both limits are in bytes, and `max_backlog` is for each subscriber.
 pub fn Broker.new(max_held: Size, max_backlog: Size) -> Broker {
   claim result.holding.max_bytes == max_held and result.subscribers.max_backlog == max_backlog
@@ -71,6 +94,7 @@ pub fn Broker.new(max_held: Size, max_backlog: Size) -> Broker {
 
 pub fn Broker.begin(edit self, shot: ShotNumber, start: Time, now: MonotonicTime) fails Conflict {
   claim if succeeds { @has_released(old self) } else { identical(self, old self) }
+  claim @has_reported(old self)
   claim succeeds
     == ((every earlier in old @timeline.shots { earlier.precedes(Shot { number: shot, start }) })
       or any same in old @timeline.shots { same.number == shot and same.start == start })
@@ -81,15 +105,22 @@ pub fn Broker.begin(edit self, shot: ShotNumber, start: Time, now: MonotonicTime
   claim if succeeds { @timeline.has(shot) }
 
   if not @timeline.begin(shot, start) { return }
+  if shot > 0 {
+    report_losses(edit @subscribers, @evictions, @timeline, shot - 1, now)
+  }
+
   var released = @holding.release(@timeline)
   count_lost(edit @no_shot, released.no_shot)
   early = released.by_shot.swap_remove(shot) else []
   deliver_released(edit @subscribers, released, proof_only(@timeline), now)
-  @subscribers.begin(Batch(shot, early), now)
+  lost = @evictions.lost_in(Shot { number: shot, start })
+  @subscribers.begin(Batch(shot, early, lost), now)
+  @evictions.forget_settled(@timeline)
 }
 
 pub fn Broker.end(edit self, shot: ShotNumber, end: Time, now: MonotonicTime) fails Conflict {
   claim if succeeds { @has_released(old self) } else { identical(self, old self) }
+  claim @has_reported(old self)
   claim succeeds == (old @timeline).accepts_end(shot, end)
   claim if succeeds {
     @timeline.announced
@@ -97,9 +128,33 @@ pub fn Broker.end(edit self, shot: ShotNumber, end: Time, now: MonotonicTime) fa
   }
 
   @timeline.end(shot, end)
+  report_losses(edit @subscribers, @evictions, @timeline, shot, now)
   released = @holding.release(@timeline)
   count_lost(edit @no_shot, released.no_shot)
   deliver_released(edit @subscribers, released, proof_only(@timeline), now)
+  @evictions.forget_settled(@timeline)
+}
+
+// This is for a shot that may just have ended, and has to come before its readings are delivered.
+fn report_losses(
+  edit members: Subscribers,
+  record: Evictions,
+  shots: Timeline,
+  number: ShotNumber,
+  now: MonotonicTime,
+) {
+  proved require if shots.has(number) { members.begun.has(number) }
+  claim members.begun == old members.begun and members.delivered == old members.delivered
+  claim every shot in shots.shots {
+    every evicted: Reading {
+      if shot.number == number and shot.covers(evicted.stamp) and record.has(evicted) {
+        members.know_of_loss(number, evicted.instrument)
+      }
+    }
+  }
+
+  lost = record.lost_in(shots.get(number) else return)
+  if not lost.is_empty() { members.deliver(Batch(number, [], lost), now) }
 }
 
 fn deliver_released(
@@ -118,9 +173,12 @@ fn deliver_released(
       == copies_in(old members.delivered, wanted) + released.copies(wanted)
   }
 
+  claim members.know_all_losses(old members)
+
   for number, readings in released.by_shot {
     spec unseen = _rest.entry_list()
 
+    invariant members.know_all_losses(old members)
     invariant every wanted: Reading {
       copies_in(members.delivered, wanted) + unseen.sum(entry => copies_in(entry.value, wanted))
         == copies_in(old members.delivered, wanted) + released.copies(wanted)
@@ -169,7 +227,7 @@ pub fn Broker.publish(edit self, take published: Reading, now: MonotonicTime) ->
       :placed(placed.shot)
     }
     :undecided => {
-      admission = @holding.hold(frozen)
+      admission = @holding.hold(frozen, edit @evictions)
       count_lost(edit @evicted, admission.evicted)
       if not admission.is_held { return :full }
       @published = proof_only(@published + [frozen.value])

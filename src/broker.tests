@@ -262,6 +262,9 @@ fn record(edit lines: List<Text>, messages: [Message]) {
         payloads = readings_in(bundle.runs).map(placed => label_of(placed.reading)).sorted()
         lines.push("{bundle.shot} has {payloads} lacks {bundle.missing.sorted()}")
       }
+      :lost(loss) => {
+        for name in loss.instruments.sorted() { lines.push("{loss.shot} lost {name}") }
+      }
       :supplements(run) => {
         for placed in run.readings {
           expect lines.any(line => line.starts_with("{placed.shot} has"))
@@ -281,6 +284,7 @@ fn ModelSubscriber.bytes_in(self, messages: [Message]) -> Int {
   messages.sum(message => match message {
     :bundle(bundle) =>
       @bundle_bytes() + readings_in(bundle.runs).sum(placed => model_bytes(placed.reading))
+    :lost(_) => 1024
     :supplements(run) => run.readings.sum(placed => model_bytes(placed.reading))
   })
 }

@@ -1,6 +1,7 @@
 // Readings that are waiting for an announcement to say which shot they belong to.
 must only panic explicitly
 
+import ./evictions { Evictions }
 import ./reading { Reading, ShotNumber }
 import ./timeline { Placed, Timeline, bytes_in }
 
@@ -61,7 +62,7 @@ pub data Admission { is_held: Bool, evicted: Int }
 
 // When there's no room, the instrument that holds the most loses its oldest readings. So one whose
 // clock is far ahead can't crowd out the others, and isn't locked out once its clock is mended.
-pub fn Holding.hold(edit self, held: Frozen<Reading>) -> Admission {
+pub fn Holding.hold(edit self, held: Frozen<Reading>, edit record: Evictions) -> Admission {
   // A panic or an endless loop here would end the broker for everyone.
   claim never panics
   claim terminates
@@ -82,6 +83,13 @@ pub fn Holding.hold(edit self, held: Frozen<Reading>) -> Admission {
     @copies(other) <= (old self).copies(other) + if other == held.value { 1 } else { 0 }
   }
 
+  // Each is recorded too, and the record only changes if there was one.
+  claim record.has_all(old record) and (result.evicted > 0 or identical(record, old record))
+  claim every other: Reading {
+    record.has(other)
+      or @copies(other) == (old self).copies(other) + Int(result.is_held and other == held.value)
+  }
+
   if not @can_make_room(held) { return Admission { is_held: false, evicted: 0 } }
   room = @room()
   rivals = if @bytes + held.bytes() > room { @holding_more_than(held.bytes()) } else { [] }
@@ -93,10 +101,15 @@ pub fn Holding.hold(edit self, held: Frozen<Reading>) -> Admission {
     invariant evicted + @bytes <= @max_bytes
     invariant @total() + evicted == old @total()
     invariant every other: Reading { @copies(other) <= (old self).copies(other) }
+    invariant record.has_all(old record) and (evicted > 0 or identical(record, old record))
+    invariant every other: Reading {
+      record.has(other) or @copies(other) == (old self).copies(other)
+    }
+
     decreases @bytes
 
     victim = @choose_victim(held, rivals) else panic("there's room before the victims run out")
-    @evict_oldest(victim)
+    record.add(@evict_oldest(victim))
     evicted += 1
   }
 
@@ -174,10 +187,12 @@ fn Holding.choose_victim(self, held: Reading, rivals: [Text]) -> Text? {
 
 fn Holding.bytes_of(self, instrument: Str) -> Int { @queues.get(instrument)?.bytes else 0 }
 
-fn Holding.evict_oldest(edit self, instrument: Str) {
+fn Holding.evict_oldest(edit self, instrument: Str) -> Frozen<Reading> {
   proved require @queues.has(instrument)
   claim @bytes < old @bytes and @total() == old @total() - 1
-  claim every other: Reading { @copies(other) <= (old self).copies(other) }
+  claim every other: Reading {
+    @copies(other) == (old self).copies(other) - Int(other == result.value)
+  }
 
   edit queue = @queues.get(instrument) else panic("a victim has a queue")
   oldest = queue.readings.pop_front() else panic("a queue is never empty")
@@ -185,6 +200,7 @@ fn Holding.evict_oldest(edit self, instrument: Str) {
   @bytes -= oldest.bytes()
   @count -= 1
   if queue.readings.is_empty() { @queues.swap_remove(instrument) }
+  oldest
 }
 
 fn Holding.push(edit self, held: Frozen<Reading>) {

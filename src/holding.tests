@@ -10,6 +10,11 @@ fn sized(instrument: Str, size: Int = 1) -> Frozen<Reading> {
   })
 }
 
+fn Holding.offer(edit self, held: Frozen<Reading>) -> Admission {
+  var record = Evictions()
+  @hold(held, edit record)
+}
+
 fn Holding.sizes_of(self, instrument: Str) -> List<Int> {
   queue = @queues.get(instrument) else return []
   queue.readings.map(held => held.bytes() / overhead_bytes)
@@ -18,37 +23,37 @@ fn Holding.sizes_of(self, instrument: Str) -> List<Int> {
 test "the instrument that holds the most loses its oldest reading" {
   var holding = Holding(6 * overhead_bytes)
   for held in [sized("quiet"), sized("noisy", 3), sized("noisy", 2)] {
-    expect holding.hold(held) == Admission { is_held: true, evicted: 0 }
+    expect holding.offer(held) == Admission { is_held: true, evicted: 0 }
   }
 
   newcomer = each("quiet", "noisy", "new")
-  expect holding.hold(sized(newcomer)) == Admission { is_held: true, evicted: 1 }
+  expect holding.offer(sized(newcomer)) == Admission { is_held: true, evicted: 1 }
   expect holding.sizes_of("noisy")[0] == 2 and holding.count == 3
 }
 
 test "a reading that would itself be the most is refused, and nothing else is dropped" {
   var holding = Holding(4 * overhead_bytes)
-  _ = holding.hold(sized("quiet", 2))
+  _ = holding.offer(sized("quiet", 2))
   large = each(sized("camera", 3), sized("quiet", 5))
-  expect holding.hold(large) == Admission { is_held: false, evicted: 0 }
+  expect holding.offer(large) == Admission { is_held: false, evicted: 0 }
   expect holding.sizes_of("quiet") == [2]
 }
 
 test "a refused reading doesn't cost its instrument the ones that it holds" {
   var holding = Holding(7 * overhead_bytes)
-  for held in [sized("laser", 3), sized("probe", 3), sized("camera")] { _ = holding.hold(held) }
+  for held in [sized("laser", 3), sized("probe", 3), sized("camera")] { _ = holding.offer(held) }
 
-  expect holding.hold(sized("camera", 4)) == Admission { is_held: false, evicted: 0 }
+  expect holding.offer(sized("camera", 4)) == Admission { is_held: false, evicted: 0 }
   expect holding.sizes_of("camera") == [1]
 }
 
 test "a room with as many readings as it may hold is full, however large it is" {
   var holding = Holding(1 << 30, max_count: 3)
   for held in [sized("quiet"), sized("noisy", 3), sized("noisy", 2)] {
-    expect holding.hold(held) == Admission { is_held: true, evicted: 0 }
+    expect holding.offer(held) == Admission { is_held: true, evicted: 0 }
   }
 
-  expect holding.hold(sized(each("quiet", "noisy", "new")))
+  expect holding.offer(sized(each("quiet", "noisy", "new")))
     == Admission { is_held: true, evicted: 1 }
   expect holding.sizes_of("noisy")[0] == 2 and holding.count == 3
 }
@@ -57,7 +62,7 @@ expect Holding(1 << 40).max_count == 2_097_152
 
 test "placing readings frees their room" {
   var holding = Holding(2 * overhead_bytes), shots = Timeline()
-  _ = holding.hold(sized("probe", 2))
+  _ = holding.offer(sized("probe", 2))
   expect holding.release(shots).by_shot.is_empty() and holding.bytes == 2 * overhead_bytes
 
   _ = shots.begin(1, 0)
@@ -71,7 +76,7 @@ type Weight = Int where 1 <= it <= 4
 test "an instrument that stays within an equal share loses nothing" (arrivals: [(Source, Weight)]) {
   var holding = Holding(12 * overhead_bytes), evicted = 0, admitted = 0
   for (source, weight) in arrivals {
-    admission = holding.hold(sized(source.name, weight))
+    admission = holding.offer(sized(source.name, weight))
     evicted += admission.evicted
     if admission.is_held { admitted += 1 }
     expect Source.all.sum(other => holding.sizes_of(other.name).sum()) <= 12
@@ -93,7 +98,7 @@ test "in any room, a reading is either held or changes nothing" (
   var holding = Holding(room * overhead_bytes)
   for (source, weight) in arrivals {
     before = Source.all.map(other => holding.sizes_of(other.name))
-    if holding.hold(sized(source.name, weight)).is_held {
+    if holding.offer(sized(source.name, weight)).is_held {
       expect holding.sizes_of(source.name).last() == weight
       expect Source.all.sum(other => holding.sizes_of(other.name).sum()) <= room
     } else {
@@ -107,14 +112,14 @@ test "in any room, a reading is either held or changes nothing" (
 fn hold_quickly(take holding: Holding, held: Frozen<Reading>) -> Admission {
   tasks.isolated(limits: tasks.Limits { cpu: :total(50ms) }, () => {
     var own = copy holding
-    own.hold(held)
+    own.offer(held)
   })
 }
 
 test "a large reading evicts thousands of small ones quickly, however many instruments there are" {
   var holding = Holding(20_000 * overhead_bytes)
-  for n in 0..12_000 { _ = holding.hold(sized("probe-{n}")) }
-  for _ in 0..8_000 { _ = holding.hold(sized("noisy")) }
+  for n in 0..12_000 { _ = holding.offer(sized("probe-{n}")) }
+  for _ in 0..8_000 { _ = holding.offer(sized("noisy")) }
 
   expect hold_quickly(holding, sized("camera", 4_000))
     == Admission { is_held: true, evicted: 4_000 }
@@ -126,8 +131,8 @@ test "however the room has been filled, holding a reading costs no more than a f
   size = each(1, 100, 4_000)
   instrument = each("new", "noisy", "probe-0")
   var holding = Holding(room * overhead_bytes)
-  for n in 0..names * readings_each { _ = holding.hold(sized("probe-{n % names}")) }
-  for _ in names * readings_each..room { _ = holding.hold(sized("noisy")) }
+  for n in 0..names * readings_each { _ = holding.offer(sized("probe-{n % names}")) }
+  for _ in names * readings_each..room { _ = holding.offer(sized("noisy")) }
 
   expect hold_quickly(holding, sized(instrument, size))
     == Admission { is_held: true, evicted: size }
@@ -136,7 +141,7 @@ test "however the room has been filled, holding a reading costs no more than a f
 test "an announcement keeps every reading that it doesn't settle, in order" {
   var holding = Holding(1 << 20), shots = Timeline()
   for time in 0..300 {
-    _ = holding.hold(Frozen.of(Reading { instrument: "probe", stamp: :time(time), payload: "" }))
+    _ = holding.offer(Frozen.of(Reading { instrument: "probe", stamp: :time(time), payload: "" }))
   }
 
   _ = shots.begin(1, 100)

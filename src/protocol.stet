@@ -91,6 +91,9 @@ pub fn status_reply(status: Status) -> Text {
 // Passes on one piece at a time, since a payload may be too large to copy for each subscriber.
 pub fn write_message<E>(message: Message, write: fn(Str) fails E) fails E {
   match message {
+    :lost(loss) => {
+      for name in loss.instruments.sorted() { write("lost {loss.shot} {name}\n") }
+    }
     :supplements(run) => write_run("supplement", run, write)
     :bundle(bundle) => {
       write(bundle_line(bundle))

@@ -73,6 +73,31 @@ pub spec fn Subscribers.can_sleep_until(self, id: SubscriberId, wake_at: Monoton
 
 pub spec fn Subscribers.has(self, id: SubscriberId) -> Bool { @by_id.has(id) }
 
+pub spec fn Subscribers.know_of_loss(self, shot: ShotNumber, name: Str) -> Bool {
+  @begun.has(shot) and every _, member in @by_id { member.knows_of_loss(shot, name) }
+}
+
+pub spec fn Subscribers.know_all_losses(self, before: Subscribers) -> Bool {
+  every name: Text {
+    every shot: ShotNumber {
+      if before.know_of_loss(shot, name) { @know_of_loss(shot, name) }
+    }
+  }
+}
+
+spec fn has_learned(
+  member: Subscription,
+  was: Subscription,
+  batch: Batch,
+  begun: [ShotNumber],
+) -> Bool {
+  every name: Text {
+    (if batch.lost.has(name) { member.knows_of_loss(batch.shot, name) }) and every shot in begun {
+      if was.knows_of_loss(shot, name) { member.knows_of_loss(shot, name) }
+    }
+  }
+}
+
 spec fn has_its_share(member: Subscription, delivered: [Placed]) -> Bool {
   every wanted: Placed { member.copies(wanted) == member.share(delivered, wanted) }
 }
@@ -117,12 +142,17 @@ pub fn Subscribers.remove(edit self, id: SubscriberId) {
 pub fn Subscribers.begin(edit self, batch: Batch, now: MonotonicTime) {
   proved require every earlier in @begun { earlier < batch.shot }
   claim @begun == old @begun + [batch.shot] and @delivered == old @delivered + batch.readings
+  claim @know_all_losses(old self)
+  claim every name: Text {
+    if batch.lost.has(name) { @know_of_loss(batch.shot, name) }
+  }
+
   claim every _, member in @by_id { member.begun.has(batch.shot) }
 
   // Only a subscriber's own backlog can get it cut off.
   claim every id, was in old @by_id {
     @by_id.has(id)
-      == (was.backlog + was.request.bundle_charge() + was.request.reading_charge(batch.readings)
+      == (was.backlog + was.request.bundle_charge() + was.request.batch_charge(batch)
         <= @max_backlog)
   }
 
@@ -133,10 +163,9 @@ pub fn Subscribers.begin(edit self, batch: Batch, now: MonotonicTime) {
           identical(current, was)
         } else {
           continues(current, was)
+            and has_learned(current, was, batch, @begun)
             and current.backlog
-              == was.backlog
-                + was.request.bundle_charge()
-                + was.request.reading_charge(batch.readings)
+              == was.backlog + was.request.bundle_charge() + was.request.batch_charge(batch)
         }
     }
 
@@ -170,10 +199,15 @@ pub fn Subscribers.begin(edit self, batch: Batch, now: MonotonicTime) {
 pub fn Subscribers.deliver(edit self, batch: Batch, now: MonotonicTime) {
   proved require @begun.has(batch.shot)
   claim @begun == old @begun and @delivered == old @delivered + batch.readings
+  claim @know_all_losses(old self)
+  claim every name: Text {
+    if batch.lost.has(name) { @know_of_loss(batch.shot, name) }
+  }
+
   claim every id, was in old @by_id {
     @by_id.has(id)
       == (not was.begun.has(batch.shot)
-        or was.backlog + was.request.reading_charge(batch.readings) <= @max_backlog)
+        or was.backlog + was.request.batch_charge(batch) <= @max_backlog)
   }
 
   var has_laggards = false
@@ -185,13 +219,10 @@ pub fn Subscribers.deliver(edit self, batch: Batch, now: MonotonicTime) {
           identical(current, was)
         } else {
           continues(current, was)
+            and has_learned(current, was, batch, @begun)
             and current.backlog
               == was.backlog
-                + if was.begun.has(batch.shot) {
-                  was.request.reading_charge(batch.readings)
-                } else {
-                  0
-                }
+                + if was.begun.has(batch.shot) { was.request.batch_charge(batch) } else { 0 }
         }
     }
 

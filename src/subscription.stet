@@ -4,7 +4,7 @@ must only panic explicitly
 import ./batch { Batch, Run, bytes_in_runs, chosen_bytes, copies_in_runs, total_bytes }
 import ./names { Names }
 import ./reading { ShotNumber, overhead_bytes }
-import ./timeline { Placed, bytes_in }
+import ./timeline { Placed }
 
 pub const bytes_per_name = 128  // what a backlog is charged for each required one in a bundle
 
@@ -36,11 +36,20 @@ spec fn Request.includes(self, placed: Placed) -> Bool {
 }
 
 // What a backlog is charged for the chosen ones among these readings, and for a bundle itself.
-pub spec fn Request.reading_charge(self, readings: [Placed]) -> Int {
+spec fn Request.reading_charge(self, readings: [Placed]) -> Int {
   chosen_bytes(readings, @instruments)
 }
 
 pub spec fn Request.bundle_charge(self) -> Int { overhead_bytes + @required.size * bytes_per_name }
+
+// The `lost` lines that come with a batch count as one small message.
+spec fn Request.loss_charge(self, batch: Batch) -> Int {
+  if any name in @instruments { batch.lost.has(name) } { overhead_bytes } else { 0 }
+}
+
+pub spec fn Request.batch_charge(self, batch: Batch) -> Int {
+  @reading_charge(batch.readings) + @loss_charge(batch)
+}
 
 spec fn Request.charge(self, message: Message) -> Int {
   claim result >= 0
@@ -48,6 +57,7 @@ spec fn Request.charge(self, message: Message) -> Int {
   match message {
     :bundle(bundle) => @bundle_charge() + bytes_in_runs(bundle.runs)
     :supplements(run) => run.bytes
+    :lost(_) => overhead_bytes
   }
 }
 
@@ -90,7 +100,10 @@ fn Bundle.gather(edit self, request: ProofOnly<Request>, runs: [Frozen<Run>]) {
   }
 }
 
-pub type Message = bundle(Box<Bundle>) | supplements(Frozen<Run>)
+// The chosen instruments that had a reading of the shot evicted.
+pub data Loss { shot: ShotNumber, instruments: Names }
+
+pub type Message = bundle(Box<Bundle>) | supplements(Frozen<Run>) | lost(Box<Loss>)
 
 pub type Subscription {
   pub readonly request: Request,
@@ -185,6 +198,7 @@ spec fn copies_in(messages: [Message], wanted: Placed) -> Int {
   messages.sum(message => match message {
     :bundle(bundle) => copies_in_runs(bundle.runs, wanted)
     :supplements(run) => run.readings.count_of(wanted)
+    :lost(_) => 0
   })
 }
 
@@ -223,8 +237,21 @@ pub spec fn Subscription.follows(self, shots: [ShotNumber]) -> Bool {
     }
 }
 
-pub spec fn Subscription.can_count(self, readings: [Placed]) -> Bool {
-  @backlog + bytes_in(readings) <= far_from_overflow
+pub spec fn Subscription.can_count(self, batch: Batch) -> Bool {
+  @backlog + @request.batch_charge(batch) <= far_from_overflow
+}
+
+// If it would have got the instrument's readings of that shot, it has been told that one was lost.
+pub spec fn Subscription.knows_of_loss(self, shot: ShotNumber, name: Str) -> Bool {
+  if @begun.has(shot) and @request.instruments.has(name) {
+    tell_of_loss(@taken, shot, name) or tell_of_loss(@outbox, shot, name)
+  }
+}
+
+spec fn tell_of_loss(messages: [Message], shot: ShotNumber, name: Str) -> Bool {
+  any message in messages {
+    message is :lost(loss) and loss.shot == shot and loss.instruments.has(name)
+  }
 }
 
 pub fn Subscription.new(take request: Request) -> Subscription { Subscription { request } }
@@ -232,18 +259,22 @@ pub fn Subscription.new(take request: Request) -> Subscription { Subscription { 
 // Starts the bundle of a new shot, with the readings that arrived before its announcement.
 pub fn Subscription.begin(edit self, batch: Batch, now: MonotonicTime) {
   proved require every earlier in @begun { earlier < batch.shot }
-  proved require @can_count(batch.readings)
+  proved require @can_count(batch)
+  claim every name: Text {
+    if batch.lost.has(name) { @knows_of_loss(batch.shot, name) }
+  }
+
   claim @begun == old @begun + [batch.shot] and @first_shot == (old @first_shot else batch.shot)
   claim identical(@heard_at, (old @heard_at).with_entry(batch.shot, now))
-  claim @backlog
-    == old @backlog + @request.bundle_charge() + @request.reading_charge(batch.readings)
+  claim @backlog == old @backlog + @request.bundle_charge() + @request.batch_charge(batch)
   claim @gives_up_only_when_due(old self, now)
-  claim every message in @outbox[old @outbox.size..] { message is :bundle(_) }
+  claim every message in @outbox[old @outbox.size..] { message is not :supplements(_) }
   claim every wanted: Placed {
     @copies(wanted) == (old self).copies(wanted) + @share(batch.readings, wanted)
   }
 
   @expire(now)
+  @report_losses(batch)
   @begun = proof_only(@begun + [batch.shot])
   @heard_at = proof_only(@heard_at.with_entry(batch.shot, now))
   if @first_shot is none { @first_shot = batch.shot }
@@ -271,10 +302,13 @@ pub fn Subscription.begin(edit self, batch: Batch, now: MonotonicTime) {
 // that was placed at the same moment.
 pub fn Subscription.deliver(edit self, batch: Batch, now: MonotonicTime) {
   proved require if @first_shot is some(first) { batch.shot < first or @begun.has(batch.shot) }
-  proved require @can_count(batch.readings)
+  proved require @can_count(batch)
+  claim every name: Text {
+    if batch.lost.has(name) { @knows_of_loss(batch.shot, name) }
+  }
+
   claim @backlog
-    == old @backlog
-      + if @begun.has(batch.shot) { @request.reading_charge(batch.readings) } else { 0 }
+    == old @backlog + if @begun.has(batch.shot) { @request.batch_charge(batch) } else { 0 }
   claim @begun == old @begun and @first_shot == old @first_shot
   claim @gives_up_only_when_due(old self, now)
   claim every wanted: Placed {
@@ -292,15 +326,39 @@ pub fn Subscription.deliver(edit self, batch: Batch, now: MonotonicTime) {
 
   // The subscriber's timer may be running late, and a reading after the limit is a supplement.
   @expire(now)
+  first = @first_shot else return
+  if batch.shot < first { return }
+  @report_losses(batch)
   if @find_waiting(batch.shot) is some(at) {
     @add_to_bundle(at, batch)
-  } else if @first_shot is some(first) and batch.shot >= first {
+  } else {
     @add_supplements(batch)
   }
 }
 
+fn Subscription.report_losses(edit self, batch: Batch) {
+  proved require @can_count(batch)
+  claim identical(self, Subscription { ..old self, outbox: @outbox, backlog: @backlog })
+  claim @backlog == old @backlog + @request.loss_charge(batch)
+  claim every message in @outbox[old @outbox.size..] { message is :lost(_) }
+  claim every wanted: Placed { @copies(wanted) == (old self).copies(wanted) }
+  claim every name in @request.instruments {
+    if batch.lost.has(name) { tell_of_loss(@outbox, batch.shot, name) }
+  }
+
+  if batch.lost.is_empty() { return }
+  var instruments = Names.none_of(@request.instruments)
+  for name in @request.instruments {
+    if batch.lost.has(name) { instruments.add(name) }
+  }
+
+  if instruments.is_empty() { return }
+  @outbox.push(:lost(Box.of(Loss { shot: batch.shot, instruments })))
+  @backlog += overhead_bytes
+}
+
 fn Subscription.add_to_bundle(edit self, at: Size, batch: Batch) {
-  proved require @can_count(batch.readings)
+  proved require @backlog + @request.reading_charge(batch.readings) <= far_from_overflow
   proved require at < @waiting.size and batch.shot == @waiting[at].shot
   claim @begun == old @begun and @first_shot == old @first_shot and @taken == old @taken
   claim (old @outbox).is_prefix_of(@outbox)
@@ -339,7 +397,7 @@ fn Subscription.add_to_bundle(edit self, at: Size, batch: Batch) {
 }
 
 fn Subscription.add_supplements(edit self, batch: Batch) {
-  proved require @can_count(batch.readings)
+  proved require @backlog + @request.reading_charge(batch.readings) <= far_from_overflow
   proved require @begun.has(batch.shot)
   claim @begun == old @begun and @first_shot == old @first_shot and @taken == old @taken
   claim identical(@waiting, old @waiting) and (old @outbox).is_prefix_of(@outbox)
@@ -410,6 +468,7 @@ pub fn Subscription.take_outbox(edit self) -> List<Message> {
         for run in bundle.runs { @backlog -= run.bytes }
       }
       :supplements(run) => @backlog -= run.bytes
+      :lost(_) => @backlog -= overhead_bytes
     }
   }
 

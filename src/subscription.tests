@@ -36,6 +36,7 @@ fn Subscription.sent(edit self) -> List<Text> {
   var lines = List<Text>()
   for message in @take_outbox() {
     lines.push(match message {
+      :lost(loss) => "{loss.shot} lost {loss.instruments.sorted().join(",")}"
       :supplements(run) => "{run.readings[0].shot} late {instruments_in(run)}"
       :bundle(bundle) => {
         present = bundle.runs.map(run => instruments_in(run)).join(",")

@@ -103,6 +103,7 @@ fn feed(edit connection: listener.Connection, take request: Request) fails liste
 // What a batch takes up in memory, by a backlog's measure.
 fn bytes_in(messages: [Message]) -> Int {
   messages.sum(message => match message {
+    :lost(_) => overhead_bytes
     :supplements(run) => run.bytes
     :bundle(bundle) =>
       overhead_bytes + bundle.missing.size * bytes_per_name + bundle.runs.sum(run => run.bytes)

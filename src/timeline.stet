@@ -101,6 +101,13 @@ fn Timeline.find(self, number: ShotNumber) -> Size? {
   if at < @shots.size and @shots[at].number == number { at } else { none }
 }
 
+pub fn Timeline.get(self, number: ShotNumber) -> Shot? {
+  claim every shot in @shots { (shot.number == number) == (result == shot) }
+  claim (result is not none) == @has(number)
+
+  @shots[try @find(number)]
+}
+
 // Returns false if this only repeats an earlier announcement, as a sender's retry does.
 pub fn Timeline.begin(edit self, number: ShotNumber, start: Time) -> Bool fails Conflict {
   claim if succeeds and result {
@@ -220,7 +227,9 @@ fn Timeline.locate(self, stamp: Stamp) -> Location {
 // The first number in this range that a later announcement may still give to a shot.
 pub fn Timeline.first_open_number(self, first: ShotNumber, last: ShotNumber) -> ShotNumber? {
   claim every number: ShotNumber {
-    if first <= number <= last and @leaves_open(:shot(number)) { result is some(open) and open <= number }
+    if first <= number <= last and @leaves_open(:shot(number)) {
+      result is some(open) and open <= number
+    }
   }
 
   latest = @shots.last() else return first
