@@ -497,3 +497,18 @@ test "losses that gave a shot number are named at its begin, once each and sorte
     expect receive_lines("a")[..3] == ["lost 1 camera", "lost 1 scope", "bundle 1 2 complete"]
   })
 }
+
+test "a shutdown sends each unfinished bundle as incomplete" {
+  with_server(() => {
+    subscribe("a", "wait 5m require laser,camera")
+    input = "begin 1 0\npublish laser shot 1 3.1 mW\nbegin 2 100\npublish camera time 150 a\n"
+    expect send("lab", input) == "ok\nplaced 1\nok\nheld\n"
+    send_sigterm()
+    expect receive_lines("a") == [
+      "bundle 1 1 incomplete camera",
+      "reading 1 laser - 3.1 mW",
+      "bundle 2 0 incomplete camera,laser",
+      "bye shutting_down",
+    ]
+  })
+}
