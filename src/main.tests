@@ -1,4 +1,5 @@
 // These tests run the real main on a simulated network and clock.
+import runtime
 import tasks
 import server/scenarios { checkpoint, close, send_sigterm, wait, write_bytes }
 
@@ -510,5 +511,63 @@ test "a shutdown sends each unfinished bundle as incomplete" {
       "bundle 2 0 incomplete camera,laser",
       "bye shutting_down",
     ]
+  })
+}
+
+// How far a shot's bundle has got.
+type Progress = empty | partial | complete
+
+test "whatever a feed is owed at a shutdown, it gets what's queued, then the rest, then the bye" {
+  shots = List.filled_by(3, _ => each(Progress.all))
+  limit = each("1m", "5000000d")
+  is_feed_busy = each(false, true)
+  with_server(() => {
+    subscribe("a", "wait {limit} require laser optional probe")
+    _ = send("lab", "begin 0 0\npublish laser shot 0 {frame()}\n")
+    early = if is_feed_busy { [] } else { receive_lines("a") }
+    var queued: List<Text> = ["bundle 0 1 complete", "reading 0 laser - F"], rest = List<Text>()
+    for at, progress in shots {
+      shot = at + 1
+      expect send("lab", "begin {shot} {shot}\n") == "ok\n"
+      match progress {
+        :empty => rest.push("bundle {shot} 0 incomplete laser")
+        :partial => {
+          expect send("lab", "publish probe shot {shot} v\n") == "placed {shot}\n"
+          rest += ["bundle {shot} 1 incomplete laser", "reading {shot} probe - v"]
+        }
+        :complete => {
+          expect send("lab", "publish laser shot {shot} v\n") == "placed {shot}\n"
+          queued += ["bundle {shot} 1 complete", "reading {shot} laser - v"]
+        }
+      }
+    }
+
+    (_, late) = tasks.all(
+      () => send_sigterm(),
+      () => {
+        wait(500ms)
+        receive_lines("a")
+      },
+    )
+    expect early + late == queued + rest + ["bye shutting_down"]
+  })
+}
+
+test "a large last batch has its three seconds, even if a command finds memory short meanwhile" {
+  is_short = each(false, true)
+  with_server(() => {
+    subscribe("a", "wait 1m require laser optional camera")
+    expect send("lab", "begin 1 0\npublish camera shot 1 {frame()}\nbegin 2") == "ok\nplaced 1\n"
+    runtime.simulate_memory_shortage(is_short)
+    (_, received) = tasks.all(
+      () => send_sigterm(),
+      () => {
+        wait(100ms)
+        _ = send("lab", " 100\n")
+        wait(2700ms)
+        receive_lines("a")
+      },
+    )
+    expect received == ["bundle 1 1 incomplete laser", "reading 1 camera - F", "bye shutting_down"]
   })
 }
