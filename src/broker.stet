@@ -18,6 +18,7 @@ pub shared port Hub = Broker {
   cut_off_largest,
   take_messages,
   due_at,
+  wake_all,
   status,
 }
 
@@ -279,6 +280,8 @@ pub fn Broker.due_at(self, id: SubscriberId) -> MonotonicTime {
 
   @subscribers.due_at(id)
 }
+
+pub fn Broker.wake_all(self) { @subscribers.wake_all() }
 
 // `no_shot` counts the readings that fit no shot, whether or not they were held first.
 pub data Status {

@@ -56,6 +56,7 @@ fn main() {
       port => Console.line("listening on {address.line_with_port(port)}"),
       connection => talk.handle_connection(edit connection),
       talk.send_goodbye,
+      background: talk.wake_feeds_at_shutdown,
     )
     if not has_listened { tasks.quit(1) }
   }

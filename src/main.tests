@@ -106,7 +106,7 @@ test "a subscriber that sends anything more is disconnected, and a shutdown tell
     since = checkpoint()
     send_sigterm()
     expect since.exit_codes() == [0]
-    expect receive("ada") == "bye shutting_down\n"
+    expect receive("ada") == "bundle 1 0 incomplete probe\nbye shutting_down\n"
   })
 }
 
@@ -569,5 +569,24 @@ test "a large last batch has its three seconds, even if a command finds memory s
       },
     )
     expect received == ["bundle 1 1 incomplete laser", "reading 1 camera - F", "bye shutting_down"]
+  })
+}
+
+test "a stalled feed takes none of another's time at a shutdown, and has no more than its own" {
+  with_server(() => {
+    subscribe("stalled", "wait 1m optional camera")
+    for name in ["a", "unread"] { subscribe(name, "wait 1m require laser optional camera") }
+
+    _ = send("lab", "begin 1 0\npublish camera shot 1 {frame()}\n")
+    since = checkpoint()
+    (_, received) = tasks.all(
+      () => send_sigterm(),
+      () => {
+        wait(100ms)
+        receive_lines("a")
+      },
+    )
+    expect received == ["bundle 1 1 incomplete laser", "reading 1 camera - F", "bye shutting_down"]
+    expect since.exit_codes() == [0] and checkpoint().at - since.at <= 4_000
   })
 }

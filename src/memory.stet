@@ -20,6 +20,8 @@ pub fn make_room() -> Bool {
   claim before Writes.abandon(_) { last config.has_memory_for_growth(_) returned false }
 
   while not config.has_memory_for_growth(3 * protocol.max_line_size) {
+    // No command needs room during a shutdown, and the subscribers are owed their last bundles.
+    if listener.is_stopping() { return false }
     largest = Writes.largest()
     if Hub.cut_off_largest(max(largest?.bytes else 0, harmless_bytes)) is not none { continue }
     id = largest?.id else return false

@@ -14,7 +14,8 @@ const max_subscribers = 500
 
 const news = tasks.Notify.new()
 
-// It's woken when the subscriber's `due_at` gets earlier, as it does when it's cut off.
+// It's woken when the subscriber's `due_at` gets earlier, as it does when it's cut off, and at a
+// shutdown.
 pub fn news_for(id: SubscriberId) -> tasks.Notify { news.derive(id) }
 
 pub type Subscribers {
@@ -62,7 +63,9 @@ pub spec fn Subscribers.has_handed_over(
     and @by_id.get(id) is some(member)
     and identical(member.taken, was.taken + messages)
     and member.outbox.is_empty()
-    and if member.has_steady_clock() { member.has_nothing_overdue(now) }
+    and if member.has_steady_clock() or now == MonotonicTime.distant_future() {
+      member.has_nothing_overdue(now)
+    }
 }
 
 // A subscriber that has been cut off has to be told at once.
@@ -316,4 +319,8 @@ pub fn Subscribers.take_messages(
 // When the subscriber should next call `take_messages`.
 pub fn Subscribers.due_at(self, id: SubscriberId) -> MonotonicTime {
   @by_id.get(id)?.due_at() else MonotonicTime.distant_past()
+}
+
+pub fn Subscribers.wake_all(self) {
+  for id, _ in @by_id { news_for(id).wake_all() }
 }

@@ -36,7 +36,7 @@ pub fn handle_connection(edit connection: listener.Connection) fails listener.En
 
     // The feeds may have sent their last, so nobody would get what this command adds. There must be
     // no wait between this and the command.
-    if listener.is_draining() { fail :draining }
+    if listener.is_stopping() { fail :draining }
 
     // A boundary is tried even without room, since it's what releases held readings.
     reply = match command {
@@ -74,30 +74,37 @@ fn feed(edit connection: listener.Connection, take request: Request) fails liste
   subscriber = Subscriber { id: Hub.subscribe(request) else fail :full }
   id = subscriber.id
   connection.send("subscribed\n")
+
+  // It isn't marked idle until it has sent its last, or a shutdown wouldn't wait for that.
   loop {
-    // No command runs during a shutdown, so a batch that's taken then leaves nothing behind.
-    is_last = listener.is_draining()
-    messages =
-      Hub.take_messages(id, Clock.monotonic()) else return connection.send("bye too_far_behind\n")
+    // A shutdown ends every waiting limit, and no command runs during one. So a batch that's taken
+    // then leaves nothing behind.
+    is_last = listener.is_stopping()
+    now = if is_last { MonotonicTime.distant_future() } else { Clock.monotonic() }
+    messages = Hub.take_messages(id, now) else return connection.send("bye too_far_behind\n")
     memory.write_unless_short(
       id,
       bytes_in(messages),
       () => send_messages(edit connection, messages),
     )
-    connection.mark_idle()
-    if is_last { fail :draining }
+    if is_last { break }
 
     due_at = Hub.due_at(id)
     event = connection.wait_for_input_or(
       news_for(id),
       due_at - Clock.monotonic(),
-      () => Hub.due_at(id) < due_at,
-    ) catch :draining {
-      continue  // There may be a last batch.
-    }
-
+      () => Hub.due_at(id) < due_at or listener.is_stopping(),
+    )
     if event is :input { return connection.send("bye bad_command\n") }
   }
+
+  connection.mark_idle()
+  fail :draining
+}
+
+pub fn wake_feeds_at_shutdown() {
+  _ = Signal.wait_for_term()
+  Hub.wake_all()
 }
 
 // What a batch takes up in memory, by a backlog's measure.
