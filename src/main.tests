@@ -590,3 +590,18 @@ test "a stalled feed takes none of another's time at a shutdown, and has no more
     expect since.exit_codes() == [0] and checkpoint().at - since.at <= 4_000
   })
 }
+
+test "while memory stays short, readings and subscribers are refused, and nothing is kept" {
+  (stamp, reply) = each(("shot 2", "held\n"), ("shot 1", "placed 1\n"))
+  with_server(() => {
+    subscribe("a", "wait 1m require laser")
+    runtime.simulate_memory_shortage(true)
+    expect send("lab", "begin 1 0\npublish laser {stamp} v\n") == "ok\nerror full\n"
+    expect send("b", "subscribe wait 1m require laser\n") == "bye full\n"
+    expect send("lab", "status\n") == "shot 1 subscribers 1 held 0 no_shot 0 evicted 0\n"
+    expect receive("a") == ""
+
+    runtime.simulate_memory_shortage(false)
+    expect send("lab", "publish laser {stamp} v\n") == reply
+  })
+}

@@ -39,6 +39,12 @@ pub fn Client.ask_many(edit self, count: Int, reply: Str, command: fn(Int) -> Te
   }
 }
 
+pub fn Client.read_to_end(edit self) -> listener.EndReason {
+  loop {
+    _ = @connection.read_some(1 << 20) catch reason { return reason }
+  }
+}
+
 pub fn subscribe(port: net.Port, terms: Str) -> Client {
   var client = connect(port)
   client.ask("subscribe {terms}", "subscribed")

@@ -1,7 +1,9 @@
 // Runs the built broker with less memory than its quotas add up to.
 import net
 import tasks
-import ./harness { Client, Setup, connect, max_payload_size, thousand_names, with_broker }
+import ./harness {
+  Client, Setup, connect, max_payload_size, subscribe, thousand_names, use_up_memory, with_broker,
+}
 
 // One physicist waits for a dead instrument, and another needs neither that nor the camera.
 fn check_dead_instrument(port: net.Port) {
@@ -61,6 +63,22 @@ fn check_finished_write(port: net.Port) {
   lab.ask("status", "shot 1 subscribers 2 held 0 no_shot 0 evicted 0")
 }
 
+// There's no backlog to give up, so a reading has to be refused until the subscribers have gone.
+fn check_refusal(port: net.Port) {
+  var lab = connect(port), crowd = use_up_memory(port, edit lab)
+  lab.ask("publish laser shot 1 v", "error full")
+  lab.ask("status", "shot - subscribers {crowd.size} held 13 no_shot 0 evicted 0")
+
+  // The broker has ended a subscription by the time that it closes the connection.
+  for edit client in crowd {
+    client.ask("leave", "bye bad_command")
+    if client.read_to_end() is not :closed { panic("a subscriber was reset") }
+  }
+
+  lab.ask("publish laser shot 1 v", "held")
+  lab.ask("status", "shot - subscribers 0 held 14 no_shot 0 evicted 0")
+}
+
 // Shots go on while no instrument reports at all. 2,080 of these bundles fit in a backlog.
 fn check_silence(port: net.Port) {
   var lab = connect(port), laggard = connect(port)
@@ -115,6 +133,7 @@ fn main() {
   with_broker(little_memory, check_dead_instrument)
   with_broker(little_memory, check_finished_write)
   with_broker(little_memory, check_stalled_write)
+  with_broker(little_memory, check_refusal)
   with_broker(little_memory, check_silence)
   for load in Load.all {
     // If more cameras than that each had a frame to hold, NOTES.md would let one be refused.
