@@ -17,7 +17,11 @@ pub fn make_room() -> Bool {
     above >= 64 << 10 and last config.has_memory_for_growth(_) returned false
   }
 
-  claim before Writes.abandon(_) { last config.has_memory_for_growth(_) returned false }
+  claim before Writes.abandon(id) {
+    last config.has_memory_for_growth(_) returned false
+      and last Writes.largest returned some(write)
+      and write.id == id
+  }
 
   while not config.has_memory_for_growth(3 * protocol.max_line_size) {
     // No command needs room during a shutdown, and the subscribers are owed their last bundles.
@@ -64,7 +68,15 @@ fn LargeWrites.remove(edit self, id: SubscriberId) {
   changes.wake_all()
 }
 
-fn LargeWrites.largest(self) -> Write? { @by_id.values().max_by(write => write.bytes) }
+fn LargeWrites.largest(self) -> Write? {
+  claim if result is some(found) {
+    @by_id.values().has(found) and every _, write in @by_id { write.bytes <= found.bytes }
+  } else {
+    @by_id.is_empty()
+  }
+
+  @by_id.values().max_by(write => write.bytes)
+}
 
 fn LargeWrites.abandon(edit self, id: SubscriberId) {
   if edit @by_id.get(id) is some(write) { write.is_abandoned = true }

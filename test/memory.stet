@@ -63,6 +63,28 @@ fn check_finished_write(port: net.Port) {
   lab.ask("status", "shot 1 subscribers 2 held 0 no_shot 0 evicted 0")
 }
 
+// Two physicists have stopped reading, and giving up the larger batch makes room enough.
+fn check_two_stalled_writes(port: net.Port, is_larger_first: Bool) {
+  names: List<Text> = if is_larger_first { ["big", "small"] } else { ["small", "big"] }
+  var stalled =
+    Map.of(names, name => (name, subscribe(port, "wait 1h require gate optional {name}")))
+  var lab = connect(port)
+  lab.ask("begin 1 0", "ok")
+  frame = "x".repeat(max_payload_size)
+  for _ in 0..16 { lab.ask("publish big shot 1 {frame}", "placed 1") }
+  for _ in 0..4 { lab.ask("publish small shot 1 {frame}", "placed 1") }
+
+  lab.ask("publish gate shot 1 open", "placed 1")
+  stalled["big"].expect_line("bundle 1 17 complete")
+  stalled["small"].expect_line("bundle 1 5 complete")
+  for _ in 0..8 { lab.ask("publish scope time 5 {frame}", "held") }
+  for _ in 0..4 { stalled["small"].expect_line("reading 1 small - {frame}") }
+
+  stalled["small"].expect_line("reading 1 gate - open")
+  if stalled["big"].read_to_end() is not :aborted { panic("the larger batch wasn't given up") }
+  lab.ask("status", "shot 1 subscribers 1 held 8 no_shot 0 evicted 0")
+}
+
 // There's no backlog to give up, so a reading has to be refused until the subscribers have gone.
 fn check_refusal(port: net.Port) {
   var lab = connect(port), crowd = use_up_memory(port, edit lab)
@@ -133,6 +155,10 @@ fn main() {
   with_broker(little_memory, check_dead_instrument)
   with_broker(little_memory, check_finished_write)
   with_broker(little_memory, check_stalled_write)
+  for is_larger_first in [true, false] {
+    with_broker(little_memory, port => check_two_stalled_writes(port, is_larger_first))
+  }
+
   with_broker(little_memory, check_refusal)
   with_broker(little_memory, check_silence)
   for load in Load.all {
