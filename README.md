@@ -64,6 +64,16 @@ receives these, where TIME is `-` for a reading that gave a shot number:
 | `bundle SHOT COUNT incomplete NAME,…` | The same, without those required instruments |
 | `reading SHOT NAME TIME PAYLOAD` | A reading in that bundle |
 | `supplement SHOT NAME TIME PAYLOAD` | A reading that was placed after its shot's bundle was sent |
+| `lost SHOT NAME` | A reading that you would have got was evicted while it was held |
+
+**`lost` lines** are sent at the announcement that would have placed the reading, one for each shot
+and name. A shot's are sorted by name, and come before any bundle or supplement with a reading that
+the announcement places in that shot. A lost reading doesn't count as its instrument reporting, and
+a bundle that follows may still say `complete`.
+
+**A shutdown** ends every waiting limit. After what's already queued, each unfinished bundle is sent
+as `incomplete`, in shot order, and then the `bye`. Readings that are still held aren't placed or
+named. A subscriber has about 3 seconds to take it all, and is reset if it needs longer.
 
 When the broker closes a connection, it sends `bye` and a reason, if the client is still reading:
 `bad_command`, `too_long`, `timed_out` (a minute's silence within a line), `too_far_behind`, `full`
@@ -73,7 +83,13 @@ or `shutting_down`. A client that takes none of its output for a minute is dropp
 - A payload has at most 4 MiB. There may be 500 subscribers, each with up to 1,000 instruments.
 - `--hold-mib` (128) is the room for held readings. When it's full, the instrument that holds the
   most loses its oldest, which `status` counts as `evicted`. If it's over 35% of the memory limit,
-  it's lowered to that, and the log says so.
+  it's lowered to that, and the log says so. However large it is, it's full at 2,097,152 readings.
+- Evicted readings are recorded until their shot is known, in at most 2,000 entries for timestamps
+  and 2,000 for shot numbers. Up to there, `lost` is exact. **When either list is full, the entries
+  that are closest together are joined into ranges, until at most 1,000 are left.** A range gives a
+  line for every shot that it touches, so there may be too many lines until the shots have passed
+  it, but never too few. Only one instrument's entries are joined, unless the list has over 500
+  instruments. A range that mixes them then stands for every instrument.
 - `--backlog-mib` (256) is the room for each subscriber's unfinished and unsent bundles, apart from
   the batch that's being written. One that needs more is ended with `bye too_far_behind`.
 - In both, each reading and bundle counts as at least 1 KiB.
@@ -84,9 +100,9 @@ or `shutting_down`. A client that takes none of its output for a minute is dropp
 - At least the last 100,000 shots are remembered. A reading of a forgotten one gets `error no_shot`.
 
 It runs on one core, where it passed over a million small readings a second to one subscriber. The
-heaviest case tried was one boundary that released 130,000 held readings to all of 500 subscribers.
-That held up other clients for one to two seconds and took 1 GB. It needs a memory limit of 2 GiB,
-and can end a broker that has much less (NOTES.md, question 8).
+subscribers share the readings that a boundary releases, so sending 130,000 to all 500 took 30 MB and
+about 4 seconds. The slowest announcement tried, over 2,097,152 readings that each had their own
+name, held up other clients for 1.4 seconds.
 
 ## What's proved
 The proofs are about the shared state, from a parsed command to the messages that are handed to a
@@ -106,11 +122,13 @@ subscriber's connection. The numbers are those of the rules in NOTES.md.
 - For each shot that begins while it lasts, a subscription has exactly one bundle, waiting, queued
   or handed over. A supplement is only queued after that bundle, and what's queued keeps its order.
 - A bundle is only kept waiting while it lacks a required instrument. It's never queued incomplete
-  before its deadline, and it lists exactly the required instruments that it lacks.
+  until the subscription is told that its deadline has come, and it lists exactly the required
+  instruments that it lacks.
 - That deadline is the waiting limit after the time that the subscription was given with the
   `begin`. If those times never go back, it never asks to be woken after a deadline, and once it's
-  woken it keeps no overdue bundle. Giving it the right time, and waking it, are only tested.
-- A feed writes at most 128 KiB at a time, and yields to other clients between the writes of a
+  woken it keeps no overdue bundle. Giving it the right time, which at a shutdown is the end of
+  time, and waking it, are only tested.
+- A feed writes at most 64 KiB at a time, and yields to other clients between the writes of a
   batch.
 
 **Readings (5)**
@@ -122,12 +140,20 @@ subscriber's connection. The numbers are those of the rules in NOTES.md.
   or as a supplement, and has no other. That includes every reading that's answered with `placed`.
   Its connection is handed all that has been queued.
 
+**Evicted readings (7)**
+- Each is recorded, and stays so for as long as a later announcement could place it.
+- The announcement that would have placed it queues word of its shot and instrument for each
+  subscription that would have got it. That this comes ahead of the readings, that it's sent again
+  if the same instrument has already lost one in that shot, and that no others are sent, are only
+  tested. So is the bound on the record.
+
 **Limits**
 - The held readings always fit in their room. One that fits is held without evicting any, and one
   that's refused changes nothing. Unless memory is short, it's refused exactly when NOTES.md says.
 - A shot or a reading cuts a subscription off exactly when its own waiting and queued messages go
   over its backlog. Otherwise the broker only cuts one off, or gives up a batch, when its latest
-  check found memory short. The one that's cut off then has the largest backlog, of over 64 KiB.
+  check found memory short. The one that's cut off then has the largest backlog, of over 64 KiB,
+  and the batch that's given up is the largest of those on record as being written.
 - No index, sum or eviction in the shots, held readings or subscriptions can panic, and eviction
   always ends.
 
@@ -138,15 +164,17 @@ failure would end the broker. The proofs also assume that memory doesn't run out
 connection, which includes timers, timeouts and shutdown. So are which reading is evicted and how
 long that takes, which reason a refused announcement gets, what a reading or a bundle counts as in a
 quota, the order of readings, and that one placed after the limit is never put in the bundle. So is
-the rest of making room when memory is short: that it's done, and which batch is given up.
+the rest of making room when memory is short: that it's done, and what size a batch is recorded as.
+So are the time and memory that an announcement takes (6), and what a shutdown sends (8).
 
 The tests compare the broker with a slow model, with plenty of room and with little. They also race
 clients on a simulated network, and run the built program with the largest reading, the most
-subscribers, both default quotas full, and too little memory for them. Nothing checks the speeds
-above, or the `error full` and `bye full` that come when memory stays short.
+subscribers, both default quotas full, and too little memory for them, and through the largest
+releases. Nothing checks the speeds above, apart from a limit of 10 seconds on an announcement.
 
 ## The code
-In src/, `timeline` places readings, `holding` keeps those that can't be placed yet, and
-`subscription` gathers one subscriber's bundles. `subscribers` and `broker` join those into the
-shared state. `protocol` reads and writes lines, `talk` serves a connection, and `memory` makes room
-when the process is short of it.
+In src/, `timeline` places readings, `holding` keeps those that can't be placed yet, and `evictions`
+remembers those that it had to drop. `subscription` gathers one subscriber's bundles, and `batch`
+and `names` let it do that without copying readings or names. `subscribers` and `broker` join those
+into the shared state. `protocol` reads and writes lines, `talk` serves a connection, and `memory`
+makes room when the process is short of it.

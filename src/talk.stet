@@ -118,10 +118,10 @@ fn bytes_in(messages: [Message]) -> Int {
 }
 
 fn send_messages(edit connection: listener.Connection, messages: [Message]) {
-  // No write is over 128 KiB, and other clients get a turn between any two. A scene can't show
+  // No write is over 64 KiB, and other clients get a turn between any two. A scene can't show
   // that, since tasks switch at each of its writes anyway.
   claim before listener.Connection.send(_, bytes) {
-    bytes.size <= 128 << 10 and has_given_every_turn()
+    bytes.size <= 64 << 10 and has_given_every_turn()
   }
 
   var output = List<u8>()
