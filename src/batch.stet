@@ -179,8 +179,9 @@ proof fn picks_in_order(runs: [Frozen<Run>], positions: [Int], chosen: Set<Text>
     every j in i + 1..positions.size { positions[i] < positions[j] }
   }
 
-  require every at: Int {
-    positions.has(at) == (0 <= at < runs.size and chosen.has(runs[at].instrument()))
+  require every at in positions { 0 <= at < runs.size and chosen.has(runs[at].instrument()) }
+  require every at, run in runs {
+    if chosen.has(run.instrument()) { positions.has(at) }
   }
 
   claim positions.map(at => runs[at]) == runs.filter(run => chosen.has(run.instrument()))

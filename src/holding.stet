@@ -108,6 +108,8 @@ pub fn Holding.hold(edit self, held: Frozen<Reading>, edit record: Evictions) ->
 
     decreases @bytes
 
+    // Not all that's held has to be kept, so there's a victim.
+    prove kept_bytes(@queues, held) < @bytes
     victim = @choose_victim(held, rivals) else panic("there's room before the victims run out")
     record.add(@evict_oldest(victim))
     evicted += 1
@@ -130,11 +132,18 @@ pub spec fn Holding.admits(self, held: Reading) -> Bool {
 }
 
 fn Holding.can_make_room(self, held: Reading) -> Bool {
+  claim never panics
   claim result == @admits(held)
 
   if @bytes + held.bytes() <= @room() { return true }
   var kept = 0
   for instrument, queue in @queues {
+    spec unseen = _rest.entry_list()
+
+    invariant 0 <= kept <= @bytes - unseen.sum(entry => entry.value.bytes)
+
+    // This queue is one of the unseen, so the total can't overflow.
+    prove queue.bytes <= unseen.sum(entry => entry.value.bytes)
     if instrument != held.instrument { kept += min(queue.bytes, held.bytes()) }
   }
 
