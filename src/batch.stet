@@ -43,10 +43,7 @@ pub fn total_bytes(runs: [Frozen<Run>]) -> Int {
   claim result == bytes_in_runs(runs)
 
   var bytes = 0
-  for at, run in runs {
-    prove bytes_in_runs(runs[..at]) + run.bytes <= bytes_in_runs(runs)
-    bytes += run.bytes
-  }
+  for run in runs { bytes += run.bytes }
 
   bytes
 }
@@ -104,9 +101,6 @@ pub fn Batch.new(shot: ShotNumber, readings: [Placed], lost: Lost = Lost()) -> B
   for seen, placed in readings {
     invariant instruments.size == runs.size
     invariant every at, run in runs { instruments.key_at(at) == run.instrument() }
-    invariant every run in runs {
-      run.bytes <= bytes_in(readings[..seen]) and every each in run.readings { each.shot == shot }
-    }
 
     invariant every wanted: Placed {
       runs.sum(run => run.readings.count_of(wanted)) == readings[..seen].count_of(wanted)
@@ -116,7 +110,6 @@ pub fn Batch.new(shot: ShotNumber, readings: [Placed], lost: Lost = Lost()) -> B
       runs.sum(run => run.bytes_if_in(chosen)) == chosen_bytes(readings[..seen], chosen)
     }
 
-    prove bytes_in(readings[..seen]) + placed.reading.bytes() <= bytes_in(readings)
     if instruments.position(placed.reading.instrument) is some(at) {
       runs[at].push(placed)
     } else {

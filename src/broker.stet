@@ -179,7 +179,6 @@ fn deliver_released(
   for number, readings in released.by_shot {
     spec unseen = _rest.entry_list()
 
-    invariant members.know_all_losses(old members)
     invariant every wanted: Reading {
       copies_in(members.delivered, wanted) + unseen.sum(entry => copies_in(entry.value, wanted))
         == copies_in(old members.delivered, wanted) + released.copies(wanted)

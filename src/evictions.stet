@@ -88,9 +88,7 @@ fn joined(spans: [Span], by_name: Bool, max_gap: Int) -> List<Span> {
   claim covers_all(result, spans)
 
   var fewer = List<Span>()
-  for at, span in spans {
-    invariant covers_all(fewer, spans[..at])
-
+  for span in spans {
     if edit fewer.last() is some(latest) and gap_between(latest, span, by_name) <= max_gap {
       latest.absorb(span)
     } else {

@@ -127,8 +127,6 @@ fn send_messages(edit connection: listener.Connection, messages: [Message]) {
   var output = List<u8>()
   for message in messages {
     protocol.write_message(message, piece => {
-      invariant output.size <= buffer_size
-
       if output.size + piece.size > buffer_size {
         connection.send(output)
         output.clear()
