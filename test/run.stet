@@ -23,6 +23,7 @@ fn check_release(edit lab: Connection, edit subscriber: Connection) {
   )
 
   ask(edit lab, "begin 2 200", "ok")
+  expect_line(edit subscriber, "lost 2 camera")
   expect_line(edit subscriber, "bundle 2 {max_held} complete")
   for _ in 0..max_held { expect_line(edit subscriber, "reading 2 camera - ") }
 }
