@@ -127,6 +127,9 @@ fn send_messages(edit connection: listener.Connection, messages: [Message]) {
   var output = List<u8>()
   for message in messages {
     protocol.write_message(message, piece => {
+      // This is what keeps the buffered writes small.
+      invariant output.size <= buffer_size
+
       if output.size + piece.size > buffer_size {
         connection.send(output)
         output.clear()
