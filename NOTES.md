@@ -5,18 +5,25 @@ None.
 
 ## Rules that must always hold
 1. My bundle never has a reading from another shot, and a timestamp is never placed by a guess.
-2. I get one bundle for each shot that begins after I subscribe, and never a second.
+2. I get one bundle for each of my shots, and never a second. They're those that begin after I
+   subscribe, or with `from`, the announced ones that I asked for and that `gone` doesn't cover.
 3. I get it as soon as my required instruments have reported. No other instrument, and no other
    subscriber, holds it up.
 4. If my waiting limit runs out first, I get what there is then, and not sooner, with the names of
    exactly the required instruments that are missing.
 5. Each reading that's placed in those shots, from an instrument that I chose, reaches me once: in
    the bundle, or after it and labeled as a supplement. I'm never kept connected with one skipped.
+   With `to`, this and rule 7 hold until my subscription is finished.
 6. No announcement ends the broker, or costs me my connection while my own backlog is small.
 7. If a reading that I would have got was evicted, I'm told its shot and instrument, ahead of that
    shot's readings that are released at the same time.
-8. If I keep reading through a shutdown, I get exactly one bundle for each shot that began while I
-   was subscribed, and every reading of mine that was placed.
+8. If I keep reading through a shutdown, I get exactly one bundle for each of my shots that has
+   begun, and every reading of mine that was placed.
+9. I never get part of a past shot as if it were all. For each announced shot that I ask for, either
+   `gone` covers it, or I get exactly one bundle, each of my placed readings once, and word of any
+   that were evicted.
+10. Keeping shots never costs anyone a reading or a connection.
+11. No catch-up ends the broker, or cuts off another subscriber whose own backlog is small.
 
 ## Other rules
 - Every shot gives a bundle, even if no instrument reports and its end is never announced.
@@ -42,8 +49,11 @@ None.
 - In a backlog, a bundle counts as 1 KiB and 128 bytes for each required instrument, and one
   announcement's `lost` lines for a shot as 1 KiB in all. In both quotas, a reading counts as 1 KiB
   more than its payload.
+- In a catch-up, a shot's `lost` lines count as 1 KiB in all, and `gone` counts as nothing.
+- A kept shot has each lost name once, however many announcements gave it. A range that stands for
+  every instrument counts as one name, and gives a catch-up a line for each chosen instrument.
 - A backlog or a batch of 64 KiB or less never ends its subscriber because memory is short. A new
-  subscriber may get `bye full` then, and nobody is cut off to make room for it.
+  subscriber may get `bye full` then, once no shot is kept, and nobody is cut off for it.
 - A held reading counts as arriving when it's placed. So it's a supplement if the boundary that
   places it comes after the waiting limit. A reading placed exactly at the limit is one too, unless
   the limit is 0 and the reading came before the shot's `begin`.
