@@ -1,5 +1,6 @@
 // Readings that are placed at the same moment, in a form that all subscribers share. What a batch
 // costs a subscriber depends on how many instruments it chose, and not on the number of readings.
+// A kept shot is one batch too, which has absorbed all of that shot's.
 must only panic explicitly
 
 import ./evictions { Lost }
@@ -61,11 +62,12 @@ pub spec fn chosen_bytes(readings: [Placed], chosen: Set<Text>) -> Int {
 pub type Batch {
   pub readonly shot: ShotNumber,
   pub readonly readings: ProofOnly<List<Placed>>,
+  pub readonly bytes: Int,
   pub readonly lost: Lost = Lost(),  // the instruments that would have had more in it
   runs: List<Frozen<Run>>,
   index: Set<Text>? = none,  // each run's instrument, at the same position
 }
-  claim bytes_in(@readings) <= max_batch_bytes
+  claim @bytes == bytes_in(@readings) <= max_batch_bytes
   claim every placed in @readings { placed.shot == @shot }
   claim every run in @runs {
     every placed in run.readings { placed.shot == @shot }
@@ -89,7 +91,7 @@ pub fn Batch.of_one(take placed: Placed) -> Batch {
 
   shot = placed.shot
   run = Frozen.of(Run(placed))
-  Batch { shot, readings: proof_only(run.readings), runs: [run] }
+  Batch { shot, readings: proof_only(run.readings), bytes: run.bytes, runs: [run] }
 }
 
 pub fn Batch.new(shot: ShotNumber, readings: [Placed], lost: Lost = Lost()) -> Batch {
@@ -97,7 +99,7 @@ pub fn Batch.new(shot: ShotNumber, readings: [Placed], lost: Lost = Lost()) -> B
   proved require bytes_in(readings) <= max_batch_bytes
   claim result.shot == shot and result.readings == readings and identical(result.lost, lost)
 
-  var instruments = Set<Text>(), runs = List<Run>()
+  var instruments = Set<Text>(), runs = List<Run>(), bytes = 0
   for seen, placed in readings {
     invariant instruments.size == runs.size
     invariant every at, run in runs { instruments.key_at(at) == run.instrument() }
@@ -110,6 +112,7 @@ pub fn Batch.new(shot: ShotNumber, readings: [Placed], lost: Lost = Lost()) -> B
       runs.sum(run => run.bytes_if_in(chosen)) == chosen_bytes(readings[..seen], chosen)
     }
 
+    bytes += placed.reading.bytes()
     if instruments.position(placed.reading.instrument) is some(at) {
       runs[at].push(placed)
     } else {
@@ -118,7 +121,28 @@ pub fn Batch.new(shot: ShotNumber, readings: [Placed], lost: Lost = Lost()) -> B
     }
   }
 
-  Batch { shot, readings: proof_only(readings), lost, runs: freeze(runs), index: instruments }
+  Batch {
+    shot,
+    readings: proof_only(readings),
+    bytes,
+    lost,
+    runs: freeze(runs),
+    index: instruments,
+  }
+}
+
+pub fn Batch.absorb(edit self, later: Batch) {
+  proved require later.shot == @shot and @bytes + later.bytes <= max_batch_bytes
+  claim @shot == old @shot and @readings == old @readings + later.readings
+  claim every name: Text {
+    @lost.has(name) == ((old @lost).has(name) or later.lost.has(name))
+  }
+
+  @readings = proof_only(@readings + later.readings)
+  @bytes += later.bytes
+  @lost.add_all(later.lost)
+  @runs.extend(later.runs)
+  @index = none  // An instrument may now have several runs.
 }
 
 fn freeze(take runs: List<Run>) -> List<Frozen<Run>> {

@@ -86,11 +86,12 @@ spec fn Broker.has_reported(self, before: Broker) -> Bool {
   }
 }
 
-// Both limits are in bytes, and `max_backlog` is for each subscriber.
-pub fn Broker.new(max_held: Size, max_backlog: Size) -> Broker {
+// The limits are in bytes, and `max_backlog` is for each subscriber.
+pub fn Broker.new(max_held: Size, max_backlog: Size, max_kept: Size) -> Broker {
   claim result.holding.max_bytes == max_held and result.subscribers.max_backlog == max_backlog
+  claim result.subscribers.history.max_bytes == max_kept
 
-  Broker { holding: Holding(max_held), subscribers: Subscribers(max_backlog) }
+  Broker { holding: Holding(max_held), subscribers: Subscribers(max_backlog, max_kept) }
 }
 
 pub fn Broker.begin(edit self, shot: ShotNumber, start: Time, now: MonotonicTime) fails Conflict {

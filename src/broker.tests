@@ -296,7 +296,9 @@ type Sight = evicted | full | cut_off | unsubscribed | told_of_loss
 // ones would nearly all be refused.
 fn compare_with_model(seed: u64, max_held: Size, max_backlog: Size) -> Set<Sight> {
   var rng = random.new(seed), model = Model { max_held, max_backlog }
-  var hub = Broker(max_held, max_backlog), received = List<List<Text>>(), seen = Set<Sight>()
+  var hub = Broker(max_held, max_backlog, 1 << 30)
+  var received = List<List<Text>>()
+  var seen = Set<Sight>()
   for step in 0..80 {
     model.step = step
     now = MonotonicTime.distant_past() + 1s * (model.second + 1)

@@ -112,6 +112,16 @@ pub fn Lost.new() -> Lost { Lost {} }
 pub fn Lost.has(self, instrument: Str) -> Bool { @is_everyone or @names.has(instrument) }
 pub fn Lost.is_empty(self) -> Bool { not @is_everyone and @names.is_empty() }
 
+// Standing for every instrument counts as one name.
+pub fn Lost.count(self) -> Int { @names.size + Int(@is_everyone) }
+
+pub fn Lost.add_all(edit self, other: Lost) {
+  claim every name: Text { @has(name) == ((old self).has(name) or other.has(name)) }
+
+  @names.add_all(other.names)
+  if other.is_everyone { @is_everyone = true }
+}
+
 fn Lost.add_between(edit self, spans: [Span], first: Int, last: Int) {
   claim every name: Text {
     if (old self).has(name) { @has(name) }

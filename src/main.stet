@@ -23,12 +23,14 @@ claim never uses Broker.take_messages except [talk.feed]
 claim never uses Broker.unsubscribe except [talk.feed]
 
 type Mebibytes = Int where 1 <= it <= 1 << 20
+type MebibytesOrZero = Int where 0 <= it <= 1 << 20
 
 // Gathers instrument readings by shot, and sends them to subscribers in bundles.
 data Options is cli.Cli {
-  listen: net.Address,           // where clients connect
-  hold_mib: Mebibytes = 128,     // room for readings whose shot isn't known yet
-  backlog_mib: Mebibytes = 256,  // room for what each subscriber has yet to be sent
+  listen: net.Address,                 // where clients connect
+  hold_mib: Mebibytes = 128,           // room for readings whose shot isn't known yet
+  backlog_mib: Mebibytes = 256,        // room for what each subscriber has yet to be sent
+  history_mib: MebibytesOrZero = 128,  // room for the latest shots, or 0 to keep none
 }
 
 // Held readings may never be placed, and only new ones push them out. So if they could use up the
@@ -46,9 +48,10 @@ fn lower_to_fit(hold_mib: Mebibytes) -> Mebibytes {
 
 // The exit code is 2 for a bad option, and 1 for any other failure.
 fn main() {
-  Options { listen: address, hold_mib, backlog_mib } = cli.read<Options>("bundler")
+  Options { listen: address, hold_mib, backlog_mib, history_mib } = cli.read<Options>("bundler")
   max_held = lower_to_fit(hold_mib) << 20
-  with Hub = Broker(max_held, max_backlog: backlog_mib << 20), Writes = LargeWrites() {
+  hub = Broker(max_held, max_backlog: backlog_mib << 20, max_kept: history_mib << 20)
+  with Hub = take hub, Writes = LargeWrites() {
     has_listened = listener.serve(
       address.host,
       address.port,

@@ -1,8 +1,10 @@
-// All of the subscriptions. Each is told of every new shot and every placed reading.
+// All of the subscriptions, and the history that later ones catch up from. Each is told of every
+// new shot and every placed reading.
 must only panic explicitly
 
 import tasks
 import ./batch { Batch }
+import ./history { History }
 import ./reading { ShotNumber }
 import ./subscription { Message, Request, Subscription }
 import ./timeline { Placed }
@@ -20,6 +22,7 @@ pub fn news_for(id: SubscriberId) -> tasks.Notify { news.derive(id) }
 
 pub type Subscribers {
   pub readonly max_backlog: Size,
+  pub readonly history: History,
   by_id: Map<SubscriberId, Subscription> = Map(),
   next_id: SubscriberId = 0,
   pub readonly begun: ProofOnly<List<ShotNumber>> = proof_only([]),  // every shot so far
@@ -105,7 +108,9 @@ spec fn has_its_share(member: Subscription, delivered: [Placed]) -> Bool {
   every wanted: Placed { member.copies(wanted) == member.share(delivered, wanted) }
 }
 
-pub fn Subscribers.new(max_backlog: Size) -> Subscribers { Subscribers { max_backlog } }
+pub fn Subscribers.new(max_backlog: Size, max_kept: Size) -> Subscribers {
+  Subscribers { max_backlog, history: History(max_kept) }
+}
 
 pub fn Subscribers.count(self) -> Size { @by_id.size }
 
@@ -194,6 +199,7 @@ pub fn Subscribers.begin(edit self, batch: Batch, now: MonotonicTime) {
     if member.due_at() < was_due_at or member.backlog > @max_backlog { news_for(id).wake_all() }
   }
 
+  @history.begin(batch, now)
   @begun = proof_only(@begun + [batch.shot])
   @delivered = proof_only(@delivered + batch.readings)
   remove_laggards(edit @by_id, @max_backlog)
@@ -245,6 +251,7 @@ pub fn Subscribers.deliver(edit self, batch: Batch, now: MonotonicTime) {
     if is_laggard or member.due_at() < was_due_at { news_for(id).wake_all() }
   }
 
+  @history.add(batch)
   @delivered = proof_only(@delivered + batch.readings)
   if has_laggards { remove_laggards(edit @by_id, @max_backlog) }
 }
