@@ -16,6 +16,7 @@ pub shared port Hub = Broker {
   subscribe,
   unsubscribe,
   cut_off_largest,
+  drop_lowest_shot,
   take_messages,
   due_at,
   wake_all,
@@ -259,6 +260,9 @@ pub fn Broker.cut_off_largest(edit self, above: Int) -> SubscriberId? {
 
   @subscribers.cut_off_largest(above)
 }
+
+// Returns false if no shot is kept.
+pub fn Broker.drop_lowest_shot(edit self) -> Bool { @subscribers.drop_lowest_shot() }
 
 // The list is frozen, or it would be copied out of the shared state a reading at a time.
 pub fn Broker.take_messages(

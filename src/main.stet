@@ -7,17 +7,19 @@ import tasks
 import server/config
 import server/listener
 import ./broker { Broker, Hub }
-import ./memory { LargeWrites, Writes }
+import ./memory { LargeWrites, Lines, LongLines, Writes }
 import ./subscribers { Subscribers }
 import ./subscription { Subscription }
 import ./talk
 
-// These have one caller each, so no other code can throw a message away or drop a subscriber.
+// Only these callers can throw a message away, or drop a subscriber or a kept shot that fits.
 claim never uses Subscription.take_outbox except [Subscribers.take_messages]
 claim never uses Subscribers.take_messages except [Broker.take_messages]
 claim never uses Subscribers.remove except [Broker.unsubscribe]
 claim never uses Subscribers.cut_off_largest except [Broker.cut_off_largest]
+claim never uses Subscribers.drop_lowest_shot except [Broker.drop_lowest_shot]
 claim never uses Broker.cut_off_largest except [memory.make_room]
+claim never uses Broker.drop_lowest_shot except [memory.make_room, memory.drop_kept_shots]
 claim never uses LargeWrites.abandon except [memory.make_room]
 claim never uses Broker.take_messages except [talk.feed]
 claim never uses Broker.unsubscribe except [talk.feed]
@@ -51,7 +53,7 @@ fn main() {
   Options { listen: address, hold_mib, backlog_mib, history_mib } = cli.read<Options>("bundler")
   max_held = lower_to_fit(hold_mib) << 20
   hub = Broker(max_held, max_backlog: backlog_mib << 20, max_kept: history_mib << 20)
-  with Hub = take hub, Writes = LargeWrites() {
+  with Hub = take hub, Writes = LargeWrites(), Lines = LongLines() {
     has_listened = listener.serve(
       address.host,
       address.port,

@@ -9,10 +9,29 @@ import ./subscribers { SubscriberId }
 // A backlog or a batch that's no larger than this isn't why memory is short.
 const harmless_bytes = 64 << 10
 
-// When memory is short, the subscribers that take up the most are ended, so that their slow
-// instruments or connections don't cost the others their readings. Returns false if it's still
-// short. Other tasks may run meanwhile.
+// Reading and parsing a line can take this many times its size.
+const copies_per_line = 3
+
+// The runtime's measure leaves out the lines that are being read, yet it resets their connections
+// if there's no memory for them.
+fn has_spare(bytes: Int) -> Bool {
+  config.has_memory_for_growth(bytes + copies_per_line * max(Lines.bytes(), protocol.max_line_size))
+}
+
+// Drops kept shots, lowest first, until memory isn't short or there are none left.
+pub fn drop_kept_shots() {
+  while not has_spare(0) and Hub.drop_lowest_shot() {}
+}
+
+// When memory is short, kept shots go first. Then the subscribers that take up the most are ended,
+// so that their slow instruments or connections don't cost the others their readings. Returns false
+// if it's still short. Other tasks may run meanwhile.
 pub fn make_room() -> Bool {
+  // Nobody is cut off or refused while a shot is kept.
+  claim before Hub.cut_off_largest(_) { last Hub.drop_lowest_shot returned false }
+  claim before Writes.abandon(_) { last Hub.drop_lowest_shot returned false }
+  claim result or last Hub.drop_lowest_shot returned false
+
   claim before Hub.cut_off_largest(above) {
     above >= 64 << 10 and last config.has_memory_for_growth(_) returned false
   }
@@ -23,7 +42,10 @@ pub fn make_room() -> Bool {
       and write.id == id
   }
 
-  while not config.has_memory_for_growth(3 * protocol.max_line_size) {
+  drop_kept_shots()
+  while not config.has_memory_for_growth(copies_per_line * protocol.max_line_size) {
+    if Hub.drop_lowest_shot() { continue }  // One may have begun during the wait below.
+
     // No command needs room during a shutdown, and the subscribers are owed their last bundles.
     if listener.is_stopping() { return false }
     largest = Writes.largest()
@@ -86,3 +108,19 @@ fn LargeWrites.abandon(edit self, id: SubscriberId) {
 fn LargeWrites.is_abandoned(self, id: SubscriberId) -> Bool {
   @by_id.get(id) is some(write) and write.is_abandoned
 }
+
+// The long lines that connections are reading, or are still acting on.
+pub shared port Lines = LongLines { add, remove, bytes }
+
+pub type LongLines { total: Int = 0 }
+pub unique type LongLine { size: Size } cleanup Lines.remove(size)
+
+pub fn LongLines.new() -> LongLines { LongLines {} }
+
+fn LongLines.add(edit self, size: Size) -> LongLine {
+  @total += size
+  LongLine { size }
+}
+
+fn LongLines.remove(edit self, size: Size) { @total -= size }
+fn LongLines.bytes(self) -> Int { @total }

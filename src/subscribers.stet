@@ -306,6 +306,8 @@ pub fn Subscribers.cut_off_largest(edit self, above: Int) -> SubscriberId? {
   id
 }
 
+pub fn Subscribers.drop_lowest_shot(edit self) -> Bool { @history.drop_lowest() }
+
 // Returns none if the subscription was ended for being too far behind.
 pub fn Subscribers.take_messages(
   edit self,

@@ -4,7 +4,7 @@ import tasks
 import server/config
 import server/listener
 import ./broker { Hub }
-import ./memory
+import ./memory { Lines, LongLine }
 import ./protocol
 import ./reading { Reading, overhead_bytes }
 import ./subscribers { SubscriberId, news_for }
@@ -17,6 +17,9 @@ const buffer_size = 16 << 10
 
 const max_write_size = 64 << 10
 
+// There's always memory for every connection to read a line of this size.
+const short_line_size = 4 << 10
+
 pub const options: listener.Options = listener.Options {
   idle_timeout: forever,  // The trap may be idle for days.
   read_timeout: 60s,
@@ -28,7 +31,8 @@ pub const options: listener.Options = listener.Options {
 pub fn handle_connection(edit connection: listener.Connection) fails listener.EndReason {
   loop {
     connection.mark_idle()
-    line = connection.read_line(protocol.max_line_size)
+    var long_line: LongLine? = none
+    line = read_line(edit connection, edit long_line)
 
     // A bad line closes the connection, since the client may be speaking some other protocol.
     command = protocol.parse_command(line) else return connection.send("bye bad_command\n")
@@ -51,6 +55,22 @@ pub fn handle_connection(edit connection: listener.Connection) fails listener.En
   }
 }
 
+// Kept shots give way to a long line as it arrives, and for as long as the caller holds `entry`.
+fn read_line(edit connection: listener.Connection, edit entry: LongLine?) -> List<u8>
+    fails listener.EndReason {
+  var limit = short_line_size
+  while limit < protocol.max_line_size {
+    return connection.read_line(limit) catch :too_long {
+      limit = min(2 * limit, protocol.max_line_size)
+      entry = Lines.add(limit)
+      memory.drop_kept_shots()
+      continue
+    }
+  }
+
+  connection.read_line(limit)
+}
+
 fn announce(boundary: fn() fails Conflict) -> Text {
   boundary() catch conflict { return "error {conflict.name}" }
   "ok"
@@ -70,6 +90,7 @@ unique type Subscriber { id: SubscriberId } cleanup Hub.unsubscribe(id)
 
 // Each subscriber's task is its own timer, and the only one that waits for its socket.
 fn feed(edit connection: listener.Connection, take request: Request) fails listener.EndReason {
+  memory.drop_kept_shots()
   if not config.has_memory_for_growth() { fail :full }
   subscriber = Subscriber { id: Hub.subscribe(request) else fail :full }
   id = subscriber.id

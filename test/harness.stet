@@ -71,14 +71,23 @@ pub fn use_up_memory(port: net.Port, edit lab: Client) -> List<Client> {
   }
 }
 
+// Runs shots 1 to `count`, each with one reading from the camera.
+pub fn Client.run_shots(edit self, count: Int, payload: Str) {
+  for shot in 1..=count {
+    @ask("begin {shot} {shot}\npublish camera shot {shot} {payload}", "ok")
+    @expect_line("placed {shot}")
+  }
+}
+
 // `memory` is a value for STET_MEMORY.
-pub data Setup { memory: Setting? = none, hold_mib: Int? = none }
+pub data Setup { memory: Setting? = none, hold_mib: Int? = none, history_mib: Int? = none }
 
 pub fn with_broker<E>(setup: Setup, check: fn(net.Port) fails E) {
   program = Env.get("PROGRAM") else panic("PROGRAM isn't set")
   port = settings.port("PORT") else panic("PORT isn't set")
   var arguments: List<Text> = ["--listen", "127.0.0.1:{port}"], variables = List<exec.EnvVar>()
   if setup.hold_mib is some(mib) { arguments += ["--hold-mib", "{mib}"] }
+  if setup.history_mib is some(mib) { arguments += ["--history-mib", "{mib}"] }
   if setup.memory is some(value) { variables.push(exec.EnvVar { name: "STET_MEMORY", value }) }
   command = exec.any_program(program, arguments)
   start = exec.Start { output: :pipe, error: :inherit, settings: variables }

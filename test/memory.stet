@@ -150,6 +150,31 @@ fn check_bystander(port: net.Port, load: Load, laggard_count: Size) {
   }
 }
 
+// Kept shots have filled the memory, and then many instruments are all partway through a reading.
+fn check_burst_over_kept_shots(port: net.Port, count: Size, payload_size: Size) {
+  var lab = connect(port), scopes = List.filled_by(count, _ => connect(port))
+  lab.run_shots(400, "x".repeat(400_000))
+  command = "publish scope shot 400 {"x".repeat(payload_size)}"
+  for edit scope in scopes { scope.connection.send(command) }
+  for edit scope in scopes { scope.ask("", "placed 400") }
+}
+
+// The same, but what needs the memory is subscribers, held readings and a backlog.
+fn check_growth_over_kept_shots(port: net.Port) {
+  var lab = connect(port)
+  frame = "x".repeat(max_payload_size)
+  lab.run_shots(40, frame)
+  _crowd = List.filled_by(200, _ => subscribe(port, "wait 1h optional {thousand_names()}"))
+  _laggard = subscribe(port, "wait 1h require dead optional scope")
+  lab.ask("begin 41 41", "ok")
+  for _ in 0..5 {
+    lab.ask("publish scope shot 41 {frame}", "placed 41")
+    lab.ask("publish scope shot 42 {frame}", "held")
+  }
+
+  lab.ask("status", "shot 41 subscribers 201 held 5 no_shot 0 evicted 0")
+}
+
 fn main() {
   little_memory = Setup { memory: "160M" }
   with_broker(little_memory, check_dead_instrument)
@@ -161,6 +186,11 @@ fn main() {
 
   with_broker(little_memory, check_refusal)
   with_broker(little_memory, check_silence)
+  with_broker(little_memory, check_growth_over_kept_shots)
+  for (count, size) in [(10, max_payload_size), (150, 400_000), (500, 60_000)] {
+    with_broker(little_memory, port => check_burst_over_kept_shots(port, count, size))
+  }
+
   for load in Load.all {
     // If more cameras than that each had a frame to hold, NOTES.md would let one be refused.
     most = if load is :held_readings { 50 } else { 200 }
