@@ -5,7 +5,7 @@ import ./batch { Batch, max_batch_bytes }
 import ./evictions { Evictions }
 import ./holding { Holding, Released }
 import ./reading { Reading, ShotNumber, Time }
-import ./subscribers { SubscriberId, Subscribers }
+import ./subscribers { Accepted, Refusal, SubscriberId, Subscribers }
 import ./subscription { Message, Request }
 import ./timeline { Announcement, Conflict, Placed, Shot, Timeline }
 
@@ -243,10 +243,17 @@ pub fn Broker.publish(edit self, take published: Reading, now: MonotonicTime) ->
   }
 }
 
-pub fn Broker.subscribe(edit self, take request: Request) -> SubscriberId? {
-  claim @subscribers.has_added(old @subscribers, old request, result)
+pub fn Broker.subscribe(edit self, request: Request, now: MonotonicTime) -> Accepted fails Refusal {
+  claim if succeeds {
+    @subscribers.has_added(old @subscribers, request, result)
+  } else {
+    identical(self, old self)
+  }
 
-  @subscribers.add(request)
+  claim (fails :full) == (old @subscribers.count() >= 500)
+  claim if fails :too_far_behind { request.range is not none }
+
+  @subscribers.add(request, now)
 }
 
 pub fn Broker.unsubscribe(edit self, id: SubscriberId) {

@@ -3,6 +3,7 @@
 import random
 import ./batch { Run }
 import ./reading { Stamp }
+import ./subscription { Range }
 
 data ModelShot { number: Int, start: Int, end: Int? = none, step: Int, begun_at: Int }
 
@@ -26,6 +27,8 @@ data ModelSubscriber {
   optional: List<Text>,
   wait: Int,
   step: Int,
+  range: Range? = none,
+  dropped: Int? = none,  // the highest shot that had been dropped when it subscribed
   is_gone: Bool = false,
   taken_bytes: Int = 0,
 }
@@ -33,6 +36,8 @@ data ModelSubscriber {
 data Model {
   max_held: Int,
   max_backlog: Int,
+  max_kept: Int,
+  dropped: Int? = none,
   shots: List<ModelShot> = [],
   readings: List<ModelReading> = [],
   subscribers: List<ModelSubscriber> = [],
@@ -153,6 +158,31 @@ fn Model.publish(edit self, published: Reading) -> Receipt? {
   :held
 }
 
+fn Model.kept_shots(self) -> List<ModelShot> {
+  @shots.filter(shot => shot.number > (@dropped else -1))
+}
+
+fn Model.kept_bytes(self, shot: ModelShot) -> Int {
+  lost = @readings.filter(entry => entry.missed?.shot == shot.number)
+  1024
+    + 1024 * Set.of(lost.map(entry => entry.reading.instrument)).size
+    + @readings.filter(entry => entry.shot == shot.number).sum(entry => entry.bytes())
+}
+
+fn Model.drop_lowest_shot(edit self) -> Bool {
+  @dropped = @kept_shots().first()?.number else return false
+  true
+}
+
+fn Model.trim_history(edit self) {
+  while @kept_shots().sum(shot => @kept_bytes(shot)) > @max_kept { _ = @drop_lowest_shot() }
+}
+
+fn Model.shots_of(self, subscriber: ModelSubscriber) -> List<ModelShot> {
+  range = subscriber.range else return @shots.filter(shot => shot.step > subscriber.step)
+  @shots.filter(shot => shot.number > (subscriber.dropped else -1) and range.first <= shot.number)
+}
+
 fn ModelSubscriber.bundle_bytes(self) -> Int { 1024 + 128 * @required.size }
 
 fn Model.chosen_readings(self, subscriber: ModelSubscriber, shot: ModelShot) -> List<ModelReading> {
@@ -167,24 +197,27 @@ fn Model.losses(self, subscriber: ModelSubscriber, shot: ModelShot) -> List<(Int
   for entry in @readings {
     name = entry.reading.instrument
     if entry.missed is some(miss) and miss.shot == shot.number and chosen.has(name) {
-      losses.push_unique((miss.step, name))
+      losses.push_unique((max(miss.step, subscriber.step), name))
     }
   }
 
   losses.sorted()
 }
 
+fn Model.is_too_far_behind(self, subscriber: ModelSubscriber) -> Bool {
+  owed = @shots_of(subscriber).sum(shot => {
+    reports = Set.of(@losses(subscriber, shot).map(loss => loss.0)).size
+    subscriber.bundle_bytes()
+      + 1024 * reports
+      + @chosen_readings(subscriber, shot).sum(entry => entry.bytes())
+  })
+
+  owed - subscriber.taken_bytes > @max_backlog
+}
+
 fn Model.cut_off_laggards(edit self) {
   for id in 0..@subscribers.size {
-    subscriber = @subscribers[id]
-    owed = @shots.filter(shot => shot.step > subscriber.step).sum(shot => {
-      reports = Set.of(@losses(subscriber, shot).map(loss => loss.0)).size
-      subscriber.bundle_bytes()
-        + 1024 * reports
-        + @chosen_readings(subscriber, shot).sum(entry => entry.bytes())
-    })
-
-    if owed - subscriber.taken_bytes > @max_backlog { @subscribers[id].is_gone = true }
+    if @is_too_far_behind(@subscribers[id]) { @subscribers[id].is_gone = true }
   }
 }
 
@@ -201,17 +234,18 @@ fn Model.status(self) -> Status {
 // All that the subscriber should have been sent by now, in sorted order.
 fn Model.messages(self, subscriber: ModelSubscriber) -> List<Text> {
   var lines = List<Text>()
-  for shot in @shots.filter(shot => shot.step > subscriber.step) {
+  for shot in @shots_of(subscriber) {
     for (_, name) in @losses(subscriber, shot) { lines.push("{shot.number} lost {name}") }
 
     own = @chosen_readings(subscriber, shot)
     deadline = shot.begun_at + subscriber.wait
-    var cutoff = shot.step, missing = copy subscriber.required
-    for step in shot.step..=@step {
+    opened = max(shot.step, subscriber.step)
+    var cutoff = opened, missing = copy subscriber.required
+    for step in opened..=@step {
       for entry in own {
         if entry.placed is some(event)
-            and event.step == step
-            and (step == shot.step or event.second < deadline) {
+            and max(event.step, opened) == step
+            and (step == opened or event.second < deadline) {
           missing.retain(name => name != entry.reading.instrument)
           cutoff = step
         }
@@ -238,7 +272,7 @@ fn Model.messages(self, subscriber: ModelSubscriber) -> List<Text> {
 
 // Each shot's `lost` lines are in order, and none follows a reading that was placed at its step.
 fn Model.expect_losses_first(self, subscriber: ModelSubscriber, lines: [Text]) {
-  for shot in @shots.filter(shot => shot.step > subscriber.step) {
+  for shot in @shots_of(subscriber) {
     var passed = 0
     for (step, name) in @losses(subscriber, shot) {
       passed += 1 + (lines[passed..].find("{shot.number} lost {name}") else panic("out of order"))
@@ -290,13 +324,35 @@ fn ModelSubscriber.bytes_in(self, messages: [Message]) -> Int {
 }
 
 // What a run has to reach now and then to be worth much.
-type Sight = evicted | full | cut_off | unsubscribed | told_of_loss
+type Sight = evicted | full | cut_off | unsubscribed | told_of_loss | told_of_gone | refused
+
+fn Model.random_subscriber(self, edit rng: random.Rng, near: Int) -> ModelSubscriber {
+  var subscriber = ModelSubscriber {
+    required: [],
+    optional: [],
+    wait: rng.below(5),
+    step: @step,
+    dropped: @dropped,
+  }
+
+  for name in instruments {
+    role = rng.below(4)
+    if role < 2 { subscriber.required.push(name) }
+    if role == 2 { subscriber.optional.push(name) }
+  }
+
+  if rng.below(2) == 0 {
+    subscriber.range = Range { first: max(near + 1 - rng.below(8), 0) }
+  }
+
+  subscriber
+}
 
 // The steps come from a seed so that numbers and times stay near the latest shot, where generated
 // ones would nearly all be refused.
-fn compare_with_model(seed: u64, max_held: Size, max_backlog: Size) -> Set<Sight> {
-  var rng = random.new(seed), model = Model { max_held, max_backlog }
-  var hub = Broker(max_held, max_backlog, 1 << 30)
+fn compare_with_model(seed: u64, max_held: Size, max_backlog: Size, max_kept: Size) -> Set<Sight> {
+  var rng = random.new(seed), model = Model { max_held, max_backlog, max_kept }
+  var hub = Broker(max_held, max_backlog, max_kept)
   var received = List<List<Text>>()
   var seen = Set<Sight>()
   for step in 0..80 {
@@ -318,25 +374,32 @@ fn compare_with_model(seed: u64, max_held: Size, max_backlog: Size) -> Set<Sight
       }
       10 => model.second += 1 + rng.below(2)
       else => {
-        var subscriber = ModelSubscriber { required: [], optional: [], wait: rng.below(5), step }
-        for name in instruments {
-          role = rng.below(4)
-          if role < 2 { subscriber.required.push(name) }
-          if role == 2 { subscriber.optional.push(name) }
-        }
-
+        subscriber = model.random_subscriber(edit rng, number)
         request = Request(
           required: Set.of(subscriber.required),
           optional: Set.of(subscriber.optional),
           wait: 1s * subscriber.wait,
+          range: subscriber.range,
         )
 
-        expect hub.subscribe(request) == model.subscribers.size
+        if model.is_too_far_behind(subscriber) {
+          expect hub.subscribe(request, now) fails :too_far_behind
+          seen.add(:refused)
+          continue
+        }
+
+        accepted = hub.subscribe(request, now)
+        is_told = subscriber.range is some(range) and range.first <= (model.dropped else -1)
+        expect accepted.id == model.subscribers.size
+        expect accepted.gone == if is_told { model.dropped } else { none }
+        if is_told { seen.add(:told_of_gone) }
         model.subscribers.push(subscriber)
         received.push([])
       }
     }
 
+    model.trim_history()
+    if rng.below(60) == 0 { expect hub.drop_lowest_shot() == model.drop_lowest_shot() }
     connected = model.status().subscribers
     model.cut_off_laggards()
     if model.status().subscribers < connected { seen.add(:cut_off) }
@@ -373,14 +436,19 @@ fn compare_with_model(seed: u64, max_held: Size, max_backlog: Size) -> Set<Sight
 }
 
 test "the broker agrees with a model that keeps every event" (seed: u64) {
-  _ = compare_with_model(seed, 1 << 30, 1 << 30)
+  _ = compare_with_model(seed, 1 << 30, 1 << 30, 1 << 30)
 }
 
 test "it agrees when there's little room, too" (seed: u64) {
-  _ = compare_with_model(seed, each(4_000, 9_000), each(5_000, 1 << 30))
+  _ = compare_with_model(
+    seed,
+    each(4_000, 9_000),
+    each(5_000, 1 << 30),
+    [0, 12_000, 1 << 30][Int(seed % 3)],
+  )
 }
 
-test "the runs with little room do reach both quotas" {
-  runs = List.filled_by(40, seed => compare_with_model(u64(seed), 4_000, 5_000))
+test "the runs with little room do reach each quota" {
+  runs = List.filled_by(40, seed => compare_with_model(u64(seed), 4_000, 5_000, 12_000))
   for sight in Sight.all { expect runs.count(seen => seen.has(sight)) >= 10 }
 }

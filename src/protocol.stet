@@ -3,7 +3,7 @@ import time
 import ./batch { Run }
 import ./broker { Status }
 import ./reading { Reading, ShotNumber, Stamp, Time }
-import ./subscription { Bundle, Message, Request }
+import ./subscription { Bundle, Message, Range, Request }
 
 const max_name_size = 64
 const max_instruments = 1_000  // in one subscription
@@ -22,17 +22,16 @@ pub fn parse_command(line: [u8]) -> Command? {
   text = try line.utf8()
   if text.strip_prefix("publish ") is some(rest) { return :publish(try parse_reading(rest)) }
 
-  // No other command has more than seven words, and a list of millions would use up memory.
-  if text.words().count() > 7 { return none }
-  match text.words().list() {
+  // No other command has more than nine words, and a list of millions would use up memory.
+  if text.words().count() > 9 { return none }
+  words = text.words().list()
+  match words {
     ["begin", shot, start] => :begin(try parse_number(shot), try parse_number(start))
     ["end", shot, end] => :end(try parse_number(shot), try parse_number(end))
     ["status"] => :status
-    ["subscribe", "wait", wait, "require", required] => parse_subscribe(wait, required, none)
-    ["subscribe", "wait", wait, "optional", optional] => parse_subscribe(wait, none, optional)
-    ["subscribe", "wait", wait, "require", required, "optional", optional] => {
-      parse_subscribe(wait, required, optional)
-    }
+    ["subscribe", .., "from", first] =>
+      parse_terms(words[..words.size - 2], Range { first: try parse_number(first) })
+    ["subscribe", ..] => parse_terms(words, none)
     else => none
   }
 }
@@ -63,13 +62,25 @@ fn parse_reading(text: Str) -> Reading? {
   Reading { instrument, stamp, payload }
 }
 
-fn parse_subscribe(wait: Str, required: Str?, optional: Str?) -> Command? {
+fn parse_terms(words: [Str], range: Range?) -> Command? {
+  match words {
+    ["subscribe", "wait", wait, "require", required] => parse_subscribe(wait, required, none, range)
+    ["subscribe", "wait", wait, "optional", optional] =>
+      parse_subscribe(wait, none, optional, range)
+    ["subscribe", "wait", wait, "require", required, "optional", optional] => {
+      parse_subscribe(wait, required, optional, range)
+    }
+    else => none
+  }
+}
+
+fn parse_subscribe(wait: Str, required: Str?, optional: Str?, range: Range?) -> Command? {
   required_names = try parse_names(required)
   optional_names = try parse_names(optional)
   limit = try time.parse_duration(wait)
   if limit < 0s or required_names.has_any(optional_names) { return none }
   if required_names.size + optional_names.size > max_instruments { return none }
-  :subscribe(Request(required_names, optional_names, limit))
+  :subscribe(Request(required_names, optional_names, limit, range))
 }
 
 fn parse_names(list: Str?) -> Set<Text>? {
@@ -80,6 +91,10 @@ fn parse_names(list: Str?) -> Set<Text>? {
   }
 
   names
+}
+
+pub fn subscribe_reply(gone: ShotNumber?) -> Text {
+  if gone is some(shot) { "subscribed\ngone {shot}\n" } else { "subscribed\n" }
 }
 
 pub fn status_reply(status: Status) -> Text {

@@ -43,6 +43,29 @@ test "a subscription may name up to a thousand instruments" {
 expect parse_command("subscribe wait 5m optional c")
   == :subscribe(Request(required: Set(), optional: Set.of(["c"]), wait: 5m))
 
+fn range_in(terms: Str) -> Range? {
+  :subscribe(request) = parse_command("subscribe wait 1s {terms}") else panic("it's a bad command")
+  request.range
+}
+
+expect range_in("require a optional b from 0") == Range { first: 0 }
+
+// These words are still good names.
+expect range_in("require from from 7") == Range { first: 7 }
+expect range_in("require from optional 7") is none
+
+test "a malformed range isn't a command" {
+  rest = each(
+    "require a from -1",
+    "require a from",
+    "require a from 1 from 2",
+    "from 1 require a",
+    "from 1",
+    "require from 1",
+  )
+  expect parse_command("subscribe wait 1s {rest}") is none
+}
+
 // These limits are written out, so that a change to the code's constants doesn't change them too.
 test "a name has 1 to 64 letters, digits or `_-./:`" {
   allowed = "abcdefghijklmnopqrstuvwxyzABCDEFGHIJKLMNOPQRSTUVWXYZ0123456789_-./:"

@@ -4,6 +4,7 @@ must only panic explicitly
 
 import tasks
 import ./batch { Batch }
+import ./catch_up
 import ./history { History }
 import ./reading { ShotNumber }
 import ./subscription { Message, Request, Subscription }
@@ -114,31 +115,36 @@ pub fn Subscribers.new(max_backlog: Size, max_kept: Size) -> Subscribers {
 
 pub fn Subscribers.count(self) -> Size { @by_id.size }
 
-// Unless there were 500 already, there's now a subscription with a new id and just these terms.
+// There's now a subscription with a new id and just these terms.
 pub spec fn Subscribers.has_added(
   self,
   before: Subscribers,
   request: Request,
-  id: SubscriberId?,
+  added: Accepted,
 ) -> Bool {
-  added = id else return before.by_id.size >= 500 and identical(self, before)
-  before.by_id.size < 500
-    and not before.by_id.has(added)
-    and @changes_only(before, added)
-    and @by_id.get(added) is some(member)
+  not before.by_id.has(added.id)
+    and @changes_only(before, added.id)
+    and @by_id.get(added.id) is some(member)
     and identical(member.request, request)
-    and member.begun.is_empty()
+    and (request.range is not none or member.begun.is_empty())
 }
 
-// Returns none if there are too many subscribers.
-pub fn Subscribers.add(edit self, take request: Request) -> SubscriberId? {
-  claim @has_added(old self, old request, result)
+// `gone` is the highest dropped shot, if the request reaches back that far.
+pub data Accepted { id: SubscriberId, gone: ShotNumber? }
 
-  if @by_id.size >= max_subscribers { return none }
+pub type Refusal = full | too_far_behind
+
+pub fn Subscribers.add(edit self, request: Request, now: MonotonicTime) -> Accepted fails Refusal {
+  claim if succeeds { @has_added(old self, request, result) } else { identical(self, old self) }
+  claim (fails :full) == ((old self).count() >= 500)
+  claim if fails :too_far_behind { request.range is not none }
+
+  if @by_id.size >= max_subscribers { fail :full }
+  member = catch_up.start(request, @history, @max_backlog, now) else fail :too_far_behind
   id = @next_id
   @next_id += 1
-  @by_id[id] = Subscription(request)
-  id
+  @by_id[id] = member
+  Accepted { id, gone: catch_up.gone(request, @history) }
 }
 
 pub fn Subscribers.remove(edit self, id: SubscriberId) {

@@ -10,16 +10,25 @@ pub const bytes_per_name = 128  // what a backlog is charged for each required o
 
 const far_from_overflow = 1 << 60  // more than a backlog and a batch of readings can come to
 
+// The shot numbers that follow `from`.
+pub data Range { first: ShotNumber }
+
 // What a subscriber asked for.
 pub type Request {
   pub readonly instruments: Frozen<Set<Text>>,  // both required and optional
   pub readonly required: Names,
   pub readonly wait: Duration,
+  pub readonly range: Range?,  // none for whichever shots are still to come
 }
   claim identical(@required.among, @instruments)
 
-pub fn Request.new(required: Set<Text>, optional: Set<Text>, wait: Duration) -> Request {
-  claim result.wait == wait and every name: Text {
+pub fn Request.new(
+  required: Set<Text>,
+  optional: Set<Text>,
+  wait: Duration,
+  range: Range? = none,
+) -> Request {
+  claim result.wait == wait and result.range == range and every name: Text {
     result.required.has(name) == required.has(name)
       and result.instruments.has(name) == (required.has(name) or optional.has(name))
   }
@@ -28,7 +37,12 @@ pub fn Request.new(required: Set<Text>, optional: Set<Text>, wait: Duration) -> 
   var names = Names.none_of(instruments)
   for name in required { names.add(name) }
 
-  Request { instruments, required: names, wait }
+  Request { instruments, required: names, wait, range }
+}
+
+pub fn Request.covers(self, shot: ShotNumber) -> Bool {
+  range = @range else return true
+  range.first <= shot
 }
 
 spec fn Request.includes(self, placed: Placed) -> Bool {
@@ -107,13 +121,13 @@ pub type Message = bundle(Box<Bundle>) | supplements(Frozen<Run>) | lost(Box<Los
 
 pub type Subscription {
   pub readonly request: Request,
-  first_shot: ShotNumber? = none,  // the first that began after subscribing
+  first_shot: ShotNumber? = none,  // the first that it has a bundle for
   // In order of shot, and so of deadline. They're boxed because one `begin` can double the size of
   // every subscriber's Deque.
   waiting: Deque<Box<Bundle>> = Deque(),
   pub readonly outbox: List<Message> = [],
   pub readonly backlog: Int = 0,  // the bytes in `waiting` and `outbox`
-  pub readonly begun: ProofOnly<List<ShotNumber>> = proof_only([]),  // every shot since subscribing
+  pub readonly begun: ProofOnly<List<ShotNumber>> = proof_only([]),  // each of its shots so far
   pub readonly taken: ProofOnly<List<Message>> = proof_only([]),  // all that has left the outbox
   heard_at: ProofOnly<SpecMap<ShotNumber, MonotonicTime>> = proof_only(SpecMap()),  // each `begin`
 }
@@ -256,7 +270,8 @@ spec fn tell_of_loss(messages: [Message], shot: ShotNumber, name: Str) -> Bool {
 
 pub fn Subscription.new(take request: Request) -> Subscription { Subscription { request } }
 
-// Starts the bundle of a new shot, with the readings that arrived before its announcement.
+// Starts a shot's bundle, if it covers the shot, with the readings that have been placed so far.
+// `now` is when the shot's `begin` was heard.
 pub fn Subscription.begin(edit self, batch: Batch, now: MonotonicTime) {
   proved require every earlier in @begun { earlier < batch.shot }
   proved require @can_count(batch)
@@ -274,6 +289,7 @@ pub fn Subscription.begin(edit self, batch: Batch, now: MonotonicTime) {
   }
 
   @expire(now)
+  if not @request.covers(batch.shot) { return }
   @report_losses(batch)
   @begun = proof_only(@begun + [batch.shot])
   @heard_at = proof_only(@heard_at.with_entry(batch.shot, now))

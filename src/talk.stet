@@ -7,7 +7,7 @@ import ./broker { Hub }
 import ./memory { Lines, LongLine }
 import ./protocol
 import ./reading { Reading, overhead_bytes }
-import ./subscribers { SubscriberId, news_for }
+import ./subscribers { Accepted, SubscriberId, news_for }
 import ./subscription { Message, Request, bytes_per_name }
 import ./timeline { Conflict }
 
@@ -89,12 +89,15 @@ fn publish(take published: Reading) -> Text {
 unique type Subscriber { id: SubscriberId } cleanup Hub.unsubscribe(id)
 
 // Each subscriber's task is its own timer, and the only one that waits for its socket.
-fn feed(edit connection: listener.Connection, take request: Request) fails listener.EndReason {
+fn feed(edit connection: listener.Connection, request: Request) fails listener.EndReason {
   memory.drop_kept_shots()
   if not config.has_memory_for_growth() { fail :full }
-  subscriber = Subscriber { id: Hub.subscribe(request) else fail :full }
-  id = subscriber.id
-  connection.send("subscribed\n")
+  Accepted { id, gone } = Hub.subscribe(request, Clock.monotonic()) catch refusal {
+    return connection.send("bye {refusal.name}\n")
+  }
+
+  _subscriber = Subscriber { id }
+  connection.send(protocol.subscribe_reply(gone))
 
   // It isn't marked idle until it has sent its last, or a shutdown wouldn't wait for that.
   loop {
