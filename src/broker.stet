@@ -19,6 +19,7 @@ pub shared port Hub = Broker {
   drop_lowest_shot,
   take_messages,
   due_at,
+  is_finished_by,
   wake_all,
   status,
 }
@@ -290,6 +291,10 @@ pub fn Broker.due_at(self, id: SubscriberId) -> MonotonicTime {
   claim @subscribers.can_sleep_until(id, result)
 
   @subscribers.due_at(id)
+}
+
+pub fn Broker.is_finished_by(self, id: SubscriberId, time: MonotonicTime) -> Bool {
+  @subscribers.is_finished_by(id, time)
 }
 
 pub fn Broker.wake_all(self) { @subscribers.wake_all() }

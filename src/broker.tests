@@ -28,7 +28,8 @@ data ModelSubscriber {
   wait: Int,
   step: Int,
   range: Range? = none,
-  dropped: Int? = none,  // the highest shot that had been dropped when it subscribed
+  dropped: Int? = none,      // the highest shot that had been dropped when it subscribed
+  finished_at: Int? = none,  // a step
   is_gone: Bool = false,
   taken_bytes: Int = 0,
 }
@@ -180,14 +181,34 @@ fn Model.trim_history(edit self) {
 
 fn Model.shots_of(self, subscriber: ModelSubscriber) -> List<ModelShot> {
   range = subscriber.range else return @shots.filter(shot => shot.step > subscriber.step)
-  @shots.filter(shot => shot.number > (subscriber.dropped else -1) and range.first <= shot.number)
+  @shots.filter(
+    shot => shot.number > (subscriber.dropped else -1)
+      and range.first <= shot.number <= (range.last else shot.number)
+  )
+}
+
+fn ModelSubscriber.lasts_until(self, step: Int) -> Bool { step <= (@finished_at else step) }
+
+fn Model.finish_subscriptions(edit self) {
+  for id in 0..@subscribers.size {
+    subscriber = @subscribers[id]
+    last = subscriber.range?.last else continue
+    if subscriber.finished_at is not none or @shots.all(shot => shot.number < last) { continue }
+    bundles = @messages(subscriber).count(line => line.contains(" has "))
+    if bundles == @shots_of(subscriber).size { @subscribers[id].finished_at = @step }
+  }
 }
 
 fn ModelSubscriber.bundle_bytes(self) -> Int { 1024 + 128 * @required.size }
 
 fn Model.chosen_readings(self, subscriber: ModelSubscriber, shot: ModelShot) -> List<ModelReading> {
   chosen = subscriber.required + subscriber.optional
-  @readings.filter(entry => entry.shot == shot.number and chosen.has(entry.reading.instrument))
+  @readings.filter(
+    entry => entry.shot == shot.number
+      and chosen.has(entry.reading.instrument)
+      and entry.placed is some(event)
+      and subscriber.lasts_until(event.step)
+  )
 }
 
 // The step and the instrument of each `lost` line for the shot, in the order that they're sent.
@@ -196,7 +217,10 @@ fn Model.losses(self, subscriber: ModelSubscriber, shot: ModelShot) -> List<(Int
   var losses = List<(Int, Text)>()
   for entry in @readings {
     name = entry.reading.instrument
-    if entry.missed is some(miss) and miss.shot == shot.number and chosen.has(name) {
+    if entry.missed is some(miss)
+        and miss.shot == shot.number
+        and chosen.has(name)
+        and subscriber.lasts_until(miss.step) {
       losses.push_unique((max(miss.step, subscriber.step), name))
     }
   }
@@ -324,7 +348,15 @@ fn ModelSubscriber.bytes_in(self, messages: [Message]) -> Int {
 }
 
 // What a run has to reach now and then to be worth much.
-type Sight = evicted | full | cut_off | unsubscribed | told_of_loss | told_of_gone | refused
+type Sight =
+  | evicted
+  | full
+  | cut_off
+  | unsubscribed
+  | told_of_loss
+  | told_of_gone
+  | refused
+  | finished
 
 fn Model.random_subscriber(self, edit rng: random.Rng, near: Int) -> ModelSubscriber {
   var subscriber = ModelSubscriber {
@@ -341,8 +373,11 @@ fn Model.random_subscriber(self, edit rng: random.Rng, near: Int) -> ModelSubscr
     if role == 2 { subscriber.optional.push(name) }
   }
 
-  if rng.below(2) == 0 {
-    subscriber.range = Range { first: max(near + 1 - rng.below(8), 0) }
+  first = max(near + 1 - rng.below(8), 0)
+  subscriber.range = match rng.below(3) {
+    0 => none
+    1 => Range { first }
+    else => Range { first, last: first + rng.below(7) }
   }
 
   subscriber
@@ -402,6 +437,7 @@ fn compare_with_model(seed: u64, max_held: Size, max_backlog: Size, max_kept: Si
     if rng.below(60) == 0 { expect hub.drop_lowest_shot() == model.drop_lowest_shot() }
     connected = model.status().subscribers
     model.cut_off_laggards()
+    model.finish_subscriptions()
     if model.status().subscribers < connected { seen.add(:cut_off) }
     if model.status().evicted > 0 { seen.add(:evicted) }
     if rng.below(25) == 0 and not model.subscribers.is_empty() {
@@ -418,6 +454,12 @@ fn compare_with_model(seed: u64, max_held: Size, max_backlog: Size, max_kept: Si
       if subscriber.is_gone {
         expect hub.due_at(id) <= later and hub.take_messages(id, later) is none
         continue
+      }
+
+      expect hub.is_finished_by(id, later) == (subscriber.finished_at is not none)
+      if subscriber.finished_at is not none {
+        expect hub.due_at(id) <= later
+        seen.add(:finished)
       }
 
       if hub.due_at(id) <= later {

@@ -19,7 +19,7 @@ pub fn start(
   max_backlog: Size,
   now: MonotonicTime,
 ) -> Subscription? {
-  var member = Subscription(request)
+  var member = Subscription(request, past.gone)
   if request.range is none { return member }
   for kept in past.shots {
     member.begin(kept.batch, kept.heard_at)

@@ -678,6 +678,7 @@ test "a dropped shot is gone for newcomers, but not for those who already cover 
     }
 
     expect catch_up("c", "{terms} from 1") == ["gone 3"]
+    expect catch_up("d", "{terms} from 1 to 2") == ["gone 3", "bye done"]
     run_shot(4, "camera", "v")
     for name in ["a", "b", "c", "z"] {
       expect receive(name) == "bundle 4 1 complete\nreading 4 camera - v\n"
@@ -706,7 +707,7 @@ test "a catch-up names what was lost, and a shutdown ends its waiting" {
     expect send("lab", "end 1 100\n") == "ok\n"
     expect catch_up("a", "wait 5m require camera from 1")
       == ["lost 1 camera", "bundle 1 2 complete", "reading 1 camera 20 F", "reading 1 camera 30 F"]
-    subscribe("b", "wait 5m require laser from 1")
+    subscribe("b", "wait 5m require laser from 1 to 1")
     send_sigterm()
     expect receive("b") == "bundle 1 0 incomplete laser\nbye shutting_down\n"
   })
@@ -738,5 +739,53 @@ test "catch-ups that race with instruments get each reading once" {
       expect received.replace("supplement", "reading").lines()[2..]
         == ["reading 1 laser - a", "reading 1 laser - b", "reading 1 laser 5 c"]
     }
+  })
+}
+
+test "a subscription with `to` ends once its last bundle has gone, past or to come" {
+  with_server(() => {
+    for shot in 1..=3 { run_shot(shot, "laser", "v") }
+
+    expect catch_up("a", "wait 5m require laser from 2 to 2")
+      == ["bundle 2 1 complete", "reading 2 laser - v", "bye done"]
+    subscribe("b", "wait 5m require laser from 5 to 6")
+    subscribe("skipped", "wait 5m require laser from 6 to 6")
+    run_shot(4, "laser", "v")
+    expect send("lab", "begin 5 400\nbegin 7 500\n") == "ok\nok\n"
+    expect receive("b") == "" and receive("skipped") == "bye done\n"
+    expect send("lab", "publish laser shot 5 v\npublish laser shot 5 late\n")
+      == "placed 5\nplaced 5\n"
+    expect receive("b") == "bundle 5 1 complete\nreading 5 laser - v\nbye done\n"
+    expect send("lab", "status\n") == "shot 7 subscribers 0 held 0 no_shot 0 evicted 0\n"
+    for range in ["from 3 to 2", "from -1", "to 2"] {
+      expect send(range, "subscribe wait 5m require laser {range}\n") == "bye bad_command\n"
+    }
+  })
+}
+
+test "its waiting limit finishes it too" {
+  with_server(() => {
+    expect send("lab", "begin 1 0\n") == "ok\n"
+    subscribe("a", "wait 2s require laser from 1 to 1")
+    wait(2s)
+    expect receive("a") == "bundle 1 0 incomplete laser\nbye done\n"
+  })
+}
+
+test "a busy feed says `done` at a shutdown only if its waiting had already ended" {
+  (limit, reason) = each(("1s", "done"), ("2500ms", "shutting_down"), ("1m", "shutting_down"))
+  with_server(() => {
+    subscribe("a", "wait {limit} require camera from 2 to 3")
+    run_shot(2, "camera", frame())
+    expect send("lab", "begin 3 200\n") == "ok\n"
+    wait(2s)
+    (_, received) = tasks.all(
+      () => send_sigterm(),
+      () => {
+        wait(1s)
+        receive_lines("a")
+      },
+    )
+    expect received == frame_bundles([2]) + ["bundle 3 0 incomplete camera", "bye {reason}"]
   })
 }

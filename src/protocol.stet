@@ -22,8 +22,8 @@ pub fn parse_command(line: [u8]) -> Command? {
   text = try line.utf8()
   if text.strip_prefix("publish ") is some(rest) { return :publish(try parse_reading(rest)) }
 
-  // No other command has more than nine words, and a list of millions would use up memory.
-  if text.words().count() > 9 { return none }
+  // No other command has more than eleven words, and a list of millions would use up memory.
+  if text.words().count() > 11 { return none }
   words = text.words().list()
   match words {
     ["begin", shot, start] => :begin(try parse_number(shot), try parse_number(start))
@@ -31,6 +31,8 @@ pub fn parse_command(line: [u8]) -> Command? {
     ["status"] => :status
     ["subscribe", .., "from", first] =>
       parse_terms(words[..words.size - 2], Range { first: try parse_number(first) })
+    ["subscribe", .., "from", first, "to", last] =>
+      parse_terms(words[..words.size - 4], try parse_range(first, last))
     ["subscribe", ..] => parse_terms(words, none)
     else => none
   }
@@ -60,6 +62,12 @@ fn parse_reading(text: Str) -> Reading? {
   has_control = payload.bytes.any(byte => byte < ' ' and byte != '\t')
   if not is_name(instrument) or payload.size > max_payload_size or has_control { return none }
   Reading { instrument, stamp, payload }
+}
+
+fn parse_range(first_word: Str, last_word: Str) -> Range? {
+  first = try parse_number(first_word)
+  last = try parse_number(last_word)
+  if last < first { none } else { Range { first, last } }
 }
 
 fn parse_terms(words: [Str], range: Range?) -> Command? {

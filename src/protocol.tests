@@ -49,10 +49,12 @@ fn range_in(terms: Str) -> Range? {
 }
 
 expect range_in("require a optional b from 0") == Range { first: 0 }
+expect range_in("require a optional b from 3 to 3") == Range { first: 3, last: 3 }
 
 // These words are still good names.
 expect range_in("require from from 7") == Range { first: 7 }
 expect range_in("require from optional 7") is none
+expect range_in("require from optional to from 1 to 2") == Range { first: 1, last: 2 }
 
 test "a malformed range isn't a command" {
   rest = each(
@@ -61,6 +63,9 @@ test "a malformed range isn't a command" {
     "require a from 1 from 2",
     "from 1 require a",
     "from 1",
+    "require a from 1 to",
+    "require a to 2 from 1",
+    "require a from 1 to 9223372036854775808",
     "require from 1",
   )
   expect parse_command("subscribe wait 1s {rest}") is none

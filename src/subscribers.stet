@@ -336,6 +336,10 @@ pub fn Subscribers.due_at(self, id: SubscriberId) -> MonotonicTime {
   @by_id.get(id)?.due_at() else MonotonicTime.distant_past()
 }
 
+pub fn Subscribers.is_finished_by(self, id: SubscriberId, time: MonotonicTime) -> Bool {
+  @by_id.get(id) is some(member) and member.is_finished_by(time)
+}
+
 pub fn Subscribers.wake_all(self) {
   for id, _ in @by_id { news_for(id).wake_all() }
 }

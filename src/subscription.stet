@@ -10,8 +10,8 @@ pub const bytes_per_name = 128  // what a backlog is charged for each required o
 
 const far_from_overflow = 1 << 60  // more than a backlog and a batch of readings can come to
 
-// The shot numbers that follow `from`.
-pub data Range { first: ShotNumber }
+// The shot numbers that follow `from` and `to`.
+pub data Range { first: ShotNumber, last: ShotNumber? = none }
 
 // What a subscriber asked for.
 pub type Request {
@@ -42,8 +42,10 @@ pub fn Request.new(
 
 pub fn Request.covers(self, shot: ShotNumber) -> Bool {
   range = @range else return true
-  range.first <= shot
+  range.first <= shot <= (range.last else shot)
 }
+
+fn Request.ends_by(self, shot: ShotNumber) -> Bool { @range?.last is some(last) and last <= shot }
 
 spec fn Request.includes(self, placed: Placed) -> Bool {
   @instruments.has(placed.reading.instrument)
@@ -122,6 +124,7 @@ pub type Message = bundle(Box<Bundle>) | supplements(Frozen<Run>) | lost(Box<Los
 pub type Subscription {
   pub readonly request: Request,
   first_shot: ShotNumber? = none,  // the first that it has a bundle for
+  has_seen_last: Bool,  // whether a shot has begun that's at or past the end of its range
   // In order of shot, and so of deadline. They're boxed because one `begin` can double the size of
   // every subscriber's Deque.
   waiting: Deque<Box<Bundle>> = Deque(),
@@ -185,9 +188,9 @@ pub spec fn Subscription.has_nothing_overdue(self, now: MonotonicTime) -> Bool {
   every bundle in @waiting.items() { now < bundle.deadline }
 }
 
-// Nothing is queued or runs out of time before then.
+// Nothing is queued or runs out of time before then, and no `bye done` is owed.
 pub spec fn Subscription.can_sleep_until(self, wake_at: MonotonicTime) -> Bool {
-  (@outbox.is_empty() or wake_at == MonotonicTime.distant_past())
+  ((@outbox.is_empty() and not @is_finished()) or wake_at == MonotonicTime.distant_past())
     and if @has_steady_clock() {
       every bundle in @waiting.items() { wake_at <= bundle.deadline }
     }
@@ -268,7 +271,18 @@ spec fn tell_of_loss(messages: [Message], shot: ShotNumber, name: Str) -> Bool {
   }
 }
 
-pub fn Subscription.new(take request: Request) -> Subscription { Subscription { request } }
+// `gone` is the highest shot that it won't be told of.
+pub fn Subscription.new(take request: Request, gone: ShotNumber? = none) -> Subscription {
+  Subscription { has_seen_last: gone is some(shot) and request.ends_by(shot), request }
+}
+
+// Nothing more is queued from then on.
+pub fn Subscription.is_finished(self) -> Bool { @has_seen_last and @waiting.is_empty() }
+
+// The same, but allowing for a timer that's running late.
+pub fn Subscription.is_finished_by(self, time: MonotonicTime) -> Bool {
+  @has_seen_last and (@waiting.last()?.deadline else time) <= time
+}
 
 // Starts a shot's bundle, if it covers the shot, with the readings that have been placed so far.
 // `now` is when the shot's `begin` was heard.
@@ -289,6 +303,7 @@ pub fn Subscription.begin(edit self, batch: Batch, now: MonotonicTime) {
   }
 
   @expire(now)
+  if @request.ends_by(batch.shot) { @has_seen_last = true }
   if not @request.covers(batch.shot) { return }
   @report_losses(batch)
   @begun = proof_only(@begun + [batch.shot])
@@ -343,7 +358,8 @@ pub fn Subscription.deliver(edit self, batch: Batch, now: MonotonicTime) {
   // The subscriber's timer may be running late, and a reading after the limit is a supplement.
   @expire(now)
   first = @first_shot else return
-  if batch.shot < first { return }
+  if batch.shot < first or not @request.covers(batch.shot) { return }
+  if @is_finished() { return }
   @report_losses(batch)
   if @find_waiting(batch.shot) is some(at) {
     @add_to_bundle(at, batch)
@@ -496,10 +512,10 @@ pub fn Subscription.take_outbox(edit self) -> List<Message> {
 pub fn Subscription.due_at(self) -> MonotonicTime {
   // It's never too late, and never so early that an idle feed would spin.
   claim @can_sleep_until(result)
-  claim if @outbox.is_empty() and result != MonotonicTime.distant_future() {
+  claim if @outbox.is_empty() and not @is_finished() and result != MonotonicTime.distant_future() {
     any bundle in @waiting.items() { bundle.deadline == result }
   }
 
-  if not @outbox.is_empty() { return MonotonicTime.distant_past() }
+  if not @outbox.is_empty() or @is_finished() { return MonotonicTime.distant_past() }
   @waiting.first()?.deadline else MonotonicTime.distant_future()
 }

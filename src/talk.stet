@@ -1,5 +1,6 @@
 // Handles one connection. It answers each command, until one makes it a subscriber's feed.
 import net
+import runtime
 import tasks
 import server/config
 import server/listener
@@ -104,6 +105,7 @@ fn feed(edit connection: listener.Connection, request: Request) fails listener.E
     // A shutdown ends every waiting limit, and no command runs during one. So a batch that's taken
     // then leaves nothing behind.
     is_last = listener.is_stopping()
+    is_done = Hub.is_finished_by(id, time_before_shutdown())
     now = if is_last { MonotonicTime.distant_future() } else { Clock.monotonic() }
     messages = Hub.take_messages(id, now) else return connection.send("bye too_far_behind\n")
     memory.write_unless_short(
@@ -111,6 +113,7 @@ fn feed(edit connection: listener.Connection, request: Request) fails listener.E
       bytes_in(messages),
       () => send_messages(edit connection, messages),
     )
+    if is_done { return connection.send("bye done\n") }
     if is_last { break }
 
     due_at = Hub.due_at(id)
@@ -124,6 +127,11 @@ fn feed(edit connection: listener.Connection, request: Request) fails listener.E
 
   connection.mark_idle()
   fail :draining
+}
+
+// The present, or else when the shutdown began, which a busy feed may only notice seconds later.
+fn time_before_shutdown() -> MonotonicTime {
+  Clock.monotonic() - Duration.from_ms(runtime.read(:since_sigterm_ms) else 0)
 }
 
 pub fn wake_feeds_at_shutdown() {
