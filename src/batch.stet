@@ -131,6 +131,8 @@ pub fn Batch.new(shot: ShotNumber, readings: [Placed], lost: Lost = Lost()) -> B
   }
 }
 
+pub fn Batch.run_count(self) -> Size { @runs.size }
+
 pub fn Batch.absorb(edit self, later: Batch) {
   proved require later.shot == @shot and @bytes + later.bytes <= max_batch_bytes
   claim @shot == old @shot and @readings == old @readings + later.readings

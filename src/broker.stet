@@ -2,6 +2,7 @@
 must only panic explicitly
 
 import ./batch { Batch, max_batch_bytes }
+import ./catch_up
 import ./evictions { Evictions }
 import ./holding { Holding, Released }
 import ./reading { Reading, ShotNumber, Time }
@@ -13,6 +14,7 @@ pub shared port Hub = Broker {
   begin,
   end,
   publish,
+  catch_up_memory,
   subscribe,
   unsubscribe,
   cut_off_largest,
@@ -242,6 +244,10 @@ pub fn Broker.publish(edit self, take published: Reading, now: MonotonicTime) ->
       :no_shot
     }
   }
+}
+
+pub fn Broker.catch_up_memory(self, request: Request) -> Int {
+  catch_up.memory_needed(request, @subscribers.history)
 }
 
 pub fn Broker.subscribe(edit self, request: Request, now: MonotonicTime) -> Accepted fails Refusal {

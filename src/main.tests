@@ -789,3 +789,28 @@ test "a busy feed says `done` at a shutdown only if its waiting had already ende
     expect received == frame_bundles([2]) + ["bundle 3 0 incomplete camera", "bye {reason}"]
   })
 }
+
+test "a shortage of memory drops the kept shots before it refuses a reading or a subscriber" {
+  (command, reply) =
+    each(("publish laser shot 2 v", "error full"), ("subscribe wait 1m require laser", "bye full"))
+  with_server(() => {
+    for shot in 1..=2 { run_shot(shot, "laser", "v") }
+
+    runtime.simulate_memory_shortage(true)
+    expect send("other", "{command}\n") == "{reply}\n"
+    runtime.simulate_memory_shortage(false)
+    expect catch_up("a", "wait 1m require laser from 1") == ["gone 2"]
+  })
+}
+
+test "a long line is read whole, wherever it ends or pauses" {
+  size = each(4_095, 4_096, 4_097, 8_192, 70_000)
+  with_server(() => {
+    line = "publish laser shot 1 ".pad_end(size, 'x')
+    expect send("lab", "begin 1 0\n{line}\r") == "ok\n" and send("stuck", line) == ""
+    wait(59s)
+    expect send("lab", "\n{line}\n") == "placed 1\nplaced 1\n"
+    wait(1s)
+    expect receive("stuck") == "bye timed_out\n"
+  })
+}

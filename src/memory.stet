@@ -12,15 +12,26 @@ const harmless_bytes = 64 << 10
 // Reading and parsing a line can take this many times its size.
 const copies_per_line = 3
 
+// Kept shots stop growing this far ahead of a shortage, or nobody could catch up on them.
+const catch_up_room = 8 << 20
+
 // The runtime's measure leaves out the lines that are being read, yet it resets their connections
 // if there's no memory for them.
 fn has_spare(bytes: Int) -> Bool {
   config.has_memory_for_growth(bytes + copies_per_line * max(Lines.bytes(), protocol.max_line_size))
 }
 
-// Drops kept shots, lowest first, until memory isn't short or there are none left.
-pub fn drop_kept_shots() {
-  while not has_spare(0) and Hub.drop_lowest_shot() {}
+// Drops kept shots, lowest first, until memory is `spare` bytes from short or none is left.
+pub fn drop_kept_shots(spare: Int = 0) {
+  while not has_spare(spare) and Hub.drop_lowest_shot() {}
+}
+
+// Nothing is dropped for a catch-up. One that's more than a subscriber's share of `catch_up_room`
+// has to stay well clear of that room, or the next reading would have shots dropped to restore it.
+pub fn can_hold_catch_up(bytes: Int) -> Bool {
+  share = catch_up_room / (Hub.status().subscribers + 1)
+  bytes <= harmless_bytes
+    or has_spare(if bytes <= share { bytes } else { bytes + 2 * catch_up_room })
 }
 
 // When memory is short, kept shots go first. Then the subscribers that take up the most are ended,
@@ -42,7 +53,7 @@ pub fn make_room() -> Bool {
       and write.id == id
   }
 
-  drop_kept_shots()
+  drop_kept_shots(catch_up_room)
   while not config.has_memory_for_growth(copies_per_line * protocol.max_line_size) {
     if Hub.drop_lowest_shot() { continue }  // One may have begun during the wait below.
 

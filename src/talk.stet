@@ -93,6 +93,7 @@ unique type Subscriber { id: SubscriberId } cleanup Hub.unsubscribe(id)
 fn feed(edit connection: listener.Connection, request: Request) fails listener.EndReason {
   memory.drop_kept_shots()
   if not config.has_memory_for_growth() { fail :full }
+  if not memory.can_hold_catch_up(Hub.catch_up_memory(request)) { fail :full }
   Accepted { id, gone } = Hub.subscribe(request, Clock.monotonic()) catch refusal {
     return connection.send("bye {refusal.name}\n")
   }

@@ -1,14 +1,7 @@
 // Runs the built broker through the announcements that give it the most to do.
 import net
 import tasks
-import ./harness { Client, Setup, connect, subscribe, use_up_memory, with_broker }
-
-// Much faster than reading it a line at a time.
-fn expect_text(edit client: Client, expected: Str) {
-  for chunk in expected.bytes.chunks(32 << 10) {
-    if client.connection.read_exact(chunk.size) != chunk { panic("a feed has the wrong text") }
-  }
-}
+import ./harness { Client, Setup, connect, expect_text, subscribe, use_up_memory, with_broker }
 
 fn check_wanted_release(port: net.Port) {
   var readers = List.filled_by(499, _ => subscribe(port, "wait 5m require counter"))

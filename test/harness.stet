@@ -30,6 +30,13 @@ pub fn connect(port: net.Port) -> Client {
 pub fn Client.ask(edit self, command: Str, reply: Str) { ask(edit @connection, command, reply) }
 pub fn Client.expect_line(edit self, expected: Str) { expect_line(edit @connection, expected) }
 
+// Much faster than reading it a line at a time.
+pub fn expect_text(edit client: Client, expected: Str) {
+  for chunk in expected.bytes.chunks(32 << 10) {
+    if client.connection.read_exact(chunk.size) != chunk { panic("a feed has the wrong text") }
+  }
+}
+
 // Sends the commands without waiting for each reply, as a fast instrument does.
 pub fn Client.ask_many(edit self, count: Int, reply: Str, command: fn(Int) -> Text) {
   for first in 0..count by 1_000 {
