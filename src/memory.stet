@@ -53,6 +53,7 @@ pub fn make_room() -> Bool {
       and write.id == id
   }
 
+  if has_spare(catch_up_room) { return true }  // Most commands need only this one check.
   drop_kept_shots(catch_up_room)
   while not config.has_memory_for_growth(copies_per_line * protocol.max_line_size) {
     if Hub.drop_lowest_shot() { continue }  // One may have begun during the wait below.
