@@ -170,7 +170,7 @@ fn deliver_released(
   now: MonotonicTime,
 ) {
   proved require released.agrees_with(shots) and shots.never_contradicts(members.delivered)
-  proved require released.bytes() <= max_batch_bytes
+  proved require released.bytes() <= max_batch_bytes / 2
   proved require every number, _ in released.by_shot { members.begun.has(number) }
   claim members.begun == old members.begun and shots.never_contradicts(members.delivered)
   claim members.delivered.size == old members.delivered.size + released.total()

@@ -2,9 +2,10 @@
 must only panic explicitly
 
 import ./batch { Batch }
-import ./history { History }
+import ./history { History, has_shot }
 import ./reading { ShotNumber }
 import ./subscription { Request, Subscription }
+import ./timeline { Placed }
 
 // A little more than a message, and a reference to a run, take up in lists that grow by doubling.
 const memory_per_message = 256
@@ -35,6 +36,28 @@ pub fn gone(request: Request, past: History) -> ShotNumber? {
   if highest >= (try request.range).first { highest } else { none }
 }
 
+// It has each of its shots whole, with word of what was lost, or none if it didn't ask for any.
+spec fn is_caught_up(member: Subscription, past: History) -> Bool {
+  member.gone == past.gone
+    and not member.has_declined
+    and member.follows(past.begun)
+    and (member.request.range is not none or member.begun.is_empty())
+    and has_readings(member, past)
+    and has_losses(member, past)
+}
+
+spec fn has_readings(member: Subscription, past: History) -> Bool {
+  every wanted: Placed { member.copies(wanted) == member.share(past.placed, wanted) }
+}
+
+spec fn has_losses(member: Subscription, past: History) -> Bool {
+  every name: Text {
+    every shot: ShotNumber {
+      if past.knows_of_loss(shot, name) { member.knows_of_loss(shot, name) }
+    }
+  }
+}
+
 // Each kept shot is begun as if it were new, but at its own time. Returns none if they don't fit
 // in the backlog.
 pub fn start(
@@ -43,9 +66,30 @@ pub fn start(
   max_backlog: Size,
   now: MonotonicTime,
 ) -> Subscription? {
+  claim if result is some(started) {
+    identical(started.request, request)
+      and started.backlog <= max_backlog
+      and is_caught_up(started, past)
+  } else {
+    request.range is not none
+  }
+
   var member = Subscription(request, past.gone)
   if request.range is none { return member }
-  for kept in past.shots {
+  for at, kept in past.shots {
+    spec seen = past.shots.items()[..at]
+    spec latest = if at == 0 { past.gone } else { some(past.shots[at - 1].batch.shot) }
+
+    invariant identical(member.request, request) and member.gone == past.gone
+    invariant not member.has_declined and member.backlog <= max_backlog
+    invariant every shot: ShotNumber {
+      member.begun.has(shot) == (request.covers(shot) and has_shot(seen, shot))
+    }
+
+    invariant member.has_seen_last == (latest is some(shot) and request.ends_by(shot))
+    invariant has_readings(member, past)
+    invariant has_losses(member, past)
+
     member.begin(kept.batch, kept.heard_at)
     member.expire(now)  // An overdue bundle comes ahead of the next shot.
     if member.backlog > max_backlog { return none }

@@ -3,7 +3,7 @@
 must only panic explicitly
 
 import tasks
-import ./batch { Batch }
+import ./batch { Batch, max_batch_bytes }
 import ./catch_up
 import ./history { History }
 import ./reading { ShotNumber }
@@ -33,6 +33,8 @@ pub type Subscribers {
   claim every _, member in @by_id { has_its_share(member, @delivered) }
   claim every placed in @delivered { @begun.has(placed.shot) }
   claim every _, member in @by_id { member.follows(@begun) }
+  // The history has been told of everything, and fits in its room.
+  claim @history.begun == @begun and @history.placed == @delivered and @history.fits()
   // Nobody is kept who is over the limit.
   claim every _, member in @by_id { member.backlog <= @max_backlog }
   claim every method { @max_backlog == old @max_backlog }
@@ -45,7 +47,9 @@ pub type Subscribers {
   }
 
 spec fn continues(member: Subscription, was: Subscription) -> Bool {
-  identical(member.request, was.request) and was.begun.is_prefix_of(member.begun)
+  identical(member.request, was.request)
+    and member.gone == was.gone
+    and was.begun.is_prefix_of(member.begun)
 }
 
 pub spec fn Subscribers.changes_only(self, before: Subscribers, id: SubscriberId) -> Bool {
@@ -81,7 +85,9 @@ pub spec fn Subscribers.can_sleep_until(self, id: SubscriberId, wake_at: Monoton
 pub spec fn Subscribers.has(self, id: SubscriberId) -> Bool { @by_id.has(id) }
 
 pub spec fn Subscribers.know_of_loss(self, shot: ShotNumber, name: Str) -> Bool {
-  @begun.has(shot) and every _, member in @by_id { member.knows_of_loss(shot, name) }
+  @begun.has(shot)
+    and @history.knows_of_loss(shot, name)
+    and every _, member in @by_id { member.knows_of_loss(shot, name) }
 }
 
 pub spec fn Subscribers.know_all_losses(self, before: Subscribers) -> Bool {
@@ -105,8 +111,12 @@ spec fn has_learned(
   }
 }
 
+// Only one that has declined a batch, because it was finished, may have less.
 spec fn has_its_share(member: Subscription, delivered: [Placed]) -> Bool {
-  every wanted: Placed { member.copies(wanted) == member.share(delivered, wanted) }
+  every wanted: Placed {
+    member.copies(wanted) == member.share(delivered, wanted)
+      or (member.has_declined and member.copies(wanted) < member.share(delivered, wanted))
+  }
 }
 
 pub fn Subscribers.new(max_backlog: Size, max_kept: Size) -> Subscribers {
@@ -115,7 +125,8 @@ pub fn Subscribers.new(max_backlog: Size, max_kept: Size) -> Subscribers {
 
 pub fn Subscribers.count(self) -> Size { @by_id.size }
 
-// There's now a subscription with a new id and just these terms.
+// There's now a subscription with a new id and just these terms. It's told of any gone shot that it
+// asked for, and no shot was dropped for it.
 pub spec fn Subscribers.has_added(
   self,
   before: Subscribers,
@@ -127,6 +138,16 @@ pub spec fn Subscribers.has_added(
     and @by_id.get(added.id) is some(member)
     and identical(member.request, request)
     and (request.range is not none or member.begun.is_empty())
+    and not member.has_declined
+    and @know_all_losses(before)
+    and identical(@history, before.history)
+    and member.gone == @history.gone
+    and added.gone
+      == if request.range is some(range) and @history.is_gone(range.first) {
+        @history.gone
+      } else {
+        none
+      }
 }
 
 // `gone` is the highest dropped shot, if the request reaches back that far.
@@ -161,13 +182,13 @@ pub fn Subscribers.begin(edit self, batch: Batch, now: MonotonicTime) {
     if batch.lost.has(name) { @know_of_loss(batch.shot, name) }
   }
 
-  claim every _, member in @by_id { member.begun.has(batch.shot) }
+  claim every _, member in @by_id {
+    member.begun.has(batch.shot) == member.request.covers(batch.shot)
+  }
 
   // Only a subscriber's own backlog can get it cut off.
   claim every id, was in old @by_id {
-    @by_id.has(id)
-      == (was.backlog + was.request.bundle_charge() + was.request.batch_charge(batch)
-        <= @max_backlog)
+    @by_id.has(id) == (was.backlog + was.request.shot_charge(batch) <= @max_backlog)
   }
 
   for id, edit member in @by_id {
@@ -178,8 +199,7 @@ pub fn Subscribers.begin(edit self, batch: Batch, now: MonotonicTime) {
         } else {
           continues(current, was)
             and has_learned(current, was, batch, @begun)
-            and current.backlog
-              == was.backlog + was.request.bundle_charge() + was.request.batch_charge(batch)
+            and current.backlog == was.backlog + was.request.shot_charge(batch)
         }
     }
 
@@ -209,10 +229,15 @@ pub fn Subscribers.begin(edit self, batch: Batch, now: MonotonicTime) {
   @begun = proof_only(@begun + [batch.shot])
   @delivered = proof_only(@delivered + batch.readings)
   remove_laggards(edit @by_id, @max_backlog)
+  prove every id, member in @by_id {
+    (old @by_id).get(id) is some(was)
+      and continues(member, was)
+      and has_learned(member, was, batch, old @begun)
+  }
 }
 
 pub fn Subscribers.deliver(edit self, batch: Batch, now: MonotonicTime) {
-  proved require @begun.has(batch.shot)
+  proved require @begun.has(batch.shot) and batch.bytes <= max_batch_bytes / 2
   claim @begun == old @begun and @delivered == old @delivered + batch.readings
   claim @know_all_losses(old self)
   claim every name: Text {
@@ -221,7 +246,7 @@ pub fn Subscribers.deliver(edit self, batch: Batch, now: MonotonicTime) {
 
   claim every id, was in old @by_id {
     @by_id.has(id)
-      == (not was.begun.has(batch.shot)
+      == (not was.takes(batch, now)
         or was.backlog + was.request.batch_charge(batch) <= @max_backlog)
   }
 
@@ -237,7 +262,7 @@ pub fn Subscribers.deliver(edit self, batch: Batch, now: MonotonicTime) {
             and has_learned(current, was, batch, @begun)
             and current.backlog
               == was.backlog
-                + if was.begun.has(batch.shot) { was.request.batch_charge(batch) } else { 0 }
+                + if was.takes(batch, now) { was.request.batch_charge(batch) } else { 0 }
         }
     }
 
@@ -312,7 +337,11 @@ pub fn Subscribers.cut_off_largest(edit self, above: Int) -> SubscriberId? {
   id
 }
 
-pub fn Subscribers.drop_lowest_shot(edit self) -> Bool { @history.drop_lowest() }
+pub fn Subscribers.drop_lowest_shot(edit self) -> Bool {
+  claim identical(@by_id, old @by_id) and result == (old @history.shots.size > 0)
+
+  @history.drop_lowest()
+}
 
 // Returns none if the subscription was ended for being too far behind.
 pub fn Subscribers.take_messages(

@@ -41,11 +41,18 @@ pub fn Request.new(
 }
 
 pub fn Request.covers(self, shot: ShotNumber) -> Bool {
+  claim result
+    == if @range is some(asked) {
+      shot >= asked.first and if asked.last is some(last) { shot <= last }
+    }
+
   range = @range else return true
   range.first <= shot <= (range.last else shot)
 }
 
-fn Request.ends_by(self, shot: ShotNumber) -> Bool { @range?.last is some(last) and last <= shot }
+pub fn Request.ends_by(self, shot: ShotNumber) -> Bool {
+  @range?.last is some(last) and last <= shot
+}
 
 spec fn Request.includes(self, placed: Placed) -> Bool {
   @instruments.has(placed.reading.instrument)
@@ -56,7 +63,7 @@ spec fn Request.reading_charge(self, readings: [Placed]) -> Int {
   chosen_bytes(readings, @instruments)
 }
 
-pub spec fn Request.bundle_charge(self) -> Int { overhead_bytes + @required.size * bytes_per_name }
+spec fn Request.bundle_charge(self) -> Int { overhead_bytes + @required.size * bytes_per_name }
 
 // The `lost` lines that come with a batch count as one small message.
 spec fn Request.loss_charge(self, batch: Batch) -> Int {
@@ -65,6 +72,10 @@ spec fn Request.loss_charge(self, batch: Batch) -> Int {
 
 pub spec fn Request.batch_charge(self, batch: Batch) -> Int {
   @reading_charge(batch.readings) + @loss_charge(batch)
+}
+
+pub spec fn Request.shot_charge(self, first: Batch) -> Int {
+  if @covers(first.shot) { @bundle_charge() + @batch_charge(first) } else { 0 }
 }
 
 spec fn Request.charge(self, message: Message) -> Int {
@@ -124,7 +135,8 @@ pub type Message = bundle(Box<Bundle>) | supplements(Frozen<Run>) | lost(Box<Los
 pub type Subscription {
   pub readonly request: Request,
   first_shot: ShotNumber? = none,  // the first that it has a bundle for
-  has_seen_last: Bool,  // whether a shot has begun that's at or past the end of its range
+  // whether a shot has begun that's at or past the end of its range
+  pub readonly has_seen_last: Bool,
   // In order of shot, and so of deadline. They're boxed because one `begin` can double the size of
   // every subscriber's Deque.
   waiting: Deque<Box<Bundle>> = Deque(),
@@ -133,7 +145,15 @@ pub type Subscription {
   pub readonly begun: ProofOnly<List<ShotNumber>> = proof_only([]),  // each of its shots so far
   pub readonly taken: ProofOnly<List<Message>> = proof_only([]),  // all that has left the outbox
   heard_at: ProofOnly<SpecMap<ShotNumber, MonotonicTime>> = proof_only(SpecMap()),  // each `begin`
+  // the highest that had been dropped when it subscribed
+  pub readonly gone: ProofOnly<ShotNumber?>,
+  pub readonly has_declined: ProofOnly<Bool> = proof_only(false),  // a batch of one of its shots
 }
+  // It takes all that it's owed until it's finished.
+  claim if @has_declined { @is_finished() }
+  claim every method except [deliver] { @has_declined == old @has_declined }
+  claim every method except [begin] { @has_seen_last == old @has_seen_last }
+  claim every shot in @begun { @request.covers(shot) }
   // Each shot has one bundle, which is either waiting or has been sent, and no other shot has any.
   claim every shot: ShotNumber {
     bundles_in(@taken, shot)
@@ -152,7 +172,7 @@ pub type Subscription {
   claim are_in_order(@waiting.items())
   claim every shot in @begun { @first_shot is some(first) and first <= shot }
   claim if @first_shot is some(first) { @begun.has(first) }
-  claim every method { identical(@request, old @request) }
+  claim every method { identical(@request, old @request) and @gone == old @gone }
   // What has been queued is never changed or reordered.
   claim every method except [take_outbox] {
     identical(@taken, old @taken) and (old @outbox).is_prefix_of(@outbox)
@@ -220,7 +240,7 @@ spec fn copies_in(messages: [Message], wanted: Placed) -> Int {
 }
 
 // How many copies it should get out of these readings: all of them, if it chose the instrument and
-// had subscribed when the shot began.
+// the shot is one of its own.
 pub spec fn Subscription.share(self, readings: [Placed], wanted: Placed) -> Int {
   if @request.includes(wanted) and @begun.has(wanted.shot) { readings.count_of(wanted) } else { 0 }
 }
@@ -246,12 +266,28 @@ spec fn bundles_in(messages: [Message], shot: ShotNumber) -> Int {
   messages.count(message => message is :bundle(bundle) and bundle.shot == shot)
 }
 
-// It has been told of each of these shots from its first one on, and of no other.
+// It has each of these shots that it covers, from its first one on, and no other. With a range,
+// that's all of them that weren't gone.
 pub spec fn Subscription.follows(self, shots: [ShotNumber]) -> Bool {
   (every shot in @begun { shots.has(shot) })
-    and if @first_shot is some(first) {
-      @begun.has(first) and every shot in shots { shot < first or @begun.has(shot) }
-    }
+    and (if @first_shot is some(first) {
+      @begun.has(first)
+        and every shot in shots { shot < first or @begun.has(shot) == @request.covers(shot) }
+    })
+    and (@request.range is none or every shot in shots {
+      @begun.has(shot) == (@request.covers(shot) and shot > (@gone else -1))
+    })
+    and (if @gone is some(shot) { shots.has(shot) })
+    and @has_seen_last == any shot in shots { @request.range?.last is some(last) and shot >= last }
+}
+
+// Its last shot has begun, and all of its waiting has run out by then.
+spec fn Subscription.is_over_at(self, time: MonotonicTime) -> Bool {
+  @has_seen_last and every bundle in @waiting.items() { bundle.deadline <= time }
+}
+
+pub spec fn Subscription.takes(self, batch: Batch, now: MonotonicTime) -> Bool {
+  @begun.has(batch.shot) and not @is_over_at(now)
 }
 
 pub spec fn Subscription.can_count(self, batch: Batch) -> Bool {
@@ -260,7 +296,7 @@ pub spec fn Subscription.can_count(self, batch: Batch) -> Bool {
 
 // If it would have got the instrument's readings of that shot, it has been told that one was lost.
 pub spec fn Subscription.knows_of_loss(self, shot: ShotNumber, name: Str) -> Bool {
-  if @begun.has(shot) and @request.instruments.has(name) {
+  if @begun.has(shot) and @request.instruments.has(name) and not @has_declined {
     tell_of_loss(@taken, shot, name) or tell_of_loss(@outbox, shot, name)
   }
 }
@@ -273,7 +309,11 @@ spec fn tell_of_loss(messages: [Message], shot: ShotNumber, name: Str) -> Bool {
 
 // `gone` is the highest shot that it won't be told of.
 pub fn Subscription.new(take request: Request, gone: ShotNumber? = none) -> Subscription {
-  Subscription { has_seen_last: gone is some(shot) and request.ends_by(shot), request }
+  Subscription {
+    has_seen_last: gone is some(shot) and request.ends_by(shot),
+    gone: proof_only(gone),
+    request,
+  }
 }
 
 // Nothing more is queued from then on.
@@ -281,6 +321,8 @@ pub fn Subscription.is_finished(self) -> Bool { @has_seen_last and @waiting.is_e
 
 // The same, but allowing for a timer that's running late.
 pub fn Subscription.is_finished_by(self, time: MonotonicTime) -> Bool {
+  claim if @has_steady_clock() { result == @is_over_at(time) }
+
   @has_seen_last and (@waiting.last()?.deadline else time) <= time
 }
 
@@ -288,14 +330,22 @@ pub fn Subscription.is_finished_by(self, time: MonotonicTime) -> Bool {
 // `now` is when the shot's `begin` was heard.
 pub fn Subscription.begin(edit self, batch: Batch, now: MonotonicTime) {
   proved require every earlier in @begun { earlier < batch.shot }
+  proved require not (@has_seen_last and @request.covers(batch.shot))
   proved require @can_count(batch)
   claim every name: Text {
     if batch.lost.has(name) { @knows_of_loss(batch.shot, name) }
   }
 
-  claim @begun == old @begun + [batch.shot] and @first_shot == (old @first_shot else batch.shot)
-  claim identical(@heard_at, (old @heard_at).with_entry(batch.shot, now))
-  claim @backlog == old @backlog + @request.bundle_charge() + @request.batch_charge(batch)
+  claim if @request.covers(batch.shot) {
+    @begun == old @begun + [batch.shot]
+      and @first_shot == (old @first_shot else batch.shot)
+      and identical(@heard_at, (old @heard_at).with_entry(batch.shot, now))
+  } else {
+    @begun == old @begun and @first_shot == old @first_shot and identical(@heard_at, old @heard_at)
+  }
+
+  claim @has_seen_last == (old @has_seen_last or @request.ends_by(batch.shot))
+  claim @backlog == old @backlog + @request.shot_charge(batch)
   claim @gives_up_only_when_due(old self, now)
   claim every message in @outbox[old @outbox.size..] { message is not :supplements(_) }
   claim every wanted: Placed {
@@ -332,18 +382,24 @@ pub fn Subscription.begin(edit self, batch: Batch, now: MonotonicTime) {
 // A batch is taken whole, so that an optional reading isn't made a supplement by a required one
 // that was placed at the same moment.
 pub fn Subscription.deliver(edit self, batch: Batch, now: MonotonicTime) {
-  proved require if @first_shot is some(first) { batch.shot < first or @begun.has(batch.shot) }
+  proved require if @first_shot is some(first) {
+    batch.shot < first or @begun.has(batch.shot) == @request.covers(batch.shot)
+  }
+
   proved require @can_count(batch)
   claim every name: Text {
     if batch.lost.has(name) { @knows_of_loss(batch.shot, name) }
   }
 
+  claim @has_declined
+    == (old @has_declined or (@begun.has(batch.shot) and (old self).is_over_at(now)))
   claim @backlog
-    == old @backlog + if @begun.has(batch.shot) { @request.batch_charge(batch) } else { 0 }
+    == old @backlog + if (old self).takes(batch, now) { @request.batch_charge(batch) } else { 0 }
   claim @begun == old @begun and @first_shot == old @first_shot
   claim @gives_up_only_when_due(old self, now)
   claim every wanted: Placed {
-    @copies(wanted) == (old self).copies(wanted) + @share(batch.readings, wanted)
+    @copies(wanted)
+      == (old self).copies(wanted) + if @has_declined { 0 } else { @share(batch.readings, wanted) }
   }
 
   // A supplement only comes after its shot's bundle.
@@ -359,7 +415,11 @@ pub fn Subscription.deliver(edit self, batch: Batch, now: MonotonicTime) {
   @expire(now)
   first = @first_shot else return
   if batch.shot < first or not @request.covers(batch.shot) { return }
-  if @is_finished() { return }
+  if @is_finished() {
+    @has_declined = proof_only(true)
+    return
+  }
+
   @report_losses(batch)
   if @find_waiting(batch.shot) is some(at) {
     @add_to_bundle(at, batch)
@@ -476,11 +536,14 @@ pub fn Subscription.expire(edit self, now: MonotonicTime) {
   claim @gives_up_only_when_due(old self, now)
   claim every message in @outbox[old @outbox.size..] { message is :bundle(_) }
   claim @backlog == old @backlog
+  claim @is_finished() == (old self).is_over_at(now)
   claim @waiting.is_empty() or now < @waiting[0].deadline
   claim if @has_steady_clock() { @has_nothing_overdue(now) }
   claim every wanted: Placed { @copies(wanted) == (old self).copies(wanted) }
 
   while not @waiting.is_empty() and @waiting[0].deadline <= now {
+    invariant @is_over_at(now) == (old self).is_over_at(now)
+
     @outbox.push(:bundle(@waiting.remove(0)))
   }
 }
