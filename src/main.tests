@@ -814,3 +814,16 @@ test "a long line is read whole, wherever it ends or pauses" {
     expect receive("stuck") == "bye timed_out\n"
   })
 }
+
+test "a catch-up is told of losses that were too many to record by name" {
+  with_server(() => {
+    expect send("lab", "begin 1 0\n") == "ok\n"
+    round = List.filled_by(800, n => "publish probe-{n} time 5 v\n").join("")
+    for _ in 0..4 { expect send("lab", round) == "held\n".repeat(800) }
+
+    expect send("lab", "end 1 100\n") == "ok\n"
+    lines = catch_up("a", "wait 1m require probe-7 optional probe-10,camera from 1 to 1")
+    expect lines[..3] == ["lost 1 camera", "lost 1 probe-10", "lost 1 probe-7"]
+    expect lines[3].starts_with("bundle 1 ") and lines.last() == "bye done"
+  })
+}
