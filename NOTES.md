@@ -54,6 +54,11 @@ None.
   every instrument counts as one name, and gives a catch-up a line for each chosen instrument.
 - A backlog or a batch of 64 KiB or less never ends its subscriber because memory is short. A new
   subscriber may get `bye full` then, once no shot is kept, and nobody is cut off for it.
+- A catch-up that fits neither its backlog nor the memory gets `bye full`. One of up to about 200
+  small shots is only refused for memory if any other subscriber would be.
+- A catch-up holds on to its readings until all of it is written. If memory runs short meanwhile,
+  dropping those shots frees little, so every kept shot may go, and then the catch-up is reset.
+- At a shutdown, a subscription with `to` gets `bye done` if it had finished before the signal.
 - A held reading counts as arriving when it's placed. So it's a supplement if the boundary that
   places it comes after the waiting limit. A reading placed exactly at the limit is one too, unless
   the limit is 0 and the reading came before the shot's `begin`.

@@ -2,7 +2,8 @@
 
 A TCP broker that gathers instrument readings by shot. Each subscriber gets one bundle per shot, as
 soon as its required instruments have reported, or with what's missing named when its waiting limit
-runs out. Readings that come later are sent as supplements.
+runs out. Readings that come later are sent as supplements. The latest shots are kept, so that a
+subscriber can catch up on them.
 
     stet build
     tmp/main --listen 127.0.0.1:7400
@@ -42,10 +43,12 @@ client has to read them.
 | `begin SHOT TIME`, `end SHOT TIME` | `ok`, or `error` and then `out_of_order`, `already_announced` or `unknown_shot` |
 | `publish NAME shot SHOT PAYLOAD`, `publish NAME time TIME PAYLOAD` | `placed SHOT`, `held` (its shot isn't known yet), `error no_shot` or `error full` |
 | `subscribe wait LIMIT require NAME,… optional NAME,…`, where either list may be left out | `subscribed` |
+| The same, and then `from FIRST` or `from FIRST to LAST` | `subscribed` and a catch-up, or `bye too_far_behind` |
 | `status` | `shot SHOT subscribers N held N no_shot N evicted N`, with the latest shot or `-` |
 
-- SHOT and TIME are whole numbers from 0 to 2^63 − 1. A TIME is in nanoseconds on the experiment's
-  clock, and is never compared with the broker's. A LIMIT looks like `250ms`, `30s` or `5m`.
+- SHOT, FIRST, LAST and TIME are whole numbers from 0 to 2^63 − 1, and LAST can't be below FIRST. A
+  TIME is in nanoseconds on the experiment's clock, and is never compared with the broker's. A LIMIT
+  looks like `250ms`, `30s` or `5m`.
 - A NAME has 1 to 64 letters, digits or `_-./:`. A PAYLOAD is the rest of the line, and is passed on
   unchanged. It may have no ASCII control character below space but tab, so encode binary data.
 
@@ -54,9 +57,9 @@ including, its `end`. If it has no `end`, the `begin` of the very next number en
 held until its shot's end is known, so either announce the end ahead of time, or have subscribers
 wait longer than a shot lasts. It's safe to repeat an announcement.
 
-**A subscription** starts with the next shot, and lasts until its connection closes, even by half.
-Its limit runs from when the broker hears each `begin`. Its connection takes no more commands, and
-receives these, where TIME is `-` for a reading that gave a shot number:
+**A subscription** starts with the next shot unless it has a `from`, and ends if its connection
+closes, even by half. Its limit runs from when the broker first hears each `begin`. Its connection
+takes no more commands, and receives these, where TIME is `-` for a reading that gave a shot number:
 
 | Line | Meaning |
 |-|-|
@@ -65,19 +68,60 @@ receives these, where TIME is `-` for a reading that gave a shot number:
 | `reading SHOT NAME TIME PAYLOAD` | A reading in that bundle |
 | `supplement SHOT NAME TIME PAYLOAD` | A reading that was placed after its shot's bundle was sent |
 | `lost SHOT NAME` | A reading that you would have got was evicted while it was held |
+| `gone SHOT` | This shot and all before it are no longer kept, and you get nothing for them |
 
 **`lost` lines** are sent at the announcement that would have placed the reading, one for each shot
 and name. A shot's are sorted by name, and come before any bundle or supplement with a reading that
 the announcement places in that shot. A lost reading doesn't count as its instrument reporting, and
 a bundle that follows may still say `complete`.
 
+**A catch-up** comes first with `from`, which covers exactly the shots from FIRST to any LAST, past
+or to come. Neither number need be announced. If the highest dropped shot is FIRST or above, `gone`
+names it. Each kept shot follows in rising order, as its `lost` lines and then a bundle with all of
+your readings so far, however late they came. A bundle that lacks a required instrument and is still
+within its limit waits like any other.
+
+With `to`, you get `bye done` once a shot numbered LAST or above has begun and none of your bundles
+is waiting. Later readings aren't sent, which includes those that were still held.
+
+**To resume** after a lost connection, subscribe from the lowest shot whose bundle you don't have
+whole, here 2. Bundles can come out of order, so you may get some again, and each replaces what you
+had for its shot. Start earlier to pick up supplements that you missed. Following the example above:
+
+```bash
+exec 3<>/dev/tcp/127.0.0.1/7400
+echo 'subscribe wait 1s require laser,probe optional camera from 2' >&3
+head -n 3 <&3
+```
+```
+subscribed
+bundle 2 1 incomplete probe
+reading 2 laser - 3.0 mW
+```
+
+**To fetch one shot,** give its number twice:
+
+```bash
+exec 5<>/dev/tcp/127.0.0.1/7400
+echo 'subscribe wait 0s require laser,probe optional camera from 1 to 1' >&5
+cat <&5
+```
+```
+subscribed
+bundle 1 3 complete
+reading 1 laser - 3.1 mW
+reading 1 probe 1500 4.2 K
+reading 1 camera - frame-001.png
+bye done
+```
+
 **A shutdown** ends every waiting limit. After what's already queued, each unfinished bundle is sent
 as `incomplete`, in shot order, and then the `bye`. Readings that are still held aren't placed or
 named. A subscriber has about 3 seconds to take it all, and is reset if it needs longer.
 
 When the broker closes a connection, it sends `bye` and a reason, if the client is still reading:
-`bad_command`, `too_long`, `timed_out` (a minute's silence within a line), `too_far_behind`, `full`
-or `shutting_down`. A client that takes none of its output for a minute is dropped.
+`bad_command`, `too_long`, `timed_out` (a minute's silence within a line), `too_far_behind`, `full`,
+`done` or `shutting_down`. A client that takes none of its output for a minute is dropped.
 
 ## Limits
 - A payload has at most 4 MiB. There may be 500 subscribers, each with up to 1,000 instruments.
@@ -91,12 +135,19 @@ or `shutting_down`. A client that takes none of its output for a minute is dropp
   it, but never too few. Only one instrument's entries are joined, unless the list has over 500
   instruments. A range that mixes them then stands for every instrument.
 - `--backlog-mib` (256) is the room for each subscriber's unfinished and unsent bundles, apart from
-  the batch that's being written. One that needs more is ended with `bye too_far_behind`.
+  the batch that's being written. One that needs more is ended with `bye too_far_behind`. A whole
+  catch-up has to fit.
 - In both, each reading and bundle counts as at least 1 KiB.
+- `--history-mib` (128) is the room for kept shots, and 0 keeps none. A shot and each of its lost
+  names count as 1 KiB, and a reading as 1 KiB more than its payload. While they don't fit, or there
+  are over 100,000 shots, the lowest is dropped whole and for good, even if it's still under way.
+  Subscriptions that already cover it lose nothing.
 - The memory limit is `STET_MEMORY`, as in `STET_MEMORY=2G`, or else the container's or the
-  machine's. Memory is short at 70% of it. The subscriber with the largest backlog or unwritten batch
-  is then ended as too far behind, or reset if it's the batch, until there's room. If that isn't
-  enough, readings get `error full`.
+  machine's. Memory is short at 70% of it. Kept shots are dropped first, from 20 MiB before that, or
+  sooner if many long lines are being read. The subscriber with the largest backlog or unwritten
+  batch is then ended as too far behind, or reset if it's the batch, until there's room. If that
+  isn't enough, readings get `error full`. A catch-up that would bring memory near to short gets
+  `bye full`, so try again later or ask for fewer shots.
 - At least the last 100,000 shots are remembered. A reading of a forgotten one gets `error no_shot`.
 
 It runs on one core, where it passed over a million small readings a second to one subscriber. The
@@ -119,8 +170,9 @@ subscriber's connection. The numbers are those of the rules in NOTES.md.
 
 **Bundles (1 to 4)**
 - A bundle holds only readings that were placed in its shot.
-- For each shot that begins while it lasts, a subscription has exactly one bundle, waiting, queued
-  or handed over. A supplement is only queued after that bundle, and what's queued keeps its order.
+- For each shot that it covers and that begins while it lasts, a subscription has exactly one
+  bundle, waiting, queued or handed over. A supplement is only queued after that bundle, and what's
+  queued keeps its order.
 - A bundle is only kept waiting while it lacks a required instrument. It's never queued incomplete
   until the subscription is told that its deadline has come, and it lists exactly the required
   instruments that it lacks.
@@ -138,14 +190,29 @@ subscriber's connection. The numbers are those of the rules in NOTES.md.
   undecided.
 - Each subscription has each placed reading of its shots and instruments exactly once, in a bundle
   or as a supplement, and has no other. That includes every reading that's answered with `placed`.
-  Its connection is handed all that has been queued.
+  Only one that's finished passes any up. Its connection is handed all that has been queued.
 
 **Evicted readings (7)**
 - Each is recorded, and stays so for as long as a later announcement could place it.
 - The announcement that would have placed it queues word of its shot and instrument for each
-  subscription that would have got it. That this comes ahead of the readings, that it's sent again
-  if the same instrument has already lost one in that shot, and that no others are sent, are only
-  tested. So is the bound on the record.
+  unfinished subscription that would have got it. That this comes ahead of the readings, that it's
+  sent again if the same instrument has already lost one in that shot, and that no others are sent,
+  are only tested. So is the bound on the record.
+
+**Kept shots (9 and 10)**
+- Each shot above the highest dropped one is kept, with all of its placed readings and lost names.
+  A dropped shot is never kept again, and those that are kept fit in `--history-mib`.
+- A subscription with `from` has exactly one bundle for each announced shot in its range that hadn't
+  been dropped when it subscribed, and for no other. It's given the highest dropped shot exactly
+  when that's FIRST or above. What's proved above of bundles, readings and losses holds for its
+  shots too, including what was placed or lost before it subscribed.
+- It only counts as finished once a shot numbered LAST or above has begun and no bundle is waiting.
+- Making room in memory only cuts a subscriber off, gives up a batch or fails after it has found
+  that no shot is kept.
+- Only tested: that no shot is dropped sooner than it has to be, the limit of 100,000, the order of
+  a catch-up, the time that a past shot's limit counts from, which catch-ups are refused, and which
+  `bye` is sent. So are dropping shots for a new subscriber or a long line, and the memory that a
+  catch-up takes (11).
 
 **Limits**
 - The held readings always fit in their room. One that fits is held without evicting any, and one
@@ -157,8 +224,9 @@ subscriber's connection. The numbers are those of the rules in NOTES.md.
 - No index, sum or eviction in the shots, held readings or subscriptions can panic, and eviction
   always ends.
 
-**Checked at run time:** that the counts of lost readings and of subscriptions stay below 2^63. A
-failure would end the broker. The proofs also assume that memory doesn't run out.
+**Checked at run time:** that the counts of lost readings and of subscriptions, and a catch-up's
+estimated memory, stay below 2^63. A failure could end the broker. The proofs also assume that
+memory doesn't run out.
 
 **Only tested:** parsing commands, writing replies and messages as lines, and the rest of serving a
 connection, which includes timers, timeouts and shutdown. So are which reading is evicted and how
@@ -170,11 +238,13 @@ So are the time and memory that an announcement takes (6), and what a shutdown s
 The tests compare the broker with a slow model, with plenty of room and with little. They also race
 clients on a simulated network, and run the built program with the largest reading, the most
 subscribers, both default quotas full, and too little memory for them, and through the largest
-releases. Nothing checks the speeds above, apart from a limit of 10 seconds on an announcement.
+releases and catch-ups. Nothing checks the speeds above, apart from a limit of 10 seconds on an
+announcement.
 
 ## The code
 In src/, `timeline` places readings, `holding` keeps those that can't be placed yet, and `evictions`
 remembers those that it had to drop. `subscription` gathers one subscriber's bundles, and `batch`
-and `names` let it do that without copying readings or names. `subscribers` and `broker` join those
-into the shared state. `protocol` reads and writes lines, `talk` serves a connection, and `memory`
-makes room when the process is short of it.
+and `names` let it do that without copying readings or names. `history` keeps the latest shots, and
+`catch_up` gives them to a new subscription. `subscribers` and `broker` join those into the shared
+state. `protocol` reads and writes lines, `talk` serves a connection, and `memory` makes room when
+the process is short of it.
