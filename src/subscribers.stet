@@ -285,6 +285,11 @@ pub fn Subscribers.deliver(edit self, batch: Batch, now: MonotonicTime) {
   @history.add(batch)
   @delivered = proof_only(@delivered + batch.readings)
   if has_laggards { remove_laggards(edit @by_id, @max_backlog) }
+
+  // What the loop showed is still true of those that are left.
+  prove every id, member in @by_id {
+    (old @by_id).get(id) is some(was) and has_learned(member, was, batch, @begun)
+  }
 }
 
 // A subscription that goes over its backlog is ended, since skipping messages would leave a gap.
