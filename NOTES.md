@@ -1,7 +1,9 @@
 # Notes
 
 ## Open questions about the spec
-None.
+- Should an `abort` be able to cut off a timestamp that its shot has already been given? That would
+  break rule 1, or rule 7 if the reading was evicted, so it's refused. But then an instrument that
+  reports past TIME before the `abort` arrives, or whose clock is ahead, forces a later TIME.
 
 ## Rules that must always hold
 1. My bundle never has a reading from another shot, and a timestamp is never placed by a guess.
@@ -24,20 +26,28 @@ None.
    that were evicted.
 10. Keeping shots never costs anyone a reading or a connection.
 11. No catch-up ends the broker, or cuts off another subscriber whose own backlog is small.
+12. Once a shot has an end, it never gets longer, and no two shots overlap.
+13. A refused `abort` changes nothing.
 
 ## Other rules
 - Every shot gives a bundle, even if no instrument reports and its end is never announced.
-- An `end` that's announced ahead of time is a promise, so a shot that begins before it is refused.
-  Without one, a subscriber whose limit is shorter than a shot gets every timestamp as a supplement.
+- An `end` that's announced ahead of time stands until an `abort`, so a shot that begins before it
+  is refused. Without one, a subscriber whose limit is shorter than a shot gets every timestamp as a
+  supplement.
+- An `abort` gets `error out_of_order` if a timestamp at or after its TIME has been placed in that
+  shot, even if nobody subscribes to it or the shot is no longer kept.
+- So does one that would cut off an evicted timestamp that was counted as lost in that shot. If
+  evictions were joined into a range, every time in the range counts.
+- An `abort` of a shot that already has an end sends subscribers nothing, and ends no waiting limit.
 - An `end` that arrives after the next number's `begin` is refused unless the times agree. Readings
   from between the two have already gone to the earlier shot.
 - Only an announcement creates a shot. A reading with a later shot's number is held until then.
-- Anyone who can reach the port may announce and publish. An announcement can't be taken back, so a
-  shot number or a time that's far too large blocks lower ones until the broker is restarted.
+- Anyone who can reach the port may announce and publish. A `begin` can't be taken back, so one
+  whose number or time is far too large blocks lower ones until the broker is restarted.
 - Instruments are never slowed down for a subscriber. So 30 that send flat out can get even a prompt
   one cut off as `too_far_behind`.
-- If a shot has no end and the next number is skipped, its timestamps stay held until its `end` is
-  announced, since they may belong to the skipped shot.
+- If a shot has no end and the next number is skipped, its timestamps stay held until its `end` or
+  `abort` is announced, since they may belong to the skipped shot.
 - A held reading that turns out to fit no shot is dropped, and only counted in `status`. An evicted
   one that fits none gives no `lost` line.
 - Nothing is evicted for its age. So 131,072 readings for a far-off shot, each under its own name,
