@@ -118,7 +118,7 @@ pub fn Broker.begin(edit self, shot: ShotNumber, start: Time, now: MonotonicTime
   var released = @holding.release(@timeline)
   count_lost(edit @no_shot, released.no_shot)
   early = released.by_shot.swap_remove(shot) else []
-  deliver_released(edit @subscribers, released, proof_only(@timeline), now)
+  deliver_released(edit @subscribers, released, edit @timeline, now)
   lost = @evictions.lost_in(Shot { number: shot, start })
   @subscribers.begin(Batch(shot, early, lost), now)
   @evictions.forget_settled(@timeline)
@@ -137,7 +137,7 @@ pub fn Broker.end(edit self, shot: ShotNumber, end: Time, now: MonotonicTime) fa
   report_losses(edit @subscribers, @evictions, @timeline, shot, now)
   released = @holding.release(@timeline)
   count_lost(edit @no_shot, released.no_shot)
-  deliver_released(edit @subscribers, released, proof_only(@timeline), now)
+  deliver_released(edit @subscribers, released, edit @timeline, now)
   @evictions.forget_settled(@timeline)
 }
 
@@ -166,7 +166,7 @@ fn report_losses(
 fn deliver_released(
   edit members: Subscribers,
   released: Released,
-  shots: ProofOnly<Timeline>,
+  edit shots: Timeline,
   now: MonotonicTime,
 ) {
   proved require released.agrees_with(shots) and shots.never_contradicts(members.delivered)
@@ -189,6 +189,7 @@ fn deliver_released(
         == copies_in(old members.delivered, wanted) + released.copies(wanted)
     }
 
+    for placed in readings { shots.pin(number, placed.reading.stamp) }
     members.deliver(Batch(number, readings), now)
   }
 }
@@ -228,6 +229,7 @@ pub fn Broker.publish(edit self, take published: Reading, now: MonotonicTime) ->
   match @timeline.place(frozen) {
     :placed(placed) => {
       @published = proof_only(@published + [frozen.value])
+      @timeline.pin(placed.shot, frozen.stamp)
       @subscribers.deliver(Batch.of_one(placed), now)
       :placed(placed.shot)
     }

@@ -494,3 +494,21 @@ test "the runs with little room do reach each quota" {
   runs = List.filled_by(40, seed => compare_with_model(u64(seed), 4_000, 5_000, 12_000))
   for sight in Sight.all { expect runs.count(seen => seen.has(sight)) >= 10 }
 }
+
+test "a shot is pinned past its latest timestamp, whether or not that was held first" {
+  var hub = Broker(1 << 20, 1 << 20, max_kept: 0)
+  now = MonotonicTime.distant_past()
+  stamps: List<Stamp> = [:time(20), :time(50), :time(30), :shot(1), :time(100)]
+  held_count = each(0..5)
+  is_ended_by_next = each(false, true)
+  hub.begin(1, 0, now)
+  for at, stamp in stamps {
+    if at == held_count {
+      if is_ended_by_next { hub.begin(2, 100, now) } else { hub.end(1, 100, now) }
+    }
+
+    _ = hub.publish(Reading { instrument: "probe", stamp, payload: "" }, now)
+  }
+
+  expect hub.timeline.shots[0].pinned_until == 51
+}

@@ -4,7 +4,12 @@ must only panic explicitly
 import ./reading { Reading, ShotNumber, Stamp, Time }
 
 // A shot covers the times from its start up to, but not including, its end.
-pub data Shot { number: ShotNumber, start: Time, end: Time? = none }
+pub data Shot {
+  number: ShotNumber,
+  start: Time,
+  end: Time? = none,
+  pinned_until: Time = 0,  // just after the latest timestamp that it has been given
+}
 
 // Whether the announced boundaries put a reading with this stamp in the shot.
 pub spec fn Shot.covers(self, stamp: Stamp) -> Bool {
@@ -12,6 +17,11 @@ pub spec fn Shot.covers(self, stamp: Stamp) -> Bool {
     :shot(number) => number == @number
     :time(time) => @end is some(end) and @start <= time < end
   }
+}
+
+// Whether the shot covers the stamp for good.
+pub spec fn Shot.pins(self, stamp: Stamp) -> Bool {
+  @covers(stamp) and if stamp is :time(time) { time < @pinned_until }
 }
 
 pub spec fn Shot.precedes(self, later: Shot) -> Bool {
@@ -191,6 +201,15 @@ pub fn Timeline.end(edit self, number: ShotNumber, end: Time) fails Conflict {
   if @shots.get(at + 1) is some(next) and end > next.start { fail :out_of_order }
   @shots[at].end = end
   @announced = proof_only(@announced + [Announcement { boundary: :end, shot: number, time: end }])
+}
+
+// Records that the shot has been given a reading with this stamp, which can't be taken back.
+pub fn Timeline.pin(edit self, number: ShotNumber, stamp: Stamp) {
+  proved require any shot in @shots { shot.number == number and shot.covers(stamp) }
+
+  :time(time) = stamp else return
+  edit shot = @shots[@find(number) else panic("the shot is remembered")]
+  shot.pinned_until = max(shot.pinned_until, time + 1)
 }
 
 // `undecided` means that a later announcement may still put it in a shot, and `nowhere` that none
