@@ -13,6 +13,7 @@ import ./timeline { Announcement, Conflict, Placed, Shot, Timeline }
 pub shared port Hub = Broker {
   begin,
   end,
+  abort,
   publish,
   catch_up_memory,
   subscribe,
@@ -139,6 +140,13 @@ pub fn Broker.end(edit self, shot: ShotNumber, end: Time, now: MonotonicTime) fa
   count_lost(edit @no_shot, released.no_shot)
   deliver_released(edit @subscribers, released, edit @timeline, now)
   @evictions.forget_settled(@timeline)
+}
+
+pub fn Broker.abort(edit self, shot: ShotNumber, end: Time, now: MonotonicTime) fails Conflict {
+  if @timeline.get(shot)?.end is none { return @end(shot, end, now) }
+
+  // The shot's first end settled every time up to it, so there's nothing to release or report.
+  @timeline.shorten(shot, end)
 }
 
 // This is for a shot that may just have ended, and has to come before its readings are delivered.

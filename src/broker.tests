@@ -84,6 +84,22 @@ fn Model.end(edit self, number: Int, end: Int) -> Conflict? {
   none
 }
 
+fn Model.abort(edit self, number: Int, end: Int) -> Conflict? {
+  at = @shots.find_where(shot => shot.number == number) else return :unknown_shot
+  planned = @shots[at].end else return @end(number, end)
+  if end > planned { return :already_announced }
+  if end <= @shots[at].start or @would_cut_off(number, end) { return :out_of_order }
+  @shots[at].end = end
+  @place_readings()
+  none
+}
+
+fn Model.would_cut_off(self, number: Int, end: Int) -> Bool {
+  @readings.any(
+    entry => entry.shot == number and entry.reading.stamp is :time(time) and time >= end
+  )
+}
+
 fn Model.shot_of(self, stamp: Stamp) -> Int? {
   @shots.first_where(shot => match stamp {
     :shot(number) => number == shot.number
@@ -390,13 +406,13 @@ fn compare_with_model(seed: u64, max_held: Size, max_backlog: Size, max_kept: Si
   var hub = Broker(max_held, max_backlog, max_kept)
   var received = List<List<Text>>()
   var seen = Set<Sight>()
-  for step in 0..80 {
+  for step in 0..95 {
     model.step = step
     now = MonotonicTime.distant_past() + 1s * (model.second + 1)
     number = (model.shots.last()?.number else 2) + rng.below(5) - 2
     time = (model.shots.last()?.start else 8) + rng.below(16) - 8
     if number < 0 or time < 0 { continue }
-    match rng.below(12) {
+    match rng.below(14) {
       0..=2 => expect refusal(() => hub.begin(number, time, now)) == model.begin(number, time)
       3..=4 => expect refusal(() => hub.end(number, time, now)) == model.end(number, time)
       5..=9 => {
@@ -408,6 +424,12 @@ fn compare_with_model(seed: u64, max_held: Size, max_backlog: Size, max_kept: Si
         if expected is :full { seen.add(:full) }
       }
       10 => model.second += 1 + rng.below(2)
+      11..=12 => {
+        // Few aborts would shorten a shot unless they were aimed near its end.
+        planned = model.shots.first_where(shot => shot.number == number)?.end
+        end = max((planned else time) + 1 - rng.below(5), 0)
+        expect refusal(() => hub.abort(number, end, now)) == model.abort(number, end)
+      }
       else => {
         subscriber = model.random_subscriber(edit rng, number)
         request = Request(

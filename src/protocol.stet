@@ -13,6 +13,7 @@ pub const max_line_size = max_payload_size + 256
 pub type Command =
   | begin(shot: ShotNumber, start: Time)
   | end(shot: ShotNumber, end: Time)
+  | abort(shot: ShotNumber, end: Time)
   | publish(Reading)
   | subscribe(Request)
   | status
@@ -28,6 +29,7 @@ pub fn parse_command(line: [u8]) -> Command? {
   match words {
     ["begin", shot, start] => :begin(try parse_number(shot), try parse_number(start))
     ["end", shot, end] => :end(try parse_number(shot), try parse_number(end))
+    ["abort", shot, end] => :abort(try parse_number(shot), try parse_number(end))
     ["status"] => :status
     ["subscribe", .., "from", first] =>
       parse_terms(words[..words.size - 2], Range { first: try parse_number(first) })

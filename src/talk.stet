@@ -47,6 +47,7 @@ pub fn handle_connection(edit connection: listener.Connection) fails listener.En
     reply = match command {
       :begin(shot, start) => announce(() => Hub.begin(shot, start, Clock.monotonic()))
       :end(shot, end) => announce(() => Hub.end(shot, end, Clock.monotonic()))
+      :abort(shot, end) => announce(() => Hub.abort(shot, end, Clock.monotonic()))
       :publish(published) => if has_room { publish(published) } else { "error full" }
       :status => protocol.status_reply(Hub.status())
       :subscribe(request) => return feed(edit connection, request)

@@ -203,6 +203,17 @@ pub fn Timeline.end(edit self, number: ShotNumber, end: Time) fails Conflict {
   @announced = proof_only(@announced + [Announcement { boundary: :end, shot: number, time: end }])
 }
 
+// Brings a shot's end forward, unless that would cut off a timestamp that it has been given.
+pub fn Timeline.shorten(edit self, number: ShotNumber, end: Time) fails Conflict {
+  proved require any shot in @shots { shot.number == number and shot.end is not none }
+
+  edit shot = @shots[@find(number) else panic("the shot is remembered")]
+  if shot.end is some(announced) and end > announced { fail :already_announced }
+  if end <= shot.start or end < shot.pinned_until { fail :out_of_order }
+  shot.end = end
+  @announced = proof_only(@announced + [Announcement { boundary: :end, shot: number, time: end }])
+}
+
 // Records that the shot has been given a reading with this stamp, which can't be taken back.
 pub fn Timeline.pin(edit self, number: ShotNumber, stamp: Stamp) {
   proved require any shot in @shots { shot.number == number and shot.covers(stamp) }
