@@ -113,7 +113,7 @@ pub fn Broker.begin(edit self, shot: ShotNumber, start: Time, now: MonotonicTime
 
   if not @timeline.begin(shot, start) { return }
   if shot > 0 {
-    report_losses(edit @subscribers, @evictions, @timeline, shot - 1, now)
+    report_losses(edit @subscribers, @evictions, edit @timeline, shot - 1, now)
   }
 
   var released = @holding.release(@timeline)
@@ -135,7 +135,7 @@ pub fn Broker.end(edit self, shot: ShotNumber, end: Time, now: MonotonicTime) fa
   }
 
   @timeline.end(shot, end)
-  report_losses(edit @subscribers, @evictions, @timeline, shot, now)
+  report_losses(edit @subscribers, @evictions, edit @timeline, shot, now)
   released = @holding.release(@timeline)
   count_lost(edit @no_shot, released.no_shot)
   deliver_released(edit @subscribers, released, edit @timeline, now)
@@ -153,7 +153,7 @@ pub fn Broker.abort(edit self, shot: ShotNumber, end: Time, now: MonotonicTime) 
 fn report_losses(
   edit members: Subscribers,
   record: Evictions,
-  shots: Timeline,
+  edit shots: Timeline,
   number: ShotNumber,
   now: MonotonicTime,
 ) {
@@ -167,7 +167,9 @@ fn report_losses(
     }
   }
 
-  lost = record.lost_in(shots.get(number) else return)
+  ended = shots.get(number) else return
+  if record.last_time_in(ended) is some(time) { shots.pin(number, :time(time)) }
+  lost = record.lost_in(ended)
   if not lost.is_empty() { members.deliver(Batch(number, [], lost), now) }
 }
 

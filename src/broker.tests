@@ -95,9 +95,8 @@ fn Model.abort(edit self, number: Int, end: Int) -> Conflict? {
 }
 
 fn Model.would_cut_off(self, number: Int, end: Int) -> Bool {
-  @readings.any(
-    entry => entry.shot == number and entry.reading.stamp is :time(time) and time >= end
-  )
+  given = @readings.filter(entry => entry.shot == number or entry.missed?.shot == number)
+  given.any(entry => entry.reading.stamp is :time(time) and time >= end)
 }
 
 fn Model.shot_of(self, stamp: Stamp) -> Int? {
@@ -373,6 +372,8 @@ type Sight =
   | told_of_gone
   | refused
   | finished
+  | shortened
+  | pinned
 
 fn Model.random_subscriber(self, edit rng: random.Rng, near: Int) -> ModelSubscriber {
   var subscriber = ModelSubscriber {
@@ -428,7 +429,10 @@ fn compare_with_model(seed: u64, max_held: Size, max_backlog: Size, max_kept: Si
         // Few aborts would shorten a shot unless they were aimed near its end.
         planned = model.shots.first_where(shot => shot.number == number)?.end
         end = max((planned else time) + 1 - rng.below(5), 0)
-        expect refusal(() => hub.abort(number, end, now)) == model.abort(number, end)
+        expected = model.abort(number, end)
+        expect refusal(() => hub.abort(number, end, now)) == expected
+        if expected is none and end < (planned else end) { seen.add(:shortened) }
+        if model.would_cut_off(number, end) { seen.add(:pinned) }
       }
       else => {
         subscriber = model.random_subscriber(edit rng, number)

@@ -1,7 +1,7 @@
 // What's remembered of evicted readings, until an announcement says which shot has lost them.
 must only panic explicitly
 
-import ./reading { Reading }
+import ./reading { Reading, Time }
 import ./timeline { Shot, Timeline }
 
 // A record that reaches twice this many spans is cut down to this many.
@@ -148,6 +148,18 @@ pub fn Evictions.lost_in(self, shot: Shot) -> Lost {
   lost.add_between(@by_number, shot.number, shot.number)
   if shot.end is some(end) { lost.add_between(@by_time, shot.start, end - 1) }
   lost
+}
+
+// The latest timestamp that the shot may have lost.
+pub fn Evictions.last_time_in(self, shot: Shot) -> Time? {
+  end = try shot.end
+  var latest: Time? = none
+  for span in @by_time {
+    if span.last < shot.start or end <= span.first { continue }
+    latest = max(latest else 0, min(span.last, end - 1))
+  }
+
+  latest
 }
 
 // Each span is cut back to its first stamp that still awaits a shot, or dropped if it has none.

@@ -77,3 +77,14 @@ test "an eviction is remembered while its shot has no end, however many shots fo
 
   expect record.lost_in(Shot { number: 0, start: 0, end: 6 }).has("probe")
 }
+
+test "the latest time that a shot has lost is exact, or else as late as a joined range reaches" {
+  var record = Evictions()
+  for time in [150, 200, 120, 99] { record.evict("probe", :time(time)) }
+  expect record.last_time_in(Shot { number: 1, start: 100, end: 200 }) == 150
+  expect record.last_time_in(Shot { number: 1, start: 100, end: 120 }) is none
+  expect record.last_time_in(Shot { number: 1, start: 100 }) is none
+
+  for n in 0..2_000 { record.evict("probe", :time(1_000 + 10 * n)) }
+  expect record.last_time_in(Shot { number: 2, start: 1_000, end: 1_015 }) == 1_014
+}

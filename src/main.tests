@@ -950,3 +950,28 @@ test "when an abort races with a reading from after its time, only the first get
     expect receive("a") == "bundle {shot} 1 complete\nreading {shot} probe 500 a\n"
   })
 }
+
+test "an abort can't cut off an evicted timestamp that was named as lost in its shot" {
+  ending = each("end 1 1000", "abort 1 1000", "begin 2 1000")
+  with_probe_subscriber(() => {
+    announce(["begin 1 0"])
+    hold_frames("probe", ["time 500", "time 10", "time 20"])
+    announce([ending])
+    expect receive_lines("a")
+      == ["lost 1 probe", "bundle 1 2 complete", "reading 1 probe 10 F", "reading 1 probe 20 F"]
+
+    expect_refused("abort 1 500", "out_of_order")
+    announce(["abort 1 501", "abort 1 501"])
+    expect receive("a") == ""
+  })
+}
+
+test "one that's evicted from the time that an abort gave up is lost in the next shot" {
+  with_probe_subscriber(() => {
+    announce(["begin 1 0", "end 1 1000", "abort 1 300"])
+    hold_frames("probe", ["time 500", "time 510", "time 520"])
+    announce(["abort 1 200", "begin 2 400", "end 2 900"])
+    expect receive_lines("a")
+      == ["lost 2 probe", "bundle 2 2 complete", "reading 2 probe 510 F", "reading 2 probe 520 F"]
+  })
+}
