@@ -42,14 +42,14 @@ pub type Broker {
     copies_in(@subscribers.delivered, wanted) + @holding.copies(wanted)
       <= @published.count_of(wanted)
   }
-  // None is held once its shot is known, and none was delivered to a shot that doesn't cover it.
+  // None is held once its shot is known, and each that was delivered stays covered by its shot.
   claim every wanted: Reading {
     @holding.copies(wanted) == 0 or @timeline.leaves_open(wanted.stamp)
   }
   claim @timeline.never_contradicts(@subscribers.delivered)
-  claim every method except [begin, end] { identical(@timeline, old @timeline) }
+  claim every method except [begin, end, abort, publish] { identical(@timeline, old @timeline) }
   // Between announcements, a reading only stops being held if it's recorded as evicted.
-  claim every method except [begin, end] {
+  claim every method except [begin, end, abort] {
     @evictions.has_all(old @evictions) and every wanted: Reading {
       @holding.copies(wanted) >= (old @holding).copies(wanted) or @evictions.has(wanted)
     }
@@ -76,15 +76,15 @@ spec fn Broker.has_released(self, before: Broker) -> Bool {
   }
 }
 
-// The subscribers have been told of each evicted reading that the timeline now covers, and each
-// that it leaves open is still on record.
+// The subscribers have been told of each evicted reading that the timeline now covers, and no abort
+// can cut it off. Each that it leaves open is still on record.
 spec fn Broker.has_reported(self, before: Broker) -> Bool {
   every evicted: Reading {
     if before.evictions.has(evicted) and before.timeline.leaves_open(evicted.stamp) {
       (if @timeline.leaves_open(evicted.stamp) { @evictions.has(evicted) })
         and every shot in @timeline.shots {
           if shot.covers(evicted.stamp) {
-            @subscribers.know_of_loss(shot.number, evicted.instrument)
+            @subscribers.know_of_loss(shot.number, evicted.instrument) and shot.pins(evicted.stamp)
           }
         }
     }
@@ -143,6 +143,18 @@ pub fn Broker.end(edit self, shot: ShotNumber, end: Time, now: MonotonicTime) fa
 }
 
 pub fn Broker.abort(edit self, shot: ShotNumber, end: Time, now: MonotonicTime) fails Conflict {
+  claim if succeeds { @has_released(old self) } else { identical(self, old self) }
+  claim @has_reported(old self)
+  claim succeeds
+    == ((old @timeline).accepts_end(shot, end) or (old @timeline).can_shorten(shot, end))
+  claim if succeeds { @timeline.get(shot)?.end == end }
+  claim if succeeds {
+    @timeline.announced
+      == old @timeline.announced + [Announcement { boundary: :end, shot, time: end }]
+  }
+
+  claim (old @timeline).get(shot)?.end is none or identical(@subscribers, old @subscribers)
+
   if @timeline.get(shot)?.end is none { return @end(shot, end, now) }
 
   // The shot's first end settled every time up to it, so there's nothing to release or report.
@@ -158,11 +170,12 @@ fn report_losses(
   now: MonotonicTime,
 ) {
   proved require if shots.has(number) { members.begun.has(number) }
+  claim shots.only_pins_more(old shots)
   claim members.begun == old members.begun and members.delivered == old members.delivered
   claim every shot in shots.shots {
     every evicted: Reading {
       if shot.number == number and shot.covers(evicted.stamp) and record.has(evicted) {
-        members.know_of_loss(number, evicted.instrument)
+        members.know_of_loss(number, evicted.instrument) and shot.pins(evicted.stamp)
       }
     }
   }
@@ -182,6 +195,7 @@ fn deliver_released(
   proved require released.agrees_with(shots) and shots.never_contradicts(members.delivered)
   proved require released.bytes() <= max_batch_bytes / 2
   proved require every number, _ in released.by_shot { members.begun.has(number) }
+  claim shots.only_pins_more(old shots)
   claim members.begun == old members.begun and shots.never_contradicts(members.delivered)
   claim members.delivered.size == old members.delivered.size + released.total()
   claim every wanted: Reading {
@@ -199,7 +213,7 @@ fn deliver_released(
         == copies_in(old members.delivered, wanted) + released.copies(wanted)
     }
 
-    for placed in readings { shots.pin(number, placed.reading.stamp) }
+    shots.pin_all(readings)
     members.deliver(Batch(number, readings), now)
   }
 }
@@ -212,6 +226,7 @@ fn count_lost(edit count: Int, more: Int) {
 pub type Receipt = placed(ShotNumber) | held | no_shot | full
 
 pub fn Broker.publish(edit self, take published: Reading, now: MonotonicTime) -> Receipt {
+  claim @timeline.only_pins_more(old @timeline)
   claim @published == old @published + if result is :full { [] } else { [old published] }
   claim every shot in @timeline.shots {
     shot.covers((old published).stamp) == (result == :placed(shot.number))

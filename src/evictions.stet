@@ -152,6 +152,14 @@ pub fn Evictions.lost_in(self, shot: Shot) -> Lost {
 
 // The latest timestamp that the shot may have lost.
 pub fn Evictions.last_time_in(self, shot: Shot) -> Time? {
+  proved require if shot.end is some(end) { shot.start < end }
+  claim if result is some(time) { shot.covers(:time(time)) }
+  claim every evicted: Reading {
+    if @has(evicted) and shot.covers(evicted.stamp) and evicted.stamp is :time(time) {
+      result is some(last) and time <= last
+    }
+  }
+
   end = try shot.end
   var latest: Time? = none
   for span in @by_time {

@@ -285,6 +285,8 @@ pub fn Holding.release(edit self, shots: Timeline) -> Released {
     @sort_out(queue, shots, edit released)
   }
 
+  // So what's released is no more than was held.
+  prove @bytes >= 0 and @bytes + released.bytes() <= before.bytes
   released
 }
 

@@ -34,10 +34,11 @@ pub type Conflict = out_of_order | already_announced | unknown_shot
 // At least this many of the latest shots are remembered, and at most twice as many.
 const shots_remembered = 100_000
 
-pub type Boundary = start | end
+pub type Boundary = start | end  // An `abort` announces an end.
 pub data Announcement { boundary: Boundary, shot: ShotNumber, time: Time }
 
-// The shot began when it was said to, and ends at its own `end` or at the next number's `begin`.
+// The shot began when it was said to, and ends at its announced end or at the next number's
+// `begin`.
 spec fn Shot.is_as_announced(self, announced: [Announcement]) -> Bool {
   announced.has(Announcement { boundary: :start, shot: @number, time: @start })
     and if @end is some(end) {
@@ -60,8 +61,22 @@ pub type Timeline {
   claim every i in 0..@shots.size {
     every j in i + 1..@shots.size { @shots[i].precedes(@shots[j]) }
   }
-  // No announcement moves a reading from one shot to another.
+  // No shot ends before a timestamp that it has been given.
+  claim every shot in @shots { shot.pinned_until <= (shot.end else 0) }
+  // Once a shot has an end, it never gets longer, and it never gives up a stamp that it pins.
   claim every pub method {
+    every was in old @shots {
+      every now in @shots {
+        if now.number == was.number {
+          now.start == was.start
+            and now.pinned_until >= was.pinned_until
+            and if was.end is some(before) { now.end is some(after) and after <= before }
+        }
+      }
+    }
+  }
+  // Only an abort can move a stamp out of its shot.
+  claim every pub method except [shorten] {
     every was in old @shots {
       every now in @shots {
         every stamp: Stamp {
@@ -203,9 +218,35 @@ pub fn Timeline.end(edit self, number: ShotNumber, end: Time) fails Conflict {
   @announced = proof_only(@announced + [Announcement { boundary: :end, shot: number, time: end }])
 }
 
+// The new end is after the shot's start and the timestamps that it pins, and not past its old end.
+pub spec fn Timeline.can_shorten(self, number: ShotNumber, end: Time) -> Bool {
+  any shot in @shots {
+    shot.number == number
+      and shot.end is some(announced)
+      and shot.start < end <= announced
+      and shot.pinned_until <= end
+  }
+}
+
 // Brings a shot's end forward, unless that would cut off a timestamp that it has been given.
 pub fn Timeline.shorten(edit self, number: ShotNumber, end: Time) fails Conflict {
   proved require any shot in @shots { shot.number == number and shot.end is not none }
+  claim @shots.size == old @shots.size
+  claim every i in 0..@shots.size {
+    was = (old @shots)[i]
+    @shots[i] == if succeeds and was.number == number { Shot { ..was, end } } else { was }
+  }
+
+  claim if fails {
+    identical(self, old self)
+  } else {
+    @announced == old @announced + [Announcement { boundary: :end, shot: number, time: end }]
+  }
+
+  claim succeeds == (old self).can_shorten(number, end)
+  claim every stamp: Stamp {
+    if (old self).leaves_open(stamp) { @leaves_open(stamp) }
+  }
 
   edit shot = @shots[@find(number) else panic("the shot is remembered")]
   if shot.end is some(announced) and end > announced { fail :already_announced }
@@ -214,9 +255,33 @@ pub fn Timeline.shorten(edit self, number: ShotNumber, end: Time) fails Conflict
   @announced = proof_only(@announced + [Announcement { boundary: :end, shot: number, time: end }])
 }
 
+// Nothing has changed, except that shots may pin more.
+pub spec fn Timeline.only_pins_more(self, before: Timeline) -> Bool {
+  @announced == before.announced
+    and @shots.size == before.shots.size
+    and (every i in 0..@shots.size {
+      was = before.shots[i]
+      @shots[i] == Shot { ..was, pinned_until: max(was.pinned_until, @shots[i].pinned_until) }
+    })
+    and every stamp: Stamp {
+      @rules_out(stamp) == before.rules_out(stamp)
+        and @leaves_open(stamp) == before.leaves_open(stamp)
+    }
+}
+
 // Records that the shot has been given a reading with this stamp, which can't be taken back.
 pub fn Timeline.pin(edit self, number: ShotNumber, stamp: Stamp) {
   proved require any shot in @shots { shot.number == number and shot.covers(stamp) }
+  claim @only_pins_more(old self)
+  claim every i in 0..@shots.size {
+    was = (old @shots)[i]
+    @shots[i].pinned_until
+      == if was.number == number and stamp is :time(given) {
+        max(was.pinned_until, given + 1)
+      } else {
+        was.pinned_until
+      }
+  }
 
   :time(time) = stamp else return
   edit shot = @shots[@find(number) else panic("the shot is remembered")]
@@ -297,11 +362,11 @@ pub spec fn Timeline.agrees_with(self, placed: Placed) -> Bool {
   }
 }
 
-// Each reading is covered by its shot, unless that has been forgotten.
+// Each reading is covered by its shot for good, unless that has been forgotten.
 pub spec fn Timeline.never_contradicts(self, readings: [Placed]) -> Bool {
   every placed in readings {
     every shot in @shots {
-      shot.number != placed.shot or shot.covers(placed.reading.stamp)
+      shot.number != placed.shot or shot.pins(placed.reading.stamp)
     }
   }
 }
@@ -324,4 +389,11 @@ pub fn Timeline.place(self, reading: Frozen<Reading>) -> Placement {
     :undecided => :undecided
     :nowhere => :nowhere
   }
+}
+
+pub fn Timeline.pin_all(edit self, readings: [Placed]) {
+  proved require every placed in readings { @agrees_with(placed) }
+  claim @only_pins_more(old self) and @never_contradicts(readings)
+
+  for placed in readings { @pin(placed.shot, placed.reading.stamp) }
 }
