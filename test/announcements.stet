@@ -21,13 +21,15 @@ fn check_wanted_release(port: net.Port) {
   lab.ask("status", "shot 1 subscribers 500 held 0 no_shot 0 evicted 0")
 }
 
-fn check_unwanted_release(port: net.Port, name_count: Int) {
+fn check_unwanted_release(port: net.Port, name_count: Int, ending: Str) {
   _bystanders = List.filled_by(500, _ => subscribe(port, "wait 5m require laser"))
   var lab = connect(port)
   lab.ask("begin 1 0", "ok")
   lab.ask_many(2_000_000, "held", time => "publish counter-{time % name_count} time {time} v")
   asked_at = Clock.monotonic()
-  lab.ask("end 1 10000000", "ok")
+  lab.ask("{ending} 1 10000000", "ok")
+  lab.ask("abort 1 1999999", "error out_of_order")
+  lab.ask("abort 1 2000000", "ok")
   if Clock.monotonic() - asked_at > 10s { panic("the announcement took too long") }
   lab.ask("status", "shot 1 subscribers 500 held 0 no_shot 0 evicted 0")
 }
@@ -36,6 +38,7 @@ fn check_unwanted_release(port: net.Port, name_count: Int) {
 table Route     | stamp: Str | announcement: Str | role: Str {
   own_begin     | "shot"     | "begin 2 2"       | "require"
   own_end       | "time"     | "end 2 3"         | "require"
+  own_abort     | "time"     | "abort 2 3"       | "require"
   next_begin    | "time"     | "begin 3 3"       | "require"
   as_supplement | "time"     | "end 2 3"         | "optional"
 }
@@ -85,8 +88,8 @@ fn main() {
   for memory in limits { with_broker(Setup { memory }, check_wanted_release) }
 
   large_room = Setup { memory: "8G", hold_mib: 2048 }
-  for name_count in [1, 2_000_000] {
-    with_broker(large_room, port => check_unwanted_release(port, name_count))
+  for (name_count, ending) in [(1, "end"), (2_000_000, "end"), (2_000_000, "abort")] {
+    with_broker(large_room, port => check_unwanted_release(port, name_count, ending))
   }
 
   little_memory = Setup { memory: "160M" }
