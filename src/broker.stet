@@ -213,7 +213,7 @@ fn deliver_released(
         == copies_in(old members.delivered, wanted) + released.copies(wanted)
     }
 
-    shots.pin_all(readings)
+    shots.pin_all(number, readings)
     members.deliver(Batch(number, readings), now)
   }
 }

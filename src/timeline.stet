@@ -391,9 +391,19 @@ pub fn Timeline.place(self, reading: Frozen<Reading>) -> Placement {
   }
 }
 
-pub fn Timeline.pin_all(edit self, readings: [Placed]) {
-  proved require every placed in readings { @agrees_with(placed) }
+// Pinning the latest timestamp pins the rest, with one search for the shot.
+pub fn Timeline.pin_all(edit self, number: ShotNumber, readings: [Placed]) {
+  proved require every placed in readings { placed.shot == number and @agrees_with(placed) }
   claim @only_pins_more(old self) and @never_contradicts(readings)
 
-  for placed in readings { @pin(placed.shot, placed.reading.stamp) }
+  var latest: Time? = none
+  for at, placed in readings {
+    invariant every seen in readings[..at] {
+      if seen.reading.stamp is :time(time) { time <= (latest else -1) }
+    }
+
+    if placed.reading.stamp is :time(time) { latest = max(latest else 0, time) }
+  }
+
+  if latest is some(time) { @pin(number, :time(time)) }
 }
