@@ -39,8 +39,8 @@
 - So does one that would cut off an evicted timestamp that was counted as lost in that shot. If
   evictions were joined into a range, every time in the range counts.
 - An `abort` of a shot that already has an end sends subscribers nothing, and ends no waiting limit.
-- An `end` that arrives after the next number's `begin` is refused unless the times agree. Readings
-  from between the two have already gone to the earlier shot.
+- An `end` that arrives after the next number's `begin` is refused unless it gives the end that the
+  shot already has. Only an `abort` can move that.
 - Only an announcement creates a shot. A reading with a later shot's number is held until then.
 - Anyone who can reach the port may announce and publish. A `begin` can't be taken back, so one
   whose number or time is far too large blocks lower ones until the broker is restarted.

@@ -40,7 +40,7 @@ client has to read them.
 
 | Command | Reply |
 |-|-|
-| `begin SHOT TIME`, `end SHOT TIME` | `ok`, or `error` and then `out_of_order`, `already_announced` or `unknown_shot` |
+| `begin SHOT TIME`, `end SHOT TIME`, `abort SHOT TIME` | `ok`, or `error` and then `out_of_order`, `already_announced` or `unknown_shot` |
 | `publish NAME shot SHOT PAYLOAD`, `publish NAME time TIME PAYLOAD` | `placed SHOT`, `held` (its shot isn't known yet), `error no_shot` or `error full` |
 | `subscribe wait LIMIT require NAME,… optional NAME,…`, where either list may be left out | `subscribed` |
 | The same, and then `from FIRST` or `from FIRST to LAST` | `subscribed` and a catch-up, or `bye too_far_behind` |
@@ -56,6 +56,32 @@ client has to read them.
 including, its `end`. If it has no `end`, the `begin` of the very next number ends it. A timestamp is
 held until its shot's end is known, so either announce the end ahead of time, or have subscribers
 wait longer than a shot lasts. It's safe to repeat an announcement.
+
+**To abort a shot,** say when it really ended. It then covers the times up to, but not including,
+that TIME, and the next shot may begin there. Its bundles, waiting limits and catch-ups go on as
+before, and so do readings that give its number. On a fresh broker, a sequencer that loses the
+plasma at 300 sends:
+
+```bash
+exec 6<>/dev/tcp/127.0.0.1/7400
+cat >&6 <<END
+begin 1 0
+end 1 1000
+abort 1 300
+begin 2 400
+end 2 1400
+END
+head -n 5 <&6
+```
+
+Each gets `ok`. Any remembered shot can be aborted, and again at an earlier TIME. If it has no end
+yet, `abort` does just what `end` does. A refused one changes nothing, and gets:
+- `unknown_shot` if the shot isn't remembered.
+- `already_announced` if TIME is past its end.
+- `out_of_order` otherwise, as when TIME isn't after its `begin`. That includes **when a timestamp
+  at or after TIME has already been placed in the shot,** or counted as lost in it, since neither
+  can be taken back. So send `abort` promptly and check its reply. If it's refused for this, try a
+  later TIME, and begin the next shot no sooner than the one that's accepted.
 
 **A subscription** starts with the next shot unless it has a `from`, and ends if its connection
 closes, even by half. Its limit runs from when the broker first hears each `begin`. Its connection
@@ -86,7 +112,7 @@ is waiting. Later readings aren't sent, which includes those that were still hel
 
 **To resume** after a lost connection, subscribe from the lowest shot whose bundle you don't have
 whole, here 2. Bundles can come out of order, so you may get some again, and each replaces what you
-had for its shot. Start earlier to pick up supplements that you missed. Following the example above:
+had for its shot. Start earlier to pick up supplements that you missed. Following the first example:
 
 ```bash
 exec 3<>/dev/tcp/127.0.0.1/7400
@@ -159,13 +185,18 @@ name, held up other clients for 1.4 seconds.
 The proofs are about the shared state, from a parsed command to the messages that are handed to a
 subscriber's connection. The numbers are those of the rules in NOTES.md.
 
-**Shots (1)**
-- A shot starts at its announced `begin`, and only ends at its own `end` or the next number's
-  `begin`.
+**Shots (1, 12 and 13)**
+- A shot starts at its announced `begin`, and only ends at its own `end` or `abort`, or the next
+  number's `begin`. Once it has an end it never gets longer, and no two remembered shots overlap.
 - An announcement is accepted exactly when it fits with the remembered shots, and a refused one
   changes nothing. Only the oldest shots are forgotten, and never any of the last 100,000.
+- An accepted `abort` ends its shot at its TIME. If the shot already had an end, no subscription or
+  kept shot changes.
 - A reading is placed exactly when its number or those boundaries put it in a remembered shot, and
-  there's only ever one such shot. No announcement moves it to another remembered shot.
+  there's only ever one such shot. That shot covers it for as long as it's remembered.
+- For that, each shot records how far its timestamps reach, and an `abort` has to fit with that too.
+  That the record reaches no further than it should, so that no `abort` is refused without cause, is
+  only tested.
 - It's only dropped as `no_shot` when no later announcement could place it.
 
 **Bundles (1 to 4)**
@@ -198,6 +229,7 @@ subscriber's connection. The numbers are those of the rules in NOTES.md.
   unfinished subscription that would have got it. That this comes ahead of the readings, that it's
   sent again if the same instrument has already lost one in that shot, and that no others are sent,
   are only tested. So is the bound on the record.
+- No later `abort` leaves it outside that shot.
 
 **Kept shots (9 and 10)**
 - Each shot above the highest dropped one is kept, with all of its placed readings and lost names.
