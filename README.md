@@ -182,90 +182,93 @@ about 4 seconds. The slowest announcement tried, over 2,097,152 readings that ea
 name, held up other clients for 1.4 seconds.
 
 ## What's proved
-The proofs are about the shared state, from a parsed command to the messages that are handed to a
-subscriber's connection. The numbers are those of the rules in NOTES.md.
+The proofs follow a command from when it has been parsed to when its messages are handed to a
+subscriber's connection. They take the accepted announcements as the truth about each shot, so they
+can't help if an `abort` comes too late. The numbers are those of the rules in NOTES.md.
 
 **Shots (1, 12 and 13)**
 - A shot starts at its announced `begin`, and only ends at its own `end` or `abort`, or the next
   number's `begin`. Once it has an end it never gets longer, and no two remembered shots overlap.
-- An announcement is accepted exactly when it fits with the remembered shots, and a refused one
-  changes nothing. Only the oldest shots are forgotten, and never any of the last 100,000.
+- A `begin` or an `end` is accepted exactly when it fits with the remembered shots. An `abort` is
+  only accepted if it fits. That none is refused over a timestamp that its shot never had is only
+  tested.
+- A refused announcement changes nothing.
 - An accepted `abort` ends its shot at its TIME. If the shot already had an end, no subscription or
   kept shot changes.
-- A reading is placed exactly when its number or those boundaries put it in a remembered shot, and
-  there's only ever one such shot. That shot covers it for as long as it's remembered.
-- For that, each shot records how far its timestamps reach, and an `abort` has to fit with that too.
-  That the record reaches no further than it should, so that no `abort` is refused without cause, is
-  only tested.
-- It's only dropped as `no_shot` when no later announcement could place it.
+- A reading is placed exactly when its number or timestamp puts it in a remembered shot, and there's
+  only ever one such shot. No later announcement leaves it outside that shot.
+- A reading is only dropped as `no_shot` when no later announcement could place it.
+- Only the oldest shots are forgotten, and never any of the last 100,000.
 
 **Bundles (1 to 4)**
 - A bundle holds only readings that were placed in its shot.
-- For each shot that it covers and that begins while it lasts, a subscription has exactly one
-  bundle, waiting, queued or handed over. A supplement is only queued after that bundle, and what's
-  queued keeps its order.
-- A bundle is only kept waiting while it lacks a required instrument. It's never queued incomplete
-  until the subscription is told that its deadline has come, and it lists exactly the required
-  instruments that it lacks.
-- That deadline is the waiting limit after the time that the subscription was given with the
-  `begin`. If those times never go back, it never asks to be woken after a deadline, and once it's
-  woken it keeps no overdue bundle. Giving it the right time, which at a shutdown is the end of
-  time, and waking it, are only tested.
-- A feed writes at most 64 KiB at a time, and yields to other clients between the writes of a
-  batch.
+- A subscription has exactly one bundle for each of its shots that begins while it lasts.
+  Supplements come after that bundle, and queued messages keep their order.
+- A bundle only waits while it lacks a required instrument. An incomplete one is never sent before
+  its waiting limit or a shutdown, and names exactly the required instruments that it lacks.
+- A subscription's timer is never due later than a waiting limit, and when it fires, every overdue
+  bundle is queued. Reading the clock and running that timer are only tested.
+- A subscriber is sent at most 64 KiB at a time, and other clients get a turn between the writes of
+  a batch.
 
 **Readings (5)**
 - Each published reading that isn't refused as `full` has been placed, is still held, or is counted
   in `status` as `no_shot` or `evicted`. None is placed twice.
 - An announcement places every held reading that it gives a shot, and keeps every one that it leaves
   undecided.
-- Each subscription has each placed reading of its shots and instruments exactly once, in a bundle
-  or as a supplement, and has no other. That includes every reading that's answered with `placed`.
-  Only one that's finished passes any up. Its connection is handed all that has been queued.
+- Until it's finished or cut off, a subscription gets each placed reading of its shots and
+  instruments exactly once, in a bundle or as a supplement, and gets no other. That includes every
+  reading that's answered with `placed`. Its connection is handed all that has been queued.
 
 **Evicted readings (7)**
-- Each is recorded, and stays so for as long as a later announcement could place it.
-- The announcement that would have placed it queues word of its shot and instrument for each
-  unfinished subscription that would have got it. That this comes ahead of the readings, that it's
-  sent again if the same instrument has already lost one in that shot, and that no others are sent,
-  are only tested. So is the bound on the record.
+- An evicted reading is recorded for as long as a later announcement could place it.
+- After the announcement that would have placed it, each unfinished subscription that would have
+  got it has had a `lost` line queued for that shot and instrument.
 - No later `abort` leaves it outside that shot.
+- Only tested: that the line comes ahead of the readings, that it's sent again for a later loss in
+  the same shot, that no other `lost` lines are sent, and the limit on the record's size.
 
-**Kept shots (9 and 10)**
+**Kept shots (9 and part of 10)**
 - Each shot above the highest dropped one is kept, with all of its placed readings and lost names.
   A dropped shot is never kept again, and those that are kept fit in `--history-mib`.
 - A subscription with `from` has exactly one bundle for each announced shot in its range that hadn't
-  been dropped when it subscribed, and for no other. It's given the highest dropped shot exactly
-  when that's FIRST or above. What's proved above of bundles, readings and losses holds for its
-  shots too, including what was placed or lost before it subscribed.
-- It only counts as finished once a shot numbered LAST or above has begun and no bundle is waiting.
-- Making room in memory only cuts a subscriber off, gives up a batch or fails after it has found
-  that no shot is kept.
+  been dropped when it subscribed, and for no other. It gets `gone` with the highest dropped shot
+  exactly when that's FIRST or above. What's proved above of bundles, readings and losses holds for
+  its shots too, including what was placed or lost before it subscribed.
+- A subscription with `to` only stops gathering readings once a shot numbered LAST or above has
+  begun and none of its bundles is waiting. That `bye done` is sent then, and no sooner, is only
+  tested.
+- In making room in memory, the broker drops every kept shot before it cuts off a subscriber or
+  refuses a reading.
 - Only tested: that no shot is dropped sooner than it has to be, the limit of 100,000, the order of
-  a catch-up, the time that a past shot's limit counts from, which catch-ups are refused, and which
-  `bye` is sent. So are dropping shots for a new subscriber or a long line, and the memory that a
-  catch-up takes (11).
+  a catch-up, the time that a past shot's limit counts from, and which catch-ups are refused. So are
+  dropping shots for a new subscriber or a long line, and the memory that a catch-up takes (11).
 
 **Limits**
-- The held readings always fit in their room. One that fits is held without evicting any, and one
-  that's refused changes nothing. Unless memory is short, it's refused exactly when NOTES.md says.
+- The held readings always fit in their room, and a refused one evicts none. Unless memory is short,
+  one that fits is held without evicting any, and one is refused exactly when NOTES.md says.
 - A shot or a reading cuts a subscription off exactly when its own waiting and queued messages go
-  over its backlog. Otherwise the broker only cuts one off, or gives up a batch, when its latest
-  check found memory short. The one that's cut off then has the largest backlog, of over 64 KiB,
-  and the batch that's given up is the largest of those on record as being written.
+  over `--backlog-mib`.
+- Otherwise a subscriber is only ended as too far behind when memory has just been found short and
+  its backlog is the largest, and over 64 KiB. One is only reset to make room when memory is short
+  and its batch is the largest of those recorded as being written.
 - No index, sum or eviction in the shots, held readings or subscriptions can panic, and eviction
   always ends.
 
 **Checked at run time:** that the counts of lost readings and of subscriptions, and a catch-up's
-estimated memory, stay below 2^63. A failure could end the broker. The proofs also assume that
-memory doesn't run out.
+estimated memory, stay below 2^63. A failure could end the broker.
 
-**Only tested:** parsing commands, writing replies and messages as lines, and the rest of serving a
-connection, which includes timers, timeouts and shutdown. So are which reading is evicted and how
-long that takes, which reason a refused announcement gets, what a reading or a bundle counts as in a
-quota, the order of readings, and that one placed after the limit is never put in the bundle. So is
-the rest of making room when memory is short: that it's done, and what size a batch is recorded as.
-So are the time and memory that an announcement takes (6), and what a shutdown sends (8).
+**Assumed:** that memory doesn't run out. If there's none for a long line as it arrives, its sender
+is reset with no reply, and the reading is neither placed nor counted (bug 1 in REVIEWS.md).
+
+**Only tested:**
+- Parsing commands, writing replies and messages as lines, and the rest of serving a connection.
+  That includes timers, timeouts, which `bye` is sent, and what a shutdown sends (8).
+- Which error a refused announcement gets, and the time and memory that an announcement takes (6).
+- The order of readings, and that one placed after the limit is never put in the bundle.
+- Which reading is evicted and how long that takes, and what a reading or a bundle counts as in a
+  quota.
+- That room is made when memory is short, and what size a batch is recorded as.
 
 The tests compare the broker with a slow model, with plenty of room and with little. They also race
 clients on a simulated network, and run the built program with the largest reading, the most
