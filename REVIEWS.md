@@ -73,3 +73,87 @@ README.md or NOTES.md allows each of these, but each could hurt a user.
 - Idle, trickling and stalled clients over 75 s, 501 subscribers, and 200,001 shots, with an `abort`
   on each side of the oldest one remembered.
 - Releasing up to 700,000 held readings while kept shots filled the memory, under 64M to 2G.
+
+## 2027-01-08, a second review, at 5666007
+Three more bugs were found, all under load, in the built broker. The code hasn't changed since the
+first review, so its findings stand, and the numbers here follow on from them.
+
+### Bug 3: with many instruments, keeping shots costs a camera its frame in every shot
+**Input.** Run with `STET_MEMORY=160M` and the default options. Z sends
+`subscribe wait 10s require cam from 1 to 20`, and keeps reading. A camera and 400 digitizers each
+have a connection. For N from 1 to 20, sending one command at a time and waiting for its reply:
+1. Send `begin N N`.
+2. Each digitizer sends `publish dK shot N` with 60,000 bytes.
+3. The camera sends `publish cam shot N` with 4 MiB. If it's reset, it reconnects for the next shot.
+
+**Right answer.** All 20 frames are placed, and Z gets 20 complete bundles. Rule 10 says that keeping
+shots never costs anyone a reading or a connection. With `--history-mib 0` they all are, and the
+broker peaks at 44 MB.
+
+**What it did.** In each of shots 3 to 20, the camera was reset with no reply and no `bye`, while
+earlier shots were still kept. Z got `bundle N 0 incomplete cam` 18 times, and no `lost` line.
+`status` counted nothing. Three runs gave the same.
+
+- Unlike bug 1, it needs no subscriber, no backlog and no two senders at once.
+- With 1,000 digitizers, 19 frames were lost under 256M. With 3,000 and `--history-mib 4096`, 18 were
+  lost under 1G. Neither lost any with `--history-mib 0`.
+- Small readings are lost too. Under 160M, after 150 MB of earlier shots, 6 of 1,000 digitizers that
+  connected in turn were reset at their first 60,000 bytes.
+- A pause of 12 s between shots didn't help, but one of 3 s before step 3 did. With 300 digitizers,
+  the steps above lost nothing.
+
+### Bug 4: once kept shots fill the memory, a fetch of one small reading is refused from then on
+**Input.** Run with `STET_MEMORY=1G` and `--history-mib 4096`. Sixty clients send
+`subscribe wait 1s optional other`. For N from 1 to 400:
+1. Send `begin N N`, then 10,000 of `publish chK shot N` with 100 bytes, over 100 names, and then
+   `publish laser shot N v`.
+2. On a new connection, send `subscribe wait 0s require laser from N to N`.
+
+**Right answer.** `subscribed`, `bundle N 1 complete`, `reading N laser - v` and `bye done`. README.md
+only allows `bye full` for a catch-up that would bring memory near to short, and this is one bundle
+with one byte. With 40 other subscribers in place of 60, all 400 fetches work.
+
+**What it did.** All 186 fetches from shot 215 on got `bye full`. After 10 s of quiet, so did a resume
+with `from 400`, though a subscription without `from` was accepted. README.md's advice is to try
+again later or ask for fewer shots, and neither helps. So about 200 shots are kept that can't be had.
+
+### Bug 5: an instrument that comes back after a long outage takes minutes to publish
+This is the least likely of the three, since it needs tens of thousands of shots within one limit.
+
+**Input.** With the default options, 100 clients send `subscribe wait 2d require a`, and keep reading.
+Send `begin I I` for I from 0 to 99,999. Then, on one connection and reading the replies, send
+`publish a shot I v` for I from 50,000 to 99,999. That's an instrument which was cut off for 28 hours
+at a shot a second, and has only the later half saved.
+
+**Right answer.** 50,000 `placed` replies in about the time that shots 0 to 49,999 take, which gives
+the same number of bundles, and took 21 s.
+
+**What it did.** All were placed, but it took 279 s. With 20 subscribers it took 45 s, where twice as
+many readings, for all 100,000 shots in order, took 2.3 s.
+
+### For the owner to decide
+8. **A subscriber that reads slowly but steadily is reset.** One that took two bundles a second from
+   a catch-up of 2,000 shots, each of 1 KB, got 129 of them, and was reset after a minute with no
+   `bye`. At five a second, others stayed connected. It's the server library's timeout, but README.md
+   says that a client is dropped if it takes "none of its output for a minute".
+9. **A script that sends its readings and closes, without reading the replies, loses most of them.**
+   Of 1,000 `publish` lines in one write, 395 were placed. The bundle said `complete`, and `status`
+   counted nothing. README.md says that replies have to be read, but 10 lines all arrive, so a trial
+   wouldn't show the mistake.
+10. **One busy shot drops every kept shot.** With the default options, run 100 shots with one `laser`
+    reading each, and send 131,000 one-byte readings from `counter` for the last. `from 1 to 100` then
+    gets only `gone 100` and `bye done`, though the broker never used more than 34 MB.
+
+### What else was tried, and was right
+- First lines that resemble HTTP, names that start with `/`, and 5,000 connections that each sent one
+  reading and closed. A half-close after 100,000 readings lost no reading and no reply.
+- SIGINT, a repeated signal, and limits from 25 days to 1,000 years, with no processor time used
+  while they waited.
+- A subscriber taking five 4 MiB frames a second, beside ten unrelated instruments sending flat out,
+  or 499 catch-ups of 60,000 shots at once. It got every bundle, the latest after 0.6 s.
+- The costliest catch-ups: 100,000 shots with losses for 1,000 names (2.5 s), and a history of 32
+  million readings (under 1 s). Neither ended the broker or another subscription.
+- Up to 20 cameras at once over kept shots that filled 160M, and 100 waiting catch-ups that each held
+  on to a different shot, under 256M. No reading was lost, and a prompt subscriber was unharmed.
+- A full room of held readings under 160M, at 12 sizes just over a power of two, and 20,000
+  subscribers that came and went under 64M, half of them without reading.
