@@ -1,6 +1,7 @@
 // Runs the built broker with many instruments, whose readings need memory as they arrive.
 import net
-import ./harness { Setup, connect, expect_text, max_payload_size, subscribe, with_broker }
+import random
+import ./harness { Client, Setup, connect, expect_text, max_payload_size, subscribe, with_broker }
 
 // The digitizers' readings soon fill the memory with kept shots.
 fn check_digitizers(port: net.Port) {
@@ -22,7 +23,41 @@ fn check_digitizers(port: net.Port) {
   reader.expect_line("bye done")
 }
 
+// Whatever arrives has to be placed, since all of it would fit in an empty broker. In each round,
+// more instruments connect, and they send readings of one size while a camera is partway through a
+// frame. Some send at once, and the rest in turn.
+fn check_drawn_arrivals(port: net.Port, seed: u64) {
+  var rng = random.new(seed), lab = connect(port), camera = connect(port)
+  var instruments = List<Client>()
+  frame = "x".repeat(max_payload_size)
+  for round in 1..=6 {
+    for shot in 100 * round - 25..=100 * round {
+      lab.ask("begin {shot} {shot}", "ok")
+      lab.ask("publish scope shot {shot} {frame}", "placed {shot}")
+    }
+
+    heading = "publish probe shot {100 * round} "
+    reply = "placed {100 * round}"
+    camera.connection.send(heading + frame)
+    for _ in 0..1 + rng.below(600) { instruments.push(connect(port)) }
+
+    size = 1 + rng.below(max_payload_size >> rng.below(11))
+    count = min(instruments.size, (200 << 20) / size)
+    at_once = rng.below(1 + min(count, (30 << 20) / size))
+    Log.line("{count} of {instruments.size} instruments send {size} bytes, {at_once} at once")
+    command = heading + frame[..size]
+    for edit instrument in instruments[..at_once] { instrument.connection.send(command) }
+    for edit instrument in instruments[at_once..count] { instrument.ask(command, reply) }
+    for edit instrument in instruments[..at_once] { instrument.ask("", reply) }
+
+    camera.ask("", reply)
+  }
+}
+
 fn main() {
   little_memory = Setup { memory: "160M" }
   with_broker(little_memory, check_digitizers)
+  for seed in 0..4 {
+    with_broker(little_memory, port => check_drawn_arrivals(port, u64(seed)))
+  }
 }
