@@ -64,8 +64,7 @@
   every instrument counts as one name, and gives a catch-up a line for each chosen instrument.
 - A backlog or a batch of 64 KiB or less never ends its subscriber because memory is short. A new
   subscriber may get `bye full` then, once no shot is kept, and nobody is cut off for it.
-- Kept shots leave three to six times its size free for each line over 4 KiB that's being read. For
-  a `subscribe` line, that lasts as long as the subscription.
+- Kept shots are dropped for a new connection, and for each piece of a line as it arrives.
 - A catch-up that fits neither its backlog nor the memory gets `bye full`. One of up to about 200
   small shots is only refused for memory if any other subscriber would be.
 - A catch-up holds on to its readings until all of it is written. If memory runs short meanwhile,

@@ -7,7 +7,7 @@ import tasks
 import server/config
 import server/listener
 import ./broker { Broker, Hub }
-import ./memory { LargeWrites, Lines, LongLines, Writes }
+import ./memory { LargeWrites, Writes }
 import ./subscribers { Subscribers }
 import ./subscription { Subscription }
 import ./talk
@@ -53,7 +53,7 @@ fn main() {
   Options { listen: address, hold_mib, backlog_mib, history_mib } = cli.read<Options>("bundler")
   max_held = lower_to_fit(hold_mib) << 20
   hub = Broker(max_held, max_backlog: backlog_mib << 20, max_kept: history_mib << 20)
-  with Hub = take hub, Writes = LargeWrites(), Lines = LongLines() {
+  with Hub = take hub, Writes = LargeWrites() {
     has_listened = listener.serve(
       address.host,
       address.port,

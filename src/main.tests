@@ -815,6 +815,21 @@ test "a long line is read whole, wherever it ends or pauses" {
   })
 }
 
+test "a line's pieces are joined in order, however small they are" {
+  payload = List.filled_by(400, n => "{n}").join(",")
+  size = each(7, 511, 512, 1_000)
+  with_server(() => {
+    subscribe("a", "wait 1m require laser")
+    expect send("lab", "begin 1 0\n") == "ok\n"
+    for piece in "publish laser shot 1 {payload}\r".bytes.chunks(size) {
+      expect send("lab", piece.utf8_lossy()) == ""
+    }
+
+    expect send("lab", "\n") == "placed 1\n"
+    expect receive("a") == "bundle 1 1 complete\nreading 1 laser - {payload}\n"
+  })
+}
+
 test "a catch-up is told of losses that were too many to record by name" {
   with_server(() => {
     expect send("lab", "begin 1 0\n") == "ok\n"

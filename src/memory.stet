@@ -1,4 +1,6 @@
 // Keeps a few clients from using up the memory that all of them share.
+import runtime
+import serving
 import tasks
 import server/config
 import server/listener { EndReason }
@@ -9,16 +11,27 @@ import ./subscribers { SubscriberId }
 // A backlog or a batch that's no larger than this isn't why memory is short.
 const harmless_bytes = 64 << 10
 
-// Reading and parsing a line can take this many times its size.
-const copies_per_line = 3
+// Reading and parsing a line can take three times its size.
+const line_room = 3 * protocol.max_line_size
+
+// For what connections allocate between two checks.
+const slack = 1 << 20
 
 // Kept shots stop growing this far ahead of a shortage, or nobody could catch up on them.
 const catch_up_room = 8 << 20
 
-// The runtime's measure leaves out the lines that are being read, yet it resets their connections
-// if there's no memory for them.
+// Memory has two limits. One is on what outlasts a connection, which leaves out its buffers and the
+// line that it's reading. The other is on all of it.
 fn has_spare(bytes: Int) -> Bool {
-  config.has_memory_for_growth(bytes + copies_per_line * max(Lines.bytes(), protocol.max_line_size))
+  config.has_memory_for_growth(bytes + line_room) and has_headroom(bytes + line_room)
+}
+
+// The runtime resets a connection that holds more than is left below `Split.large`. Pages that were
+// freed count against that until they're used again or given back to the system.
+fn has_headroom(bytes: Int) -> Bool {
+  limit = runtime.read(:memory_limit) else return true
+  used = (runtime.read(:memory) else 0) + (runtime.read(:memory_idle) else 0)
+  used + bytes + slack <= serving.Split.large.of(limit)
 }
 
 // Drops kept shots, lowest first, until memory is `spare` bytes from short or none is left.
@@ -55,7 +68,7 @@ pub fn make_room() -> Bool {
 
   if has_spare(catch_up_room) { return true }  // Most commands need only this one check.
   drop_kept_shots(catch_up_room)
-  while not config.has_memory_for_growth(copies_per_line * protocol.max_line_size) {
+  while not config.has_memory_for_growth(line_room) {
     if Hub.drop_lowest_shot() { continue }  // One may have begun during the wait below.
 
     // No command needs room during a shutdown, and the subscribers are owed their last bundles.
@@ -120,19 +133,3 @@ fn LargeWrites.abandon(edit self, id: SubscriberId) {
 fn LargeWrites.is_abandoned(self, id: SubscriberId) -> Bool {
   @by_id.get(id) is some(write) and write.is_abandoned
 }
-
-// The long lines that connections are reading, or are still acting on.
-pub shared port Lines = LongLines { add, remove, bytes }
-
-pub type LongLines { total: Int = 0 }
-pub unique type LongLine { size: Size } cleanup Lines.remove(size)
-
-pub fn LongLines.new() -> LongLines { LongLines {} }
-
-fn LongLines.add(edit self, size: Size) -> LongLine {
-  @total += size
-  LongLine { size }
-}
-
-fn LongLines.remove(edit self, size: Size) { @total -= size }
-fn LongLines.bytes(self) -> Int { @total }

@@ -10,6 +10,9 @@ const max_instruments = 1_000  // in one subscription
 const max_payload_size = 4 << 20
 pub const max_line_size = max_payload_size + 256
 
+// With a control character, such as CR, a payload could pass for a line of the broker's.
+const controls = ascii_set_where(byte => byte < ' ' and byte != '\t')
+
 pub type Command =
   | begin(shot: ShotNumber, start: Time)
   | end(shot: ShotNumber, end: Time)
@@ -60,8 +63,7 @@ fn parse_reading(text: Str) -> Reading? {
     else => return none
   }
 
-  // With a control character, such as CR, a payload could pass for a line of the broker's.
-  has_control = payload.bytes.any(byte => byte < ' ' and byte != '\t')
+  has_control = payload.bytes.find_in(controls) is not none
   if not is_name(instrument) or payload.size > max_payload_size or has_control { return none }
   Reading { instrument, stamp, payload }
 }

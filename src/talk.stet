@@ -5,7 +5,8 @@ import tasks
 import server/config
 import server/listener
 import ./broker { Hub }
-import ./memory { Lines, LongLine }
+import ./lines
+import ./memory
 import ./protocol
 import ./reading { Reading, overhead_bytes }
 import ./subscribers { Accepted, SubscriberId, news_for }
@@ -18,25 +19,21 @@ const buffer_size = 16 << 10
 
 const max_write_size = 64 << 10
 
-// There's always memory for every connection to read a line of this size.
-const short_line_size = 4 << 10
-
 pub const options: listener.Options = listener.Options {
   idle_timeout: forever,  // The trap may be idle for days.
-  read_timeout: 60s,
   shutdown_timeout: 4s,
   files_per_connection: 0,
   limits: tasks.Limits { cpu: :per_slice(10s), memory: 16 * protocol.max_line_size },
 }
 
 pub fn handle_connection(edit connection: listener.Connection) fails listener.EndReason {
+  memory.drop_kept_shots()  // Even a silent connection takes up memory.
   loop {
     connection.mark_idle()
-    var long_line: LongLine? = none
-    line = read_line(edit connection, edit long_line)
+    parsed = protocol.parse_command(lines.read(edit connection))
 
     // A bad line closes the connection, since the client may be speaking some other protocol.
-    command = protocol.parse_command(line) else return connection.send("bye bad_command\n")
+    command = take parsed else return connection.send("bye bad_command\n")
     has_room = command is :status | :subscribe(_) or memory.make_room()
 
     // The feeds may have sent their last, so nobody would get what this command adds. There must be
@@ -55,22 +52,6 @@ pub fn handle_connection(edit connection: listener.Connection) fails listener.En
 
     connection.send("{reply}\n")
   }
-}
-
-// Kept shots give way to a long line as it arrives, and for as long as the caller holds `entry`.
-fn read_line(edit connection: listener.Connection, edit entry: LongLine?) -> List<u8>
-    fails listener.EndReason {
-  var limit = short_line_size
-  while limit < protocol.max_line_size {
-    return connection.read_line(limit) catch :too_long {
-      limit = min(2 * limit, protocol.max_line_size)
-      entry = Lines.add(limit)
-      memory.drop_kept_shots()
-      continue
-    }
-  }
-
-  connection.read_line(limit)
 }
 
 fn announce(boundary: fn() fails Conflict) -> Text {

@@ -1,6 +1,7 @@
 // Runs the built broker with many instruments, whose readings need memory as they arrive.
 import net
 import random
+import tasks
 import ./harness { Client, Setup, connect, expect_text, max_payload_size, subscribe, with_broker }
 
 // The digitizers' readings soon fill the memory with kept shots.
@@ -21,6 +22,15 @@ fn check_digitizers(port: net.Port) {
   }
 
   reader.expect_line("bye done")
+}
+
+fn check_pause_within_lines(port: net.Port) {
+  var lab = connect(port), probes = List.filled_by(2_000, _ => connect(port))
+  lab.run_shots(400, "x".repeat(400_000))
+  for edit probe in probes { probe.connection.send("publish probe shot 400 co") }
+
+  _ = tasks.sleep(3s)
+  for edit probe in probes { probe.ask("ld", "placed 400") }
 }
 
 // Whatever arrives has to be placed, since all of it would fit in an empty broker. In each round,
@@ -57,6 +67,7 @@ fn check_drawn_arrivals(port: net.Port, seed: u64) {
 fn main() {
   little_memory = Setup { memory: "160M" }
   with_broker(little_memory, check_digitizers)
+  with_broker(little_memory, check_pause_within_lines)
   for seed in 0..4 {
     with_broker(little_memory, port => check_drawn_arrivals(port, u64(seed)))
   }
