@@ -33,6 +33,59 @@ fn check_pause_within_lines(port: net.Port) {
   for edit probe in probes { probe.ask("ld", "placed 400") }
 }
 
+// Each camera sends 64 KiB of a frame every 5 ms. Returns their replies.
+fn send_together(port: net.Port, count: Size, shot: Int) -> List<Text> {
+  var cameras = List.filled_by(count, _ => connect(port))
+  for n, edit camera in cameras { camera.connection.send("publish cam{n} shot {shot} ") }
+
+  part = "x".repeat(64 << 10)
+  for _ in 0..max_payload_size / part.size {
+    for edit camera in cameras { camera.connection.send(part) }
+
+    _ = tasks.sleep(5ms)
+  }
+
+  var replies = List<Text>()
+  for edit camera in cameras { camera.connection.send("\n") }
+  for edit camera in cameras { replies.push(camera.read_line()) }
+
+  replies
+}
+
+// One physicist's backlog has nearly filled the memory when another's cameras all send a frame.
+fn check_cameras_beside_backlog(port: net.Port, backlog_frames: Int, camera_count: Size) {
+  var laggard = subscribe(port, "wait 1h require dead optional scope"), lab = connect(port)
+  frame = "x".repeat(max_payload_size)
+  for shot in 1..=backlog_frames {
+    lab.ask("begin {shot} {shot}", "ok")
+    lab.ask("publish scope shot {shot} {frame}", "placed {shot}")
+  }
+
+  // The ticket's limit is 2 s, which a busy machine could miss.
+  names = List.filled_by(camera_count, n => "cam{n}").join(",")
+  var reader = subscribe(port, "wait 20s require {names}")
+  shot = backlog_frames + 1
+  lab.ask("begin {shot} {shot}", "ok")
+  replies = send_together(port, camera_count, shot)
+  if replies.any(reply => reply != "placed {shot}") { panic("a frame wasn't placed") }
+  reader.expect_line("bundle {shot} {camera_count} complete")
+
+  // The laggard has either stayed or been told why not.
+  lab.connection.send("status\n")
+  if not lab.read_line().contains("subscribers 2 ") { laggard.expect_line("bye too_far_behind") }
+}
+
+fn check_most_cameras(port: net.Port, count: Size, least_placed: Int) {
+  var lab = connect(port)
+  lab.ask("begin 1 1", "ok")
+  replies = send_together(port, count, 1)
+  placed = replies.count(reply => reply == "placed 1")
+  if placed + replies.count(reply => reply == "error full") != count { panic("a reply is wrong") }
+  if placed < least_placed { panic("frames that fit were refused") }
+  lab.ask("publish camera shot 1 {"x".repeat(max_payload_size)}", "placed 1")
+  lab.ask("status", "shot 1 subscribers 0 held 0 no_shot 0 evicted 0")
+}
+
 // Whatever arrives has to be placed, since all of it would fit in an empty broker. In each round,
 // more instruments connect, and they send readings of one size while a camera is partway through a
 // frame. Some send at once, and the rest in turn.
@@ -68,6 +121,18 @@ fn main() {
   little_memory = Setup { memory: "160M" }
   with_broker(little_memory, check_digitizers)
   with_broker(little_memory, check_pause_within_lines)
+  backlogs: List<(Setting, Int, Size)> = [("256M", 39, 8), ("160M", 23, 4), ("384M", 61, 12)]
+  for (memory, frames, cameras) in backlogs {
+    with_broker(Setup { memory }, port => check_cameras_beside_backlog(port, frames, cameras))
+  }
+
+  for count in [20, 60] {
+    with_broker(
+      Setup { memory: "160M", history_mib: 0 },
+      port => check_most_cameras(port, count, 20),
+    )
+  }
+
   for seed in 0..4 {
     with_broker(little_memory, port => check_drawn_arrivals(port, u64(seed)))
   }

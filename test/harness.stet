@@ -29,6 +29,7 @@ pub fn connect(port: net.Port) -> Client {
 
 pub fn Client.ask(edit self, command: Str, reply: Str) { ask(edit @connection, command, reply) }
 pub fn Client.expect_line(edit self, expected: Str) { expect_line(edit @connection, expected) }
+pub fn Client.read_line(edit self) -> Text { @connection.read_line(100).utf8_lossy() }
 
 // Much faster than reading it a line at a time.
 pub fn expect_text(edit client: Client, expected: Str) {
@@ -70,9 +71,7 @@ pub fn use_up_memory(port: net.Port, edit lab: Client) -> List<Client> {
   loop {
     var client = connect(port)
     client.connection.send(command)
-
-    // One that there's no room for gets `bye full`, or is reset if its line can't even be parsed.
-    if (client.connection.peek(8) catch :aborted { return crowd }) == "bye full" { return crowd }
+    if client.connection.peek(8) == "bye full" { return crowd }
     client.expect_line("subscribed")
     crowd.push(client)
   }
