@@ -2,7 +2,9 @@
 import net
 import random
 import tasks
-import ./harness { Client, Setup, connect, expect_text, max_payload_size, subscribe, with_broker }
+import ./harness {
+  Client, Setup, connect, expect_text, max_payload_size, subscribe, thousand_names, with_broker,
+}
 
 // The digitizers' readings soon fill the memory with kept shots.
 fn check_digitizers(port: net.Port) {
@@ -86,25 +88,50 @@ fn check_most_cameras(port: net.Port, count: Size, least_placed: Int) {
   lab.ask("status", "shot 1 subscribers 0 held 0 no_shot 0 evicted 0")
 }
 
-// Whatever arrives has to be placed, since all of it would fit in an empty broker. In each round,
-// more instruments connect, and they send readings of one size while a camera is partway through a
-// frame. Some send at once, and the rest in turn.
-fn check_drawn_arrivals(port: net.Port, seed: u64) {
+// What may fill the memory, but has to give way to others.
+type Filler = kept_shots | unfinished_bundles | unread_bundle
+
+// Runs 23 shots, up to `last`, with a frame in each. The filler lasts as long as the result.
+fn fill_memory(port: net.Port, edit lab: Client, filler: Filler, last: Int) -> Client? {
+  laggard = match filler {
+    :kept_shots => none
+    :unfinished_bundles => some(subscribe(port, "wait 1h require dead optional scope"))
+    :unread_bundle => some(subscribe(port, "wait 1h require gate optional scope"))
+  }
+
+  frame = "x".repeat(max_payload_size)
+  first = last - 22
+  for shot in first..=last {
+    lab.ask("begin {shot} {shot}", "ok")
+    stamp = if filler is :unread_bundle { first } else { shot }
+    lab.ask("publish scope shot {stamp} {frame}", "placed {stamp}")
+  }
+
+  lab.ask("publish gate shot {first} open", "placed {first}")
+  laggard
+}
+
+fn draw_payload_size(edit rng: random.Rng) -> Size {
+  1 + rng.below(max_payload_size >> rng.below(11))
+}
+
+// Whatever arrives has to be accepted, since all of it would fit in an empty broker. In each round,
+// more instruments and subscribers connect, and the instruments send readings of one size while a
+// camera is partway through a frame. Some send at once, and the rest in turn.
+fn check_drawn_arrivals(port: net.Port, filler: Filler, seed: u64) {
   var rng = random.new(seed), lab = connect(port), camera = connect(port)
   var instruments = List<Client>()
   frame = "x".repeat(max_payload_size)
   for round in 1..=6 {
-    for shot in 100 * round - 25..=100 * round {
-      lab.ask("begin {shot} {shot}", "ok")
-      lab.ask("publish scope shot {shot} {frame}", "placed {shot}")
-    }
-
+    _laggard = fill_memory(port, edit lab, filler, last: 100 * round)
+    _crowd =
+      List.filled_by(rng.below(100), _ => subscribe(port, "wait 1h optional {thousand_names()}"))
     heading = "publish probe shot {100 * round} "
     reply = "placed {100 * round}"
     camera.connection.send(heading + frame)
     for _ in 0..1 + rng.below(600) { instruments.push(connect(port)) }
 
-    size = 1 + rng.below(max_payload_size >> rng.below(11))
+    size = draw_payload_size(edit rng)
     count = min(instruments.size, (200 << 20) / size)
     at_once = rng.below(1 + min(count, (30 << 20) / size))
     Log.line("{count} of {instruments.size} instruments send {size} bytes, {at_once} at once")
@@ -115,6 +142,48 @@ fn check_drawn_arrivals(port: net.Port, seed: u64) {
 
     camera.ask("", reply)
   }
+}
+
+// Far more arrives at once than fits, so anyone may be refused. But each has to be told so, and a
+// refused reading mustn't be held.
+fn check_drawn_overload(port: net.Port, seed: u64) {
+  var rng = random.new(seed), lab = connect(port), held = 0, refused = 0
+  frame = "x".repeat(max_payload_size)
+  for round in 1..=3 {
+    _laggard = fill_memory(port, edit lab, Filler.all[rng.below(3)], last: 100 * round)
+    size = max(draw_payload_size(edit rng), 100_000)
+    var instruments = List.filled_by((200 << 20) / size, _ => connect(port))
+    var crowd = List.filled_by(rng.below(450), _ => connect(port))
+    Log.line("{instruments.size} instruments send {size} bytes, and {crowd.size} subscribe")
+    command = "publish probe shot 999 {frame[..size]}"
+    for edit instrument in instruments { instrument.connection.send(command) }
+    for edit client in crowd {
+      client.connection.send("subscribe wait 1h optional {thousand_names()}\n")
+    }
+
+    for edit instrument in instruments { instrument.connection.send("\n") }
+    for edit client in crowd {
+      if client.read_line() is not "subscribed" | "bye full" { panic("a subscriber wasn't told") }
+    }
+
+    for edit instrument in instruments {
+      match instrument.read_line() {
+        "held" => held += 1
+        "error full" => refused += 1
+        else => panic("an instrument wasn't told")
+      }
+    }
+
+    lab.connection.send("status\n")
+    if count_held_or_evicted(lab.read_line()) != held { panic("a reply wasn't true") }
+  }
+
+  if refused == 0 { panic("memory was never short") }
+}
+
+fn count_held_or_evicted(status: Str) -> Int? {
+  [_, _, _, _, "held", held, _, _, "evicted", evicted] = status.words().list() else return none
+  try held.to_int() + try evicted.to_int()
 }
 
 fn main() {
@@ -134,6 +203,13 @@ fn main() {
   }
 
   for seed in 0..4 {
-    with_broker(little_memory, port => check_drawn_arrivals(port, u64(seed)))
+    for filler in Filler.all {
+      with_broker(little_memory, port => check_drawn_arrivals(port, filler, u64(seed)))
+    }
+
+    with_broker(
+      Setup { memory: "160M", hold_mib: 16 },
+      port => check_drawn_overload(port, u64(seed)),
+    )
   }
 }
