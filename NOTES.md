@@ -24,10 +24,12 @@
 9. I never get part of a past shot as if it were all. For each announced shot that I ask for, either
    `gone` covers it, or I get exactly one bundle, each of my placed readings once, and word of any
    that were evicted.
-10. Keeping shots never costs anyone a reading or a connection.
+10. Neither kept shots nor another subscriber's large backlog ever costs me a reading or my
+    connection.
 11. No catch-up ends the broker, or cuts off another subscriber whose own backlog is small.
 12. Once a shot has an end, it never gets longer, and no two shots overlap.
 13. A refused `abort` changes nothing.
+14. If I'm turned away for lack of memory, I'm told so.
 
 ## Other rules
 - Every shot gives a bundle, even if no instrument reports and its end is never announced.
@@ -62,9 +64,12 @@
 - In a catch-up, a shot's `lost` lines count as 1 KiB in all, and `gone` counts as nothing.
 - A kept shot has each lost name once, however many announcements gave it. A range that stands for
   every instrument counts as one name, and gives a catch-up a line for each chosen instrument.
-- A backlog or a batch of 64 KiB or less never ends its subscriber because memory is short. A new
-  subscriber may get `bye full` then, once no shot is kept, and nobody is cut off for it.
-- Kept shots are dropped for a new connection, and for each piece of a line as it arrives.
+- A backlog or a batch of 64 KiB or less never ends its subscriber because memory is short. Kept shots
+  and larger backlogs are given up for a connection, a subscription, a command or part of a line.
+- A line of up to 4 KiB is read however short memory is. A longer one that there's no room for is
+  read to its end and dropped unchecked. It gets `error full` if it starts with `publish`, and
+  otherwise `bye full`.
+- A line that's still arriving keeps its memory, so slow cameras can get another's frame refused.
 - A catch-up that fits neither its backlog nor the memory gets `bye full`. One of up to about 200
   small shots is only refused for memory if any other subscriber would be.
 - A catch-up holds on to its readings until all of it is written. If memory runs short meanwhile,

@@ -19,7 +19,7 @@ claim never uses Subscribers.remove except [Broker.unsubscribe]
 claim never uses Subscribers.cut_off_largest except [Broker.cut_off_largest]
 claim never uses Subscribers.drop_lowest_shot except [Broker.drop_lowest_shot]
 claim never uses Broker.cut_off_largest except [memory.make_room]
-claim never uses Broker.drop_lowest_shot except [memory.make_room, memory.drop_kept_shots]
+claim never uses Broker.drop_lowest_shot except [memory.make_room]
 claim never uses LargeWrites.abandon except [memory.make_room]
 claim never uses Broker.take_messages except [talk.feed]
 claim never uses Broker.unsubscribe except [talk.feed]

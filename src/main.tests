@@ -607,6 +607,37 @@ test "while memory stays short, readings and subscribers are refused, and nothin
   })
 }
 
+test "a long line that there's no memory for gets its own answer, and the next is read as usual" {
+  (start, replies) = each(
+    ("publish laser shot 2 ", "error full\nshot - subscribers 0 held 0 no_shot 0 evicted 0\n"),
+    ("subscribe wait 1m require laser", "bye full\n"),
+  )
+  with_server(() => {
+    runtime.simulate_memory_shortage(true)
+    expect send("a", start.pad_end(each(10_000, 200_000))) == ""
+    runtime.simulate_memory_shortage(false)
+    expect send("a", "  \nstatus\n") == replies
+  })
+}
+
+test "an announcement is read however short memory is, even in pieces" {
+  with_server(() => {
+    runtime.simulate_memory_shortage(true)
+    expect send("lab", "begin ") == "" and send("lab", "1 0\n") == "ok\n"
+  })
+}
+
+test "a large backlog is given up before a new subscriber is refused, but a small one isn't" {
+  with_server(() => {
+    subscribe("large", "wait 1h require dead optional camera")
+    subscribe("small", "wait 1h require dead")
+    expect send("lab", "begin 1 0\npublish camera shot 1 {frame()}\n") == "ok\nplaced 1\n"
+    runtime.simulate_memory_shortage(true)
+    expect send("new", "subscribe wait 1m require laser\n") == "bye full\n"
+    expect receive("large") == "bye too_far_behind\n" and receive("small") == ""
+  })
+}
+
 // The other rooms have their defaults.
 fn with_room(flag: Str, mib: Int, scenario: fn()) {
   scenarios.run(main, settings: ["--listen", "127.0.0.1:8090", flag, "{mib}"], scenario)

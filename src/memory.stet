@@ -1,6 +1,5 @@
 // Keeps a few clients from using up the memory that all of them share.
 import runtime
-import serving
 import tasks
 import server/config
 import server/listener { EndReason }
@@ -14,29 +13,36 @@ const harmless_bytes = 64 << 10
 // Reading and parsing a line can take three times its size.
 const line_room = 3 * protocol.max_line_size
 
-// For what connections allocate between two checks.
-const slack = 1 << 20
-
 // Kept shots stop growing this far ahead of a shortage, or nobody could catch up on them.
 const catch_up_room = 8 << 20
 
-// Memory has two limits. One is on what outlasts a connection, which leaves out its buffers and the
-// line that it's reading. The other is on all of it.
+// What a client needs memory for. A command is a reading or an announcement that has been parsed.
+pub type Need = connection | subscription | command | long_line
+
+// The runtime resets a connection that holds more than is left below 75% of the memory limit, and
+// counts up to 6.25% in freed pages as used. Past that it only allows each a little, which shrinks
+// to nothing at 87.5%. `stet doc serving.Split` has these. So the broker has to refuse sooner.
+fn has_room_for(need: Need) -> Bool {
+  claim result or config.has_memory_for_growth returned false or stays_within returned false
+
+  match need {
+    :connection => stays_within(80)
+    :subscription => config.has_memory_for_growth() and stays_within(75)
+    :command => config.has_memory_for_growth(line_room) and stays_within(75)
+    :long_line => stays_within(68, line_room)
+  }
+}
+
+// Whether every need could be met, with this much left over.
 fn has_spare(bytes: Int) -> Bool {
-  config.has_memory_for_growth(bytes + line_room) and has_headroom(bytes + line_room)
+  config.has_memory_for_growth(bytes + line_room) and stays_within(68, bytes + line_room)
 }
 
-// The runtime resets a connection that holds more than is left below `Split.large`. Pages that were
-// freed count against that until they're used again or given back to the system.
-fn has_headroom(bytes: Int) -> Bool {
+// Unlike `has_memory_for_growth`, this counts connections' buffers and all else that they hold.
+fn stays_within(percent: Int, more_bytes: Int = 0) -> Bool {
   limit = runtime.read(:memory_limit) else return true
-  used = (runtime.read(:memory) else 0) + (runtime.read(:memory_idle) else 0)
-  used + bytes + slack <= serving.Split.large.of(limit)
-}
-
-// Drops kept shots, lowest first, until memory is `spare` bytes from short or none is left.
-pub fn drop_kept_shots(spare: Int = 0) {
-  while not has_spare(spare) and Hub.drop_lowest_shot() {}
+  used = runtime.read(:memory) else return true
+  used + more_bytes <= limit / 100 * percent
 }
 
 // Nothing is dropped for a catch-up. One that's more than a subscriber's share of `catch_up_room`
@@ -50,26 +56,28 @@ pub fn can_hold_catch_up(bytes: Int) -> Bool {
 // When memory is short, kept shots go first. Then the subscribers that take up the most are ended,
 // so that their slow instruments or connections don't cost the others their readings. Returns false
 // if it's still short. Other tasks may run meanwhile.
-pub fn make_room() -> Bool {
+pub fn make_room(need: Need) -> Bool {
   // Nobody is cut off or refused while a shot is kept.
   claim before Hub.cut_off_largest(_) { last Hub.drop_lowest_shot returned false }
   claim before Writes.abandon(_) { last Hub.drop_lowest_shot returned false }
   claim result or last Hub.drop_lowest_shot returned false
 
   claim before Hub.cut_off_largest(above) {
-    above >= 64 << 10 and last config.has_memory_for_growth(_) returned false
+    above >= 64 << 10 and last has_room_for(_) returned false
   }
 
   claim before Writes.abandon(id) {
-    last config.has_memory_for_growth(_) returned false
+    last has_room_for(_) returned false
       and last Writes.largest returned some(write)
       and write.id == id
   }
 
-  if has_spare(catch_up_room) { return true }  // Most commands need only this one check.
-  drop_kept_shots(catch_up_room)
-  while not config.has_memory_for_growth(line_room) {
-    if Hub.drop_lowest_shot() { continue }  // One may have begun during the wait below.
+  // Only commands add to the kept shots, and a subscriber may have come for the lowest.
+  spare = if need is :command { catch_up_room } else { 0 }
+  loop {
+    if has_spare(spare) { return true }  // Most calls need only this one check.
+    if Hub.drop_lowest_shot() { continue }
+    if has_room_for(need) { return true }
 
     // No command needs room during a shutdown, and the subscribers are owed their last bundles.
     if listener.is_stopping() { return false }
@@ -81,8 +89,6 @@ pub fn make_room() -> Bool {
     Writes.abandon(id)
     if not changes.wait_until(() => not Writes.is_abandoned(id)) { return false }
   }
-
-  true
 }
 
 // Calls `write`, which sends a batch of this size, and cancels it if `make_room` needs the memory.

@@ -43,6 +43,9 @@ pub fn parse_command(line: [u8]) -> Command? {
   }
 }
 
+// Whether a line that starts like this would publish a reading.
+pub fn is_reading(start: [u8]) -> Bool { start.starts_with("publish ") }
+
 fn parse_number(word: Str) -> Int? { Int.of(try word.to_u64()) }
 
 fn is_name(word: Str) -> Bool {

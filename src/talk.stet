@@ -2,7 +2,6 @@
 import net
 import runtime
 import tasks
-import server/config
 import server/listener
 import ./broker { Hub }
 import ./lines
@@ -27,14 +26,25 @@ pub const options: listener.Options = listener.Options {
 }
 
 pub fn handle_connection(edit connection: listener.Connection) fails listener.EndReason {
-  memory.drop_kept_shots()  // Even a silent connection takes up memory.
+  if not memory.make_room(:connection) { fail :full }
   loop {
     connection.mark_idle()
-    parsed = protocol.parse_command(lines.read(edit connection))
+    command = match take lines.read(edit connection) {
+      // A bad line closes the connection, since the client may be speaking some other protocol.
+      :whole(line) => protocol.parse_command(line) else return connection.send("bye bad_command\n")
+      :dropped(is_reading) => {
+        if listener.is_stopping() { fail :draining }
+        if not is_reading { fail :full }
+        connection.send("error full\n")
+        continue
+      }
+    }
 
-    // A bad line closes the connection, since the client may be speaking some other protocol.
-    command = take parsed else return connection.send("bye bad_command\n")
-    has_room = command is :status | :subscribe(_) or memory.make_room()
+    has_room = match command {
+      :status => true
+      :subscribe(_) => memory.make_room(:subscription)
+      :begin(_, _) | :end(_, _) | :abort(_, _) | :publish(_) => memory.make_room(:command)
+    }
 
     // The feeds may have sent their last, so nobody would get what this command adds. There must be
     // no wait between this and the command.
@@ -47,7 +57,11 @@ pub fn handle_connection(edit connection: listener.Connection) fails listener.En
       :abort(shot, end) => announce(() => Hub.abort(shot, end, Clock.monotonic()))
       :publish(published) => if has_room { publish(published) } else { "error full" }
       :status => protocol.status_reply(Hub.status())
-      :subscribe(request) => return feed(edit connection, request)
+      :subscribe(request) => if has_room {
+        return feed(edit connection, request)
+      } else {
+        fail :full
+      }
     }
 
     connection.send("{reply}\n")
@@ -73,8 +87,6 @@ unique type Subscriber { id: SubscriberId } cleanup Hub.unsubscribe(id)
 
 // Each subscriber's task is its own timer, and the only one that waits for its socket.
 fn feed(edit connection: listener.Connection, request: Request) fails listener.EndReason {
-  memory.drop_kept_shots()
-  if not config.has_memory_for_growth() { fail :full }
   if not memory.can_hold_catch_up(Hub.catch_up_memory(request)) { fail :full }
   Accepted { id, gone } = Hub.subscribe(request, Clock.monotonic()) catch refusal {
     return connection.send("bye {refusal.name}\n")

@@ -111,10 +111,6 @@ fn fill_memory(port: net.Port, edit lab: Client, filler: Filler, last: Int) -> C
   laggard
 }
 
-fn draw_payload_size(edit rng: random.Rng) -> Size {
-  1 + rng.below(max_payload_size >> rng.below(11))
-}
-
 // Whatever arrives has to be accepted, since all of it would fit in an empty broker. In each round,
 // more instruments and subscribers connect, and the instruments send readings of one size while a
 // camera is partway through a frame. Some send at once, and the rest in turn.
@@ -131,7 +127,7 @@ fn check_drawn_arrivals(port: net.Port, filler: Filler, seed: u64) {
     camera.connection.send(heading + frame)
     for _ in 0..1 + rng.below(600) { instruments.push(connect(port)) }
 
-    size = draw_payload_size(edit rng)
+    size = 1 + rng.below(max_payload_size >> rng.below(11))
     count = min(instruments.size, (200 << 20) / size)
     at_once = rng.below(1 + min(count, (30 << 20) / size))
     Log.line("{count} of {instruments.size} instruments send {size} bytes, {at_once} at once")
@@ -151,7 +147,7 @@ fn check_drawn_overload(port: net.Port, seed: u64) {
   frame = "x".repeat(max_payload_size)
   for round in 1..=3 {
     _laggard = fill_memory(port, edit lab, Filler.all[rng.below(3)], last: 100 * round)
-    size = max(draw_payload_size(edit rng), 100_000)
+    size = (max_payload_size >> rng.below(6)) - rng.below(30_000)
     var instruments = List.filled_by((200 << 20) / size, _ => connect(port))
     var crowd = List.filled_by(rng.below(450), _ => connect(port))
     Log.line("{instruments.size} instruments send {size} bytes, and {crowd.size} subscribe")
@@ -161,16 +157,18 @@ fn check_drawn_overload(port: net.Port, seed: u64) {
       client.connection.send("subscribe wait 1h optional {thousand_names()}\n")
     }
 
+    _ = tasks.sleep(1s)  // Until the broker has read them, the lines only fill the sockets.
     for edit instrument in instruments { instrument.connection.send("\n") }
     for edit client in crowd {
       if client.read_line() is not "subscribed" | "bye full" { panic("a subscriber wasn't told") }
     }
 
     for edit instrument in instruments {
-      match instrument.read_line() {
+      reply = instrument.read_line()
+      match reply {
         "held" => held += 1
-        "error full" => refused += 1
-        else => panic("an instrument wasn't told")
+        "error full" | "bye full" => refused += 1
+        else => panic("an instrument got {reply}")
       }
     }
 
