@@ -85,6 +85,29 @@ pub fn Client.run_shots(edit self, count: Int, payload: Str) {
   }
 }
 
+// What may fill the memory, but has to give way to others.
+pub type Filler = kept_shots | unfinished_bundles | unread_bundle
+
+// Runs 23 shots, up to `last`, with a frame in each. The filler lasts as long as the result.
+pub fn fill_memory(port: net.Port, edit lab: Client, filler: Filler, last: Int) -> Client? {
+  laggard = match filler {
+    :kept_shots => none
+    :unfinished_bundles => some(subscribe(port, "wait 1h require dead optional scope"))
+    :unread_bundle => some(subscribe(port, "wait 1h require gate optional scope"))
+  }
+
+  frame = "x".repeat(max_payload_size)
+  first = last - 22
+  for shot in first..=last {
+    lab.ask("begin {shot} {shot}", "ok")
+    stamp = if filler is :unread_bundle { first } else { shot }
+    lab.ask("publish scope shot {stamp} {frame}", "placed {stamp}")
+  }
+
+  lab.ask("publish gate shot {first} open", "placed {first}")
+  laggard
+}
+
 // `memory` is a value for STET_MEMORY.
 pub data Setup { memory: Setting? = none, hold_mib: Int? = none, history_mib: Int? = none }
 
