@@ -107,6 +107,24 @@ fn check_waiting_crowd(port: net.Port, shot_count: Int) {
   lab.ask("status", "shot {next} subscribers {crowd.size + 1} held 0 no_shot 0 evicted 0")
 }
 
+// From about the 200th, other instruments' readings in kept shots fill the memory. The crowd's
+// bundles are few enough to fit in its sockets.
+fn check_fetches_from_busy_shots(port: net.Port) {
+  _crowd = List.filled_by(60, _ => subscribe(port, "wait 1s optional other"))
+  var lab = connect(port)
+  payload = "x".repeat(100)
+  for shot in 1..=400 {
+    lab.ask("begin {shot} {shot}", "ok")
+    lab.ask_many(10_000, "placed {shot}", n => "publish ch{n % 100} shot {shot} {payload}")
+    lab.ask("publish laser shot {shot} v", "placed {shot}")
+    var fetch = subscribe(port, "wait 0s require laser from {shot} to {shot}")
+    expect_text(edit fetch, "bundle {shot} 1 complete\nreading {shot} laser - v\nbye done\n")
+  }
+
+  var resumed = subscribe(port, "wait 1s require laser from 400")
+  expect_text(edit resumed, "bundle 400 1 complete\nreading 400 laser - v\n")
+}
+
 fn check_most_shots(port: net.Port) {
   var lab = connect(port)
   lab.ask_many(100_001, "ok", shot => "begin {shot} {shot}")
@@ -140,6 +158,7 @@ fn main() {
     with_broker(large_room, port => check_waiting_crowd(port, shot_count))
   }
 
+  with_broker(Setup { memory: "1G", history_mib: 4096 }, check_fetches_from_busy_shots)
   with_broker(Setup {}, check_most_shots)
   with_broker(Setup {}, check_most_readings)
 }
