@@ -70,8 +70,8 @@
   read to its end and dropped unchecked. It gets `error full` if it starts with `publish`, and
   otherwise `bye full`.
 - A line that's still arriving keeps its memory, so slow cameras can get another's frame refused.
-- A catch-up that fits neither its backlog nor the memory gets `bye full`. One of up to about 200
-  small shots is only refused for memory if any other subscriber would be.
+- A catch-up that fits neither its backlog nor the memory gets `bye full`. One of up to 240 bundles,
+  with up to 240 readings in all, is only refused for memory if any other subscriber would be.
 - A catch-up holds on to its readings until all of it is written. If memory runs short meanwhile,
   dropping those shots frees little, so every kept shot may go, and then the catch-up is reset.
 - At a shutdown, a subscription with `to` gets `bye done` if it had finished before the signal.

@@ -131,7 +131,9 @@ pub fn Batch.new(shot: ShotNumber, readings: [Placed], lost: Lost = Lost()) -> B
   }
 }
 
-pub fn Batch.run_count(self) -> Size { @runs.size }
+pub fn Batch.count_runs_of(self, chosen: Set<Text>) -> Size {
+  @runs.count(run => chosen.has(run.instrument()))
+}
 
 pub fn Batch.absorb(edit self, later: Batch) {
   proved require later.shot == @shot and @bytes + later.bytes <= max_batch_bytes

@@ -11,21 +11,30 @@ import ./timeline { Placed }
 const memory_per_message = 256
 const memory_per_run = 16
 
-// At least what `start` would allocate. The readings are shared, so they add nothing.
+// A catch-up with no more bundles and no more runs than this is small. With the most names, it
+// takes under 1 MB.
+const small_count = 240
+
+// At least what `start` would allocate, or 0 for a small catch-up, which counts as any subscription
+// does. The readings are shared, so they add nothing.
 pub fn memory_needed(request: Request, past: History) -> Int {
   if request.range is none { return 0 }
-  var bytes = 0
+  var bytes = 0, bundles = 0, runs = 0
   for kept in past.shots {
     if not request.covers(kept.batch.shot) { continue }
-    more = memory_for_shot(request, kept.batch)
+    chosen = kept.batch.count_runs_of(request.instruments)
+    more = memory_for_bundle(request, kept.batch) + memory_per_run * chosen
     bytes = bytes.checked_add(more) else panic("it's a small multiple of what's in memory")
+    runs = runs.checked_add(chosen) else panic("they're all in memory")
+    bundles += 1
   }
 
-  bytes
+  if bundles <= small_count and runs <= small_count { 0 } else { bytes }
 }
 
-fn memory_for_shot(request: Request, batch: Batch) -> Int {
-  bundle = memory_per_message + request.required.size + memory_per_run * batch.run_count()
+// This includes the shot's `lost` lines.
+fn memory_for_bundle(request: Request, batch: Batch) -> Int {
+  bundle = memory_per_message + request.required.size
   if batch.lost.is_empty() { return bundle }
   bundle + memory_per_message + 2 * request.instruments.size
 }
