@@ -1,3 +1,4 @@
+import random
 import tasks
 import ./reading { Stamp, overhead_bytes }
 
@@ -136,6 +137,59 @@ test "however the room has been filled, holding a reading costs no more than a f
 
   expect hold_quickly(holding, sized(instrument, size))
     == Admission { is_held: true, evicted: size }
+}
+
+fn with_payload(instrument: Str, size: Size) -> Frozen<Reading> {
+  Frozen.of(Reading { instrument, stamp: :shot(1), payload: "x".repeat(size) })
+}
+
+// With more names than fit, most are refused, and otherwise each evicts another.
+test "a stream of readings into a full room is quick, however many names there are" {
+  names = each(10, 1_000, 5_000, 10_000, 30_000)
+  sizes = each(1, 7, 2_000)
+  stream = List.filled_by(15_000, n => with_payload("ch{n % names}", n * n % sizes))
+  var holding = Holding(10_000 * overhead_bytes)
+  for held in stream[..10_000] { _ = holding.offer(held) }
+
+  tasks.isolated(limits: tasks.Limits { cpu: :total(100ms) }, () => {
+    var own = copy holding
+    for held in stream[10_000..] { _ = own.offer(held) }
+  })
+}
+
+// The rules in README.md and NOTES.md, on each instrument's list of sizes. Returns none if two
+// instruments tie for an eviction, since the rules let either lose a reading.
+fn hold_slowly(edit queues: List<List<Int>>, room: Int, own: Size, size: Int) -> Admission? {
+  kept = List.filled_by(queues.size, at => if at == own { 0 } else { min(queues[at].sum(), size) })
+  if kept.sum() + size > room { return Admission { is_held: false, evicted: 0 } }
+  queues[own].push(size)
+  var evicted = 0
+  while queues.sum(queue => queue.sum()) > room {
+    totals = queues.map(queue => queue.sum())
+    most = try totals.max()
+    if totals.count(total => total == most) > 1 { return none }
+    _ = queues[try totals.find(most)].remove(0)
+    evicted += 1
+  }
+
+  Admission { is_held: true, evicted }
+}
+
+test "with dozens of instruments, the same readings are evicted and refused as by a slow model" (
+  seed: u64,
+) {
+  var rng = random.new(seed), queues = List.filled(1 + rng.below(40), List<Int>())
+  room = 1 + rng.below(80_000)
+  var holding = Holding(room)
+  for _ in 0..200 {
+    own = rng.below(1 + rng.below(queues.size))
+    held = with_payload("{own}", rng.below(20_000 >> rng.below(5)))
+    expected = hold_slowly(edit queues, room, own, held.bytes()) else return
+    expect holding.offer(held) == expected
+    for at, sizes in queues {
+      expect (holding.queues.get("{at}")?.readings.map(each => each.bytes()) else []) == sizes
+    }
+  }
 }
 
 test "an announcement keeps every reading that it doesn't settle, in order" {
