@@ -247,7 +247,8 @@ pub fn Broker.publish(edit self, take published: Reading, now: MonotonicTime) ->
       and last.reading.value == old published
     :held => @holding.copies(old published) >= 1
     :no_shot => @no_shot == old @no_shot + 1
-    :full => identical(self, old self)
+    :full => identical(self, Broker { ..old self, holding: @holding })
+      and @holding.holds_same(old @holding)
   }
 
   frozen = Frozen.of(published)

@@ -2,6 +2,7 @@
 must only panic explicitly
 
 import ./evictions { Evictions }
+import ./ranking { Ranking }
 import ./reading { Reading, ShotNumber }
 import ./timeline { Placed, Timeline, bytes_in }
 
@@ -18,7 +19,11 @@ pub type Holding {
   queues: Map<Text, Queue> = Map(),
   bytes: Int = 0,
   pub readonly count: Int = 0,
+  // Each queue's bytes, at the same position. It's only kept from when the room first fills until
+  // the next announcement, so it costs nothing in ordinary use.
+  ranking: Ranking? = none,
 }
+  claim if @ranking is some(ranked) { ranked.sizes == sizes_in(@queues) }
   claim every _, queue in @queues { not queue.readings.is_empty() }
   claim every instrument, queue in @queues {
     every held in queue.readings.items() { held.instrument == instrument }
@@ -30,6 +35,15 @@ pub type Holding {
   claim every method {
     @max_bytes == old @max_bytes and @max_count == old @max_count
   }
+
+spec fn sizes_in(queues: Map<Text, Queue>) -> [Int] {
+  queues.entry_list().map(entry => entry.value.bytes)
+}
+
+// Only the ranking may differ.
+pub spec fn Holding.holds_same(self, other: Holding) -> Bool {
+  identical(self, Holding { ..other, ranking: @ranking })
+}
 
 pub fn Holding.new(max_bytes: Size, max_count: Size = default_max_count) -> Holding {
   Holding { max_bytes, max_count }
@@ -71,7 +85,7 @@ pub fn Holding.hold(edit self, held: Frozen<Reading>, edit record: Evictions) ->
   claim if result.is_held {
     @bytes <= @max_bytes
   } else {
-    identical(self, old self) and result.evicted == 0
+    @holds_same(old self) and result.evicted == 0
   }
 
   claim if (old self).has_room_for(held) { result.is_held and result.evicted == 0 }
@@ -90,14 +104,14 @@ pub fn Holding.hold(edit self, held: Frozen<Reading>, edit record: Evictions) ->
       or @copies(other) == (old self).copies(other) + Int(result.is_held and other == held.value)
   }
 
+  if @ranking is none and @bytes + held.bytes() > @room() { @rank() }
   if not @can_make_room(held) { return Admission { is_held: false, evicted: 0 } }
   room = @room()
-  rivals = if @bytes + held.bytes() > room { @holding_more_than(held.bytes()) } else { [] }
   var evicted = 0
   while @bytes + held.bytes() > room {
     invariant kept_bytes(@queues, held) + held.bytes() <= room
     invariant @count < @max_count or @bytes == room
-    invariant @bytes + held.bytes() <= room or @lists_all_above(rivals, held.bytes())
+    invariant @bytes + held.bytes() <= room or @ranking is not none
     invariant evicted + @bytes <= @max_bytes
     invariant @total() + evicted == old @total()
     invariant every other: Reading { @copies(other) <= (old self).copies(other) }
@@ -110,7 +124,7 @@ pub fn Holding.hold(edit self, held: Frozen<Reading>, edit record: Evictions) ->
 
     // Not all that's held has to be kept, so there's a victim.
     prove kept_bytes(@queues, held) < @bytes
-    victim = @choose_victim(held, rivals) else panic("there's room before the victims run out")
+    victim = @choose_victim(held) else panic("there's room before the victims run out")
     record.add(@evict_oldest(victim))
     evicted += 1
   }
@@ -131,67 +145,54 @@ pub spec fn Holding.admits(self, held: Reading) -> Bool {
   kept_bytes(@queues, held) + held.bytes() <= @room()
 }
 
+fn Holding.rank(edit self) {
+  claim @holds_same(old self) and @ranking is not none
+
+  var ranked = Ranking()
+  for at in 0..@queues.size {
+    invariant ranked.sizes == sizes_in(@queues)[..at]
+
+    ranked.push(@queues.value_at(at).bytes)
+  }
+
+  @ranking = ranked
+}
+
 fn Holding.can_make_room(self, held: Reading) -> Bool {
+  proved require @bytes + held.bytes() <= @room() or @ranking is not none
   claim never panics
   claim result == @admits(held)
 
   if @bytes + held.bytes() <= @room() { return true }
-  var kept = 0
-  for instrument, queue in @queues {
-    spec unseen = _rest.entry_list()
+  ranked = @ranking else panic("a full room is ranked")
 
-    invariant 0 <= kept <= @bytes - unseen.sum(entry => entry.value.bytes)
-
-    // This queue is one of the unseen, so the total can't overflow.
-    prove queue.bytes <= unseen.sum(entry => entry.value.bytes)
-    if instrument != held.instrument { kept += min(queue.bytes, held.bytes()) }
-  }
-
-  kept + held.bytes() <= @room()
-}
-
-// Only these can lose a reading to another instrument's. The larger that is, the more evictions it
-// needs but the fewer of these there can be, so a search of them for each eviction stays cheap.
-fn Holding.holding_more_than(self, bytes: Int) -> List<Text> {
-  claim @lists_all_above(result, bytes)
-
-  var instruments = List<Text>()
-  for instrument, queue in @queues {
-    if queue.bytes > bytes { instruments.push(instrument) }
-  }
-
-  instruments
-}
-
-spec fn Holding.lists_all_above(self, instruments: [Text], bytes: Int) -> Bool {
-  every instrument, queue in @queues { queue.bytes <= bytes or instruments.has(instrument) }
+  // If its own instrument's aren't enough, they come to less than this one, and have no excess.
+  wanted = @bytes + held.bytes() - @room() - @bytes_of(held.instrument)
+  ranked.has_excess(held.bytes(), wanted)
 }
 
 // Returns none if the new reading alone is more than any instrument holds, and its own has none.
-fn Holding.choose_victim(self, held: Reading, rivals: [Text]) -> Text? {
-  proved require @lists_all_above(rivals, held.bytes())
+fn Holding.choose_victim(self, held: Reading) -> Text? {
+  proved require @ranking is not none
   claim if result is some(victim) {
     @queues.has(victim)
+      and every instrument, _ in @queues {
+        @bytes_with(instrument, held) <= @bytes_with(victim, held)
+      }
+      and @bytes_with(held.instrument, held) <= @bytes_with(victim, held)
   } else {
     kept_bytes(@queues, held) == @bytes
   }
 
-  var victim = held.instrument[..], most = held.bytes() + @bytes_of(victim)
-  for at, rival in rivals {
-    invariant if not @queues.has(victim) {
-      victim == held.instrument
-        and most == held.bytes()
-        and every other in rivals[..at] { @bytes_of(other) <= most }
-    }
+  ranked = @ranking else panic("a full room is ranked")
+  at = try ranked.largest()
+  if ranked.sizes[at] > held.bytes() + @bytes_of(held.instrument) { return @queues.key_at(at) }
+  if @queues.has(held.instrument) { held.instrument } else { none }
+}
 
-    bytes = @bytes_of(rival)
-    if bytes > most {
-      victim = rival
-      most = bytes
-    }
-  }
-
-  if @queues.has(victim) { victim } else { none }
+// What the instrument would hold if the reading were added.
+spec fn Holding.bytes_with(self, instrument: Str, held: Reading) -> Int {
+  @bytes_of(instrument) + if instrument == held.instrument { held.bytes() } else { 0 }
 }
 
 fn Holding.bytes_of(self, instrument: Str) -> Int { @queues.get(instrument)?.bytes else 0 }
@@ -199,15 +200,21 @@ fn Holding.bytes_of(self, instrument: Str) -> Int { @queues.get(instrument)?.byt
 fn Holding.evict_oldest(edit self, instrument: Str) -> Frozen<Reading> {
   proved require @queues.has(instrument)
   claim @bytes < old @bytes and @total() == old @total() - 1
+  claim (@ranking is none) == (old @ranking is none)
   claim every other: Reading {
     @copies(other) == (old self).copies(other) - Int(other == result.value)
   }
 
-  edit queue = @queues.get(instrument) else panic("a victim has a queue")
+  at = @queues.position(instrument) else panic("a victim has a queue")
+  edit queue = @queues.value_at(at)
   oldest = queue.readings.pop_front() else panic("a queue is never empty")
   queue.bytes -= oldest.bytes()
   @bytes -= oldest.bytes()
   @count -= 1
+  if edit @ranking is some(ranked) {
+    if queue.readings.is_empty() { ranked.swap_remove(at) } else { ranked.set(at, queue.bytes) }
+  }
+
   if queue.readings.is_empty() { @queues.swap_remove(instrument) }
   oldest
 }
@@ -220,9 +227,14 @@ fn Holding.push(edit self, held: Frozen<Reading>) {
     @copies(other) == (old self).copies(other) + if other == held.value { 1 } else { 0 }
   }
 
-  edit queue = @queues.get_or_insert(held.instrument, Queue {})
+  at = @queues.position_or_insert(held.instrument, Queue {})
+  edit queue = @queues.value_at(at)
   queue.readings.push_back(held)
   queue.bytes += held.bytes()
+  if edit @ranking is some(ranked) {
+    if at < ranked.sizes.size { ranked.set(at, queue.bytes) } else { ranked.push(queue.bytes) }
+  }
+
   @bytes += held.bytes()
   @count += 1
 }

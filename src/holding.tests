@@ -151,10 +151,12 @@ test "a stream of readings into a full room is quick, however many names there a
   var holding = Holding(10_000 * overhead_bytes)
   for held in stream[..10_000] { _ = holding.offer(held) }
 
-  tasks.isolated(limits: tasks.Limits { cpu: :total(100ms) }, () => {
+  admissions = tasks.isolated(limits: tasks.Limits { cpu: :total(100ms) }, () => {
     var own = copy holding
-    for held in stream[10_000..] { _ = own.offer(held) }
+    stream[10_000..].map(held => own.offer(held))
   })
+
+  expect admissions.any(admission => admission.evicted > 0 or not admission.is_held)
 }
 
 // The rules in README.md and NOTES.md, on each instrument's list of sizes. Returns none if two
