@@ -1,6 +1,7 @@
 // Runs the built broker through the readings that give it the most to do.
 import net
-import ./harness { Setup, connect, with_broker }
+import tasks
+import ./harness { Setup, connect, expect_text, subscribe, with_broker }
 
 fn within_ten_seconds<E>(work: fn() fails E) fails E {
   began_at = Clock.monotonic()
@@ -19,6 +20,27 @@ fn check_channels(port: net.Port, count: Int) {
   gateway.ask("status", "shot 1 subscribers 0 held 130944 no_shot 0 evicted 869056")
 }
 
+// An instrument comes back from an outage with readings for only the later half of its shots.
+fn check_backfill(port: net.Port) {
+  var readers = List.filled_by(20, _ => subscribe(port, "wait 2d require a")), lab = connect(port)
+  lab.ask_many(100_000, "ok", shot => "begin {shot} {shot}")
+  shots = List.filled_by(50_000, n => 50_000 + n)
+  bundles = shots.map(shot => "bundle {shot} 1 complete\nreading {shot} a - v\n").join("")
+  within_ten_seconds(() => {
+    for chunk in shots.chunks(1_000) {
+      lab.connection.send(chunk.map(shot => "publish a shot {shot} v\n").join(""))
+      for shot in chunk { lab.expect_line("placed {shot}") }
+    }
+  })
+
+  tasks.each(edit readers, (_, reader) => {
+    expect_text(edit reader, bundles)
+    reader.ask("leave", "bye bad_command")  // No other bundle comes ahead of this.
+  })
+}
+
 fn main() {
   for count in [1_000, 10_000] { with_broker(Setup {}, port => check_channels(port, count)) }
+
+  with_broker(Setup {}, check_backfill)
 }
