@@ -1,3 +1,5 @@
+import random
+import tasks
 import ./reading { Reading }
 import ./timeline { Timeline }
 
@@ -112,4 +114,40 @@ test "a batch keeps its order, whether it has fewer instruments than were chosen
   others = List.filled_by(each(0, 5), n => "other-{n}")
   subscription.begin(readings_of(1, ["o", "b", "b", "a"] + others.map(name => name[..])), at(0s))
   expect subscription.sent() == ["1 has o,b,b,a lacks "]
+}
+
+type Order = earliest_first | latest_first | later_half | from_the_middle | shuffled
+
+fn Order.pick(self, count: Size, among: Size) -> List<Int> {
+  var shots = List.filled_by(among, shot => shot), rng = random.new(1)
+  match self {
+    :earliest_first => {}
+    :latest_first => shots.reverse()
+    :later_half => shots.remove_range(0, among / 2)
+    :from_the_middle => shots.sort_by(shot => (shot - among / 2).abs())
+    :shuffled => rng.shuffle(edit shots)
+  }
+
+  shots[..count]
+}
+
+// A test measures CPU time in steps, so this doesn't depend on the machine.
+test "completing bundles among many that are waiting is quick, whichever they are" {
+  shots = each(Order.all).pick(2_000, among: 20_000)
+  batches = shots.map(shot => readings_of(shot, ["a", "b"]))
+  var subscription = sample()
+  for shot in 0..20_000 { subscription.begin(readings_of(shot, []), at(0s)) }
+
+  subscription = tasks.isolated(limits: tasks.Limits { cpu: :total(100ms) }, () => {
+    var own = copy subscription
+    for batch in batches { own.deliver(batch, at(1s)) }
+
+    own
+  })
+
+  expect subscription.sent() == shots.map(shot => "{shot} has a,b lacks ")
+  subscription.expire(at(10s))
+  completed = Set.of(shots)
+  rest = List.filled_by(20_000, shot => shot).filter(shot => not completed.has(shot))
+  expect subscription.sent() == rest.map(shot => "{shot} has  lacks a,b")
 }
