@@ -1,7 +1,10 @@
 // One subscriber's bundles: those that are still being gathered, and what's ready to be sent.
 must only panic explicitly
 
-import ./batch { Batch, Run, bytes_in_runs, chosen_bytes, copies_in_runs, total_bytes }
+import sorted { Entry, SortedMap }
+import ./batch {
+  Batch, Run, bytes_in_runs, chosen_bytes, copies_in_runs, max_batch_bytes, total_bytes,
+}
 import ./names { Names }
 import ./reading { ShotNumber, overhead_bytes }
 import ./timeline { Placed }
@@ -137,9 +140,9 @@ pub type Subscription {
   first_shot: ShotNumber? = none,  // the first that it has a bundle for
   // whether a shot has begun that's at or past the end of its range
   pub readonly has_seen_last: Bool,
-  // In order of shot, and so of deadline. They're boxed because one `begin` can double the size of
-  // every subscriber's Deque.
-  waiting: Deque<Box<Bundle>> = Deque(),
+  // In order of shot, and so of deadline. They're boxed because one `begin` can make every
+  // subscriber's map grow.
+  waiting: SortedMap<Int, Box<Bundle>> = SortedMap.new(),
   pub readonly outbox: List<Message> = [],
   pub readonly backlog: Int = 0,  // the bytes in `waiting` and `outbox`
   pub readonly begun: ProofOnly<List<ShotNumber>> = proof_only([]),  // each of its shots so far
@@ -149,6 +152,7 @@ pub type Subscription {
   pub readonly gone: ProofOnly<ShotNumber?>,
   pub readonly has_declined: ProofOnly<Bool> = proof_only(false),  // a batch of one of its shots
 }
+  claim @waiting.is_valid() and every entry in @waiting.entries() { entry.key == entry.value.shot }
   // It takes all that it's owed until it's finished.
   claim if @has_declined { @is_finished() }
   claim every method except [deliver] { @has_declined == old @has_declined }
@@ -158,18 +162,17 @@ pub type Subscription {
   claim every shot: ShotNumber {
     bundles_in(@taken, shot)
         + bundles_in(@outbox, shot)
-        + @waiting.items().count(bundle => bundle.shot == shot)
+        + @waiting.entries().count(entry => entry.value.shot == shot)
       == if @begun.has(shot) { 1 } else { 0 }
   }
   // A bundle only waits for a required instrument that hasn't reported.
-  claim every bundle in @waiting.items() {
-    bundle.names_missing(@request) and not bundle.missing.is_empty()
+  claim every entry in @waiting.entries() {
+    entry.value.names_missing(@request) and not entry.value.missing.is_empty()
   }
   claim every message in @outbox {
     if message is :bundle(bundle) { bundle.names_missing(@request) }
   }
-  claim every bundle in @waiting.items() { @begun.has(bundle.shot) }
-  claim are_in_order(@waiting.items())
+  claim every entry in @waiting.entries() { @begun.has(entry.value.shot) }
   claim every shot in @begun { @first_shot is some(first) and first <= shot }
   claim if @first_shot is some(first) { @begun.has(first) }
   claim every method { identical(@request, old @request) and @gone == old @gone }
@@ -178,7 +181,7 @@ pub type Subscription {
     identical(@taken, old @taken) and (old @outbox).is_prefix_of(@outbox)
   }
   // A bundle's deadline is the waiting limit after its shot's `begin` was heard.
-  claim every bundle in @waiting.items() { bundle.has_right_deadline(@heard_at, @request) }
+  claim every entry in @waiting.entries() { entry.value.has_right_deadline(@heard_at, @request) }
   claim every message in @outbox {
     if message is :bundle(bundle) {
       @begun.has(bundle.shot) and bundle.has_right_deadline(@heard_at, @request)
@@ -187,7 +190,8 @@ pub type Subscription {
   claim every method except [begin] { identical(@heard_at, old @heard_at) }
   // The backlog counts all that's still kept for the subscriber, and nothing that has been taken.
   claim @backlog
-    == waiting_charge(@waiting.items(), @request) + @outbox.sum(message => @request.charge(message))
+    == waiting_charge(@waiting.entries(), @request)
+      + @outbox.sum(message => @request.charge(message))
 
 spec fn Bundle.has_right_deadline(
   self,
@@ -205,30 +209,32 @@ pub spec fn Subscription.has_steady_clock(self) -> Bool {
 }
 
 pub spec fn Subscription.has_nothing_overdue(self, now: MonotonicTime) -> Bool {
-  every bundle in @waiting.items() { now < bundle.deadline }
+  every entry in @waiting.entries() { now < entry.value.deadline }
 }
 
 // Nothing is queued or runs out of time before then, and no `bye done` is owed.
 pub spec fn Subscription.can_sleep_until(self, wake_at: MonotonicTime) -> Bool {
   ((@outbox.is_empty() and not @is_finished()) or wake_at == MonotonicTime.distant_past())
     and if @has_steady_clock() {
-      every bundle in @waiting.items() { wake_at <= bundle.deadline }
+      every entry in @waiting.entries() { wake_at <= entry.value.deadline }
     }
 }
 
-spec fn waiting_charge(bundles: [Box<Bundle>], request: Request) -> Int {
+spec fn waiting_charge(entries: [Entry<Int, Box<Bundle>>], request: Request) -> Int {
   claim result >= 0
 
-  bundles.sum(bundle => request.bundle_charge() + bytes_in_runs(bundle.runs))
+  entries.sum(entry => request.bundle_charge() + bytes_in_runs(entry.value.runs))
 }
 
 // How many times the reading has been passed on, or is in a bundle that's waiting.
 pub spec fn Subscription.copies(self, wanted: Placed) -> Int {
-  copies_in(@taken, wanted) + copies_in(@outbox, wanted) + waiting_copies(@waiting.items(), wanted)
+  copies_in(@taken, wanted)
+    + copies_in(@outbox, wanted)
+    + waiting_copies(@waiting.entries(), wanted)
 }
 
-spec fn waiting_copies(bundles: [Box<Bundle>], wanted: Placed) -> Int {
-  bundles.sum(bundle => copies_in_runs(bundle.runs, wanted))
+spec fn waiting_copies(entries: [Entry<Int, Box<Bundle>>], wanted: Placed) -> Int {
+  entries.sum(entry => copies_in_runs(entry.value.runs, wanted))
 }
 
 spec fn copies_in(messages: [Message], wanted: Placed) -> Int {
@@ -243,12 +249,6 @@ spec fn copies_in(messages: [Message], wanted: Placed) -> Int {
 // the shot is one of its own.
 pub spec fn Subscription.share(self, readings: [Placed], wanted: Placed) -> Int {
   if @request.includes(wanted) and @begun.has(wanted.shot) { readings.count_of(wanted) } else { 0 }
-}
-
-spec fn are_in_order(bundles: [Box<Bundle>]) -> Bool {
-  every i in 0..bundles.size {
-    every j in i + 1..bundles.size { bundles[i].shot < bundles[j].shot }
-  }
 }
 
 // Any incomplete bundle that has been added to the outbox had reached its deadline.
@@ -283,7 +283,7 @@ pub spec fn Subscription.follows(self, shots: [ShotNumber]) -> Bool {
 
 // Its last shot has begun, and all of its waiting has run out by then.
 spec fn Subscription.is_over_at(self, time: MonotonicTime) -> Bool {
-  @has_seen_last and every bundle in @waiting.items() { bundle.deadline <= time }
+  @has_seen_last and every entry in @waiting.entries() { entry.value.deadline <= time }
 }
 
 pub spec fn Subscription.takes(self, batch: Batch, now: MonotonicTime) -> Bool {
@@ -323,7 +323,7 @@ pub fn Subscription.is_finished(self) -> Bool { @has_seen_last and @waiting.is_e
 pub fn Subscription.is_finished_by(self, time: MonotonicTime) -> Bool {
   claim if @has_steady_clock() { result == @is_over_at(time) }
 
-  @has_seen_last and (@waiting.last()?.deadline else time) <= time
+  @has_seen_last and (@waiting.last()?.value.deadline else time) <= time
 }
 
 // Starts a shot's bundle, if it covers the shot, with the readings that have been placed so far.
@@ -375,7 +375,7 @@ pub fn Subscription.begin(edit self, batch: Batch, now: MonotonicTime) {
   if bundle.missing.is_empty() {
     @outbox.push(:bundle(Box.of(bundle)))
   } else {
-    @waiting.push_back(Box.of(bundle))
+    _ = @waiting.put(batch.shot, Box.of(bundle))
   }
 }
 
@@ -421,10 +421,12 @@ pub fn Subscription.deliver(edit self, batch: Batch, now: MonotonicTime) {
   }
 
   @report_losses(batch)
-  if @find_waiting(batch.shot) is some(at) {
-    @add_to_bundle(at, batch)
+  runs = batch.runs_of(@request.instruments)
+  if runs.is_empty() { return }
+  if @waiting.has(batch.shot) {
+    @add_to_bundle(batch.shot, runs)
   } else {
-    @add_supplements(batch)
+    @add_supplements(proof_only(batch.shot), runs)
   }
 }
 
@@ -449,84 +451,52 @@ fn Subscription.report_losses(edit self, batch: Batch) {
   @backlog += overhead_bytes
 }
 
-fn Subscription.add_to_bundle(edit self, at: Size, batch: Batch) {
-  proved require @backlog + @request.reading_charge(batch.readings) <= far_from_overflow
-  proved require at < @waiting.size and batch.shot == @waiting[at].shot
+spec fn Subscription.can_add(self, shot: ShotNumber, runs: [Frozen<Run>]) -> Bool {
+  bytes_in_runs(runs) <= max_batch_bytes
+    and @backlog + bytes_in_runs(runs) <= far_from_overflow
+    and every run in runs {
+      every placed in run.readings { placed.shot == shot }
+    }
+}
+
+fn Subscription.add_to_bundle(edit self, shot: ShotNumber, runs: [Frozen<Run>]) {
+  proved require @can_add(shot, runs)
+  proved require @waiting.has(shot)
   claim @begun == old @begun and @first_shot == old @first_shot and @taken == old @taken
   claim (old @outbox).is_prefix_of(@outbox)
-  claim @backlog == old @backlog + @request.reading_charge(batch.readings)
+  claim @backlog == old @backlog + bytes_in_runs(runs)
   claim every message in @outbox[old @outbox.size..] {
     message is :bundle(bundle) and bundle.missing.is_empty()
   }
 
   claim every wanted: Placed {
-    @copies(wanted) == (old self).copies(wanted) + @share(batch.readings, wanted)
+    @copies(wanted) == (old self).copies(wanted) + copies_in_runs(runs, wanted)
   }
 
-  runs = batch.runs_of(@request.instruments)
   @backlog += total_bytes(runs)
-  @waiting[at].gather(proof_only(@request), runs)
-  prove are_in_order(@waiting.items())
-  prove every wanted: Placed {
-    copies_in_runs(@waiting[at].runs, wanted)
-      == copies_in_runs((old @waiting)[at].runs, wanted) + @share(batch.readings, wanted)
+  edit bundle = @waiting.get(shot) else panic("the bundle is waiting")
+  bundle.gather(proof_only(@request), runs)
+  if bundle.missing.is_empty() {
+    @outbox.push(:bundle(@waiting.remove(shot) else panic("the bundle is waiting")))
   }
-
-  prove identical(@waiting.items(), (old @waiting).items().with_item_at(at, @waiting[at]))
-  prove every wanted: Placed {
-    waiting_copies(@waiting.items(), wanted)
-      == waiting_copies((old @waiting).items(), wanted) + @share(batch.readings, wanted)
-  } by {
-    sum_with(
-      (old @waiting).items(),
-      at,
-      @waiting[at],
-      bundle => copies_in_runs(bundle.runs, wanted),
-    )
-  }
-
-  if @waiting[at].missing.is_empty() { @outbox.push(:bundle(@waiting.remove(at))) }
 }
 
-fn Subscription.add_supplements(edit self, batch: Batch) {
-  proved require @backlog + @request.reading_charge(batch.readings) <= far_from_overflow
-  proved require @begun.has(batch.shot)
+fn Subscription.add_supplements(edit self, shot: ProofOnly<ShotNumber>, runs: [Frozen<Run>]) {
+  proved require @can_add(shot, runs)
+  proved require @begun.has(shot)
   claim @begun == old @begun and @first_shot == old @first_shot and @taken == old @taken
   claim identical(@waiting, old @waiting) and (old @outbox).is_prefix_of(@outbox)
-  claim @backlog == old @backlog + @request.reading_charge(batch.readings)
+  claim @backlog == old @backlog + bytes_in_runs(runs)
   claim every message in @outbox[old @outbox.size..] {
-    message is :supplements(run) and every placed in run.readings { placed.shot == batch.shot }
+    message is :supplements(run) and every placed in run.readings { placed.shot == shot }
   }
 
   claim every wanted: Placed {
-    @copies(wanted) == (old self).copies(wanted) + @share(batch.readings, wanted)
+    @copies(wanted) == (old self).copies(wanted) + copies_in_runs(runs, wanted)
   }
 
-  runs = batch.runs_of(@request.instruments)
   @backlog += total_bytes(runs)
   for run in runs { @outbox.push(:supplements(run)) }
-}
-
-// A binary search, since a slow instrument may be thousands of shots behind.
-fn Subscription.find_waiting(self, shot: ShotNumber) -> Size? {
-  claim terminates
-  claim if result is some(at) { at < @waiting.size and @waiting[at].shot == shot }
-  claim if result is none {
-    every bundle in @waiting.items() { bundle.shot != shot }
-  }
-
-  var low = 0, high = @waiting.size
-  while low < high {
-    invariant every at in 0..@waiting.size {
-      if @waiting[at].shot == shot { low <= at < high }
-    }
-
-    middle = (low + high) / 2
-    if @waiting[middle].shot == shot { return middle }
-    if @waiting[middle].shot < shot { low = middle + 1 } else { high = middle }
-  }
-
-  none
 }
 
 // Sends the bundles whose time has run out.
@@ -537,14 +507,15 @@ pub fn Subscription.expire(edit self, now: MonotonicTime) {
   claim every message in @outbox[old @outbox.size..] { message is :bundle(_) }
   claim @backlog == old @backlog
   claim @is_finished() == (old self).is_over_at(now)
-  claim @waiting.is_empty() or now < @waiting[0].deadline
+  claim @waiting.is_empty() or now < @waiting.entries()[0].value.deadline
   claim if @has_steady_clock() { @has_nothing_overdue(now) }
   claim every wanted: Placed { @copies(wanted) == (old self).copies(wanted) }
 
-  while not @waiting.is_empty() and @waiting[0].deadline <= now {
+  while @waiting.first() is some(first) and first.value.deadline <= now {
     invariant @is_over_at(now) == (old self).is_over_at(now)
 
-    @outbox.push(:bundle(@waiting.remove(0)))
+    overdue = @waiting.pop_first() else panic("it has a first")
+    @outbox.push(:bundle(take overdue.value))
   }
 }
 
@@ -576,9 +547,9 @@ pub fn Subscription.due_at(self) -> MonotonicTime {
   // It's never too late, and never so early that an idle feed would spin.
   claim @can_sleep_until(result)
   claim if @outbox.is_empty() and not @is_finished() and result != MonotonicTime.distant_future() {
-    any bundle in @waiting.items() { bundle.deadline == result }
+    any entry in @waiting.entries() { entry.value.deadline == result }
   }
 
   if not @outbox.is_empty() or @is_finished() { return MonotonicTime.distant_past() }
-  @waiting.first()?.deadline else MonotonicTime.distant_future()
+  @waiting.first()?.value.deadline else MonotonicTime.distant_future()
 }
