@@ -1,6 +1,7 @@
 // Readings that are waiting for an announcement to say which shot they belong to.
 must only panic explicitly
 
+import sorted
 import ./evictions { Evictions }
 import ./ranking { Ranking }
 import ./reading { Reading, ShotNumber }
@@ -77,8 +78,9 @@ pub data Admission { is_held: Bool, evicted: Int }
 // When there's no room, the instrument that holds the most loses its oldest readings. So one whose
 // clock is far ahead can't crowd out the others, and isn't locked out once its clock is mended.
 pub fn Holding.hold(edit self, held: Frozen<Reading>, edit record: Evictions) -> Admission {
-  // A panic or an endless loop here would end the broker for everyone.
-  claim never panics
+  // A panic or an endless loop here would end the broker for everyone. The ranking's map can only
+  // panic at 2^48 entries, and has one for each instrument.
+  claim never panics except [sorted.SortedMap.count_one_more]
   claim terminates
 
   claim result.is_held == (old self).admits(held)
@@ -166,9 +168,18 @@ fn Holding.can_make_room(self, held: Reading) -> Bool {
   if @bytes + held.bytes() <= @room() { return true }
   ranked = @ranking else panic("a full room is ranked")
 
+  proof kept_is_all_but_excess(@queues, held)
+
   // If its own instrument's aren't enough, they come to less than this one, and have no excess.
   wanted = @bytes + held.bytes() - @room() - @bytes_of(held.instrument)
   ranked.has_excess(held.bytes(), wanted)
+}
+
+proof fn kept_is_all_but_excess(queues: Map<Text, Queue>, held: Reading) {
+  claim kept_bytes(queues, held)
+    == queues.entry_list().sum(entry => entry.value.bytes)
+      - sizes_in(queues).sum(size => max(size - held.bytes(), 0))
+      - min(queues.get(held.instrument)?.bytes else 0, held.bytes())
 }
 
 // Returns none if the new reading alone is more than any instrument holds, and its own has none.
@@ -201,6 +212,7 @@ fn Holding.evict_oldest(edit self, instrument: Str) -> Frozen<Reading> {
   proved require @queues.has(instrument)
   claim @bytes < old @bytes and @total() == old @total() - 1
   claim (@ranking is none) == (old @ranking is none)
+  claim every other: Reading { kept_bytes(@queues, other) <= kept_bytes(old @queues, other) }
   claim every other: Reading {
     @copies(other) == (old self).copies(other) - Int(other == result.value)
   }
@@ -221,22 +233,33 @@ fn Holding.evict_oldest(edit self, instrument: Str) -> Frozen<Reading> {
 
 fn Holding.push(edit self, held: Frozen<Reading>) {
   proved require @has_room_for(held)
-  claim @bytes == old @bytes + held.bytes()
-  claim @total() == old @total() + 1
-  claim every other: Reading {
-    @copies(other) == (old self).copies(other) + if other == held.value { 1 } else { 0 }
-  }
+  claim @has_gained(old self, held)
 
-  at = @queues.position_or_insert(held.instrument, Queue {})
-  edit queue = @queues.value_at(at)
+  var ranked = @ranking.take() else return @push_unranked(held)
+  @push_unranked(held)
+  at = @queues.position(held.instrument) else panic("it was just added")
+  bytes = @queues.value_at(at).bytes
+  if at < ranked.sizes.size { ranked.set(at, bytes) } else { ranked.push(bytes) }
+  @ranking = ranked
+}
+
+fn Holding.push_unranked(edit self, held: Frozen<Reading>) {
+  proved require @has_room_for(held) and @ranking is none
+  claim @has_gained(old self, held) and @ranking is none
+
+  edit queue = @queues.get_or_insert(held.instrument, Queue {})
   queue.readings.push_back(held)
   queue.bytes += held.bytes()
-  if edit @ranking is some(ranked) {
-    if at < ranked.sizes.size { ranked.set(at, queue.bytes) } else { ranked.push(queue.bytes) }
-  }
-
   @bytes += held.bytes()
   @count += 1
+}
+
+spec fn Holding.has_gained(self, before: Holding, held: Reading) -> Bool {
+  @bytes == before.bytes + held.bytes()
+    and @total() == before.total() + 1
+    and every other: Reading {
+      @copies(other) == before.copies(other) + if other == held { 1 } else { 0 }
+    }
 }
 
 // The readings that an announcement has settled. `no_shot` counts those that fit none.
@@ -280,7 +303,7 @@ pub fn Holding.release(edit self, shots: Timeline) -> Released {
     spec unseen = _rest.entry_list()
 
     invariant @max_bytes == before.max_bytes and @max_count == before.max_count
-    invariant released.agrees_with(shots)
+    invariant released.agrees_with(shots) and @ranking is none
     invariant @bytes + released.bytes() + released.no_shot + unseen.sum(entry => entry.value.bytes)
       <= before.bytes
     invariant @total() + released.total() + released.no_shot
@@ -315,7 +338,8 @@ pub spec fn settled(copies: Int, wanted: Reading, shots: Timeline) -> Int {
 fn Holding.sort_out(edit self, queue: Queue, shots: Timeline, edit released: Released) {
   proved require @bytes + released.bytes() + released.no_shot + queue.bytes <= @max_bytes
   proved require @count + queue.readings.size <= @max_count
-  proved require released.agrees_with(shots)
+  proved require released.agrees_with(shots) and @ranking is none
+  claim @ranking is none
   claim never panics
   claim released.agrees_with(shots)
   claim @bytes + released.bytes() + released.no_shot
@@ -331,6 +355,7 @@ fn Holding.sort_out(edit self, queue: Queue, shots: Timeline, edit released: Rel
   for at, held in queue.readings {
     spec seen = queue.readings.items()[..at]
 
+    invariant @ranking is none
     invariant @bytes + released.bytes() + released.no_shot
       <= old @bytes + old released.bytes() + old released.no_shot + seen.sum(each => each.bytes())
     invariant every wanted: Reading {
@@ -343,7 +368,7 @@ fn Holding.sort_out(edit self, queue: Queue, shots: Timeline, edit released: Rel
     prove seen.sum(each => each.bytes()) + held.bytes() <= queue.bytes
     match shots.place(held) {
       :placed(placed) => released.by_shot.get_or_insert(placed.shot, []).push(placed)
-      :undecided => @push(held)
+      :undecided => @push_unranked(held)
       :nowhere => released.no_shot += 1
     }
   }

@@ -7,7 +7,7 @@ pub type Ranking {
   pub readonly sizes: List<Size> = [],
   order: SortedMap<(Int, Int), ()> = SortedMap.new(),  // each size, negated, and its position
 }
-  claim @order.is_valid() and @order.size == @sizes.size
+  claim @order.is_valid()
   claim every at, size in @sizes { @order.has((-size, at)) }
   claim every entry in @order.entries() {
     0 <= entry.key.1 < @sizes.size and @sizes[entry.key.1] == -entry.key.0
@@ -68,12 +68,25 @@ pub fn Ranking.largest(self) -> Size? {
 
 // It looks at no more than `wanted` sizes, since each that's above the level adds at least 1.
 pub fn Ranking.has_excess(self, level: Size, wanted: Int) -> Bool {
+  claim never panics
   claim result == (@excess_over(level) >= wanted)
 
+  proof @order.is_ascending_when_valid()
   var left = wanted
   for entry in @order.iter() {
+    spec unseen = _rest.entries()
+
+    invariant sorted.is_ascending(unseen)
+    invariant every each in unseen { 0 <= -each.key.0 <= 1 << 56 }
+    invariant wanted - left + unseen.sum(each => max(-each.key.0 - level, 0)) == @excess_over(level)
+
     size = -entry.key.0
-    if left <= 0 or size <= level { break }
+    if left <= 0 { return true }
+    if size <= level {
+      prove every each in unseen { -each.key.0 <= level }
+      return false
+    }
+
     left -= size - level
   }
 

@@ -375,8 +375,20 @@ pub fn Subscription.begin(edit self, batch: Batch, now: MonotonicTime) {
   if bundle.missing.is_empty() {
     @outbox.push(:bundle(Box.of(bundle)))
   } else {
-    _ = @waiting.put(batch.shot, Box.of(bundle))
+    add_bundle(edit @waiting, Box.of(bundle))
   }
+}
+
+fn add_bundle(edit waiting: SortedMap<Int, Box<Bundle>>, take bundle: Box<Bundle>) {
+  proved require waiting.is_valid() and every entry in waiting.entries() { entry.key < bundle.shot }
+  claim waiting.is_valid()
+  claim identical(
+    waiting.entries(),
+    (old waiting).entries() + [Entry { key: Int(old bundle.shot), value: old bundle }],
+  )
+
+  shot = bundle.shot
+  _ = waiting.put(shot, bundle)
 }
 
 // A batch is taken whole, so that an optional reading isn't made a supplement by a required one
@@ -426,6 +438,8 @@ pub fn Subscription.deliver(edit self, batch: Batch, now: MonotonicTime) {
   if @waiting.has(batch.shot) {
     @add_to_bundle(batch.shot, runs)
   } else {
+    prove every entry in @waiting.entries() { entry.value.shot != batch.shot }
+    prove bundles_in(@taken, batch.shot) + bundles_in(@outbox, batch.shot) == 1
     @add_supplements(proof_only(batch.shot), runs)
   }
 }
@@ -476,9 +490,28 @@ fn Subscription.add_to_bundle(edit self, shot: ShotNumber, runs: [Frozen<Run>]) 
   @backlog += total_bytes(runs)
   edit bundle = @waiting.get(shot) else panic("the bundle is waiting")
   bundle.gather(proof_only(@request), runs)
-  if bundle.missing.is_empty() {
-    @outbox.push(:bundle(@waiting.remove(shot) else panic("the bundle is waiting")))
+  is_complete = bundle.missing.is_empty()
+  prove @waiting.is_valid()
+  prove waiting_charge(@waiting.entries(), @request)
+    == waiting_charge((old @waiting).entries(), @request) + bytes_in_runs(runs)
+  prove every wanted: Placed {
+    waiting_copies(@waiting.entries(), wanted)
+      == waiting_copies((old @waiting).entries(), wanted) + copies_in_runs(runs, wanted)
   }
+
+  if is_complete { @outbox.push(:bundle(take_bundle(edit @waiting, shot))) }
+}
+
+fn take_bundle(edit waiting: SortedMap<Int, Box<Bundle>>, shot: ShotNumber) -> Box<Bundle> {
+  proved require waiting.is_valid() and waiting.has(shot)
+  claim waiting.is_valid()
+  claim identical(some(result), (old waiting).value_of(shot))
+  claim identical(
+    waiting.entries(),
+    (old waiting).entries().without(sorted.index_of((old waiting).entries(), shot)),
+  )
+
+  waiting.remove(shot) else panic("the bundle is waiting")
 }
 
 fn Subscription.add_supplements(edit self, shot: ProofOnly<ShotNumber>, runs: [Frozen<Run>]) {
