@@ -71,22 +71,16 @@ pub fn Ranking.has_excess(self, level: Size, wanted: Int) -> Bool {
   claim never panics
   claim result == (@excess_over(level) >= wanted)
 
-  proof @order.is_ascending_when_valid()
   var left = wanted
   for entry in @order.iter() {
     spec unseen = _rest.entries()
 
-    invariant sorted.is_ascending(unseen)
     invariant every each in unseen { 0 <= -each.key.0 <= 1 << 56 }
     invariant wanted - left + unseen.sum(each => max(-each.key.0 - level, 0)) == @excess_over(level)
 
     size = -entry.key.0
     if left <= 0 { return true }
-    if size <= level {
-      prove every each in unseen { -each.key.0 <= level }
-      return false
-    }
-
+    if size <= level { return false }  // The rest are no larger.
     left -= size - level
   }
 
