@@ -1,9 +1,9 @@
 # Notes
 
 ## Open questions about the spec
-- Should an `abort` be able to cut off a timestamp that its shot has already been given? That would
-  break rule 1, or rule 7 if the reading was evicted, so it's refused. But then an instrument that
-  reports past TIME before the `abort` arrives, or whose clock is ahead, forces a later TIME.
+- Should kept shots or a large backlog be given up for a large catch-up? Rule 10 could be read that
+  way. Today they're given up for any subscription, but not for the extra memory that a catch-up of
+  over 240 bundles or readings takes, which gets `bye full`.
 
 ## Rules that must always hold
 1. My bundle never has a reading from another shot, and a timestamp is never placed by a guess.
@@ -19,8 +19,8 @@
 6. No announcement ends the broker, or costs me my connection while my own backlog is small.
 7. If a reading that I would have got was evicted, I'm told its shot and instrument, ahead of that
    shot's readings that are released at the same time.
-8. If I keep reading through a shutdown, I get exactly one bundle for each of my shots that has
-   begun, and every reading of mine that was placed.
+8. If I take it all within the time that README.md gives, a shutdown sends me exactly one bundle for
+   each of my shots that has begun, and every reading of mine that was placed.
 9. I never get part of a past shot as if it were all. For each announced shot that I ask for, either
    `gone` covers it, or I get exactly one bundle, each of my placed readings once, and word of any
    that were evicted.
@@ -30,6 +30,7 @@
 12. Once a shot has an end, it never gets longer, and no two shots overlap.
 13. A refused `abort` changes nothing.
 14. If I'm turned away for lack of memory, I'm told so.
+15. An `abort` never cuts off a timestamp that its shot has been given.
 
 ## Other rules
 - Every shot gives a bundle, even if no instrument reports and its end is never announced.
@@ -71,7 +72,8 @@
   otherwise `bye full`.
 - A line that's still arriving keeps its memory, so slow cameras can get another's frame refused.
 - A catch-up that fits neither its backlog nor the memory gets `bye full`. One of up to 240 bundles,
-  with up to 240 readings in all, is only refused for memory if any other subscriber would be.
+  with up to 240 readings in all, is only refused for memory if a subscription without `from` would
+  be.
 - A catch-up holds on to its readings until all of it is written. If memory runs short meanwhile,
   dropping those shots frees little, so every kept shot may go, and then the catch-up is reset.
 - At a shutdown, a subscription with `to` gets `bye done` if it had finished before the signal.

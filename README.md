@@ -8,8 +8,9 @@ subscriber can catch up on them.
     stet build
     tmp/main --listen 127.0.0.1:7400
 
-It keeps everything in memory and has no sign-in, so run it on a network that you trust. To try it,
-paste this into bash:
+It has no sign-in, so run it on a network that you trust. It keeps everything in memory, so **a
+restart forgets every shot, and no `gone` says so.** A catch-up then looks as if those shots had
+never run. To try it, paste this into bash:
 
 ```bash
 exec 3<>/dev/tcp/127.0.0.1/7400 4<>/dev/tcp/127.0.0.1/7400
@@ -51,6 +52,19 @@ client has to read them.
   looks like `250ms`, `30s` or `5m`.
 - A NAME has 1 to 64 letters, digits or `_-./:`. A PAYLOAD is the rest of the line, and is passed on
   unchanged. It may have no ASCII control character below space but tab, so encode binary data.
+
+**Closing a connection with replies unread can lose readings,** since that resets it, and the broker
+never sees the rest of what was sent. A few lines may well arrive where a thousand don't. To send a
+file of commands, each ended by LF, read a reply for each while it's being sent, and only then close:
+
+```bash
+exec 7<>/dev/tcp/127.0.0.1/7400
+cat readings.txt >&7 &
+head -n "$(wc -l < readings.txt)" <&7 > replies.txt
+exec 7>&-
+```
+
+Each line of replies.txt then answers the same line of readings.txt.
 
 **Shots** rise in number and in time. One covers the times from its `begin` up to, but not
 including, its `end`. If it has no `end`, the `begin` of the very next number ends it. A timestamp is
@@ -147,7 +161,9 @@ named. A subscriber has about 3 seconds to take it all, and is reset if it needs
 
 When the broker closes a connection, it sends `bye` and a reason, if the client is still reading:
 `bad_command`, `too_long`, `timed_out` (a minute's silence within a line), `too_far_behind`, `full`,
-`done` or `shutting_down`. A client that takes none of its output for a minute is dropped.
+`done` or `shutting_down`. A client that takes none of its output for a minute is reset, with no
+`bye`. **So is a very slow reader, even if it never stops,** because the broker only sees its
+progress in steps of up to about 360 KB. Read well over that much a minute while output is waiting.
 
 ## Limits
 - A payload has at most 4 MiB. There may be 500 subscribers, each with up to 1,000 instruments.
@@ -169,17 +185,24 @@ When the broker closes a connection, it sends `bye` and a reason, if the client 
   are over 100,000 shots, the lowest is dropped whole and for good, even if it's still under way.
   Subscriptions that already cover it lose nothing.
 - The memory limit is `STET_MEMORY`, as in `STET_MEMORY=2G`, or else the container's or the
-  machine's. Memory is short at 70% of it. Kept shots are dropped first, from 20 MiB before that, or
-  sooner if many long lines are being read. The subscriber with the largest backlog or unwritten
-  batch is then ended as too far behind, or reset if it's the batch, until there's room. If that
-  isn't enough, readings get `error full`. A catch-up that would bring memory near to short gets
-  `bye full`, so try again later or ask for fewer shots.
+  machine's. Memory is short at about 70% of it, counting the connections and the lines that are
+  arriving. Kept shots are dropped first, from about 20 MiB before that. The subscriber with the
+  largest backlog or unwritten batch is then ended as too far behind, or reset if it's the batch,
+  until there's room. If that isn't enough, a reading gets `error full`, and is neither placed nor
+  held. A subscription gets `bye full`, and so does a new connection if memory is shorter still.
+- **About one of the largest readings can arrive at once for each 6.5 MiB of the limit, less three.**
+  That's 21 under 160M, 36 under 256M and 155 under 1G. Held readings, subscriptions and connections
+  (about 20 KB each) take from the same room. Any more get `error full`, and can be sent again.
+- A catch-up of over 240 bundles or readings gets `bye full` if it would bring memory near to short,
+  so try again later or ask for fewer shots. Only the readings that you chose count.
 - At least the last 100,000 shots are remembered. A reading of a forgotten one gets `error no_shot`.
 
 It runs on one core, where it passed over a million small readings a second to one subscriber. The
 subscribers share the readings that a boundary releases, so sending 130,000 to all 500 took 30 MB and
 about 4 seconds. The slowest announcement tried, over 2,097,152 readings that each had their own
-name, held up other clients for 1.4 seconds.
+name, held up other clients for 1.4 seconds. A million readings into a full room for held ones took
+under 2 seconds, with 10 names or a million. So did 50,000 that completed bundles for 20 subscribers,
+from among 100,000 waiting, or under 3 seconds in random order.
 
 ## What's proved
 The proofs follow a command from when it has been parsed to when its messages are handed to a
@@ -239,10 +262,11 @@ can't help if an `abort` comes too late. The numbers are those of the rules in N
   begun and none of its bundles is waiting. That `bye done` is sent then, and no sooner, is only
   tested.
 - In making room in memory, the broker drops every kept shot before it cuts off a subscriber or
-  refuses a reading.
+  reports that there's none. A line is only dropped as it arrives after such a report.
 - Only tested: that no shot is dropped sooner than it has to be, the limit of 100,000, the order of
   a catch-up, the time that a past shot's limit counts from, and which catch-ups are refused. So are
-  dropping shots for a new subscriber or a long line, and the memory that a catch-up takes (11).
+  that room is made whenever it's needed, that large backlogs go before anyone is refused (10), and
+  the memory that a catch-up takes (11).
 
 **Limits**
 - The held readings always fit in their room, and a refused one evicts none. Unless memory is short,
@@ -256,10 +280,12 @@ can't help if an `abort` comes too late. The numbers are those of the rules in N
   always ends.
 
 **Checked at run time:** that the counts of lost readings and of subscriptions, and a catch-up's
-estimated memory, stay below 2^63. A failure could end the broker.
+estimated memory, stay below 2^63, and that no sorted index reaches 2^48 entries. A failure could
+end the broker.
 
-**Assumed:** that memory doesn't run out. If there's none for a long line as it arrives, its sender
-is reset with no reply, and the reading is neither placed nor counted (bug 1 in REVIEWS.md).
+**Assumed:** that memory doesn't run out. The broker refuses clients well before that, but even
+turning one away takes some. When 3,500 connected within a second to a broker that was already full,
+up to 3% of them were reset with no reply.
 
 **Only tested:**
 - Parsing commands, writing replies and messages as lines, and the rest of serving a connection.
@@ -268,18 +294,20 @@ is reset with no reply, and the reading is neither placed nor counted (bug 1 in 
 - The order of readings, and that one placed after the limit is never put in the bundle.
 - Which reading is evicted and how long that takes, and what a reading or a bundle counts as in a
   quota.
-- That room is made when memory is short, and what size a batch is recorded as.
+- When memory counts as short, that a client who's refused for it is told (14), and what size a
+  batch is recorded as.
 
 The tests compare the broker with a slow model, with plenty of room and with little. They also race
 clients on a simulated network, and run the built program with the largest reading, the most
 subscribers, both default quotas full, and too little memory for them, and through the largest
-releases and catch-ups. Nothing checks the speeds above, apart from a limit of 10 seconds on an
-announcement.
+releases and catch-ups. They draw crowds of instruments that fit in memory, and crowds that don't.
+The speeds above are only checked against a limit of 10 seconds, on an announcement and on those two
+runs of readings.
 
 ## The code
-In src/, `timeline` places readings, `holding` keeps those that can't be placed yet, and `evictions`
-remembers those that it had to drop. `subscription` gathers one subscriber's bundles, and `batch`
-and `names` let it do that without copying readings or names. `history` keeps the latest shots, and
-`catch_up` gives them to a new subscription. `subscribers` and `broker` join those into the shared
-state. `protocol` reads and writes lines, `talk` serves a connection, and `memory` makes room when
-the process is short of it.
+In src/, `timeline` places readings, and `holding` keeps those that can't be placed yet. `ranking`
+finds whose to evict, and `evictions` remembers them. `subscription` gathers one subscriber's
+bundles, and `batch` and `names` let it do that without copying readings or names. `history` keeps
+the latest shots, and `catch_up` gives them to a new subscription. `subscribers` and `broker` join
+those into the shared state. `lines` takes lines from a connection, `protocol` parses and writes
+them, `talk` serves a connection, and `memory` makes room when the process is short of it.
