@@ -179,7 +179,7 @@ progress in steps of up to about 360 KB. Read well over that much a minute while
 - `--backlog-mib` (256) is the room for each subscriber's unfinished and unsent bundles, apart from
   the batch that's being written. One that needs more is ended with `bye too_far_behind`. A whole
   catch-up has to fit.
-- In both, each reading and bundle counts as at least 1 KiB.
+- In both, a reading counts as 1 KiB more than its payload, and a bundle as at least 1 KiB.
 - `--history-mib` (128) is the room for kept shots, and 0 keeps none. A shot and each of its lost
   names count as 1 KiB, and a reading as 1 KiB more than its payload. While they don't fit, or there
   are over 100,000 shots, the lowest is dropped whole and for good, even if it's still under way.
@@ -209,7 +209,7 @@ The proofs follow a command from when it has been parsed to when its messages ar
 subscriber's connection. They take the accepted announcements as the truth about each shot, so they
 can't help if an `abort` comes too late. The numbers are those of the rules in NOTES.md.
 
-**Shots (1, 12 and 13)**
+**Shots (1 and 8)**
 - A shot starts at its announced `begin`, and only ends at its own `end` or `abort`, or the next
   number's `begin`. Once it has an end it never gets longer, and no two remembered shots overlap.
 - A `begin` or an `end` is accepted exactly when it fits with the remembered shots. An `abort` is
@@ -234,7 +234,7 @@ can't help if an `abort` comes too late. The numbers are those of the rules in N
 - A subscriber is sent at most 64 KiB at a time, and other clients get a turn between the writes of
   a batch.
 
-**Readings (5)**
+**Readings (2)**
 - Each published reading that isn't refused as `full` has been placed, is still held, or is counted
   in `status` as `no_shot` or `evicted`. None is placed twice.
 - An announcement places every held reading that it gives a shot, and keeps every one that it leaves
@@ -243,7 +243,7 @@ can't help if an `abort` comes too late. The numbers are those of the rules in N
   instruments exactly once, in a bundle or as a supplement, and gets no other. That includes every
   reading that's answered with `placed`. Its connection is handed all that has been queued.
 
-**Evicted readings (7)**
+**Evicted readings (2)**
 - An evicted reading is recorded for as long as a later announcement could place it.
 - After the announcement that would have placed it, each unfinished subscription that would have
   got it has had a `lost` line queued for that shot and instrument.
@@ -251,7 +251,7 @@ can't help if an `abort` comes too late. The numbers are those of the rules in N
 - Only tested: that the line comes ahead of the readings, that it's sent again for a later loss in
   the same shot, that no other `lost` lines are sent, and the limit on the record's size.
 
-**Kept shots (9 and part of 10)**
+**Kept shots (2 and part of 5)**
 - Each shot above the highest dropped one is kept, with all of its placed readings and lost names.
   A dropped shot is never kept again, and those that are kept fit in `--history-mib`.
 - A subscription with `from` has exactly one bundle for each announced shot in its range that hadn't
@@ -265,8 +265,8 @@ can't help if an `abort` comes too late. The numbers are those of the rules in N
   reports that there's none. A line is only dropped as it arrives after such a report.
 - Only tested: that no shot is dropped sooner than it has to be, the limit of 100,000, the order of
   a catch-up, the time that a past shot's limit counts from, and which catch-ups are refused. So are
-  that room is made whenever it's needed, that large backlogs go before anyone is refused (10), and
-  the memory that a catch-up takes (11).
+  that room is made whenever it's needed, that large backlogs go before anyone is refused (5), and
+  the memory that a catch-up takes (5).
 
 **Limits**
 - The held readings always fit in their room, and a refused one evicts none. Unless memory is short,
@@ -289,12 +289,12 @@ up to 3% of them were reset with no reply.
 
 **Only tested:**
 - Parsing commands, writing replies and messages as lines, and the rest of serving a connection.
-  That includes timers, timeouts, which `bye` is sent, and what a shutdown sends (8).
-- Which error a refused announcement gets, and the time and memory that an announcement takes (6).
+  That includes timers, timeouts, which `bye` is sent, and what a shutdown sends (7).
+- Which error a refused announcement gets, and the time and memory that an announcement takes (5).
 - The order of readings, and that one placed after the limit is never put in the bundle.
 - Which reading is evicted and how long that takes, and what a reading or a bundle counts as in a
   quota.
-- When memory counts as short, that a client who's refused for it is told (14), and what size a
+- When memory counts as short, that a client who's refused for it is told (6), and what size a
   batch is recorded as.
 
 The tests compare the broker with a slow model, with plenty of room and with little. They also race
