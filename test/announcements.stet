@@ -1,7 +1,9 @@
 // Runs the built broker through the announcements that give it the most to do.
 import net
 import tasks
-import ./harness { Client, Setup, connect, expect_text, subscribe, use_up_memory, with_broker }
+import ./harness {
+  Setup, connect, expect_within_ten_seconds, subscribe, use_up_memory, with_broker,
+}
 
 fn check_wanted_release(port: net.Port) {
   var readers = List.filled_by(499, _ => subscribe(port, "wait 5m require counter"))
@@ -15,7 +17,7 @@ fn check_wanted_release(port: net.Port) {
   readings = List.filled_by(130_000, time => "reading 1 counter {time} v\n").join("")
   tasks.each(edit readers, (_, reader) => {
     reader.expect_line("bundle 1 130000 complete")
-    expect_text(edit reader, readings)
+    reader.expect_text(readings)
   })
 
   lab.ask("status", "shot 1 subscribers 500 held 0 no_shot 0 evicted 0")
@@ -26,11 +28,12 @@ fn check_unwanted_release(port: net.Port, name_count: Int, ending: Str) {
   var lab = connect(port)
   lab.ask("begin 1 0", "ok")
   lab.ask_many(2_000_000, "held", time => "publish counter-{time % name_count} time {time} v")
-  asked_at = Clock.monotonic()
-  lab.ask("{ending} 1 10000000", "ok")
-  lab.ask("abort 1 1999999", "error out_of_order")
-  lab.ask("abort 1 2000000", "ok")
-  if Clock.monotonic() - asked_at > 10s { panic("the announcement took too long") }
+  expect_within_ten_seconds(() => {
+    lab.ask("{ending} 1 10000000", "ok")
+    lab.ask("abort 1 1999999", "error out_of_order")
+    lab.ask("abort 1 2000000", "ok")
+  })
+
   lab.ask("status", "shot 1 subscribers 500 held 0 no_shot 0 evicted 0")
 }
 
@@ -61,7 +64,7 @@ fn check_route(port: net.Port, route: Route, name_count: Int, count: Int) {
   lines = List.filled_by(count, n => "{label} 2 {names[n / each]} {time} v\n").join("")
   tasks.each(edit readers, (_, reader) => {
     reader.expect_line("bundle 2 {bundled} complete")
-    expect_text(edit reader, lines)
+    reader.expect_text(lines)
   })
 }
 

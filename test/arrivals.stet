@@ -3,8 +3,8 @@ import net
 import random
 import tasks
 import ./harness {
-  Client, Filler, Setup, connect, expect_text, fill_memory, max_payload_size, subscribe,
-  thousand_names, with_broker,
+  Client, Filler, Setup, connect, fill_memory, frame, max_payload_size, subscribe, thousand_names,
+  with_broker,
 }
 
 // The digitizers' readings soon fill the memory with kept shots.
@@ -13,7 +13,6 @@ fn check_digitizers(port: net.Port) {
   var lab = connect(port), camera = connect(port)
   var digitizers = List.filled_by(400, _ => connect(port))
   waveform = "x".repeat(60_000)
-  frame = "x".repeat(max_payload_size)
   for shot in 1..=20 {
     lab.ask("begin {shot} {shot}", "ok")
     for n, edit digitizer in digitizers {
@@ -21,7 +20,7 @@ fn check_digitizers(port: net.Port) {
     }
 
     camera.ask("publish cam shot {shot} {frame}", "placed {shot}")
-    expect_text(edit reader, "bundle {shot} 1 complete\nreading {shot} cam - {frame}\n")
+    reader.expect_text("bundle {shot} 1 complete\nreading {shot} cam - {frame}\n")
   }
 
   reader.expect_line("bye done")
@@ -30,7 +29,7 @@ fn check_digitizers(port: net.Port) {
 fn check_pause_within_lines(port: net.Port) {
   var lab = connect(port), probes = List.filled_by(2_000, _ => connect(port))
   lab.run_shots(400, "x".repeat(400_000))
-  for edit probe in probes { probe.connection.send("publish probe shot 400 co") }
+  for edit probe in probes { probe.send("publish probe shot 400 co") }
 
   _ = tasks.sleep(3s)
   for edit probe in probes { probe.ask("ld", "placed 400") }
@@ -42,14 +41,13 @@ fn check_pause_within_lines(port: net.Port) {
 fn check_drawn_arrivals(port: net.Port, filler: Filler, seed: u64) {
   var rng = random.new(seed), lab = connect(port), camera = connect(port)
   var instruments = List<Client>()
-  frame = "x".repeat(max_payload_size)
   for round in 1..=6 {
     _laggard = fill_memory(port, edit lab, filler, last: 100 * round)
     _crowd =
       List.filled_by(rng.below(100), _ => subscribe(port, "wait 1h optional {thousand_names()}"))
     heading = "publish probe shot {100 * round} "
     reply = "placed {100 * round}"
-    camera.connection.send(heading + frame)
+    camera.send(heading + frame)
     for _ in 0..1 + rng.below(600) { instruments.push(connect(port)) }
 
     size = 1 + rng.below(max_payload_size >> rng.below(11))
@@ -57,7 +55,7 @@ fn check_drawn_arrivals(port: net.Port, filler: Filler, seed: u64) {
     at_once = rng.below(1 + min(count, (30 << 20) / size))
     Log.line("{count} of {instruments.size} instruments send {size} bytes, {at_once} at once")
     command = heading + frame[..size]
-    for edit instrument in instruments[..at_once] { instrument.connection.send(command) }
+    for edit instrument in instruments[..at_once] { instrument.send(command) }
     for edit instrument in instruments[at_once..count] { instrument.ask(command, reply) }
     for edit instrument in instruments[..at_once] { instrument.ask("", reply) }
 

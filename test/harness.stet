@@ -6,20 +6,11 @@ import server/listener { Connection }
 
 pub const max_payload_size = 4 << 20
 
-pub fn expect_line(edit client: Connection, expected: Str) {
-  line = client.read_line(max_payload_size + 256).utf8_lossy()
-  if line != expected {
-    panic("expected {expected.first_bytes(60)}, not {line.first_bytes(60)}")
-  }
-}
-
-pub fn ask(edit client: Connection, command: Str, reply: Str) {
-  client.send("{command}\n")
-  expect_line(edit client, reply)
-}
+// The largest payload that a reading may have.
+pub const frame: Text = "x".repeat(max_payload_size)
 
 // The socket has to outlive its connection.
-pub unique type Client { socket: net.Conn, pub connection: Connection }
+pub unique type Client { socket: net.Conn, connection: Connection }
 
 pub fn connect(port: net.Port) -> Client {
   socket = net.connect("127.0.0.1", port)
@@ -27,22 +18,36 @@ pub fn connect(port: net.Port) -> Client {
   Client { socket, connection }
 }
 
-pub fn Client.ask(edit self, command: Str, reply: Str) { ask(edit @connection, command, reply) }
-pub fn Client.expect_line(edit self, expected: Str) { expect_line(edit @connection, expected) }
-pub fn Client.read_line(edit self) -> Text { @connection.read_line(100).utf8_lossy() }
+pub fn Client.send(edit self, text: Str) { @connection.send(text) }
+
+pub fn Client.read_line(edit self) -> Text {
+  @connection.read_line(max_payload_size + 256).utf8_lossy()
+}
+
+pub fn Client.expect_line(edit self, expected: Str) {
+  line = @read_line()
+  if line != expected {
+    panic("expected {expected.first_bytes(60)}, not {line.first_bytes(60)}")
+  }
+}
 
 // Much faster than reading it a line at a time.
-pub fn expect_text(edit client: Client, expected: Str) {
+pub fn Client.expect_text(edit self, expected: Str) {
   for chunk in expected.bytes.chunks(32 << 10) {
-    if client.connection.read_exact(chunk.size) != chunk { panic("a feed has the wrong text") }
+    if @connection.read_exact(chunk.size) != chunk { panic("a feed has the wrong text") }
   }
+}
+
+pub fn Client.ask(edit self, command: Str, reply: Str) {
+  @send("{command}\n")
+  @expect_line(reply)
 }
 
 // Sends the commands without waiting for each reply, as a fast instrument does.
 pub fn Client.ask_many(edit self, count: Int, reply: Str, command: fn(Int) -> Text) {
   for first in 0..count by 1_000 {
     size = min(1_000, count - first)
-    @connection.send(List.filled_by(size, n => "{command(first + n)}\n").join(""))
+    @send(List.filled_by(size, n => "{command(first + n)}\n").join(""))
     for _ in 0..size { @expect_line(reply) }
   }
 }
@@ -53,36 +58,61 @@ pub fn Client.read_to_end(edit self) -> listener.EndReason {
   }
 }
 
+pub data Status { subscribers: Int, held: Int, evicted: Int }
+
+pub fn Client.status(edit self) -> Status {
+  @send("status\n")
+  parse_status(@read_line()) else panic("the reply isn't a status")
+}
+
+fn parse_status(line: Str) -> Status? {
+  ["shot", _, "subscribers", subscribers, "held", held, "no_shot", _, "evicted", evicted] =
+    line.words().list() else return none
+  Status {
+    subscribers: try subscribers.to_int(),
+    held: try held.to_int(),
+    evicted: try evicted.to_int(),
+  }
+}
+
+// Whether the next line is `bye full`. It's left unread.
+pub fn Client.is_turned_away(edit self) -> Bool { @connection.peek(8) == "bye full" }
+
 pub fn subscribe(port: net.Port, terms: Str) -> Client {
   var client = connect(port)
   client.ask("subscribe {terms}", "subscribed")
   client
 }
 
-pub fn thousand_names() -> Text { List.filled_by(1_000, n => n.zero_pad(64)).join(",") }
-
-// Leaves a broker with 160 MiB short of memory, until the clients that this returns are dropped.
-pub fn use_up_memory(port: net.Port, edit lab: Client) -> List<Client> {
-  frame = "x".repeat(max_payload_size)
-  for _ in 0..13 { lab.ask("publish camera time 5 {frame}", "held") }
-
-  command = "subscribe wait 1h require {thousand_names()}\n"
+// Clients subscribe in turn until one is turned away. Returns the others.
+pub fn subscribe_until_full(port: net.Port, terms: Str) -> List<Client> {
   var crowd = List<Client>()
   loop {
     var client = connect(port)
-    client.connection.send(command)
-    if client.connection.peek(8) == "bye full" { return crowd }
+    client.send("subscribe {terms}\n")
+    if client.is_turned_away() { return crowd }
     client.expect_line("subscribed")
     crowd.push(client)
   }
 }
 
-// Runs shots 1 to `count`, each with one reading from the camera.
+pub fn thousand_names() -> Text { List.filled_by(1_000, n => n.zero_pad(64)).join(",") }
+
+// Leaves a broker with 160 MiB short of memory, until the clients that this returns are dropped.
+pub fn use_up_memory(port: net.Port, edit lab: Client) -> List<Client> {
+  for _ in 0..13 { lab.ask("publish camera time 5 {frame}", "held") }
+
+  subscribe_until_full(port, "wait 1h require {thousand_names()}")
+}
+
+// Begins a shot, and publishes one reading in it from the camera.
+pub fn Client.run_shot(edit self, shot: Int, payload: Str) {
+  @ask("begin {shot} {shot}\npublish camera shot {shot} {payload}", "ok")
+  @expect_line("placed {shot}")
+}
+
 pub fn Client.run_shots(edit self, count: Int, payload: Str) {
-  for shot in 1..=count {
-    @ask("begin {shot} {shot}\npublish camera shot {shot} {payload}", "ok")
-    @expect_line("placed {shot}")
-  }
+  for shot in 1..=count { @run_shot(shot, payload) }
 }
 
 // What may fill the memory, but has to give way to others.
@@ -96,7 +126,6 @@ pub fn fill_memory(port: net.Port, edit lab: Client, filler: Filler, last: Int) 
     :unread_bundle => some(subscribe(port, "wait 1h require gate optional scope"))
   }
 
-  frame = "x".repeat(max_payload_size)
   first = last - 22
   for shot in first..=last {
     lab.ask("begin {shot} {shot}", "ok")
@@ -106,6 +135,13 @@ pub fn fill_memory(port: net.Port, edit lab: Client, filler: Filler, last: Int) 
 
   lab.ask("publish gate shot {first} open", "placed {first}")
   laggard
+}
+
+// The limit is loose, so that a busy machine meets it too.
+pub fn expect_within_ten_seconds<E>(work: fn() fails E) fails E {
+  began_at = Clock.monotonic()
+  work()
+  if Clock.monotonic() - began_at > 10s { panic("the broker took too long") }
 }
 
 // `memory` is a value for STET_MEMORY.

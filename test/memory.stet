@@ -2,16 +2,15 @@
 import net
 import tasks
 import ./harness {
-  Client, Setup, connect, max_payload_size, subscribe, thousand_names, use_up_memory, with_broker,
+  Setup, connect, frame, max_payload_size, subscribe, thousand_names, use_up_memory, with_broker,
 }
 
 // One physicist waits for a dead instrument, and another needs neither that nor the camera.
 fn check_dead_instrument(port: net.Port) {
-  var lab = connect(port), laggard = connect(port), bystander = connect(port)
-  laggard.ask("subscribe wait 1h require dead optional camera", "subscribed")
-  bystander.ask("subscribe wait 1m require probe", "subscribed")
+  var lab = connect(port)
+  var laggard = subscribe(port, "wait 1h require dead optional camera")
+  var bystander = subscribe(port, "wait 1m require probe")
   lab.ask("begin 1 100", "ok")
-  frame = "x".repeat(max_payload_size)
   for _ in 0..60 { lab.ask("publish camera shot 1 {frame}", "placed 1") }
 
   lab.ask("publish probe shot 1 cold", "placed 1")
@@ -22,11 +21,10 @@ fn check_dead_instrument(port: net.Port) {
 // A bundle that takes up most of the memory is being written to a physicist who has stopped
 // reading.
 fn check_stalled_write(port: net.Port) {
-  var lab = connect(port), laggard = connect(port), bystander = connect(port)
-  laggard.ask("subscribe wait 1h require gate optional camera", "subscribed")
-  bystander.ask("subscribe wait 1m require probe optional scope", "subscribed")
+  var lab = connect(port)
+  var laggard = subscribe(port, "wait 1h require gate optional camera")
+  var bystander = subscribe(port, "wait 1m require probe optional scope")
   lab.ask("begin 1 100", "ok")
-  frame = "x".repeat(max_payload_size)
   for _ in 0..20 { lab.ask("publish camera shot 1 {frame}", "placed 1") }
 
   lab.ask("publish gate shot 1 open", "placed 1")
@@ -46,11 +44,10 @@ fn check_stalled_write(port: net.Port) {
 
 // The same, but the first physicist has read it all, and so has nothing kept for it any more.
 fn check_finished_write(port: net.Port) {
-  var lab = connect(port), reader = connect(port), laggard = connect(port)
-  reader.ask("subscribe wait 1h require gate optional camera", "subscribed")
-  laggard.ask("subscribe wait 1h require dead optional scope", "subscribed")
+  var lab = connect(port)
+  var reader = subscribe(port, "wait 1h require gate optional camera")
+  var laggard = subscribe(port, "wait 1h require dead optional scope")
   lab.ask("begin 1 100", "ok")
-  frame = "x".repeat(max_payload_size)
   for _ in 0..20 { lab.ask("publish camera shot 1 {frame}", "placed 1") }
 
   lab.ask("publish gate shot 1 open", "placed 1")
@@ -70,7 +67,6 @@ fn check_two_stalled_writes(port: net.Port, is_larger_first: Bool) {
     Map.of(names, name => (name, subscribe(port, "wait 1h require gate optional {name}")))
   var lab = connect(port)
   lab.ask("begin 1 0", "ok")
-  frame = "x".repeat(max_payload_size)
   for _ in 0..16 { lab.ask("publish big shot 1 {frame}", "placed 1") }
   for _ in 0..4 { lab.ask("publish small shot 1 {frame}", "placed 1") }
 
@@ -103,8 +99,8 @@ fn check_refusal(port: net.Port) {
 
 // Shots go on while no instrument reports at all. 2,080 of these bundles fit in a backlog.
 fn check_silence(port: net.Port) {
-  var lab = connect(port), laggard = connect(port)
-  laggard.ask("subscribe wait 1h require {thousand_names()}", "subscribed")
+  var lab = connect(port)
+  var laggard = subscribe(port, "wait 1h require {thousand_names()}")
   for shot in 0..2_081 { lab.ask("begin {shot} {shot}", "ok") }
 
   laggard.expect_line("bye too_far_behind")
@@ -124,23 +120,20 @@ fn terms_under(load: Load, camera: Str) -> Text {
 // Every laggard has a camera of its own and reads nothing, and each stays within its own backlog
 // for long enough to use up the memory. The bystander has to get every bundle all the same.
 fn check_bystander(port: net.Port, load: Load, laggard_count: Size) {
-  var lab = connect(port), bystander = connect(port), laggards = List<Client>()
-  bystander.ask("subscribe wait 1m require probe", "subscribed")
-  for n in 0..laggard_count {
-    var laggard = connect(port)
-    laggard.ask("subscribe wait 1h {terms_under(load, "camera-{n}")}", "subscribed")
-    laggards.push(laggard)
-  }
+  var lab = connect(port), bystander = subscribe(port, "wait 1m require probe")
+  _laggards = List.filled_by(laggard_count, n => {
+    subscribe(port, "wait 1h {terms_under(load, "camera-{n}")}")
+  })
 
-  frame = "x".repeat(1 << 20)
+  image = "x".repeat(1 << 20)
   for shot in 0..(if load is :missing_names { 2_000 } else { 240 }) {
     lab.ask("publish probe time {shot} cold", "held")
     lab.ask("begin {shot} {shot}", "ok")
     camera = "camera-{shot % laggard_count}"
     match load {
       :unfinished_bundles | :unread_bundles =>
-        lab.ask("publish {camera} shot {shot} {frame}", "placed {shot}")
-      :held_readings => lab.ask("publish {camera} time 1000000 {frame}", "held")
+        lab.ask("publish {camera} shot {shot} {image}", "placed {shot}")
+      :held_readings => lab.ask("publish {camera} time 1000000 {image}", "held")
       :missing_names => {}
     }
 
@@ -155,14 +148,13 @@ fn check_burst_over_kept_shots(port: net.Port, count: Size, payload_size: Size) 
   var lab = connect(port), scopes = List.filled_by(count, _ => connect(port))
   lab.run_shots(400, "x".repeat(400_000))
   command = "publish scope shot 400 {"x".repeat(payload_size)}"
-  for edit scope in scopes { scope.connection.send(command) }
+  for edit scope in scopes { scope.send(command) }
   for edit scope in scopes { scope.ask("", "placed 400") }
 }
 
 // The same, but what needs the memory is subscribers, held readings and a backlog.
 fn check_growth_over_kept_shots(port: net.Port) {
   var lab = connect(port)
-  frame = "x".repeat(max_payload_size)
   lab.run_shots(40, frame)
   _crowd = List.filled_by(200, _ => subscribe(port, "wait 1h optional {thousand_names()}"))
   _laggard = subscribe(port, "wait 1h require dead optional scope")

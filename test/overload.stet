@@ -3,23 +3,24 @@ import net
 import random
 import tasks
 import ./harness {
-  Filler, Setup, connect, fill_memory, max_payload_size, subscribe, thousand_names, with_broker,
+  Filler, Setup, connect, fill_memory, frame, max_payload_size, subscribe, thousand_names,
+  with_broker,
 }
 
 // Each camera sends 64 KiB of a frame every 5 ms. Returns their replies.
 fn send_together(port: net.Port, count: Size, shot: Int) -> List<Text> {
   var cameras = List.filled_by(count, _ => connect(port))
-  for n, edit camera in cameras { camera.connection.send("publish cam{n} shot {shot} ") }
+  for n, edit camera in cameras { camera.send("publish cam{n} shot {shot} ") }
 
   part = "x".repeat(64 << 10)
   for _ in 0..max_payload_size / part.size {
-    for edit camera in cameras { camera.connection.send(part) }
+    for edit camera in cameras { camera.send(part) }
 
     _ = tasks.sleep(5ms)
   }
 
   var replies = List<Text>()
-  for edit camera in cameras { camera.connection.send("\n") }
+  for edit camera in cameras { camera.send("\n") }
   for edit camera in cameras { replies.push(camera.read_line()) }
 
   replies
@@ -28,13 +29,12 @@ fn send_together(port: net.Port, count: Size, shot: Int) -> List<Text> {
 // One physicist's backlog has nearly filled the memory when another's cameras all send a frame.
 fn check_cameras_beside_backlog(port: net.Port, backlog_frames: Int, camera_count: Size) {
   var laggard = subscribe(port, "wait 1h require dead optional scope"), lab = connect(port)
-  frame = "x".repeat(max_payload_size)
   for shot in 1..=backlog_frames {
     lab.ask("begin {shot} {shot}", "ok")
     lab.ask("publish scope shot {shot} {frame}", "placed {shot}")
   }
 
-  // The ticket's limit is 2 s, which a busy machine could miss.
+  // The limit is long enough for a busy machine to send every frame.
   names = List.filled_by(camera_count, n => "cam{n}").join(",")
   var reader = subscribe(port, "wait 20s require {names}")
   shot = backlog_frames + 1
@@ -44,8 +44,7 @@ fn check_cameras_beside_backlog(port: net.Port, backlog_frames: Int, camera_coun
   reader.expect_line("bundle {shot} {camera_count} complete")
 
   // The laggard has either stayed or been told why not.
-  lab.connection.send("status\n")
-  if not lab.read_line().contains("subscribers 2 ") { laggard.expect_line("bye too_far_behind") }
+  if lab.status().subscribers != 2 { laggard.expect_line("bye too_far_behind") }
 }
 
 fn check_most_cameras(port: net.Port, count: Size, least_placed: Int) {
@@ -55,7 +54,7 @@ fn check_most_cameras(port: net.Port, count: Size, least_placed: Int) {
   placed = replies.count(reply => reply == "placed 1")
   if placed + replies.count(reply => reply == "error full") != count { panic("a reply is wrong") }
   if placed < least_placed { panic("frames that fit were refused") }
-  lab.ask("publish camera shot 1 {"x".repeat(max_payload_size)}", "placed 1")
+  lab.ask("publish camera shot 1 {frame}", "placed 1")
   lab.ask("status", "shot 1 subscribers 0 held 0 no_shot 0 evicted 0")
 }
 
@@ -63,7 +62,6 @@ fn check_most_cameras(port: net.Port, count: Size, least_placed: Int) {
 // refused reading mustn't be held.
 fn check_drawn_overload(port: net.Port, seed: u64) {
   var rng = random.new(seed), lab = connect(port), held = 0, refused = 0
-  frame = "x".repeat(max_payload_size)
   for round in 1..=3 {
     _laggard = fill_memory(port, edit lab, Filler.all[rng.below(3)], last: 100 * round)
     size = (max_payload_size >> rng.below(6)) - rng.below(30_000)
@@ -71,13 +69,13 @@ fn check_drawn_overload(port: net.Port, seed: u64) {
     var crowd = List.filled_by(rng.below(450), _ => connect(port))
     Log.line("{instruments.size} instruments send {size} bytes, and {crowd.size} subscribe")
     command = "publish probe shot 999 {frame[..size]}"
-    for edit instrument in instruments { instrument.connection.send(command) }
+    for edit instrument in instruments { instrument.send(command) }
     for edit client in crowd {
-      client.connection.send("subscribe wait 1h optional {thousand_names()}\n")
+      client.send("subscribe wait 1h optional {thousand_names()}\n")
     }
 
     _ = tasks.sleep(1s)  // Until the broker has read them, the lines only fill the sockets.
-    for edit instrument in instruments { instrument.connection.send("\n") }
+    for edit instrument in instruments { instrument.send("\n") }
     for edit client in crowd {
       if client.read_line() is not "subscribed" | "bye full" { panic("a subscriber wasn't told") }
     }
@@ -91,16 +89,11 @@ fn check_drawn_overload(port: net.Port, seed: u64) {
       }
     }
 
-    lab.connection.send("status\n")
-    if count_held_or_evicted(lab.read_line()) != held { panic("a reply wasn't true") }
+    status = lab.status()
+    if status.held + status.evicted != held { panic("a reply wasn't true") }
   }
 
   if refused == 0 { panic("memory was never short") }
-}
-
-fn count_held_or_evicted(status: Str) -> Int? {
-  [_, _, _, _, "held", held, _, _, "evicted", evicted] = status.words().list() else return none
-  try held.to_int() + try evicted.to_int()
 }
 
 fn main() {

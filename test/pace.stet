@@ -1,19 +1,13 @@
 // Runs the built broker through the readings that give it the most to do.
 import net
 import tasks
-import ./harness { Setup, connect, expect_text, subscribe, with_broker }
-
-fn within_ten_seconds<E>(work: fn() fails E) fails E {
-  began_at = Clock.monotonic()
-  work()
-  if Clock.monotonic() - began_at > 10s { panic("publishing took too long") }
-}
+import ./harness { Setup, connect, expect_within_ten_seconds, subscribe, with_broker }
 
 // A gateway fills the room for held readings early in a long shot.
 fn check_channels(port: net.Port, count: Int) {
   var gateway = connect(port)
   gateway.ask("begin 1 0", "ok")
-  within_ten_seconds(() => {
+  expect_within_ten_seconds(() => {
     gateway.ask_many(1_000_000, "held", time => "publish ch{time % count} time {time} v")
   })
 
@@ -26,15 +20,15 @@ fn check_backfill(port: net.Port) {
   lab.ask_many(100_000, "ok", shot => "begin {shot} {shot}")
   shots = List.filled_by(50_000, n => 50_000 + n)
   bundles = shots.map(shot => "bundle {shot} 1 complete\nreading {shot} a - v\n").join("")
-  within_ten_seconds(() => {
+  expect_within_ten_seconds(() => {
     for chunk in shots.chunks(1_000) {
-      lab.connection.send(chunk.map(shot => "publish a shot {shot} v\n").join(""))
+      lab.send(chunk.map(shot => "publish a shot {shot} v\n").join(""))
       for shot in chunk { lab.expect_line("placed {shot}") }
     }
   })
 
   tasks.each(edit readers, (_, reader) => {
-    expect_text(edit reader, bundles)
+    reader.expect_text(bundles)
     reader.ask("leave", "bye bad_command")  // No other bundle comes ahead of this.
   })
 }
