@@ -2,6 +2,7 @@
 import exec
 import net
 import settings
+import tasks
 import server/listener { Connection }
 
 pub const max_payload_size = 4 << 20
@@ -113,6 +114,25 @@ pub fn Client.run_shot(edit self, shot: Int, payload: Str) {
 
 pub fn Client.run_shots(edit self, count: Int, payload: Str) {
   for shot in 1..=count { @run_shot(shot, payload) }
+}
+
+// Each camera sends 64 KiB of a frame every 5 ms. Returns their replies.
+pub fn send_frames_together(port: net.Port, count: Size, shot: Int) -> List<Text> {
+  var cameras = List.filled_by(count, _ => connect(port))
+  for n, edit camera in cameras { camera.send("publish cam{n} shot {shot} ") }
+
+  part = "x".repeat(64 << 10)
+  for _ in 0..max_payload_size / part.size {
+    for edit camera in cameras { camera.send(part) }
+
+    _ = tasks.sleep(5ms)
+  }
+
+  var replies = List<Text>()
+  for edit camera in cameras { camera.send("\n") }
+  for edit camera in cameras { replies.push(camera.read_line()) }
+
+  replies
 }
 
 // What may fill the memory, but has to give way to others.

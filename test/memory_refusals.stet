@@ -1,56 +1,33 @@
-// Runs the built broker with about as much arriving at once as fits in its memory, and with more.
+// Runs the built broker with more than fits in its memory, whatever it gives up. These checks are
+// that those who are refused are told so, and that the broker recovers.
 import net
 import random
 import tasks
 import ./harness {
-  Filler, Setup, connect, fill_memory, frame, max_payload_size, subscribe, thousand_names,
-  with_broker,
+  Filler, Setup, connect, fill_memory, frame, max_payload_size, send_frames_together, subscribe,
+  thousand_names, use_up_memory, with_broker,
 }
 
-// Each camera sends 64 KiB of a frame every 5 ms. Returns their replies.
-fn send_together(port: net.Port, count: Size, shot: Int) -> List<Text> {
-  var cameras = List.filled_by(count, _ => connect(port))
-  for n, edit camera in cameras { camera.send("publish cam{n} shot {shot} ") }
+// There's no backlog to give up, so a reading has to be refused until the subscribers have gone.
+fn check_refused_reading(port: net.Port) {
+  var lab = connect(port), crowd = use_up_memory(port, edit lab)
+  lab.ask("publish laser shot 1 v", "error full")
+  lab.ask("status", "shot - subscribers {crowd.size} held 13 no_shot 0 evicted 0")
 
-  part = "x".repeat(64 << 10)
-  for _ in 0..max_payload_size / part.size {
-    for edit camera in cameras { camera.send(part) }
-
-    _ = tasks.sleep(5ms)
+  // The broker has ended a subscription by the time that it closes the connection.
+  for edit client in crowd {
+    client.ask("leave", "bye bad_command")
+    if client.read_to_end() is not :closed { panic("a subscriber was reset") }
   }
 
-  var replies = List<Text>()
-  for edit camera in cameras { camera.send("\n") }
-  for edit camera in cameras { replies.push(camera.read_line()) }
-
-  replies
-}
-
-// One physicist's backlog has nearly filled the memory when another's cameras all send a frame.
-fn check_cameras_beside_backlog(port: net.Port, backlog_frames: Int, camera_count: Size) {
-  var laggard = subscribe(port, "wait 1h require dead optional scope"), lab = connect(port)
-  for shot in 1..=backlog_frames {
-    lab.ask("begin {shot} {shot}", "ok")
-    lab.ask("publish scope shot {shot} {frame}", "placed {shot}")
-  }
-
-  // The limit is long enough for a busy machine to send every frame.
-  names = List.filled_by(camera_count, n => "cam{n}").join(",")
-  var reader = subscribe(port, "wait 20s require {names}")
-  shot = backlog_frames + 1
-  lab.ask("begin {shot} {shot}", "ok")
-  replies = send_together(port, camera_count, shot)
-  if replies.any(reply => reply != "placed {shot}") { panic("a frame wasn't placed") }
-  reader.expect_line("bundle {shot} {camera_count} complete")
-
-  // The laggard has either stayed or been told why not.
-  if lab.status().subscribers != 2 { laggard.expect_line("bye too_far_behind") }
+  lab.ask("publish laser shot 1 v", "held")
+  lab.ask("status", "shot - subscribers 0 held 14 no_shot 0 evicted 0")
 }
 
 fn check_most_cameras(port: net.Port, count: Size, least_placed: Int) {
   var lab = connect(port)
   lab.ask("begin 1 1", "ok")
-  replies = send_together(port, count, 1)
+  replies = send_frames_together(port, count, 1)
   placed = replies.count(reply => reply == "placed 1")
   if placed + replies.count(reply => reply == "error full") != count { panic("a reply is wrong") }
   if placed < least_placed { panic("frames that fit were refused") }
@@ -97,11 +74,8 @@ fn check_drawn_overload(port: net.Port, seed: u64) {
 }
 
 fn main() {
-  backlogs: List<(Setting, Int, Size)> = [("256M", 39, 8), ("160M", 23, 4), ("384M", 61, 12)]
-  for (memory, frames, cameras) in backlogs {
-    with_broker(Setup { memory }, port => check_cameras_beside_backlog(port, frames, cameras))
-  }
-
+  little_memory = Setup { memory: "160M" }
+  with_broker(little_memory, check_refused_reading)
   for count in [20, 60] {
     with_broker(
       Setup { memory: "160M", history_mib: 0 },

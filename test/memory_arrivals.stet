@@ -1,10 +1,35 @@
-// Runs the built broker with many instruments, whose readings need memory as they arrive.
+// Runs the built broker with its memory full of what has to give way. All that arrives in these
+// checks would fit in an empty broker, so nobody may be refused.
 import net
 import random
 import tasks
 import ./harness {
   Client, Filler, Setup, connect, fill_memory, frame, max_payload_size, subscribe, thousand_names,
   with_broker,
+}
+
+// Kept shots have filled the memory, and then many instruments are all partway through a reading.
+fn check_burst_over_kept_shots(port: net.Port, count: Size, payload_size: Size) {
+  var lab = connect(port), scopes = List.filled_by(count, _ => connect(port))
+  lab.run_shots(400, "x".repeat(400_000))
+  command = "publish scope shot 400 {"x".repeat(payload_size)}"
+  for edit scope in scopes { scope.send(command) }
+  for edit scope in scopes { scope.ask("", "placed 400") }
+}
+
+// The same, but what needs the memory is subscribers, held readings and a backlog.
+fn check_growth_over_kept_shots(port: net.Port) {
+  var lab = connect(port)
+  lab.run_shots(40, frame)
+  _crowd = List.filled_by(200, _ => subscribe(port, "wait 1h optional {thousand_names()}"))
+  _laggard = subscribe(port, "wait 1h require dead optional scope")
+  lab.ask("begin 41 41", "ok")
+  for _ in 0..5 {
+    lab.ask("publish scope shot 41 {frame}", "placed 41")
+    lab.ask("publish scope shot 42 {frame}", "held")
+  }
+
+  lab.ask("status", "shot 41 subscribers 201 held 5 no_shot 0 evicted 0")
 }
 
 // The digitizers' readings soon fill the memory with kept shots.
@@ -65,6 +90,11 @@ fn check_drawn_arrivals(port: net.Port, filler: Filler, seed: u64) {
 
 fn main() {
   little_memory = Setup { memory: "160M" }
+  with_broker(little_memory, check_growth_over_kept_shots)
+  for (count, size) in [(10, max_payload_size), (150, 400_000), (500, 60_000)] {
+    with_broker(little_memory, port => check_burst_over_kept_shots(port, count, size))
+  }
+
   with_broker(little_memory, check_digitizers)
   with_broker(little_memory, check_pause_within_lines)
   for seed in 0..4 {

@@ -1,8 +1,9 @@
-// Runs the built broker with less memory than its quotas add up to.
+// Runs the built broker with subscribers that fall further behind than it has room for. These
+// checks are of who is cut off and who is spared.
 import net
 import tasks
 import ./harness {
-  Setup, connect, frame, max_payload_size, subscribe, thousand_names, use_up_memory, with_broker,
+  Setup, connect, frame, send_frames_together, subscribe, thousand_names, with_broker,
 }
 
 // One physicist waits for a dead instrument, and another needs neither that nor the camera.
@@ -81,20 +82,25 @@ fn check_two_stalled_writes(port: net.Port, is_larger_first: Bool) {
   lab.ask("status", "shot 1 subscribers 1 held 8 no_shot 0 evicted 0")
 }
 
-// There's no backlog to give up, so a reading has to be refused until the subscribers have gone.
-fn check_refusal(port: net.Port) {
-  var lab = connect(port), crowd = use_up_memory(port, edit lab)
-  lab.ask("publish laser shot 1 v", "error full")
-  lab.ask("status", "shot - subscribers {crowd.size} held 13 no_shot 0 evicted 0")
-
-  // The broker has ended a subscription by the time that it closes the connection.
-  for edit client in crowd {
-    client.ask("leave", "bye bad_command")
-    if client.read_to_end() is not :closed { panic("a subscriber was reset") }
+// One physicist's backlog has nearly filled the memory when another's cameras all send a frame.
+fn check_cameras_beside_backlog(port: net.Port, backlog_frames: Int, camera_count: Size) {
+  var laggard = subscribe(port, "wait 1h require dead optional scope"), lab = connect(port)
+  for shot in 1..=backlog_frames {
+    lab.ask("begin {shot} {shot}", "ok")
+    lab.ask("publish scope shot {shot} {frame}", "placed {shot}")
   }
 
-  lab.ask("publish laser shot 1 v", "held")
-  lab.ask("status", "shot - subscribers 0 held 14 no_shot 0 evicted 0")
+  // The limit is long enough for a busy machine to send every frame.
+  names = List.filled_by(camera_count, n => "cam{n}").join(",")
+  var reader = subscribe(port, "wait 20s require {names}")
+  shot = backlog_frames + 1
+  lab.ask("begin {shot} {shot}", "ok")
+  replies = send_frames_together(port, camera_count, shot)
+  if replies.any(reply => reply != "placed {shot}") { panic("a frame wasn't placed") }
+  reader.expect_line("bundle {shot} {camera_count} complete")
+
+  // The laggard has either stayed or been told why not.
+  if lab.status().subscribers != 2 { laggard.expect_line("bye too_far_behind") }
 }
 
 // Shots go on while no instrument reports at all. 2,080 of these bundles fit in a backlog.
@@ -143,30 +149,6 @@ fn check_bystander(port: net.Port, load: Load, laggard_count: Size) {
   }
 }
 
-// Kept shots have filled the memory, and then many instruments are all partway through a reading.
-fn check_burst_over_kept_shots(port: net.Port, count: Size, payload_size: Size) {
-  var lab = connect(port), scopes = List.filled_by(count, _ => connect(port))
-  lab.run_shots(400, "x".repeat(400_000))
-  command = "publish scope shot 400 {"x".repeat(payload_size)}"
-  for edit scope in scopes { scope.send(command) }
-  for edit scope in scopes { scope.ask("", "placed 400") }
-}
-
-// The same, but what needs the memory is subscribers, held readings and a backlog.
-fn check_growth_over_kept_shots(port: net.Port) {
-  var lab = connect(port)
-  lab.run_shots(40, frame)
-  _crowd = List.filled_by(200, _ => subscribe(port, "wait 1h optional {thousand_names()}"))
-  _laggard = subscribe(port, "wait 1h require dead optional scope")
-  lab.ask("begin 41 41", "ok")
-  for _ in 0..5 {
-    lab.ask("publish scope shot 41 {frame}", "placed 41")
-    lab.ask("publish scope shot 42 {frame}", "held")
-  }
-
-  lab.ask("status", "shot 41 subscribers 201 held 5 no_shot 0 evicted 0")
-}
-
 fn main() {
   little_memory = Setup { memory: "160M" }
   with_broker(little_memory, check_dead_instrument)
@@ -176,11 +158,11 @@ fn main() {
     with_broker(little_memory, port => check_two_stalled_writes(port, is_larger_first))
   }
 
-  with_broker(little_memory, check_refusal)
   with_broker(little_memory, check_silence)
-  with_broker(little_memory, check_growth_over_kept_shots)
-  for (count, size) in [(10, max_payload_size), (150, 400_000), (500, 60_000)] {
-    with_broker(little_memory, port => check_burst_over_kept_shots(port, count, size))
+
+  backlogs: List<(Setting, Int, Size)> = [("256M", 39, 8), ("160M", 23, 4), ("384M", 61, 12)]
+  for (memory, frames, cameras) in backlogs {
+    with_broker(Setup { memory }, port => check_cameras_beside_backlog(port, frames, cameras))
   }
 
   for load in Load.all {
