@@ -59,6 +59,17 @@ pub fn Client.read_to_end(edit self) -> listener.EndReason {
   }
 }
 
+// The broker closes the connection in good order, with no more lines.
+pub fn Client.expect_closed(edit self) {
+  _ = @connection.peek(1) catch :closed { return }
+  panic("expected the connection to close, not {@read_line().first_bytes(60)}")
+}
+
+pub fn Client.close_sending_half(edit self) {
+  @connection.flush()
+  _ = Net.shutdown(@socket)
+}
+
 pub data Status { subscribers: Int, held: Int, evicted: Int }
 
 pub fn Client.status(edit self) -> Status {
@@ -167,18 +178,32 @@ pub fn expect_within_ten_seconds<E>(work: fn() fails E) fails E {
 // `memory` is a value for STET_MEMORY.
 pub data Setup { memory: Setting? = none, hold_mib: Int? = none, history_mib: Int? = none }
 
-pub fn with_broker<E>(setup: Setup, check: fn(net.Port) fails E) {
-  program = Env.get("PROGRAM") else panic("PROGRAM isn't set")
-  port = settings.port("PORT") else panic("PORT isn't set")
+pub fn broker_command(arguments: [Text]) -> exec.Command {
+  exec.any_program(Env.get("PROGRAM") else panic("PROGRAM isn't set"), arguments)
+}
+
+pub fn free_port() -> net.Port { settings.port("PORT") else panic("PORT isn't set") }
+
+// Returns once the broker is listening.
+pub fn start_broker(setup: Setup, port: net.Port, log: exec.Stdio = :inherit) -> exec.Child {
   var arguments: List<Text> = ["--listen", "127.0.0.1:{port}"], variables = List<exec.EnvVar>()
   if setup.hold_mib is some(mib) { arguments += ["--hold-mib", "{mib}"] }
   if setup.history_mib is some(mib) { arguments += ["--history-mib", "{mib}"] }
   if setup.memory is some(value) { variables.push(exec.EnvVar { name: "STET_MEMORY", value }) }
-  command = exec.any_program(program, arguments)
-  start = exec.Start { output: :pipe, error: :inherit, settings: variables }
+  command = broker_command(arguments)
+  start = exec.Start { output: :pipe, error: log, settings: variables }
   :started(server) = exec.start(command, start) else panic("the broker didn't start")
   if Exec.stream(server, :output)?.next() is none { panic("the broker didn't start") }
+  server
+}
 
-  check(port)
+pub fn stop_broker(server: exec.Child) {
   if exec.stop(server, :term, 10s) is not :exited(0) { panic("the broker didn't stop cleanly") }
+}
+
+pub fn with_broker<E>(setup: Setup, check: fn(net.Port) fails E) {
+  port = free_port()
+  server = start_broker(setup, port)
+  check(port)
+  stop_broker(server)
 }

@@ -4,8 +4,8 @@ import net
 import random
 import tasks
 import ./harness {
-  Filler, Setup, connect, fill_memory, frame, max_payload_size, send_frames_together, subscribe,
-  thousand_names, use_up_memory, with_broker,
+  Client, Filler, Setup, connect, fill_memory, frame, max_payload_size, send_frames_together,
+  subscribe, thousand_names, use_up_memory, with_broker,
 }
 
 // There's no backlog to give up, so a reading has to be refused until the subscribers have gone.
@@ -22,6 +22,30 @@ fn check_refused_reading(port: net.Port) {
 
   lab.ask("publish laser shot 1 v", "held")
   lab.ask("status", "shot - subscribers 0 held 14 no_shot 0 evicted 0")
+}
+
+// Idle connections take what the subscribers have left, until a new one has to be turned away.
+fn check_refused_connection(port: net.Port) {
+  var lab = connect(port), idlers = List<Client>()
+  crowd = use_up_memory(port, edit lab)
+  status = "shot - subscribers {crowd.size} held 13 no_shot 0 evicted 0"
+  loop {
+    if idlers.size + 1 == 2_000 { panic("no connection was turned away") }
+    var client = connect(port)
+    client.send("status\n")
+    if client.is_turned_away() { break }
+    client.expect_line(status)
+    idlers.push(client)
+  }
+
+  lab.ask("status", status)
+  for edit client in idlers {
+    client.close_sending_half()
+    client.expect_closed()
+  }
+
+  var newcomer = connect(port)
+  newcomer.ask("status", status)
 }
 
 fn check_most_cameras(port: net.Port, count: Size, least_placed: Int) {
@@ -76,6 +100,7 @@ fn check_drawn_overload(port: net.Port, seed: u64) {
 fn main() {
   little_memory = Setup { memory: "160M" }
   with_broker(little_memory, check_refused_reading)
+  with_broker(little_memory, check_refused_connection)
   for count in [20, 60] {
     with_broker(
       Setup { memory: "160M", history_mib: 0 },

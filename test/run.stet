@@ -1,4 +1,4 @@
-// Runs the built broker on real sockets, with the largest reading and the most subscribers.
+// Runs the built broker on real sockets, with plenty of memory and at each of its other limits.
 import net
 import ./harness { Client, Setup, connect, frame, subscribe, with_broker }
 
@@ -94,7 +94,56 @@ fn check_skewed_clock(port: net.Port) {
   reader.expect_line("reading 2 camera 150 a")
 }
 
+// A line has 256 bytes for what comes before the largest payload, and this command uses 17.
+fn check_longest_lines(port: net.Port) {
+  var lab = connect(port)
+  lab.ask("begin 1 0", "ok")
+  answers = [
+    (4_194_304, "placed 1"),
+    (4_194_305, "bye bad_command"),
+    (4_194_543, "bye bad_command"),
+    (4_194_544, "bye too_long"),
+  ]
+  for (size, reply) in answers {
+    for ending in ["\n", "\r\n"] {
+      var client = connect(port)
+      client.send("publish a shot 1 {"x".repeat(size)}{ending}")
+      client.expect_line(reply)
+    }
+  }
+}
+
+// The 200,001st shot makes the broker forget the first 100,000.
+fn check_forgotten_shots(port: net.Port) {
+  var lab = connect(port)
+  lab.ask_many(200_001, "ok", shot => "begin {shot} {10 * shot}")
+  lab.ask("publish a shot 99999 v", "error no_shot")
+  lab.ask("publish a time 999999 v", "error no_shot")
+  lab.ask("abort 99999 999995", "error unknown_shot")
+  lab.ask("abort 100000 1000005", "ok")
+  lab.ask("publish a time 1000004 v", "placed 100000")
+  lab.ask("status", "shot 200000 subscribers 0 held 0 no_shot 2 evicted 0")
+}
+
+// A scene can't close half of a connection. The line that has no LF mustn't count.
+fn check_half_close(port: net.Port) {
+  var reader = subscribe(port, "wait 5m require laser"), laser = connect(port)
+  laser.send("begin 1 0\npublish laser shot 1 a\npublish laser shot 1 b")
+  laser.close_sending_half()
+  laser.expect_text("ok\nplaced 1\n")
+  laser.expect_closed()
+
+  reader.expect_text("bundle 1 1 complete\nreading 1 laser - a\n")
+  reader.close_sending_half()
+  reader.expect_closed()
+  var lab = connect(port)
+  lab.ask("status", "shot 1 subscribers 0 held 0 no_shot 0 evicted 0")
+}
+
 fn main() {
   with_broker(Setup {}, check_broker)
   with_broker(Setup { hold_mib: 1 }, check_skewed_clock)
+  with_broker(Setup {}, check_longest_lines)
+  with_broker(Setup {}, check_forgotten_shots)
+  with_broker(Setup {}, check_half_close)
 }
