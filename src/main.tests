@@ -5,12 +5,13 @@ import server/scenarios { checkpoint, close, send_sigterm, wait, write_bytes }
 
 with scenarios
 
-fn with_server(scenario: fn()) {
-  scenarios.run(
-    main,
-    settings: ["--listen", "127.0.0.1:8090", "--hold-mib", "1", "--backlog-mib", "1"],
-    scenario,
-  )
+const small_rooms: [Str] = ["--hold-mib", "1", "--backlog-mib", "1"]
+
+// Two of these fit in a room of 1 MiB, and three don't.
+const frame: Text = "x".repeat(400_000)
+
+fn with_server(options: [Str] = small_rooms, scenario: fn()) {
+  scenarios.run(main, settings: ["--listen", "127.0.0.1:8090"] + options, scenario)
 }
 
 // Sends text on the named connection, which stays open, and returns what arrives. It takes about
@@ -20,6 +21,18 @@ fn send(connection: Str, text: Str) -> Text {
 }
 
 fn receive(connection: Str) -> Text { send(connection, "") }
+
+// Signals a shutdown, and only reads the feed once this much of it has passed.
+fn receive_in_shutdown(connection: Str, after: Duration) -> Text {
+  (_, received) = tasks.all(
+    () => send_sigterm(),
+    () => {
+      _ = tasks.sleep(after)
+      receive(connection)
+    },
+  )
+  received
+}
 
 test "clients share the shots, and a refused announcement leaves the connection open" {
   with_server(() => {
@@ -178,23 +191,19 @@ test "announcers and instruments that race give each subscriber the same one bun
   })
 }
 
-fn large_reading(instrument: Str, stamp: Str) -> Text {
-  "publish {instrument} {stamp} {"x".repeat(300_000)}\n"
-}
-
 test "an instrument whose clock is far ahead can't push out another's held reading" {
   with_server(() => {
     subscribe("ada", "wait 1m require probe")
     expect send("probe", "publish probe time 150 cold\n") == "held\n"
     for _ in 0..5 {
-      expect send("camera", large_reading("camera", "time 9000000")) == "held\n"
+      expect send("camera", "publish camera time 9000000 {frame}\n") == "held\n"
     }
 
     expect send("camera", "publish camera shot 1 {"x".repeat(1 << 20)}\n") == "error full\n"
 
     expect send("timing", "begin 1 100\nend 1 200\n") == "ok\nok\n"
     expect receive("ada") == "bundle 1 1 complete\nreading 1 probe 150 cold\n"
-    expect send("timing", "status\n") == "shot 1 subscribers 1 held 3 no_shot 0 evicted 2\n"
+    expect send("timing", "status\n") == "shot 1 subscribers 1 held 2 no_shot 0 evicted 3\n"
   })
 }
 
@@ -204,9 +213,9 @@ test "a subscriber that stops reading delays nobody, and is cut off with no gap"
     subscribe("ada", "wait 1m require camera")
     var expected = List<Text>()
     for shot in 1..=6 {
-      input = "begin {shot} {shot}\n{large_reading("camera", "shot {shot}")}"
+      input = "begin {shot} {shot}\npublish camera shot {shot} {frame}\n"
       expect send("lab", input) == "ok\nplaced {shot}\n"
-      expected.push("bundle {shot} 1 complete\nreading {shot} camera - {"x".repeat(300_000)}\n")
+      expected.push("bundle {shot} 1 complete\nreading {shot} camera - {frame}\n")
       expect receive("ada") == expected[shot - 1]
     }
 
@@ -218,8 +227,8 @@ test "a subscriber whose unfinished bundles outgrow its backlog is told at once"
   with_server(() => {
     subscribe("ada", "wait 1h require dead optional camera")
     expect send("timing", "begin 1 100\n") == "ok\n"
-    for _ in 0..4 {
-      expect send("camera", large_reading("camera", "shot 1")) == "placed 1\n"
+    for _ in 0..3 {
+      expect send("camera", "publish camera shot 1 {frame}\n") == "placed 1\n"
     }
 
     expect receive("ada") == "bye too_far_behind\n"
@@ -269,7 +278,7 @@ test "a client may pause within a line for a minute, and no longer" {
 test "a subscriber that takes none of its output for a minute is dropped" {
   with_server(() => {
     subscribe("stalled", "wait 1h require camera")
-    expect send("lab", "begin 1 100\n{large_reading("camera", "shot 1")}") == "ok\nplaced 1\n"
+    expect send("lab", "begin 1 100\npublish camera shot 1 {frame}\n") == "ok\nplaced 1\n"
     wait(59s)
     expect send("lab", "status\n") == "shot 1 subscribers 1 held 0 no_shot 0 evicted 0\n"
     wait(2s)
@@ -299,7 +308,7 @@ test "one that's placed just after it is a supplement, even if the feed is too b
   (first, placing) = each(placings)
   with_server(() => {
     subscribe("ada", "wait 10s require probe")
-    _ = send("lab", "begin 0 0\n{large_reading("probe", "shot 0")}")
+    _ = send("lab", "begin 0 0\npublish probe shot 0 {frame}\n")
     _ = send("lab", "begin 1 100\n{first}")
     wait(10s)
     _ = send("lab", placing)
@@ -341,31 +350,18 @@ test "hundreds of messages that are ready together all arrive, in order" {
 test "a shutdown lets a bundle that's being written arrive whole" {
   with_server(() => {
     subscribe("ada", "wait 1m require camera")
-    _ = send("lab", "begin 1 100\n{large_reading("camera", "shot 1")}")
-    (_, received) = tasks.all(
-      () => send_sigterm(),
-      () => {
-        wait(500ms)
-        receive("ada")
-      },
-    )
-    expect received
-      == "bundle 1 1 complete\nreading 1 camera - {"x".repeat(300_000)}\nbye shutting_down\n"
+    _ = send("lab", "begin 1 100\npublish camera shot 1 {frame}\n")
+    received = receive_in_shutdown("ada", after: 500ms)
+    expect received == "bundle 1 1 complete\nreading 1 camera - {frame}\nbye shutting_down\n"
   })
 }
 
 test "a shutdown sends the finished bundles that are queued behind it, too" {
   with_server(() => {
     subscribe("ada", "wait 1m require camera")
-    _ = send("lab", "begin 1 100\n{large_reading("camera", "shot 1")}")
+    _ = send("lab", "begin 1 100\npublish camera shot 1 {frame}\n")
     expect send("lab", "begin 2 200\npublish camera shot 2 last\n") == "ok\nplaced 2\n"
-    (_, received) = tasks.all(
-      () => send_sigterm(),
-      () => {
-        wait(500ms)
-        receive("ada")
-      },
-    )
+    received = receive_in_shutdown("ada", after: 500ms)
     expect received.lines()[2..]
       == ["bundle 2 1 complete", "reading 2 camera - last", "bye shutting_down"]
   })
@@ -383,20 +379,16 @@ test "whenever a shutdown comes, each reply of `ok` or `placed` has had its effe
   delay = each(0s, 200ms)
   with_server(() => {
     subscribe("ada", "wait 1m optional camera")
-    _ = send("lab", "begin 1 100\n{large_reading("camera", "shot 1")}")
+    _ = send("lab", "begin 1 100\npublish camera shot 1 {frame}\n")
     var received = if is_feed_busy { "" } else { receive("ada") }
     early_replies = send("lab", commands[..sent_early])
-    (_, late_replies, rest) = simulate(
+    (rest, late_replies) = simulate(
       only: [],
       () => tasks.all(
-        () => send_sigterm(),
+        () => receive_in_shutdown("ada", after: 500ms),
         () => {
           _ = tasks.sleep(delay)
           send("lab", commands[sent_early..])
-        },
-        () => {
-          _ = tasks.sleep(500ms)
-          receive("ada")
         },
       ),
     )
@@ -429,12 +421,9 @@ test "subscribers that come and go during a shot each get all of it or none" {
   })
 }
 
-// Two of these fit in the room.
-fn frame() -> Text { "x".repeat(400_000) }
-
 fn hold_frames(instrument: Str, stamps: [Str]) {
   for stamp in stamps {
-    expect send("lab", "publish {instrument} {stamp} {frame()}\n") == "held\n"
+    expect send("lab", "publish {instrument} {stamp} {frame}\n") == "held\n"
   }
 }
 
@@ -443,7 +432,7 @@ fn receive_lines(connection: Str) -> List<Text> { short_lines(receive(connection
 // Each frame is written as F.
 fn short_lines(text: Str) -> List<Text> {
   text.lines()
-    .map(line => if line.size > 400_000 { "{line.trim_suffix(frame())}F" } else { "{line}" })
+    .map(line => if line.size > frame.size { "{line.trim_suffix(frame)}F" } else { "{line}" })
 }
 
 test "each subscriber that would have got an evicted reading is told, ahead of its bundle" {
@@ -524,7 +513,7 @@ test "whatever a feed is owed at a shutdown, it gets what's queued, then the res
   is_feed_busy = each(false, true)
   with_server(() => {
     subscribe("a", "wait {limit} require laser optional probe")
-    _ = send("lab", "begin 0 0\npublish laser shot 0 {frame()}\n")
+    _ = send("lab", "begin 0 0\npublish laser shot 0 {frame}\n")
     early = if is_feed_busy { [] } else { receive_lines("a") }
     var queued: List<Text> = ["bundle 0 1 complete", "reading 0 laser - F"], rest = List<Text>()
     for at, progress in shots {
@@ -543,13 +532,7 @@ test "whatever a feed is owed at a shutdown, it gets what's queued, then the res
       }
     }
 
-    (_, late) = tasks.all(
-      () => send_sigterm(),
-      () => {
-        wait(500ms)
-        receive_lines("a")
-      },
-    )
+    late = short_lines(receive_in_shutdown("a", after: 500ms))
     expect early + late == queued + rest + ["bye shutting_down"]
   })
 }
@@ -558,18 +541,17 @@ test "a large last batch has its three seconds, even if a command finds memory s
   is_short = each(false, true)
   with_server(() => {
     subscribe("a", "wait 1m require laser optional camera")
-    expect send("lab", "begin 1 0\npublish camera shot 1 {frame()}\nbegin 2") == "ok\nplaced 1\n"
+    expect send("lab", "begin 1 0\npublish camera shot 1 {frame}\nbegin 2") == "ok\nplaced 1\n"
     runtime.simulate_memory_shortage(is_short)
-    (_, received) = tasks.all(
-      () => send_sigterm(),
+    (received, _) = tasks.all(
+      () => receive_in_shutdown("a", after: 2900ms),
       () => {
         wait(100ms)
-        _ = send("lab", " 100\n")
-        wait(2700ms)
-        receive_lines("a")
+        send("lab", " 100\n")
       },
     )
-    expect received == ["bundle 1 1 incomplete laser", "reading 1 camera - F", "bye shutting_down"]
+    expect short_lines(received)
+      == ["bundle 1 1 incomplete laser", "reading 1 camera - F", "bye shutting_down"]
   })
 }
 
@@ -578,15 +560,9 @@ test "a stalled feed takes none of another's time at a shutdown, and has no more
     subscribe("stalled", "wait 1m optional camera")
     for name in ["a", "unread"] { subscribe(name, "wait 1m require laser optional camera") }
 
-    _ = send("lab", "begin 1 0\npublish camera shot 1 {frame()}\n")
+    _ = send("lab", "begin 1 0\npublish camera shot 1 {frame}\n")
     since = checkpoint()
-    (_, received) = tasks.all(
-      () => send_sigterm(),
-      () => {
-        wait(100ms)
-        receive_lines("a")
-      },
-    )
+    received = short_lines(receive_in_shutdown("a", after: 100ms))
     expect received == ["bundle 1 1 incomplete laser", "reading 1 camera - F", "bye shutting_down"]
     expect since.exit_codes() == [0] and checkpoint().at - since.at <= 4_000
   })
@@ -631,16 +607,11 @@ test "a large backlog is given up before a new subscriber is refused, but a smal
   with_server(() => {
     subscribe("large", "wait 1h require dead optional camera")
     subscribe("small", "wait 1h require dead")
-    expect send("lab", "begin 1 0\npublish camera shot 1 {frame()}\n") == "ok\nplaced 1\n"
+    expect send("lab", "begin 1 0\npublish camera shot 1 {frame}\n") == "ok\nplaced 1\n"
     runtime.simulate_memory_shortage(true)
     expect send("new", "subscribe wait 1m require laser\n") == "bye full\n"
     expect receive("large") == "bye too_far_behind\n" and receive("small") == ""
   })
-}
-
-// The other rooms have their defaults.
-fn with_room(flag: Str, mib: Int, scenario: fn()) {
-  scenarios.run(main, settings: ["--listen", "127.0.0.1:8090", flag, "{mib}"], scenario)
 }
 
 // Subscribes, and returns the lines that follow `subscribed`.
@@ -693,10 +664,10 @@ test "a past shot's waiting limit counts from when its begin was first heard" {
 }
 
 test "a dropped shot is gone for newcomers, but not for those who already cover it" {
-  with_room("--history-mib", 1, () => {
+  with_server(options: ["--history-mib", "1"], () => {
     terms = "wait 5m require camera"
     subscribe("z", terms)
-    for shot in 1..=3 { run_shot(shot, "camera", frame()) }
+    for shot in 1..=3 { run_shot(shot, "camera", frame) }
 
     expect receive_lines("z") == frame_bundles([1, 2, 3])
     expect catch_up("a", "{terms} from 1") == ["gone 1"] + frame_bundles([2, 3])
@@ -704,7 +675,7 @@ test "a dropped shot is gone for newcomers, but not for those who already cover 
     expect send("lab", "publish camera shot 1 late\n") == "placed 1\n"
     expect receive("z") == "supplement 1 camera - late\n"
     for _ in 0..2 {
-      expect send("lab", "publish camera shot 3 {frame()}\n") == "placed 3\n"
+      expect send("lab", "publish camera shot 3 {frame}\n") == "placed 3\n"
       for name in ["a", "b", "z"] { expect receive_lines(name) == ["supplement 3 camera - F"] }
     }
 
@@ -719,7 +690,7 @@ test "a dropped shot is gone for newcomers, but not for those who already cover 
 
 test "a shot is kept only if all of it fits" {
   (mib, size) = each((1, 1_046_528), (1, 1_046_529), (0, 0))
-  with_room("--history-mib", mib, () => {
+  with_server(options: ["--history-mib", "{mib}"], () => {
     payload = "v".repeat(size)
     run_shot(1, "camera", payload)
     expect send("a", "subscribe wait 5m require camera from 1\n")
@@ -746,7 +717,7 @@ test "a catch-up names what was lost, and a shutdown ends its waiting" {
 
 test "a catch-up that doesn't fit in the backlog is refused" {
   with_server(() => {
-    for shot in 1..=3 { run_shot(shot, "camera", frame()) }
+    for shot in 1..=3 { run_shot(shot, "camera", frame) }
 
     expect send("a", "subscribe wait 5m require camera from 1\n") == "bye too_far_behind\n"
     expect catch_up("b", "wait 5m require camera from 2") == frame_bundles([2, 3])
@@ -807,16 +778,10 @@ test "a busy feed says `done` at a shutdown only if its waiting had already ende
   (limit, reason) = each(("1s", "done"), ("2500ms", "shutting_down"), ("1m", "shutting_down"))
   with_server(() => {
     subscribe("a", "wait {limit} require camera from 2 to 3")
-    run_shot(2, "camera", frame())
+    run_shot(2, "camera", frame)
     expect send("lab", "begin 3 200\n") == "ok\n"
     wait(2s)
-    (_, received) = tasks.all(
-      () => send_sigterm(),
-      () => {
-        wait(1s)
-        receive_lines("a")
-      },
-    )
+    received = short_lines(receive_in_shutdown("a", after: 1s))
     expect received == frame_bundles([2]) + ["bundle 3 0 incomplete camera", "bye {reason}"]
   })
 }
@@ -970,7 +935,7 @@ test "an aborted shot still waits, takes readings by its number and is kept" {
 
 test "an abort can't cut off a timestamp that has been placed, even if its shot isn't kept" {
   (first, placing) = each(placings)
-  with_room("--history-mib", each(0, 1), () => {
+  with_server(options: ["--history-mib", each("0", "1")], () => {
     _ = send("lab", "begin 1 100\n{first}{placing}")
     expect send("lab", "publish probe time 110 earlier\n") == "placed 1\n"
     expect_refused("abort 1 120", "out_of_order")
