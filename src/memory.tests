@@ -59,3 +59,20 @@ test "one of thousands of bundles or readings does" {
 
   expect not fits_when_short(from_first_shot(Set.of(["laser"]), Set()))
 }
+
+test "a small catch-up has at most 240 bundles and readings, or else takes at most 64 KiB" {
+  (names, shots, readings, is_small) = each(
+    (1_000, 240, 240, true),
+    (1_000, 241, 240, false),
+    (1_000, 240, 241, false),
+    (1, 255, 0, true),
+    (1, 256, 0, false),
+    (16, 1, 4_079, true),
+    (17, 1, 4_079, false),
+  )
+  for shot in 0..shots { Hub.begin(shot, shot, Clock.monotonic()) }
+  for _ in 0..readings { publish("probe-0", 0) }
+
+  required = Set.of(List.filled_by(names, n => "probe-{n}"))
+  expect fits_when_short(from_first_shot(required, Set())) == is_small
+}

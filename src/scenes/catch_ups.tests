@@ -162,3 +162,16 @@ test "its waiting limit finishes it too" {
     expect receive("a") == "bundle 1 0 incomplete laser\nbye done\n"
   })
 }
+
+test "a reading that's still held when `to` finishes can be fetched once it's placed" {
+  with_server(options: [], () => {
+    subscribe("a", "wait 5m require laser optional probe from 1 to 1")
+    expect send("lab", "begin 1 0\npublish probe time 5 x\npublish laser shot 1 a\n")
+      == "ok\nheld\nplaced 1\n"
+    expect receive("a") == "bundle 1 1 complete\nreading 1 laser - a\nbye done\n"
+
+    expect send("lab", "end 1 100\n") == "ok\n"
+    expect catch_up("b", "wait 0s optional laser,probe,probe from 1 to 1")
+      == ["bundle 1 2 complete", "reading 1 laser - a", "reading 1 probe 5 x", "bye done"]
+  })
+}

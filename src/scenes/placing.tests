@@ -80,3 +80,16 @@ test "announcers and instruments that race give each subscriber the same one bun
     expect received.lines()[1..].sorted() == ["reading 1 laser - on", "reading 1 probe 150 cold"]
   })
 }
+
+test "the largest shot number and time are placed like any other" {
+  most = Int.max_value()
+  with_server(options: [], () => {
+    subscribe("a", "wait 5m require probe from {most} to {most}")
+    expect send("lab", "begin {most} {most - 1}\n") == "ok\n"
+    expect send("lab", "publish probe time {most - 1} a\n") == "held\n"
+    expect send("lab", "publish probe time {most} b\n") == "held\n"
+    expect send("lab", "end {most} {most}\n") == "ok\n"
+    expect receive("a") == "bundle {most} 1 complete\nreading {most} probe {most - 1} a\nbye done\n"
+    expect send("lab", "status\n") == "shot {most} subscribers 0 held 1 no_shot 0 evicted 0\n"
+  })
+}

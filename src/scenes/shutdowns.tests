@@ -189,3 +189,24 @@ test "a stalled feed takes none of another's time at a shutdown, and has no more
     expect since.exit_codes() == [0] and checkpoint().at - since.at <= 4_000
   })
 }
+
+test "a line that ends during a shutdown is told so, even if there was no room for it" {
+  (line, reason) = each(
+    ("publish laser shot 1 v", "shutting_down"),
+    ("subscribe wait 1m require laser", "shutting_down"),
+    ("hello", "bad_command"),
+  )
+  is_dropped = each(false, true)
+  with_server(() => {
+    runtime.simulate_memory_shortage(true)
+    expect send("a", line.pad_end(if is_dropped { 10_000 } else { 0 })) == ""
+    (_, reply) = tasks.all(
+      () => send_sigterm(),
+      () => {
+        wait(100ms)
+        send("a", "\n")
+      },
+    )
+    expect reply == if is_dropped { "bye shutting_down\n" } else { "bye {reason}\n" }
+  })
+}
