@@ -7,7 +7,8 @@ import tasks
 import server/config
 import server/listener
 import ./broker { Broker, Hub }
-import ./memory { LargeWrites, Writes }
+import ./large_writes { LargeWrites, Writes }
+import ./memory
 import ./subscribers { Subscribers }
 import ./subscription { Subscription }
 import ./talk

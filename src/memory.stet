@@ -1,13 +1,13 @@
 // Keeps a few clients from using up the memory that all of them share.
 import runtime
-import tasks
 import server/config
 import server/listener { EndReason }
 import ./broker { Hub }
+import ./large_writes { Writes }
 import ./protocol
 import ./subscribers { SubscriberId }
 
-// A backlog or a batch that's no larger than this isn't why memory is short.
+// A backlog or a write that's no larger than this isn't why memory is short.
 const harmless_bytes = 64 << 10
 
 // Reading and parsing a line can take three times its size.
@@ -84,58 +84,12 @@ pub fn make_room(need: Need) -> Bool {
     largest = Writes.largest()
     if Hub.cut_off_largest(max(largest?.bytes else 0, harmless_bytes)) is not none { continue }
     id = largest?.id else return false
-
-    // Its memory is only freed once its own task has run.
     Writes.abandon(id)
-    if not changes.wait_until(() => not Writes.is_abandoned(id)) { return false }
+    if not large_writes.wait_until_freed(id) { return false }
   }
 }
 
-// Calls `write`, which sends a batch of this size, and cancels it if `make_room` needs the memory.
+// Calls `write`, which sends messages of this size. It's canceled if `make_room` needs the memory.
 pub fn write_unless_short(id: SubscriberId, bytes: Int, write: fn() fails EndReason) {
-  if bytes <= harmless_bytes { return write() }
-  _entry = Writes.add(Write { id, bytes })
-  tasks.cancel_when(write, () => {
-    _ = changes.derive(id).wait_until(() => Writes.is_abandoned(id))
-  })
-}
-
-// A batch that's being written is in no backlog, and can outlast its subscription.
-pub shared port Writes = LargeWrites { add, remove, largest, abandon, is_abandoned }
-
-pub type LargeWrites { by_id: Map<SubscriberId, Write> = Map() }
-pub type Write { id: SubscriberId, bytes: Int, is_abandoned: Bool = false }
-pub unique type Entry { id: SubscriberId } cleanup Writes.remove(id)
-
-const changes = tasks.Notify.new()
-
-pub fn LargeWrites.new() -> LargeWrites { LargeWrites {} }
-
-fn LargeWrites.add(edit self, write: Write) -> Entry {
-  @by_id[write.id] = write
-  Entry { id: write.id }
-}
-
-fn LargeWrites.remove(edit self, id: SubscriberId) {
-  @by_id.swap_remove(id)
-  changes.wake_all()
-}
-
-fn LargeWrites.largest(self) -> Write? {
-  claim if result is some(found) {
-    @by_id.values().has(found) and every _, write in @by_id { write.bytes <= found.bytes }
-  } else {
-    @by_id.is_empty()
-  }
-
-  @by_id.values().max_by(write => write.bytes)
-}
-
-fn LargeWrites.abandon(edit self, id: SubscriberId) {
-  if edit @by_id.get(id) is some(write) { write.is_abandoned = true }
-  changes.derive(id).wake_all()
-}
-
-fn LargeWrites.is_abandoned(self, id: SubscriberId) -> Bool {
-  @by_id.get(id) is some(write) and write.is_abandoned
+  if bytes <= harmless_bytes { write() } else { large_writes.run(id, bytes, write) }
 }
