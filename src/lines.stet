@@ -13,7 +13,7 @@ const max_pause = 60s
 // A line of up to this size is read however short memory is, since it may be an announcement.
 const short_line_size = 4 << 10
 
-// A line of up to this size only needs as much room as a subscription, whose own line may be long.
+// A subscription's line fits in this, and so isn't refused for want of room for a large reading.
 const moderate_line_size = 128 << 10
 
 // A piece that's smaller takes the next one too, or a slow sender's would mostly be overhead.
@@ -61,8 +61,8 @@ fn PartialLine.add(edit self, bytes: [u8]) fails EndReason {
     @pieces.push(Frozen.of(copy bytes))
   }
 
-  has_room = memory.make_room(if @size <= moderate_line_size { :subscription } else { :long_line })
-  if has_room or @size <= short_line_size { return }
+  need: memory.Need = if @size <= moderate_line_size { :moderate_line } else { :long_line }
+  if memory.make_room(need) or @size <= short_line_size { return }
   @is_dropped = true
   @is_reading = protocol.is_reading(@pieces[0])
   @pieces = []

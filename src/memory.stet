@@ -16,33 +16,56 @@ const line_room = 3 * protocol.max_line_size
 // Kept shots stop growing this far ahead of a shortage, or nobody could catch up on them.
 const catch_up_room = 8 << 20
 
-// What a client needs memory for. A command is a reading or an announcement that has been parsed.
-pub type Need = connection | subscription | command | long_line
+// The runtime resets a connection that holds more than is left below this much of the memory limit,
+// so the broker has to refuse first. `stet doc serving.Split` has the runtime's thresholds.
+const reset_percent = 75
 
-// The runtime resets a connection that holds more than is left below 75% of the memory limit, and
-// counts up to 6.25% in freed pages as used. Past that it only allows each a little, which shrinks
-// to nothing at 87.5%. `stet doc serving.Split` has these. So the broker has to refuse sooner.
+// The runtime also counts up to 6.25% in freed pages as used, which matters to a large allocation.
+const cautious_percent = 68
+
+// Past `reset_percent` it still allows each connection a little, which shrinks to nothing at 87.5%.
+// That's enough to read a short line and answer it.
+const last_resort_percent = 80
+
+// What a client needs memory for. There's room if all the memory in use, and `total_margin` more,
+// is within `max_percent` of the limit. With a `state_margin`, the shared state must also be able
+// to grow by that much.
+pub table Need  | max_percent: Int    | total_margin: Int | state_margin: Int? {
+  connection    | last_resort_percent | 0                 | none
+  moderate_line | reset_percent       | 0                 | 0
+  long_line     | cautious_percent    | line_room         | none
+  subscription  | reset_percent       | 0                 | 0
+  announcement  | reset_percent       | 0                 | line_room
+  reading       | reset_percent       | 0                 | line_room
+}
+
 fn has_room_for(need: Need) -> Bool {
-  claim result or config.has_memory_for_growth returned false or stays_within returned false
+  claim result or config.has_memory_for_growth returned false or total_fits returned false
 
-  match need {
-    :connection => stays_within(80)
-    :subscription => config.has_memory_for_growth() and stays_within(75)
-    :command => config.has_memory_for_growth(line_room) and stays_within(75)
-    :long_line => stays_within(68, line_room)
-  }
+  state_fits(need) and total_fits(need)
 }
 
-// Whether every need could be met, with this much left over.
+// Whether every need could be met, with this much left over. It only has to try the strictest.
 fn has_spare(bytes: Int) -> Bool {
-  config.has_memory_for_growth(bytes + line_room) and stays_within(68, bytes + line_room)
+  state_fits(:reading, bytes) and total_fits(:long_line, bytes)
 }
 
-// Unlike `has_memory_for_growth`, this counts connections' buffers and all else that they hold.
-fn stays_within(percent: Int, more_bytes: Int = 0) -> Bool {
+claim every need: Need {
+  (need.state_margin else 0) <= (Need.reading.state_margin else 0)
+    and need.total_margin <= Need.long_line.total_margin
+    and need.max_percent >= Need.long_line.max_percent
+}
+
+fn state_fits(need: Need, spare: Int = 0) -> Bool {
+  margin = need.state_margin else return true
+  config.has_memory_for_growth(margin + spare)
+}
+
+// Unlike `state_fits`, this counts connections' buffers and all else that they hold.
+fn total_fits(need: Need, spare: Int = 0) -> Bool {
   limit = runtime.read(:memory_limit) else return true
   used = runtime.read(:memory) else return true
-  used + more_bytes <= limit / 100 * percent
+  used + need.total_margin + spare <= limit / 100 * need.max_percent
 }
 
 // Nothing is dropped for a catch-up. One that's more than a subscriber's share of `catch_up_room`
@@ -72,8 +95,8 @@ pub fn make_room(need: Need) -> Bool {
       and write.id == id
   }
 
-  // Only commands add to the kept shots, and a subscriber may have come for the lowest.
-  spare = if need is :command { catch_up_room } else { 0 }
+  // Only these add to the kept shots, and a subscriber may have come for the lowest.
+  spare = if need is :announcement | :reading { catch_up_room } else { 0 }
   loop {
     if has_spare(spare) { return true }  // Most calls need only this one check.
     if Hub.drop_lowest_shot() { continue }

@@ -43,7 +43,8 @@ pub fn handle_connection(edit connection: listener.Connection) fails listener.En
     has_room = match command {
       :status => true
       :subscribe(_) => memory.make_room(:subscription)
-      :begin(_, _) | :end(_, _) | :abort(_, _) | :publish(_) => memory.make_room(:command)
+      :begin(_, _) | :end(_, _) | :abort(_, _) => memory.make_room(:announcement)
+      :publish(_) => memory.make_room(:reading)
     }
 
     // The feeds may have sent their last, so nobody would get what this command adds. There must be
