@@ -15,7 +15,7 @@ pub shared port Hub = Broker {
   end,
   abort,
   publish,
-  catch_up_memory,
+  catch_up_cost,
   subscribe,
   unsubscribe,
   cut_off_largest,
@@ -274,8 +274,8 @@ pub fn Broker.publish(edit self, take published: Reading, now: MonotonicTime) ->
   }
 }
 
-pub fn Broker.catch_up_memory(self, request: Request) -> Int {
-  catch_up.memory_needed(request, @subscribers.history)
+pub fn Broker.catch_up_cost(self, request: Request) -> catch_up.Cost {
+  catch_up.cost(request, @subscribers.history)
 }
 
 pub fn Broker.subscribe(edit self, request: Request, now: MonotonicTime) -> Accepted fails Refusal {

@@ -11,14 +11,22 @@ import ./timeline { Placed }
 const memory_per_message = 256
 const memory_per_run = 16
 
-// A catch-up with no more bundles and no more runs than this is small. With the most names, it
-// takes under 1 MB.
+// With the most names, this many bundles and runs take under 1 MB.
 const small_count = 240
 
-// At least what `start` would allocate, or 0 for a small catch-up, which counts as any subscription
-// does. The readings are shared, so they add nothing.
-pub fn memory_needed(request: Request, past: History) -> Int {
-  if request.range is none { return 0 }
+// With few names, more than `small_count` fit in this.
+const small_bytes = 64 << 10
+
+// `bytes` is at least what `start` would allocate. The readings are shared, so they add nothing.
+pub data Cost { bundles: Int = 0, runs: Int = 0, bytes: Int = 0 }
+
+// A small catch-up needs no more room in memory than any subscription does.
+pub fn Cost.is_small(self) -> Bool {
+  (@bundles <= small_count and @runs <= small_count) or @bytes <= small_bytes
+}
+
+pub fn cost(request: Request, past: History) -> Cost {
+  if request.range is none { return Cost {} }
   var bytes = 0, bundles = 0, runs = 0
   for kept in past.shots {
     if not request.covers(kept.batch.shot) { continue }
@@ -29,7 +37,7 @@ pub fn memory_needed(request: Request, past: History) -> Int {
     bundles += 1
   }
 
-  if bundles <= small_count and runs <= small_count { 0 } else { bytes }
+  Cost { bundles, runs, bytes }
 }
 
 // This includes the shot's `lost` lines.

@@ -3,6 +3,7 @@ import runtime
 import server/config
 import server/listener { EndReason }
 import ./broker { Hub }
+import ./catch_up
 import ./large_writes { Writes }
 import ./protocol
 import ./subscribers { SubscriberId }
@@ -70,10 +71,10 @@ fn total_fits(need: Need, spare: Int = 0) -> Bool {
 
 // Nothing is dropped for a catch-up. One that's more than a subscriber's share of `catch_up_room`
 // has to stay well clear of that room, or the next reading would have shots dropped to restore it.
-pub fn can_hold_catch_up(bytes: Int) -> Bool {
+pub fn can_hold_catch_up(cost: catch_up.Cost) -> Bool {
+  if cost.is_small() { return true }
   share = catch_up_room / (Hub.status().subscribers + 1)
-  bytes <= harmless_bytes
-    or has_spare(if bytes <= share { bytes } else { bytes + 2 * catch_up_room })
+  has_spare(if cost.bytes <= share { cost.bytes } else { cost.bytes + 2 * catch_up_room })
 }
 
 // When memory is short, kept shots go first. Then the subscribers that take up the most are ended,

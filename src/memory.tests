@@ -16,7 +16,7 @@ fn from_first_shot(required: Set<Text>, optional: Set<Text>) -> Request {
 
 fn fits_when_short(request: Request) -> Bool {
   runtime.simulate_memory_shortage(true)
-  can_hold_catch_up(Hub.catch_up_memory(request))
+  can_hold_catch_up(Hub.catch_up_cost(request))
 }
 
 type UpTo200 = Int where 0 <= it <= 200

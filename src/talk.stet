@@ -88,7 +88,7 @@ unique type Subscriber { id: SubscriberId } cleanup Hub.unsubscribe(id)
 
 // Each subscriber's task is its own timer, and the only one that waits for its socket.
 fn feed(edit connection: listener.Connection, request: Request) fails listener.EndReason {
-  if not memory.can_hold_catch_up(Hub.catch_up_memory(request)) { fail :full }
+  if not memory.can_hold_catch_up(Hub.catch_up_cost(request)) { fail :full }
   Accepted { id, gone } = Hub.subscribe(request, Clock.monotonic()) catch refusal {
     return connection.send("bye {refusal.name}\n")
   }
