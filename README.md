@@ -177,7 +177,7 @@ progress in steps of up to about 360 KB. Read well over that much a minute while
   it, but never too few. Only one instrument's entries are joined, unless the list has over 500
   instruments. A range that mixes them then stands for every instrument.
 - `--backlog-mib` (256) is the room for each subscriber's unfinished and unsent bundles, apart from
-  the batch that's being written. One that needs more is ended with `bye too_far_behind`. A whole
+  the messages that are being written. One that needs more is ended with `bye too_far_behind`. A whole
   catch-up has to fit.
 - In both, a reading counts as 1 KiB more than its payload, and a bundle as at least 1 KiB.
 - `--history-mib` (128) is the room for kept shots, and 0 keeps none. A shot and each of its lost
@@ -187,7 +187,7 @@ progress in steps of up to about 360 KB. Read well over that much a minute while
 - The memory limit is `STET_MEMORY`, as in `STET_MEMORY=2G`, or else the container's or the
   machine's. Memory is short at about 70% of it, counting the connections and the lines that are
   arriving. Kept shots are dropped first, from about 20 MiB before that. The subscriber with the
-  largest backlog or unwritten batch is then ended as too far behind, or reset if it's the batch,
+  largest backlog or unfinished write is then ended as too far behind, or reset if it's the write,
   until there's room. If that isn't enough, a reading gets `error full`, and is neither placed nor
   held. A subscription gets `bye full`, and so does a new connection if memory is shorter still.
 - **About one of the largest readings can arrive at once for each 6.5 MiB of the limit, less three.**
@@ -231,8 +231,8 @@ can't help if an `abort` comes too late. The numbers are those of the rules in N
   its waiting limit or a shutdown, and names exactly the required instruments that it lacks.
 - A subscription's timer is never due later than a waiting limit, and when it fires, every overdue
   bundle is queued. Reading the clock and running that timer are only tested.
-- A subscriber is sent at most 64 KiB at a time, and other clients get a turn between the writes of
-  a batch.
+- A subscriber is sent at most 64 KiB at a time, and other clients get a turn between the pieces of
+  its messages.
 
 **Readings (2)**
 - Each published reading that isn't refused as `full` has been placed, is still held, or is counted
@@ -275,7 +275,7 @@ can't help if an `abort` comes too late. The numbers are those of the rules in N
   over `--backlog-mib`.
 - Otherwise a subscriber is only ended as too far behind when memory has just been found short and
   its backlog is the largest, and over 64 KiB. One is only reset to make room when memory is short
-  and its batch is the largest of those recorded as being written.
+  and its write is the largest of those recorded as under way.
 - No index, sum or eviction in the shots, held readings or subscriptions can panic, and eviction
   always ends.
 
@@ -295,7 +295,7 @@ up to 3% of them were reset with no reply.
 - Which reading is evicted and how long that takes, and what a reading or a bundle counts as in a
   quota.
 - When memory counts as short, that a client who's refused for it is told (6), and what size a
-  batch is recorded as.
+  write is recorded as.
 
 The tests compare the broker with a slow model, with plenty of room and with little. They also race
 clients on a simulated network, and run the built program with the largest reading, the most

@@ -5,14 +5,14 @@ must only panic explicitly
 
 import ./evictions { Lost }
 import ./reading { ShotNumber }
-import ./timeline { Placed, bytes_in }
+import ./timeline { Placed, bytes_in_placed }
 
 // More than can ever be held, and too little to overflow a backlog. Only proofs use it.
 pub const max_batch_bytes = 1 << 58
 
 // One instrument's part of a batch.
 pub type Run { pub readonly readings: List<Placed>, pub readonly bytes: Int }
-  claim not @readings.is_empty() and @bytes == bytes_in(@readings)
+  claim not @readings.is_empty() and @bytes == bytes_in_placed(@readings)
   claim every placed in @readings { placed.reading.instrument == @readings[0].reading.instrument }
 
 fn Run.new(take placed: Placed) -> Run { Run { bytes: placed.reading.bytes(), readings: [placed] } }
@@ -50,7 +50,7 @@ pub fn total_bytes(runs: [Frozen<Run>]) -> Int {
 }
 
 pub spec fn chosen_bytes(readings: [Placed], chosen: Set<Text>) -> Int {
-  claim 0 <= result <= bytes_in(readings)
+  claim 0 <= result <= bytes_in_placed(readings)
 
   readings.sum(placed => if chosen.has(placed.reading.instrument) {
     placed.reading.bytes()
@@ -67,7 +67,7 @@ pub type Batch {
   runs: List<Frozen<Run>>,
   index: Set<Text>? = none,  // each run's instrument, at the same position
 }
-  claim @bytes == bytes_in(@readings) <= max_batch_bytes
+  claim @bytes == bytes_in_placed(@readings) <= max_batch_bytes
   claim every placed in @readings { placed.shot == @shot }
   claim every run in @runs {
     every placed in run.readings { placed.shot == @shot }
@@ -96,7 +96,7 @@ pub fn Batch.of_one(take placed: Placed) -> Batch {
 
 pub fn Batch.new(shot: ShotNumber, readings: [Placed], lost: Lost = Lost()) -> Batch {
   proved require every placed in readings { placed.shot == shot }
-  proved require bytes_in(readings) <= max_batch_bytes
+  proved require bytes_in_placed(readings) <= max_batch_bytes
   claim result.shot == shot and result.readings == readings and identical(result.lost, lost)
 
   var instruments = Set<Text>(), runs = List<Run>(), bytes = 0

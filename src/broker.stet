@@ -39,7 +39,7 @@ pub type Broker {
   // Each published reading has been delivered, is still held, or is counted as lost.
   claim @subscribers.delivered.size + @holding.total() + @no_shot + @evicted == @published.size
   claim every wanted: Reading {
-    copies_in(@subscribers.delivered, wanted) + @holding.copies(wanted)
+    copies_in_placed(@subscribers.delivered, wanted) + @holding.copies(wanted)
       <= @published.count_of(wanted)
   }
   // None is held once its shot is known, and each that was delivered stays covered by its shot.
@@ -60,7 +60,7 @@ pub type Broker {
     @timeline.shots.last() is some(latest) and number <= latest.number
   }
 
-spec fn copies_in(readings: [Placed], wanted: Reading) -> Int {
+spec fn copies_in_placed(readings: [Placed], wanted: Reading) -> Int {
   readings.count(placed => placed.reading.value == wanted)
 }
 
@@ -70,8 +70,8 @@ spec fn Broker.has_released(self, before: Broker) -> Bool {
   @evicted == before.evicted and @published == before.published and every wanted: Reading {
     held = before.holding.copies(wanted)
     @holding.copies(wanted) == holding.kept(held, wanted, @timeline)
-      and copies_in(@subscribers.delivered, wanted)
-        == copies_in(before.subscribers.delivered, wanted)
+      and copies_in_placed(@subscribers.delivered, wanted)
+        == copies_in_placed(before.subscribers.delivered, wanted)
           + holding.settled(held, wanted, @timeline)
   }
 }
@@ -199,8 +199,8 @@ fn deliver_released(
   claim members.begun == old members.begun and shots.never_contradicts(members.delivered)
   claim members.delivered.size == old members.delivered.size + released.total()
   claim every wanted: Reading {
-    copies_in(members.delivered, wanted)
-      == copies_in(old members.delivered, wanted) + released.copies(wanted)
+    copies_in_placed(members.delivered, wanted)
+      == copies_in_placed(old members.delivered, wanted) + released.copies(wanted)
   }
 
   claim members.know_all_losses(old members)
@@ -209,8 +209,9 @@ fn deliver_released(
     spec unseen = _rest.entry_list()
 
     invariant every wanted: Reading {
-      copies_in(members.delivered, wanted) + unseen.sum(entry => copies_in(entry.value, wanted))
-        == copies_in(old members.delivered, wanted) + released.copies(wanted)
+      copies_in_placed(members.delivered, wanted)
+          + unseen.sum(entry => copies_in_placed(entry.value, wanted))
+        == copies_in_placed(old members.delivered, wanted) + released.copies(wanted)
     }
 
     shots.pin_all(number, readings)

@@ -353,7 +353,7 @@ fn refusal(announce: fn() fails Conflict) -> Conflict? {
   none
 }
 
-fn ModelSubscriber.bytes_in(self, messages: [Message]) -> Int {
+fn ModelSubscriber.backlog_bytes(self, messages: [Message]) -> Int {
   messages.sum(message => match message {
     :bundle(bundle) =>
       @bundle_bytes() + readings_in(bundle.runs).sum(placed => model_bytes(placed.reading))
@@ -491,7 +491,7 @@ fn compare_with_model(seed: u64, max_held: Size, max_backlog: Size, max_kept: Si
       if hub.due_at(id) <= later {
         messages = hub.take_messages(id, later) else panic("it was cut off")
         record(edit received[id], messages)
-        model.subscribers[id].taken_bytes += subscriber.bytes_in(messages)
+        model.subscribers[id].taken_bytes += subscriber.backlog_bytes(messages)
       }
 
       expect received[id].sorted() == model.messages(subscriber)

@@ -5,7 +5,7 @@ import sorted
 import ./evictions { Evictions }
 import ./ranking { Ranking }
 import ./reading { Reading, ShotNumber }
-import ./timeline { Placed, Timeline, bytes_in }
+import ./timeline { Placed, Timeline, bytes_in_placed }
 
 // One instrument's readings, oldest first.
 type Queue { readings: Deque<Frozen<Reading>> = Deque(), bytes: Int = 0 }
@@ -56,10 +56,10 @@ pub spec fn Holding.total(self) -> Int {
 
 // An instrument may publish the very same reading twice, so claims count the copies of each.
 pub spec fn Holding.copies(self, wanted: Reading) -> Int {
-  @queues.entry_list().sum(entry => copies_in(entry.value.readings.items(), wanted))
+  @queues.entry_list().sum(entry => copies_in_held(entry.value.readings.items(), wanted))
 }
 
-spec fn copies_in(readings: [Frozen<Reading>], wanted: Reading) -> Int {
+spec fn copies_in_held(readings: [Frozen<Reading>], wanted: Reading) -> Int {
   readings.count(held => held.value == wanted)
 }
 
@@ -276,7 +276,7 @@ pub spec fn Released.agrees_with(self, shots: Timeline) -> Bool {
 pub spec fn Released.total(self) -> Int { @by_shot.entry_list().sum(entry => entry.value.size) }
 
 pub spec fn Released.bytes(self) -> Int {
-  @by_shot.entry_list().sum(entry => bytes_in(entry.value))
+  @by_shot.entry_list().sum(entry => bytes_in_placed(entry.value))
 }
 
 pub spec fn Released.copies(self, wanted: Reading) -> Int {
@@ -309,8 +309,8 @@ pub fn Holding.release(edit self, shots: Timeline) -> Released {
     invariant @total() + released.total() + released.no_shot
       == before.total() - unseen.sum(entry => entry.value.readings.size)
     invariant every wanted: Reading {
-      seen =
-        before.copies(wanted) - unseen.sum(entry => copies_in(entry.value.readings.items(), wanted))
+      seen = before.copies(wanted)
+        - unseen.sum(entry => copies_in_held(entry.value.readings.items(), wanted))
       @copies(wanted) == kept(seen, wanted, shots)
         and released.copies(wanted) == settled(seen, wanted, shots)
     }
@@ -347,7 +347,7 @@ fn Holding.sort_out(edit self, queue: Queue, shots: Timeline, edit released: Rel
   claim @total() + released.total() + released.no_shot
     == old @total() + old released.total() + old released.no_shot + queue.readings.size
   claim every wanted: Reading {
-    copies = copies_in(queue.readings.items(), wanted)
+    copies = copies_in_held(queue.readings.items(), wanted)
     @copies(wanted) == (old self).copies(wanted) + kept(copies, wanted, shots)
       and released.copies(wanted) == (old released).copies(wanted) + settled(copies, wanted, shots)
   }
@@ -359,7 +359,7 @@ fn Holding.sort_out(edit self, queue: Queue, shots: Timeline, edit released: Rel
     invariant @bytes + released.bytes() + released.no_shot
       <= old @bytes + old released.bytes() + old released.no_shot + seen.sum(each => each.bytes())
     invariant every wanted: Reading {
-      copies = copies_in(seen, wanted)
+      copies = copies_in_held(seen, wanted)
       @copies(wanted) == (old self).copies(wanted) + kept(copies, wanted, shots)
         and released.copies(wanted)
           == (old released).copies(wanted) + settled(copies, wanted, shots)

@@ -228,8 +228,8 @@ spec fn waiting_charge(entries: [Entry<Int, Box<Bundle>>], request: Request) -> 
 
 // How many times the reading has been passed on, or is in a bundle that's waiting.
 pub spec fn Subscription.copies(self, wanted: Placed) -> Int {
-  copies_in(@taken, wanted)
-    + copies_in(@outbox, wanted)
+  copies_in_messages(@taken, wanted)
+    + copies_in_messages(@outbox, wanted)
     + waiting_copies(@waiting.entries(), wanted)
 }
 
@@ -237,7 +237,7 @@ spec fn waiting_copies(entries: [Entry<Int, Box<Bundle>>], wanted: Placed) -> In
   entries.sum(entry => copies_in_runs(entry.value.runs, wanted))
 }
 
-spec fn copies_in(messages: [Message], wanted: Placed) -> Int {
+spec fn copies_in_messages(messages: [Message], wanted: Placed) -> Int {
   messages.sum(message => match message {
     :bundle(bundle) => copies_in_runs(bundle.runs, wanted)
     :supplements(run) => run.readings.count_of(wanted)

@@ -98,15 +98,15 @@ fn feed(edit connection: listener.Connection, request: Request) fails listener.E
 
   // It isn't marked idle until it has sent its last, or a shutdown wouldn't wait for that.
   loop {
-    // A shutdown ends every waiting limit, and no command runs during one. So a batch that's taken
-    // then leaves nothing behind.
+    // A shutdown ends every waiting limit, and no command runs during one. So taking the
+    // messages then leaves nothing behind.
     is_last = listener.is_stopping()
     is_done = Hub.is_finished_by(id, time_before_shutdown())
     now = if is_last { MonotonicTime.distant_future() } else { Clock.monotonic() }
     messages = Hub.take_messages(id, now) else return connection.send("bye too_far_behind\n")
     memory.write_unless_short(
       id,
-      bytes_in(messages),
+      bytes_in_write(messages),
       () => send_messages(edit connection, messages),
     )
     if is_done { return connection.send("bye done\n") }
@@ -135,8 +135,8 @@ pub fn wake_feeds_at_shutdown() {
   Hub.wake_all()
 }
 
-// What a batch takes up in memory, by a backlog's measure.
-fn bytes_in(messages: [Message]) -> Int {
+// What a write counts as when memory is short.
+fn bytes_in_write(messages: [Message]) -> Int {
   messages.sum(message => match message {
     :lost(_) => overhead_bytes
     :supplements(run) => run.bytes

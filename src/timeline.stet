@@ -350,7 +350,7 @@ pub fn Timeline.first_open_time(self, first: Time, last: Time) -> Time? {
 // A reading and its shot. Only `place` makes one, and all subscribers share the reading.
 pub type Placed { pub readonly shot: ShotNumber, pub readonly reading: Frozen<Reading> }
 
-pub spec fn bytes_in(readings: [Placed]) -> Int {
+pub spec fn bytes_in_placed(readings: [Placed]) -> Int {
   claim result >= 0
 
   readings.sum(placed => placed.reading.bytes())

@@ -61,7 +61,7 @@ fn check_finished_write(port: net.Port) {
   lab.ask("status", "shot 1 subscribers 2 held 0 no_shot 0 evicted 0")
 }
 
-// Two physicists have stopped reading, and giving up the larger batch makes room enough.
+// Two physicists have stopped reading, and giving up the larger write makes room enough.
 fn check_two_stalled_writes(port: net.Port, is_larger_first: Bool) {
   names: List<Text> = if is_larger_first { ["big", "small"] } else { ["small", "big"] }
   var stalled =
@@ -78,7 +78,7 @@ fn check_two_stalled_writes(port: net.Port, is_larger_first: Bool) {
   for _ in 0..4 { stalled["small"].expect_line("reading 1 small - {frame}") }
 
   stalled["small"].expect_line("reading 1 gate - open")
-  if stalled["big"].read_to_end() is not :aborted { panic("the larger batch wasn't given up") }
+  if stalled["big"].read_to_end() is not :aborted { panic("the larger write wasn't given up") }
   lab.ask("status", "shot 1 subscribers 1 held 8 no_shot 0 evicted 0")
 }
 

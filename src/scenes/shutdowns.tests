@@ -159,7 +159,7 @@ test "a busy feed says `done` at a shutdown only if its waiting had already ende
   })
 }
 
-test "a large last batch has its three seconds, even if a command finds memory short meanwhile" {
+test "a large last write has its three seconds, even if a command finds memory short meanwhile" {
   is_short = each(false, true)
   with_server(() => {
     subscribe("a", "wait 1m require laser optional camera")
