@@ -5,9 +5,10 @@ import ./batch { Batch, max_batch_bytes }
 import ./catch_up
 import ./evictions { Evictions }
 import ./holding { Holding, Released }
+import ./message { Message }
 import ./reading { Reading, ShotNumber, Time }
+import ./request { Request }
 import ./subscribers { Accepted, Refusal, SubscriberId, Subscribers }
-import ./subscription { Message, Request }
 import ./timeline { Announcement, Conflict, Placed, Shot, Timeline }
 
 pub shared port Hub = Broker {

@@ -3,7 +3,7 @@
 import random
 import ./batch { Run }
 import ./reading { Stamp }
-import ./subscription { Range }
+import ./request { Range }
 
 data ModelShot { number: Int, start: Int, end: Int? = none, step: Int, begun_at: Int }
 

@@ -4,7 +4,8 @@ must only panic explicitly
 import ./batch { Batch }
 import ./history { History, has_shot }
 import ./reading { ShotNumber }
-import ./subscription { Request, Subscription }
+import ./request { Request }
+import ./subscription { Subscription }
 import ./timeline { Placed }
 
 // A little more than a message, and a reference to a run, take up in lists that grow by doubling.

@@ -1,7 +1,7 @@
 import runtime
 import ./broker { Broker }
 import ./reading { Reading, ShotNumber }
-import ./subscription { Range, Request }
+import ./request { Range, Request }
 
 // It has room to hold one reading.
 with Hub = Broker(max_held: 2_000, max_backlog: 1 << 30, max_kept: 1 << 30)

@@ -2,8 +2,10 @@
 import time
 import ./batch { Run }
 import ./broker { Status }
+import ./bundle { Bundle }
+import ./message { Message }
 import ./reading { Reading, ShotNumber, Stamp, Time }
-import ./subscription { Bundle, Message, Range, Request }
+import ./request { Range, Request }
 
 const max_name_size = 64
 const max_instruments = 1_000  // in one subscription

@@ -6,8 +6,10 @@ import tasks
 import ./batch { Batch, max_batch_bytes }
 import ./catch_up
 import ./history { History }
+import ./message { Message }
 import ./reading { ShotNumber }
-import ./subscription { Message, Request, Subscription }
+import ./request { Request }
+import ./subscription { Subscription }
 import ./timeline { Placed }
 
 pub type SubscriberId = Int

@@ -2,138 +2,15 @@
 must only panic explicitly
 
 import sorted { Entry, SortedMap }
-import ./batch {
-  Batch, Run, bytes_in_runs, chosen_bytes, copies_in_runs, max_batch_bytes, total_bytes,
-}
+import ./batch { Batch, Run, bytes_in_runs, copies_in_runs, max_batch_bytes, total_bytes }
+import ./bundle { Bundle }
+import ./message { Loss, Message, bundles_in, copies_in_messages, tell_of_loss }
 import ./names { Names }
 import ./reading { ShotNumber, overhead_bytes }
+import ./request { Request }
 import ./timeline { Placed }
 
-pub const bytes_per_name = 128  // what a backlog is charged for each required one in a bundle
-
 const far_from_overflow = 1 << 60  // more than a backlog and a batch of readings can come to
-
-// The shot numbers that follow `from` and `to`.
-pub data Range { first: ShotNumber, last: ShotNumber? = none }
-
-// What a subscriber asked for.
-pub type Request {
-  pub readonly instruments: Frozen<Set<Text>>,  // both required and optional
-  pub readonly required: Names,
-  pub readonly wait: Duration,
-  pub readonly range: Range?,  // none for whichever shots are still to come
-}
-  claim identical(@required.among, @instruments)
-
-pub fn Request.new(
-  required: Set<Text>,
-  optional: Set<Text>,
-  wait: Duration,
-  range: Range? = none,
-) -> Request {
-  claim result.wait == wait and result.range == range and every name: Text {
-    result.required.has(name) == required.has(name)
-      and result.instruments.has(name) == (required.has(name) or optional.has(name))
-  }
-
-  instruments = Frozen.of(required.union(optional))
-  var names = Names.none_of(instruments)
-  for name in required { names.add(name) }
-
-  Request { instruments, required: names, wait, range }
-}
-
-pub fn Request.covers(self, shot: ShotNumber) -> Bool {
-  claim result
-    == if @range is some(asked) {
-      shot >= asked.first and if asked.last is some(last) { shot <= last }
-    }
-
-  range = @range else return true
-  range.first <= shot <= (range.last else shot)
-}
-
-pub fn Request.ends_by(self, shot: ShotNumber) -> Bool {
-  @range?.last is some(last) and last <= shot
-}
-
-spec fn Request.includes(self, placed: Placed) -> Bool {
-  @instruments.has(placed.reading.instrument)
-}
-
-// What a backlog is charged for the chosen ones among these readings, and for a bundle itself.
-spec fn Request.reading_charge(self, readings: [Placed]) -> Int {
-  chosen_bytes(readings, @instruments)
-}
-
-spec fn Request.bundle_charge(self) -> Int { overhead_bytes + @required.size * bytes_per_name }
-
-// The `lost` lines that come with a batch count as one small message.
-spec fn Request.loss_charge(self, batch: Batch) -> Int {
-  if any name in @instruments { batch.lost.has(name) } { overhead_bytes } else { 0 }
-}
-
-pub spec fn Request.batch_charge(self, batch: Batch) -> Int {
-  @reading_charge(batch.readings) + @loss_charge(batch)
-}
-
-pub spec fn Request.shot_charge(self, first: Batch) -> Int {
-  if @covers(first.shot) { @bundle_charge() + @batch_charge(first) } else { 0 }
-}
-
-spec fn Request.charge(self, message: Message) -> Int {
-  claim result >= 0
-
-  match message {
-    :bundle(bundle) => @bundle_charge() + bytes_in_runs(bundle.runs)
-    :supplements(run) => run.bytes
-    :lost(_) => overhead_bytes
-  }
-}
-
-pub type Bundle {
-  pub readonly shot: ShotNumber,
-  pub readonly runs: List<Frozen<Run>> = [],
-  pub readonly missing: Names,  // the required instruments that haven't reported
-  deadline: MonotonicTime,
-}
-  // A bundle never mixes shots.
-  claim every run in @runs {
-    every placed in run.readings { placed.shot == @shot }
-  }
-
-// The bundle names exactly the required instruments that it has no reading from.
-spec fn Bundle.names_missing(self, request: Request) -> Bool {
-  every name: Text {
-    @missing.has(name)
-      == (request.required.has(name) and every run in @runs {
-        every placed in run.readings { placed.reading.instrument != name }
-      })
-  }
-}
-
-// Leaves out the readings, which are counted as they arrive.
-fn Request.bytes_per_bundle(self) -> Size { overhead_bytes + @required.size * bytes_per_name }
-
-fn Bundle.gather(edit self, request: ProofOnly<Request>, runs: [Frozen<Run>]) {
-  proved require every run in runs {
-    every placed in run.readings { placed.shot == @shot }
-  }
-
-  proved require @names_missing(request)
-  claim @names_missing(request)
-  claim @shot == old @shot and @deadline == old @deadline and @runs == old @runs + runs
-
-  for run in runs {
-    @missing.remove(run.instrument())
-    @runs.push(run)
-  }
-}
-
-// The chosen instruments that had a reading of the shot evicted.
-pub data Loss { shot: ShotNumber, instruments: Names }
-
-pub type Message = bundle(Box<Bundle>) | supplements(Frozen<Run>) | lost(Box<Loss>)
 
 pub type Subscription {
   pub readonly request: Request,
@@ -191,15 +68,7 @@ pub type Subscription {
   // The backlog counts all that's still kept for the subscriber, and nothing that has been taken.
   claim @backlog
     == waiting_charge(@waiting.entries(), @request)
-      + @outbox.sum(message => @request.charge(message))
-
-spec fn Bundle.has_right_deadline(
-  self,
-  heard_at: SpecMap<ShotNumber, MonotonicTime>,
-  request: Request,
-) -> Bool {
-  heard_at.get(@shot) is some(heard) and @deadline == heard + request.wait
-}
+      + @outbox.sum(message => message.charge(@request))
 
 // Whether each shot was heard of no sooner than those before it, as with a monotonic clock.
 pub spec fn Subscription.has_steady_clock(self) -> Bool {
@@ -237,14 +106,6 @@ spec fn waiting_copies(entries: [Entry<Int, Box<Bundle>>], wanted: Placed) -> In
   entries.sum(entry => copies_in_runs(entry.value.runs, wanted))
 }
 
-spec fn copies_in_messages(messages: [Message], wanted: Placed) -> Int {
-  messages.sum(message => match message {
-    :bundle(bundle) => copies_in_runs(bundle.runs, wanted)
-    :supplements(run) => run.readings.count_of(wanted)
-    :lost(_) => 0
-  })
-}
-
 // How many copies it should get out of these readings: all of them, if it chose the instrument and
 // the shot is one of its own.
 pub spec fn Subscription.share(self, readings: [Placed], wanted: Placed) -> Int {
@@ -260,10 +121,6 @@ spec fn Subscription.gives_up_only_when_due(
   every at in before.outbox.size..@outbox.size {
     if @outbox[at] is :bundle(bundle) { bundle.missing.is_empty() or bundle.deadline <= now }
   }
-}
-
-spec fn bundles_in(messages: [Message], shot: ShotNumber) -> Int {
-  messages.count(message => message is :bundle(bundle) and bundle.shot == shot)
 }
 
 // It has each of these shots that it covers, from its first one on, and no other. With a range,
@@ -298,12 +155,6 @@ pub spec fn Subscription.can_count(self, batch: Batch) -> Bool {
 pub spec fn Subscription.knows_of_loss(self, shot: ShotNumber, name: Str) -> Bool {
   if @begun.has(shot) and @request.instruments.has(name) and not @has_declined {
     tell_of_loss(@taken, shot, name) or tell_of_loss(@outbox, shot, name)
-  }
-}
-
-spec fn tell_of_loss(messages: [Message], shot: ShotNumber, name: Str) -> Bool {
-  any message in messages {
-    message is :lost(loss) and loss.shot == shot and loss.instruments.has(name)
   }
 }
 
@@ -359,12 +210,7 @@ pub fn Subscription.begin(edit self, batch: Batch, now: MonotonicTime) {
   @begun = proof_only(@begun + [batch.shot])
   @heard_at = proof_only(@heard_at.with_entry(batch.shot, now))
   if @first_shot is none { @first_shot = batch.shot }
-  var bundle = Bundle {
-    shot: batch.shot,
-    missing: @request.required,
-    deadline: now + @request.wait,
-  }
-
+  var bundle = Bundle(batch.shot, @request, now)
   runs = batch.runs_of(@request.instruments)
   bundle.gather(proof_only(@request), runs)
   prove every wanted: Placed {

@@ -6,10 +6,11 @@ import server/listener
 import ./broker { Hub }
 import ./lines
 import ./memory
+import ./message { Message }
 import ./protocol
 import ./reading { Reading, overhead_bytes }
+import ./request { Request, bytes_per_name }
 import ./subscribers { Accepted, SubscriberId, news_for }
-import ./subscription { Message, Request, bytes_per_name }
 import ./timeline { Conflict }
 
 // A feed gathers its short lines in a buffer of this size. One announcement can start every feed
