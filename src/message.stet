@@ -5,7 +5,7 @@ import ./batch { Run, bytes_in_runs, copies_in_runs }
 import ./bundle { Bundle }
 import ./names { Names }
 import ./reading { ShotNumber, overhead_bytes }
-import ./request { Request }
+import ./request { Request, bundle_bytes }
 import ./timeline { Placed }
 
 // The chosen instruments that had a reading of the shot evicted.
@@ -40,4 +40,41 @@ pub spec fn Message.charge(self, request: Request) -> Int {
     :supplements(run) => run.bytes
     :lost(_) => overhead_bytes
   }
+}
+
+// A backlog counts all of the required names, since it's charged for a bundle from the start.
+pub fn Message.bytes_in_backlog(self, request: Request) -> Int {
+  proved require @charge(request) <= Int.max_value()
+  claim never panics
+  claim result == @charge(request)
+
+  @bytes(_ => bundle_bytes(request.required))
+}
+
+// What a write counts as when memory is short. Unlike a backlog, it only counts the missing names.
+pub fn bytes_in_write(messages: [Message]) -> Int {
+  var total = 0
+  for message in messages {
+    add_bytes(edit total, message.bytes(bundle => bundle_bytes(bundle.missing)))
+  }
+
+  total
+}
+
+// `own_bytes` gives what a bundle counts as without its readings.
+inline fn Message.bytes(self, own_bytes: fn(Bundle) -> Int) -> Int {
+  match self {
+    :bundle(bundle) => {
+      var total = own_bytes(bundle)
+      for run in bundle.runs { add_bytes(edit total, run.bytes) }
+
+      total
+    }
+    :supplements(run) => run.bytes
+    :lost(_) => overhead_bytes
+  }
+}
+
+fn add_bytes(edit total: Int, more: Int) {
+  total = total.checked_add(more) else panic("a write is no larger than the backlog that it left")
 }

@@ -6,7 +6,7 @@ import ./names { Names }
 import ./reading { ShotNumber, overhead_bytes }
 import ./timeline { Placed }
 
-pub const bytes_per_name = 128  // what a backlog is charged for each required one in a bundle
+const bytes_per_name = 128  // what each instrument's name counts as in a bundle
 
 // The shot numbers that follow `from` and `to`.
 pub data Range { first: ShotNumber, last: ShotNumber? = none }
@@ -75,5 +75,5 @@ pub spec fn Request.shot_charge(self, first: Batch) -> Int {
   if @covers(first.shot) { @bundle_charge() + @batch_charge(first) } else { 0 }
 }
 
-// Leaves out the readings, which are counted as they arrive.
-pub fn Request.bytes_per_bundle(self) -> Size { overhead_bytes + @required.size * bytes_per_name }
+// What a bundle with these names counts as, apart from its readings.
+pub fn bundle_bytes(names: Names) -> Size { overhead_bytes + names.size * bytes_per_name }

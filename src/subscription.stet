@@ -7,7 +7,7 @@ import ./bundle { Bundle }
 import ./message { Loss, Message, bundles_in, copies_in_messages, tell_of_loss }
 import ./names { Names }
 import ./reading { ShotNumber, overhead_bytes }
-import ./request { Request }
+import ./request { Request, bundle_bytes }
 import ./timeline { Placed }
 
 const far_from_overflow = 1 << 60  // more than a backlog and a batch of readings can come to
@@ -217,7 +217,7 @@ pub fn Subscription.begin(edit self, batch: Batch, now: MonotonicTime) {
     copies_in_runs(bundle.runs, wanted) == @share(batch.readings, wanted)
   }
 
-  @backlog += @request.bytes_per_bundle() + total_bytes(runs)
+  @backlog += bundle_bytes(@request.required) + total_bytes(runs)
   if bundle.missing.is_empty() {
     @outbox.push(:bundle(Box.of(bundle)))
   } else {
@@ -406,16 +406,7 @@ pub fn Subscription.take_outbox(edit self) -> List<Message> {
   claim @begun == old @begun and @first_shot == old @first_shot
   claim every wanted: Placed { @copies(wanted) == (old self).copies(wanted) }
 
-  for message in @outbox {
-    match message {
-      :bundle(bundle) => {
-        @backlog -= @request.bytes_per_bundle()
-        for run in bundle.runs { @backlog -= run.bytes }
-      }
-      :supplements(run) => @backlog -= run.bytes
-      :lost(_) => @backlog -= overhead_bytes
-    }
-  }
+  for message in @outbox { @backlog -= message.bytes_in_backlog(@request) }
 
   @taken = proof_only(@taken + @outbox)
   replace(edit @outbox, [])

@@ -1,5 +1,6 @@
 import random
 import tasks
+import ./message { bytes_in_write }
 import ./reading { Reading }
 import ./timeline { Timeline }
 
@@ -114,6 +115,15 @@ test "a batch keeps its order, whether it has fewer instruments than were chosen
   others = List.filled_by(each(0, 5), n => "other-{n}")
   subscription.begin(readings_of(1, ["o", "b", "b", "a"] + others.map(name => name[..])), at(0s))
   expect subscription.sent() == ["1 has o,b,b,a lacks "]
+}
+
+test "a backlog counts a bundle's required names, and a write only its missing ones" {
+  var subscription = sample()
+  subscription.begin(readings_of(1, ["a"]), at(0s))
+  subscription.report(1, ["o"], 10s)
+  expect subscription.backlog == 3 * 1024 + 2 * 128
+  expect bytes_in_write(subscription.take_outbox()) == 3 * 1024 + 128
+  expect subscription.backlog == 0
 }
 
 type Order = earliest_first | latest_first | later_half | from_the_middle | shuffled

@@ -6,10 +6,10 @@ import server/listener
 import ./broker { Hub }
 import ./lines
 import ./memory
-import ./message { Message }
+import ./message { Message, bytes_in_write }
 import ./protocol
-import ./reading { Reading, overhead_bytes }
-import ./request { Request, bytes_per_name }
+import ./reading { Reading }
+import ./request { Request }
 import ./subscribers { Accepted, SubscriberId, news_for }
 import ./timeline { Conflict }
 
@@ -134,16 +134,6 @@ fn time_before_shutdown() -> MonotonicTime {
 pub fn wake_feeds_at_shutdown() {
   _ = Signal.wait_for_term()
   Hub.wake_all()
-}
-
-// What a write counts as when memory is short.
-fn bytes_in_write(messages: [Message]) -> Int {
-  messages.sum(message => match message {
-    :lost(_) => overhead_bytes
-    :supplements(run) => run.bytes
-    :bundle(bundle) =>
-      overhead_bytes + bundle.missing.size * bytes_per_name + bundle.runs.sum(run => run.bytes)
-  })
 }
 
 fn send_messages(edit connection: listener.Connection, messages: [Message]) {
