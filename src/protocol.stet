@@ -1,11 +1,12 @@
 // The lines that clients send and receive. README.md describes them.
 import time
 import ./batch { Run }
-import ./broker { Status }
+import ./broker { Receipt, Status }
 import ./bundle { Bundle }
 import ./message { Message }
 import ./reading { Reading, ShotNumber, Stamp, Time }
 import ./request { Range, Request }
+import ./timeline { Conflict }
 
 const max_name_size = 64
 const max_instruments = 1_000  // in one subscription
@@ -110,6 +111,19 @@ fn parse_names(list: Str?) -> Set<Text>? {
   names
 }
 
+pub fn announcement_reply(conflict: Conflict?) -> Text {
+  if conflict is some(reason) { "error {reason.name}\n" } else { "ok\n" }
+}
+
+pub fn publish_reply(receipt: Receipt) -> Text {
+  match receipt {
+    :placed(shot) => "placed {shot}\n"
+    :held => "held\n"
+    :no_shot => "error no_shot\n"
+    :full => "error full\n"
+  }
+}
+
 pub fn subscribe_reply(gone: ShotNumber?) -> Text {
   if gone is some(shot) { "subscribed\ngone {shot}\n" } else { "subscribed\n" }
 }
@@ -117,8 +131,13 @@ pub fn subscribe_reply(gone: ShotNumber?) -> Text {
 pub fn status_reply(status: Status) -> Text {
   shot = if status.latest_shot is some(number) { "{number}" } else { "-" }
   losses = "no_shot {status.no_shot} evicted {status.evicted}"
-  "shot {shot} subscribers {status.subscribers} held {status.held} {losses}"
+  "shot {shot} subscribers {status.subscribers} held {status.held} {losses}\n"
 }
+
+// Why the broker is closing a connection.
+pub type Bye = bad_command | too_long | timed_out | too_far_behind | full | done | shutting_down
+
+pub fn bye_line(reason: Bye) -> Text { "bye {reason.name}\n" }
 
 // Passes on one piece at a time, since a payload may be too large to copy for each subscriber.
 pub fn write_message<E>(message: Message, write: fn(Str) fails E) fails E {

@@ -7,8 +7,7 @@ import ./broker { Hub }
 import ./lines
 import ./memory
 import ./message { Message, bytes_in_write }
-import ./protocol
-import ./reading { Reading }
+import ./protocol { Bye, Command }
 import ./request { Request }
 import ./subscribers { Accepted, SubscriberId, news_for }
 import ./timeline { Conflict }
@@ -30,58 +29,60 @@ pub fn handle_connection(edit connection: listener.Connection) fails listener.En
   if not memory.make_room(:connection) { fail :full }
   loop {
     connection.mark_idle()
-    command = match take lines.read(edit connection) {
-      // A bad line closes the connection, since the client may be speaking some other protocol.
-      :whole(line) => protocol.parse_command(line) else return connection.send("bye bad_command\n")
-      :dropped(is_reading) => {
-        if listener.is_stopping() { fail :draining }
-        if not is_reading { fail :full }
-        connection.send("error full\n")
-        continue
-      }
-    }
-
-    has_room = match command {
-      :status => true
-      :subscribe(_) => memory.make_room(:subscription)
-      :begin(_, _) | :end(_, _) | :abort(_, _) => memory.make_room(:announcement)
-      :publish(_) => memory.make_room(:reading)
-    }
+    input = read_input(edit connection) else return say_bye(edit connection, :bad_command)
 
     // The feeds may have sent their last, so nobody would get what this command adds. There must be
     // no wait between this and the command.
     if listener.is_stopping() { fail :draining }
-
-    // A boundary is tried even without room, since it's what releases held readings.
-    reply = match command {
-      :begin(shot, start) => announce(() => Hub.begin(shot, start, Clock.monotonic()))
-      :end(shot, end) => announce(() => Hub.end(shot, end, Clock.monotonic()))
-      :abort(shot, end) => announce(() => Hub.abort(shot, end, Clock.monotonic()))
-      :publish(published) => if has_room { publish(published) } else { "error full" }
-      :status => protocol.status_reply(Hub.status())
-      :subscribe(request) => if has_room {
-        return feed(edit connection, request)
-      } else {
-        fail :full
-      }
+    reply = match take input {
+      :admitted(:begin(shot, start)) => announce(() => Hub.begin(shot, start, Clock.monotonic()))
+      :admitted(:end(shot, end)) => announce(() => Hub.end(shot, end, Clock.monotonic()))
+      :admitted(:abort(shot, end)) => announce(() => Hub.abort(shot, end, Clock.monotonic()))
+      :admitted(:publish(reading)) =>
+        protocol.publish_reply(Hub.publish(reading, Clock.monotonic()))
+      :admitted(:status) => protocol.status_reply(Hub.status())
+      :admitted(:subscribe(request)) => return feed(edit connection, request)
+      :no_room(is_reading) => if is_reading { protocol.publish_reply(:full) } else { fail :full }
     }
 
-    connection.send("{reply}\n")
+    connection.send(reply)
+  }
+}
+
+// Memory can be found short while a line is arriving, or once it has been parsed.
+type Input = admitted(Command) | no_room(is_reading: Bool)
+
+// Returns none for a line that isn't a command, as when the client speaks some other protocol.
+fn read_input(edit connection: listener.Connection) -> Input? fails listener.EndReason {
+  // The line is freed before `admit` measures the memory.
+  command = match take lines.read(edit connection) {
+    :whole(line) => try protocol.parse_command(line)
+    :dropped(is_reading) => return :no_room(is_reading)
+  }
+
+  if admit(command) { :admitted(command) } else { :no_room(is_reading: command is :publish(_)) }
+}
+
+// Makes room in memory for the command, and returns whether it may run.
+fn admit(command: Command) -> Bool {
+  match command {
+    :status => true
+    :publish(_) => memory.make_room(:reading)
+    :subscribe(_) => memory.make_room(:subscription)
+    :begin(_, _) | :end(_, _) | :abort(_, _) => {
+      _ = memory.make_room(:announcement)
+      true  // It's tried even without room, since it's what releases held readings.
+    }
   }
 }
 
 fn announce(boundary: fn() fails Conflict) -> Text {
-  boundary() catch conflict { return "error {conflict.name}" }
-  "ok"
+  boundary() catch conflict { return protocol.announcement_reply(conflict) }
+  protocol.announcement_reply(none)
 }
 
-fn publish(take published: Reading) -> Text {
-  match Hub.publish(published, Clock.monotonic()) {
-    :placed(shot) => "placed {shot}"
-    :held => "held"
-    :no_shot => "error no_shot"
-    :full => "error full"
-  }
+fn say_bye(edit connection: listener.Connection, reason: Bye) fails listener.EndReason {
+  connection.send(protocol.bye_line(reason))
 }
 
 // However the connection ends, this is dropped, and that ends the subscription.
@@ -91,7 +92,10 @@ unique type Subscriber { id: SubscriberId } cleanup Hub.unsubscribe(id)
 fn feed(edit connection: listener.Connection, request: Request) fails listener.EndReason {
   if not memory.can_hold_catch_up(Hub.catch_up_cost(request)) { fail :full }
   Accepted { id, gone } = Hub.subscribe(request, Clock.monotonic()) catch refusal {
-    return connection.send("bye {refusal.name}\n")
+    return say_bye(edit connection, match refusal {
+      :full => :full
+      :too_far_behind => :too_far_behind
+    })
   }
 
   _subscriber = Subscriber { id }
@@ -104,13 +108,13 @@ fn feed(edit connection: listener.Connection, request: Request) fails listener.E
     is_last = listener.is_stopping()
     is_done = Hub.is_finished_by(id, time_before_shutdown())
     now = if is_last { MonotonicTime.distant_future() } else { Clock.monotonic() }
-    messages = Hub.take_messages(id, now) else return connection.send("bye too_far_behind\n")
+    messages = Hub.take_messages(id, now) else return say_bye(edit connection, :too_far_behind)
     memory.write_unless_short(
       id,
       bytes_in_write(messages),
       () => send_messages(edit connection, messages),
     )
-    if is_done { return connection.send("bye done\n") }
+    if is_done { return say_bye(edit connection, :done) }
     if is_last { break }
 
     due_at = Hub.due_at(id)
@@ -119,7 +123,7 @@ fn feed(edit connection: listener.Connection, request: Request) fails listener.E
       due_at - Clock.monotonic(),
       () => Hub.due_at(id) < due_at or listener.is_stopping(),
     )
-    if event is :input { return connection.send("bye bad_command\n") }
+    if event is :input { return say_bye(edit connection, :bad_command) }
   }
 
   connection.mark_idle()
@@ -178,13 +182,13 @@ fn give_others_a_turn() {
 
 // The listener calls this whenever a connection ends, unless handle_connection returned normally.
 pub fn send_goodbye(socket: net.Conn, reason: listener.EndReason) {
-  goodbye = match reason {
-    :full => "bye full\n"
-    :draining => "bye shutting_down\n"
-    :idle => "bye timed_out\n"
-    :too_long => "bye too_long\n"
+  bye: Bye = match reason {
+    :full => :full
+    :draining => :shutting_down
+    :idle => :timed_out
+    :too_long => :too_long
     :stopped(_) | :closed | :aborted => return
   }
 
-  _ = Net.write(socket, goodbye)
+  _ = Net.write(socket, protocol.bye_line(bye))
 }
