@@ -352,7 +352,7 @@ pub fn Broker.status(self) -> Status {
   Status {
     latest_shot: @timeline.shots.last()?.number,
     subscribers: @subscribers.count(),
-    held: @holding.count,
+    held: @holding.count(),
     no_shot: @no_shot,
     evicted: @evicted,
   }

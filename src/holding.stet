@@ -1,15 +1,10 @@
 // Readings that are waiting for an announcement to say which shot they belong to.
 must only panic explicitly
 
-import sorted
 import ./evictions { Evictions }
-import ./ranking { Ranking }
+import ./queues { Queue, Queues, copies_in_held }
 import ./reading { Reading, ShotNumber }
 import ./timeline { Placed, Timeline, bytes_in_placed }
-
-// One instrument's readings, oldest first.
-type Queue { readings: Deque<Frozen<Reading>> = Deque(), bytes: Int = 0 }
-  claim @bytes >= @readings.size and @bytes == @readings.items().sum(held => held.bytes())
 
 // An announcement passes over every held reading in one step, which mustn't take more than seconds.
 const default_max_count = 1 << 21
@@ -17,59 +12,37 @@ const default_max_count = 1 << 21
 pub type Holding {
   pub readonly max_bytes: Size,
   max_count: Size,
-  queues: Map<Text, Queue> = Map(),
-  bytes: Int = 0,
-  pub readonly count: Int = 0,
-  // Each queue's bytes, at the same position. It's only kept from when the room first fills until
-  // the next announcement, so it costs nothing in ordinary use.
-  ranking: Ranking? = none,
+  // They're only ranked from when the room first fills until the next announcement, so that costs
+  // nothing in ordinary use.
+  queues: Queues = Queues(),
 }
-  claim if @ranking is some(ranked) { ranked.sizes == sizes_in(@queues) }
-  claim every _, queue in @queues { not queue.readings.is_empty() }
-  claim every instrument, queue in @queues {
-    every held in queue.readings.items() { held.instrument == instrument }
-  }
   // The readings that are really held fit in the room.
-  claim @bytes == @queues.entry_list().sum(entry => entry.value.bytes)
-  claim @bytes <= @max_bytes
-  claim @count == @total() and @count <= @max_count
+  claim @queues.bytes <= @max_bytes and @queues.count <= @max_count
   claim every method {
     @max_bytes == old @max_bytes and @max_count == old @max_count
   }
 
-spec fn sizes_in(queues: Map<Text, Queue>) -> [Int] {
-  queues.entry_list().map(entry => entry.value.bytes)
-}
-
 // Only the ranking may differ.
 pub spec fn Holding.holds_same(self, other: Holding) -> Bool {
-  identical(self, Holding { ..other, ranking: @ranking })
+  identical(self, Holding { ..other, queues: @queues }) and @queues.holds_same(other.queues)
 }
 
 pub fn Holding.new(max_bytes: Size, max_count: Size = default_max_count) -> Holding {
   Holding { max_bytes, max_count }
 }
 
-pub spec fn Holding.total(self) -> Int {
-  @queues.entry_list().sum(entry => entry.value.readings.size)
-}
+pub fn Holding.count(self) -> Int { @queues.count }
 
-// An instrument may publish the very same reading twice, so claims count the copies of each.
-pub spec fn Holding.copies(self, wanted: Reading) -> Int {
-  @queues.entry_list().sum(entry => copies_in_held(entry.value.readings.items(), wanted))
-}
-
-spec fn copies_in_held(readings: [Frozen<Reading>], wanted: Reading) -> Int {
-  readings.count(held => held.value == wanted)
-}
+pub spec fn Holding.total(self) -> Int { @queues.total() }
+pub spec fn Holding.copies(self, wanted: Reading) -> Int { @queues.copies(wanted) }
 
 // With as many readings as it may hold, the room is full, whatever their size.
 fn Holding.room(self) -> Int {
-  if @count < @max_count { @max_bytes } else { @bytes }
+  if @queues.count < @max_count { @max_bytes } else { @queues.bytes }
 }
 
 pub spec fn Holding.has_room_for(self, held: Reading) -> Bool {
-  @bytes + held.bytes() <= @max_bytes and @count < @max_count
+  @queues.bytes + held.bytes() <= @max_bytes and @queues.count < @max_count
 }
 
 // `evicted` counts the older readings that were dropped to make room.
@@ -78,14 +51,13 @@ pub data Admission { is_held: Bool, evicted: Int }
 // When there's no room, the instrument that holds the most loses its oldest readings. So one whose
 // clock is far ahead can't crowd out the others, and isn't locked out once its clock is mended.
 pub fn Holding.hold(edit self, held: Frozen<Reading>, edit record: Evictions) -> Admission {
-  // A panic or an endless loop here would end the broker for everyone. The ranking's map can only
-  // panic at 2^48 entries, and has one for each instrument.
-  claim never panics except [sorted.SortedMap.count_one_more]
+  // A panic or an endless loop here would end the broker for everyone.
+  claim never panics
   claim terminates
 
   claim result.is_held == (old self).admits(held)
   claim if result.is_held {
-    @bytes <= @max_bytes
+    @queues.bytes <= @max_bytes
   } else {
     @holds_same(old self) and result.evicted == 0
   }
@@ -106,15 +78,15 @@ pub fn Holding.hold(edit self, held: Frozen<Reading>, edit record: Evictions) ->
       or @copies(other) == (old self).copies(other) + Int(result.is_held and other == held.value)
   }
 
-  if @ranking is none and @bytes + held.bytes() > @room() { @rank() }
+  if @queues.bytes + held.bytes() > @room() { @queues.rank() }
   if not @can_make_room(held) { return Admission { is_held: false, evicted: 0 } }
   room = @room()
   var evicted = 0
-  while @bytes + held.bytes() > room {
-    invariant kept_bytes(@queues, held) + held.bytes() <= room
-    invariant @count < @max_count or @bytes == room
-    invariant @bytes + held.bytes() <= room or @ranking is not none
-    invariant evicted + @bytes <= @max_bytes
+  while @queues.bytes + held.bytes() > room {
+    invariant @queues.kept_bytes(held) + held.bytes() <= room
+    invariant @queues.count < @max_count or @queues.bytes == room
+    invariant @queues.bytes + held.bytes() <= room or @queues.is_ranked()
+    invariant evicted + @queues.bytes <= @max_bytes
     invariant @total() + evicted == old @total()
     invariant every other: Reading { @copies(other) <= (old self).copies(other) }
     invariant record.has_all(old record) and (evicted > 0 or identical(record, old record))
@@ -122,144 +94,56 @@ pub fn Holding.hold(edit self, held: Frozen<Reading>, edit record: Evictions) ->
       record.has(other) or @copies(other) == (old self).copies(other)
     }
 
-    decreases @bytes
+    decreases @queues.bytes
 
     // Not all that's held has to be kept, so there's a victim.
-    prove kept_bytes(@queues, held) < @bytes
+    prove @queues.kept_bytes(held) < @queues.bytes
     victim = @choose_victim(held) else panic("there's room before the victims run out")
-    record.add(@evict_oldest(victim))
+    record.add(@queues.pop_oldest(victim))
     evicted += 1
   }
 
-  @push(held)
+  @queues.push(held)
   Admission { is_held: true, evicted }
 }
 
-// What would be left if a reading displaced all that it may. That's all of its own instrument's,
-// but only what another holds beyond its size.
-spec fn kept_bytes(queues: Map<Text, Queue>, held: Reading) -> Int {
-  queues.entry_list().sum(entry => {
-    if entry.key == held.instrument { 0 } else { min(entry.value.bytes, held.bytes()) }
-  })
-}
-
 pub spec fn Holding.admits(self, held: Reading) -> Bool {
-  kept_bytes(@queues, held) + held.bytes() <= @room()
-}
-
-fn Holding.rank(edit self) {
-  claim @holds_same(old self) and @ranking is not none
-
-  var ranked = Ranking()
-  for at in 0..@queues.size {
-    invariant ranked.sizes == sizes_in(@queues)[..at]
-
-    ranked.push(@queues.value_at(at).bytes)
-  }
-
-  @ranking = ranked
+  @queues.kept_bytes(held) + held.bytes() <= @room()
 }
 
 fn Holding.can_make_room(self, held: Reading) -> Bool {
-  proved require @bytes + held.bytes() <= @room() or @ranking is not none
+  proved require @queues.bytes + held.bytes() <= @room() or @queues.is_ranked()
   claim never panics
   claim result == @admits(held)
 
-  if @bytes + held.bytes() <= @room() { return true }
-  ranked = @ranking else panic("a full room is ranked")
-
-  proof kept_is_all_but_excess(@queues, held)
-
-  // If its own instrument's aren't enough, they come to less than this one, and have no excess.
-  wanted = @bytes + held.bytes() - @room() - @bytes_of(held.instrument)
-  ranked.has_excess(held.bytes(), wanted)
-}
-
-proof fn kept_is_all_but_excess(queues: Map<Text, Queue>, held: Reading) {
-  claim kept_bytes(queues, held)
-    == queues.entry_list().sum(entry => entry.value.bytes)
-      - sizes_in(queues).sum(size => max(size - held.bytes(), 0))
-      - min(queues.get(held.instrument)?.bytes else 0, held.bytes())
+  wanted = @queues.bytes + held.bytes() - @room()
+  wanted <= 0 or @queues.can_free(held, wanted)
 }
 
 // Returns none if the new reading alone is more than any instrument holds, and its own has none.
 fn Holding.choose_victim(self, held: Reading) -> Text? {
-  proved require @ranking is not none
+  proved require @queues.is_ranked()
   claim if result is some(victim) {
-    @queues.has(victim)
-      and every instrument, _ in @queues {
+    @queues.by_name.has(victim)
+      and every instrument, _ in @queues.by_name {
         @bytes_with(instrument, held) <= @bytes_with(victim, held)
       }
       and @bytes_with(held.instrument, held) <= @bytes_with(victim, held)
   } else {
-    kept_bytes(@queues, held) == @bytes
+    @queues.kept_bytes(held) == @queues.bytes
   }
 
-  ranked = @ranking else panic("a full room is ranked")
-  at = try ranked.largest()
-  if ranked.sizes[at] > held.bytes() + @bytes_of(held.instrument) { return @queues.key_at(at) }
-  if @queues.has(held.instrument) { held.instrument } else { none }
+  at = try @queues.largest()
+  if @queues.by_name.value_at(at).bytes > held.bytes() + @queues.bytes_of(held.instrument) {
+    return @queues.by_name.key_at(at)
+  }
+
+  if @queues.by_name.has(held.instrument) { held.instrument } else { none }
 }
 
 // What the instrument would hold if the reading were added.
 spec fn Holding.bytes_with(self, instrument: Str, held: Reading) -> Int {
-  @bytes_of(instrument) + if instrument == held.instrument { held.bytes() } else { 0 }
-}
-
-fn Holding.bytes_of(self, instrument: Str) -> Int { @queues.get(instrument)?.bytes else 0 }
-
-fn Holding.evict_oldest(edit self, instrument: Str) -> Frozen<Reading> {
-  proved require @queues.has(instrument)
-  claim @bytes < old @bytes and @total() == old @total() - 1
-  claim (@ranking is none) == (old @ranking is none)
-  claim every other: Reading { kept_bytes(@queues, other) <= kept_bytes(old @queues, other) }
-  claim every other: Reading {
-    @copies(other) == (old self).copies(other) - Int(other == result.value)
-  }
-
-  at = @queues.position(instrument) else panic("a victim has a queue")
-  edit queue = @queues.value_at(at)
-  oldest = queue.readings.pop_front() else panic("a queue is never empty")
-  queue.bytes -= oldest.bytes()
-  @bytes -= oldest.bytes()
-  @count -= 1
-  if edit @ranking is some(ranked) {
-    if queue.readings.is_empty() { ranked.swap_remove(at) } else { ranked.set(at, queue.bytes) }
-  }
-
-  if queue.readings.is_empty() { @queues.swap_remove(instrument) }
-  oldest
-}
-
-fn Holding.push(edit self, held: Frozen<Reading>) {
-  proved require @has_room_for(held)
-  claim @has_gained(old self, held)
-
-  var ranked = @ranking.take() else return @push_unranked(held)
-  @push_unranked(held)
-  at = @queues.position(held.instrument) else panic("it was just added")
-  bytes = @queues.value_at(at).bytes
-  if at < ranked.sizes.size { ranked.set(at, bytes) } else { ranked.push(bytes) }
-  @ranking = ranked
-}
-
-fn Holding.push_unranked(edit self, held: Frozen<Reading>) {
-  proved require @has_room_for(held) and @ranking is none
-  claim @has_gained(old self, held) and @ranking is none
-
-  edit queue = @queues.get_or_insert(held.instrument, Queue {})
-  queue.readings.push_back(held)
-  queue.bytes += held.bytes()
-  @bytes += held.bytes()
-  @count += 1
-}
-
-spec fn Holding.has_gained(self, before: Holding, held: Reading) -> Bool {
-  @bytes == before.bytes + held.bytes()
-    and @total() == before.total() + 1
-    and every other: Reading {
-      @copies(other) == before.copies(other) + if other == held { 1 } else { 0 }
-    }
+  @queues.bytes_of(instrument) + if instrument == held.instrument { held.bytes() } else { 0 }
 }
 
 // The readings that an announcement has settled. `no_shot` counts those that fit none.
@@ -299,13 +183,16 @@ pub fn Holding.release(edit self, shots: Timeline) -> Released {
 
   var released = Released {}
   before = replace(edit self, Holding(@max_bytes, @max_count))
-  for _, queue in before.queues {
+  for _, queue in before.queues.by_name {
     spec unseen = _rest.entry_list()
 
     invariant @max_bytes == before.max_bytes and @max_count == before.max_count
-    invariant released.agrees_with(shots) and @ranking is none
-    invariant @bytes + released.bytes() + released.no_shot + unseen.sum(entry => entry.value.bytes)
-      <= before.bytes
+    invariant released.agrees_with(shots)
+    invariant @queues.bytes
+        + released.bytes()
+        + released.no_shot
+        + unseen.sum(entry => entry.value.bytes)
+      <= before.queues.bytes
     invariant @total() + released.total() + released.no_shot
       == before.total() - unseen.sum(entry => entry.value.readings.size)
     invariant every wanted: Reading {
@@ -321,7 +208,7 @@ pub fn Holding.release(edit self, shots: Timeline) -> Released {
   }
 
   // So what's released is no more than was held.
-  prove @bytes >= 0 and @bytes + released.bytes() <= before.bytes
+  prove @queues.bytes >= 0 and @queues.bytes + released.bytes() <= before.queues.bytes
   released
 }
 
@@ -336,14 +223,13 @@ pub spec fn settled(copies: Int, wanted: Reading, shots: Timeline) -> Int {
 
 // Holds each of the queue's readings again, or else adds it to `released`.
 fn Holding.sort_out(edit self, queue: Queue, shots: Timeline, edit released: Released) {
-  proved require @bytes + released.bytes() + released.no_shot + queue.bytes <= @max_bytes
-  proved require @count + queue.readings.size <= @max_count
-  proved require released.agrees_with(shots) and @ranking is none
-  claim @ranking is none
+  proved require @queues.bytes + released.bytes() + released.no_shot + queue.bytes <= @max_bytes
+  proved require @queues.count + queue.readings.size <= @max_count
+  proved require released.agrees_with(shots)
   claim never panics
   claim released.agrees_with(shots)
-  claim @bytes + released.bytes() + released.no_shot
-    <= old @bytes + old released.bytes() + old released.no_shot + queue.bytes
+  claim @queues.bytes + released.bytes() + released.no_shot
+    <= old @queues.bytes + old released.bytes() + old released.no_shot + queue.bytes
   claim @total() + released.total() + released.no_shot
     == old @total() + old released.total() + old released.no_shot + queue.readings.size
   claim every wanted: Reading {
@@ -355,9 +241,14 @@ fn Holding.sort_out(edit self, queue: Queue, shots: Timeline, edit released: Rel
   for at, held in queue.readings {
     spec seen = queue.readings.items()[..at]
 
-    invariant @ranking is none
-    invariant @bytes + released.bytes() + released.no_shot
-      <= old @bytes + old released.bytes() + old released.no_shot + seen.sum(each => each.bytes())
+    invariant @queues.bytes + released.bytes() + released.no_shot
+      <= old @queues.bytes
+        + old released.bytes()
+        + old released.no_shot
+        + seen.sum(each => each.bytes())
+    invariant @total() <= old @total() + at
+    invariant @total() + released.total() + released.no_shot
+      == old @total() + old released.total() + old released.no_shot + at
     invariant every wanted: Reading {
       copies = copies_in_held(seen, wanted)
       @copies(wanted) == (old self).copies(wanted) + kept(copies, wanted, shots)
@@ -366,9 +257,11 @@ fn Holding.sort_out(edit self, queue: Queue, shots: Timeline, edit released: Rel
     }
 
     prove seen.sum(each => each.bytes()) + held.bytes() <= queue.bytes
+    prove @queues.bytes >= 0 and released.bytes() >= 0
+    prove released.no_shot < @max_bytes
     match shots.place(held) {
       :placed(placed) => released.by_shot.get_or_insert(placed.shot, []).push(placed)
-      :undecided => @push_unranked(held)
+      :undecided => @queues.push(held)
       :nowhere => released.no_shot += 1
     }
   }

@@ -17,7 +17,7 @@ fn Holding.offer(edit self, held: Frozen<Reading>) -> Admission {
 }
 
 fn Holding.sizes_of(self, instrument: Str) -> List<Int> {
-  queue = @queues.get(instrument) else return []
+  queue = @queues.by_name.get(instrument) else return []
   queue.readings.map(held => held.bytes() / overhead_bytes)
 }
 
@@ -29,7 +29,7 @@ test "the instrument that holds the most loses its oldest reading" {
 
   newcomer = each("quiet", "noisy", "new")
   expect holding.offer(sized(newcomer)) == Admission { is_held: true, evicted: 1 }
-  expect holding.sizes_of("noisy")[0] == 2 and holding.count == 3
+  expect holding.sizes_of("noisy")[0] == 2 and holding.count() == 3
 }
 
 test "a reading that would itself be the most is refused, and nothing else is dropped" {
@@ -56,7 +56,7 @@ test "a room with as many readings as it may hold is full, however large it is" 
 
   expect holding.offer(sized(each("quiet", "noisy", "new")))
     == Admission { is_held: true, evicted: 1 }
-  expect holding.sizes_of("noisy")[0] == 2 and holding.count == 3
+  expect holding.sizes_of("noisy")[0] == 2 and holding.count() == 3
 }
 
 expect Holding(1 << 40).max_count == 2_097_152
@@ -64,11 +64,11 @@ expect Holding(1 << 40).max_count == 2_097_152
 test "placing readings frees their room" {
   var holding = Holding(2 * overhead_bytes), shots = Timeline()
   _ = holding.offer(sized("probe", 2))
-  expect holding.release(shots).by_shot.is_empty() and holding.bytes == 2 * overhead_bytes
+  expect holding.release(shots).by_shot.is_empty() and holding.queues.bytes == 2 * overhead_bytes
 
   _ = shots.begin(1, 0)
   expect holding.release(shots).by_shot[1].size == 1
-  expect holding.bytes == 0 and holding.queues.is_empty()
+  expect holding.queues.bytes == 0 and holding.queues.by_name.is_empty()
 }
 
 type Source = laser | probe | camera
@@ -83,7 +83,7 @@ test "an instrument that stays within an equal share loses nothing" (arrivals: [
     expect Source.all.sum(other => holding.sizes_of(other.name).sum()) <= 12
   }
 
-  expect holding.count + evicted == admitted
+  expect holding.count() + evicted == admitted
   for source in Source.all {
     published = arrivals.filter(arrival => arrival.0 == source).map(arrival => Int(arrival.1))
     if published.sum() <= 4 { expect holding.sizes_of(source.name) == published }
@@ -189,7 +189,8 @@ test "with dozens of instruments, the same readings are evicted and refused as b
     expected = hold_slowly(edit queues, room, own, held.bytes()) else return
     expect holding.offer(held) == expected
     for at, sizes in queues {
-      expect (holding.queues.get("{at}")?.readings.map(each => each.bytes()) else []) == sizes
+      expect (holding.queues.by_name.get("{at}")?.readings.map(each => each.bytes()) else [])
+        == sizes
     }
   }
 }
@@ -205,7 +206,7 @@ test "an announcement keeps every reading that it doesn't settle, in order" {
   released = holding.release(shots)
   expect released.no_shot == 100
   expect released.by_shot[1].map(placed => placed.reading.stamp) == times_from(100)
-  expect holding.queues["probe"].readings.map(held => held.stamp) == times_from(200)
+  expect holding.queues.by_name["probe"].readings.map(held => held.stamp) == times_from(200)
 }
 
 fn times_from(first: Size) -> List<Stamp> { List.filled_by(100, n => Stamp.time(first + n)) }

@@ -1,13 +1,14 @@
-// A list of sizes, which can find its largest ones without a pass over them all.
+// An index over a list of sizes, which finds the largest without a pass over them all. The list
+// itself is the caller's, so each change has to say what the size was.
 must only panic explicitly
 
 import sorted { SortedMap }
 
 pub type Ranking {
-  pub readonly sizes: List<Size> = [],
+  pub readonly sizes: ProofOnly<List<Size>> = proof_only([]),
   order: SortedMap<(Int, Int), ()> = SortedMap.new(),  // each size, negated, and its position
 }
-  claim @order.is_valid()
+  claim @order.is_valid() and @order.size == @sizes.size
   claim every at, size in @sizes { @order.has((-size, at)) }
   claim every entry in @order.entries() {
     0 <= entry.key.1 < @sizes.size and @sizes[entry.key.1] == -entry.key.0
@@ -28,31 +29,50 @@ pub fn Ranking.new() -> Ranking {
 }
 
 pub fn Ranking.push(edit self, size: Size) {
+  proved require @sizes.size < Size.max_items()
+  claim never panics
   claim @sizes == old @sizes + [size]
 
-  _ = @order.put((-size, @sizes.size), ())
-  @sizes.push(size)
+  add_key(edit @order, size, @order.size)
+  @sizes = proof_only(@sizes + [size])
 }
 
-pub fn Ranking.set(edit self, at: Size, size: Size) {
-  proved require at < @sizes.size
+pub fn Ranking.resize(edit self, at: Size, was: Size, size: Size) {
+  proved require at < @sizes.size and @sizes[at] == was
+  claim never panics
   claim @sizes == (old @sizes).with_item_at(at, size)
 
-  _ = @order.remove((-@sizes[at], at))
-  _ = @order.put((-size, at), ())
-  @sizes[at] = size
+  _ = @order.remove((-was, at))
+  prove not @order.has((-size, at))
+  prove every level: Int {
+    @order.entries().sum(entry => max(-entry.key.0 - level, 0))
+      == (old self).excess_over(level) - max(was - level, 0)
+  }
+
+  add_key(edit @order, size, at)
+  @sizes = proof_only(@sizes.with_item_at(at, size))
 }
 
 // The last size moves into the gap, as a Map's last entry does.
-pub fn Ranking.swap_remove(edit self, at: Size) {
-  proved require at < @sizes.size
+pub fn Ranking.swap_remove(edit self, at: Size, was: Size, last_size: Size) {
+  proved require at < @sizes.size and @sizes[at] == was and @sizes[@sizes.size - 1] == last_size
+  claim never panics
   claim @sizes == (old @sizes).swap_removed(at)
 
-  last = @sizes.size - 1
-  size = @sizes[last]
-  _ = @order.remove((-size, last))
-  @sizes.truncate(last)
-  if at < last { @set(at, size) }
+  last = @order.size - 1
+  _ = @order.remove((-last_size, last))
+  @sizes = proof_only(@sizes[..last])
+  if at < last { @resize(at, was, last_size) }
+}
+
+// A SortedMap only panics at 2^48 entries. The prover can rule that out from a plain `require`, but
+// not from a `proved` one. Each caller's `never panics` shows that it's met.
+fn add_key(edit order: SortedMap<(Int, Int), ()>, size: Size, at: Size) {
+  require order.size < Size.max_items()
+  proved require order.is_valid()
+  claim never panics
+
+  _ = order.put((-size, at), ())
 }
 
 // The position of the largest size, or of the first if several tie.
